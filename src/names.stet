@@ -1,0 +1,153 @@
+// How alike two names are. A likeness is only evidence, and decides nothing by itself.
+import unicode
+import ./nicknames
+import ./words { is_within_edits, plain_words }
+
+type Word = List<Char>
+
+pub type Suffix = senior | junior | third | fourth
+
+pub type Name {
+  given: List<Word>,  // The first name, and then any middle names.
+  family: List<Word>,
+  // The same words run together, so that Mary Ann De Luca is Maryann Deluca.
+  whole_given: Word,
+  whole_family: Word,
+  nickname_families: List<Int>,
+  pub readonly suffix: Suffix?,
+}
+
+// From the strongest to the weakest.
+pub table NameLikeness | phrase: Str {
+  same                 | "same name"
+  close                | "name differs by a typo, nickname or order"
+  partial              | "part of the name matches"
+  confusable           | "names are alike, as relatives' can be"
+  family_only          | "only the family name matches"
+  different            | "different names"
+}
+
+type GivenLikeness = same | variant | initial | confusable | different
+type FamilyLikeness = same | variant | different
+
+table suffix_of(word: Str) -> Suffix? {
+  "sr" or "snr" or "senior"         => :senior
+  "jr" or "jnr" or "junior" or "ii" => :junior
+  "iii"                             => :third
+  "iv"                              => :fourth
+  else                              => none
+}
+
+// A lone word is never a suffix, since Junior and Senior are names too.
+fn remove_suffix(edit words: List<Text>) -> Suffix? {
+  if words.size < 2 { return none }
+  suffix = try suffix_of(words[words.size - 1])
+  words.truncate(words.size - 1)
+  suffix
+}
+
+fn is_placeholder(given: [Text]) -> Bool {
+  given is ["n", "a"]
+    or given is ["unknown" | "refused" | "anonymous" | "person" | "occupant" | "child" | "baby", ..]
+}
+
+pub fn Name.new(given_names: Str, family_name: Str) -> Name {
+  var given = plain_words(given_names), family = plain_words(family_name)
+  if given is ["mr" | "mrs" | "ms" | "miss" | "dr", ..] { _ = given.remove(0) }
+  if is_placeholder(given) { given.clear() }
+  given_suffix = remove_suffix(edit given)
+  family_suffix = remove_suffix(edit family)
+  Name {
+    given: given.map(word => word.char_list()),
+    family: family.map(word => word.char_list()),
+    whole_given: given.join("").char_list(),
+    whole_family: family.join("").char_list(),
+    nickname_families: if given is [first, ..] { nicknames.families_of(first) } else { [] },
+    suffix: family_suffix else given_suffix,
+  }
+}
+
+pub fn Name.has_given_name(self) -> Bool { not @given.is_empty() }
+
+// In a short name one letter makes another name, as with Tim and Tom, so that's no typo.
+fn is_typo(a: [Char], b: [Char]) -> Bool {
+  edits = if min(a.size, b.size) >= 8 { 2 } else if max(a.size, b.size) >= 4 { 1 } else { 0 }
+  is_within_edits(a, b, edits)
+}
+
+// In a script without capitals, such as Chinese, one character can be a whole name.
+fn is_initial(a: [Char], b: [Char]) -> Bool {
+  min(a.size, b.size) == 1 and a[0] == b[0] and unicode.is_lower(a[0])
+}
+
+// Maria and Mario, Julia and Julie, or Daniela and Daniel.
+fn is_a_form_of(name: [Char], other: [Char]) -> Bool {
+  if name.last() != 'a' { return false }
+  stem = name[..name.size - 1]
+  other == stem or (other.last() is some('o' | 'e') and other[..other.size - 1] == stem)
+}
+
+// Twins are often given names that are one letter apart in these ways.
+fn are_sibling_names(a: [Char], b: [Char]) -> Bool {
+  a[1..] == b[1..] or is_a_form_of(a, b) or is_a_form_of(b, a)
+}
+
+fn compare_first_names(a: Name, b: Name) -> GivenLikeness {
+  first = a.given.first() else return :different
+  other = b.given.first() else return :different
+  if is_initial(first, other) { return :initial }
+  if first == other { return :same }
+  if a.nickname_families.any(family => b.nickname_families.has(family)) { return :variant }
+  if min(first.size, other.size) == 1 { return :different }
+  if are_sibling_names(first, other) { return :confusable }
+  if is_typo(first, other) { return :variant }
+
+  shorter = min(first.size, other.size)
+  is_alike = first[..shorter] == other[..shorter]
+    or is_within_edits(first, other, if shorter >= 5 { 2 } else { 1 })
+  if is_alike { :confusable } else { :different }
+}
+
+fn middle_names_conflict(a: Name, b: Name) -> Bool {
+  middle = a.given.get(1) else return false
+  other = b.given.get(1) else return false
+  not is_initial(middle, other) and not is_typo(middle, other)
+}
+
+fn compare_given_names(a: Name, b: Name) -> GivenLikeness {
+  if a.given.size != b.given.size and a.whole_given == b.whole_given { return :same }
+  likeness = compare_first_names(a, b)
+  if likeness != :different and middle_names_conflict(a, b) { :confusable } else { likeness }
+}
+
+// Garcia is a part of Garcia Lopez.
+fn is_part_of(family: [Word], whole: [Word]) -> Bool {
+  not family.is_empty() and family.all(word => whole.has(word))
+}
+
+fn compare_family_names(a: Name, b: Name) -> FamilyLikeness {
+  if a.whole_family == b.whole_family { return :same }
+  is_variant = is_typo(a.whole_family, b.whole_family)
+    or is_part_of(a.family, b.family)
+    or is_part_of(b.family, a.family)
+  if is_variant { :variant } else { :different }
+}
+
+table combine(given: GivenLikeness, family: FamilyLikeness) -> NameLikeness {
+  :same             | :same      => :same
+  :same or :variant | :different => :partial
+  :same or :variant | _          => :close
+  _                 | :different => :different
+  :initial          | _          => :partial
+  :confusable       | _          => :confusable
+  :different        | _          => :family_only
+}
+
+pub fn compare(a: Name, b: Name) -> NameLikeness {
+  likeness = combine(compare_given_names(a, b), compare_family_names(a, b))
+  are_swapped = a.has_given_name()
+    and b.has_given_name()
+    and a.whole_given == b.whole_family
+    and a.whole_family == b.whole_given
+  if are_swapped and likeness == :different { :close } else { likeness }
+}

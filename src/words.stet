@@ -1,0 +1,45 @@
+// Text as people write it, reduced to what's worth comparing.
+import text_search
+import unicode
+
+// Splits text into lower-case words with no accents or punctuation. O'Brien is one word.
+pub fn plain_words(text: Str) -> List<Text> {
+  folded = text_search.fold(text).replace("'", "").replace("’", "")
+  var words = List<Text>()
+  for word in unicode.split_where(
+    folded,
+    c => c.is_space() or unicode.is_punctuation_or_symbol(c),
+  ) {
+    if not word.is_empty() { words.push(word) }
+  }
+
+  words
+}
+
+// An edit adds, drops or changes one letter, or swaps two that are next to each other.
+pub fn is_within_edits(a: [Char], b: [Char], edits: Int) -> Bool {
+  if (a.size - b.size).abs() > edits { return false }
+  var at = 0
+  while at < a.size and at < b.size and a[at] == b[at] { at += 1 }
+  if at == a.size or at == b.size { return true }
+  if edits == 0 { return false }
+
+  is_swap = a.get(at + 1) == b[at] and b.get(at + 1) == a[at]
+  is_within_edits(a[at + 1..], b[at + 1..], edits - 1)
+    or is_within_edits(a[at + 1..], b[at..], edits - 1)
+    or is_within_edits(a[at..], b[at + 1..], edits - 1)
+    or (is_swap and is_within_edits(a[at + 2..], b[at + 2..], edits - 1))
+}
+
+expect plain_words(" José  O’Brien-Smith, Jr. ") == ["jose", "obrien", "smith", "jr"]
+
+test "each kind of edit counts as one" {
+  typed = each("jon", "johnn", "jahn", "jhon", "ojhn", "jonh").char_list()
+  expect is_within_edits("john".char_list(), typed, 1)
+  expect not is_within_edits("john".char_list(), typed, 0)
+}
+
+test "edits add up" {
+  expect is_within_edits("margaret".char_list(), "mragret".char_list(), 2)
+  expect not is_within_edits("margaret".char_list(), "mragret".char_list(), 1)
+}
