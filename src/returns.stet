@@ -1,0 +1,134 @@
+// Reads a CSV file of returns, in which each row is one person on one return.
+import csv
+import time { Date }
+import unicode
+import ./addresses { address_key }
+import ./births { Birth, read_birth }
+import ./kinship { Relationship, read_relationship }
+import ./names { Name }
+
+const required_columns: List<Text> = ["return", "address", "given_name", "family_name"]
+const optional_columns: List<Text> = ["birth_date", "age", "sex", "relationship"]
+
+pub type Sex = female | male
+
+pub data Entry {
+  file: Text,
+  line: Int,
+  return_id: Text,
+  address_key: Text,
+  name: Name,
+  birth: Birth?,
+  sex: Sex?,
+  relationship: Relationship?,
+  cells: Map<Text, Text>,  // By column, as they were written. Blank ones are left out.
+  flaw: Text?,             // Why a clerk has to look at the row before it can be merged or counted.
+}
+
+pub data Sheet { columns: List<Text>, entries: List<Entry> }
+
+// The file is damaged in such a way that its entries can't all be told apart.
+pub data InvalidFile { message: Text }
+
+pub fn is_standard_column(column: Str) -> Bool {
+  required_columns.has(column) or optional_columns.has(column)
+}
+
+pub fn Entry.cell(self, column: Str) -> Str { cell(@cells, column) }
+pub fn Entry.source(self) -> Text { "{@file}:{@line}" }
+
+pub fn Entry.written_name(self) -> Text {
+  name = "{@cell("given_name")} {@cell("family_name")}"
+  if name.is_blank() { "(no name)" } else { name.trim() }
+}
+
+fn cell(cells: Map<Text, Text>, column: Str) -> Str { cells.get(column) else "" }
+
+table sex_named(word: Str) -> Sex? {
+  "f" or "female" => :female
+  "m" or "male"   => :male
+  else            => none
+}
+
+fn read_entry(file: Str, line: Int, columns: [Text], row: [Text], census_day: Date) -> Entry {
+  var cells = Map<Text, Text>(), flaws = List<Text>()
+  for at, column in columns {
+    if row.get(at) is some(text) and not is_blank(text) { cells[column] = unicode.trim(text) }
+  }
+
+  if row.size != columns.size {
+    flaws.push(
+      "the row has {row.size.with_noun("cell", "cells")} but the header has {columns.size}"
+    )
+  }
+
+  if not cells.has("return") { flaws.push("there's no return id") }
+  address = address_key(cell(cells, "address"))
+  if address.is_empty() { flaws.push("there's no address") }
+  name = Name(cell(cells, "given_name"), cell(cells, "family_name"))
+  if not name.has_given_name() { flaws.push("there's no given name") }
+  birth = read_birth(cell(cells, "birth_date"), cell(cells, "age"), census_day) catch mistake {
+    flaws.push(mistake.message)
+    none
+  }
+
+  Entry {
+    file,
+    line,
+    return_id: cell(cells, "return"),
+    address_key: address,
+    name,
+    birth,
+    sex: sex_named(cell(cells, "sex").lower_ascii()),
+    relationship: read_relationship(cell(cells, "relationship")),
+    cells,
+    flaw: if flaws.is_empty() { none } else { flaws.join(", and ") },
+  }
+}
+
+fn is_blank(text: Str) -> Bool { unicode.trim(text).is_empty() }
+
+fn read_header(row: [Text]) -> List<Text> {
+  columns = row.map(name => unicode.lower(unicode.trim(name)).replace(" ", "_"))
+  for column in required_columns {
+    if not columns.has(column) {
+      fail InvalidFile { message: "there's no column named {column}" }
+    }
+  }
+
+  var seen = Set<Text>()
+  for column in columns {
+    if seen.has(column) {
+      fail InvalidFile { message: "two columns are named {column}" }
+    }
+
+    if not column.is_empty() { seen.add(column) }
+  }
+
+  columns
+}
+
+// Two stray quotes, such as ditto marks, make valid CSV in which one cell holds the rows between.
+fn holds_a_row(text: Str, column_count: Size) -> Bool {
+  text.has('\n') and text.count(",") >= column_count - 1
+}
+
+pub fn read_sheet(file: Str, text: Str, census_day: Date) -> Sheet {
+  var reader = csv.reader(text, ','), entries = List<Entry>()
+  if not next_row(edit reader) { fail InvalidFile { message: "the file is empty" } }
+  columns = read_header(reader.row)
+  while next_row(edit reader) {
+    if reader.row.all(is_blank) { continue }
+    if reader.row.any(written => holds_a_row(written, columns.size)) {
+      fail InvalidFile { message: "line {reader.line}: a quote seems to run on into the next row" }
+    }
+
+    entries.push(read_entry(file, reader.line, columns, reader.row, census_day))
+  }
+
+  Sheet { columns, entries }
+}
+
+fn next_row(edit reader: csv.Reader) -> Bool {
+  reader.next() catch e { fail InvalidFile { message: "{e}" } }
+}

@@ -1,0 +1,52 @@
+import ./samples { census_day, entries_of }
+
+const header = "return,address,given_name,family_name,age\n"
+
+fn entries_in(text: Str) -> List<Entry> { read_sheet("in", text, census_day).entries }
+
+fn refusal(text: Str) -> Text {
+  _ = entries_in(text) catch e { return e.message }
+  "accepted"
+}
+
+test "a row becomes an entry" {
+  entry = entries_of(["A, Ann ,Lee,1980-01-02,,Wife,F,visitor"])[0]
+  expect entry.source() == "in:2" and entry.return_id == "A" and entry.written_name() == "Ann Lee"
+  expect entry.birth?.age == 50 and entry.sex == :female and entry.relationship == :spouse
+  expect entry.cell("situation") == "visitor" and entry.flaw is none
+}
+
+test "a spreadsheet's export is read, and lines are still counted rightly" {
+  text = "\u{feff}Given Name,Family Name,Return,Address\r\nAnn,Lee,A,\"1 Oak St\r\nYork\"\r\n,,,\r\n\r\nBo,Lee,A,x\r\n"
+  expect entries_in(text).map(entry => entry.line) == [2, 6]
+}
+
+test "a flawed row is kept, with its flaw" {
+  expect entries_in(header + ",x,Ann,Lee,")[0].flaw == "there's no return id"
+  expect entries_in(header + "A,,,Lee,")[0].flaw == "there's no address, and there's no given name"
+  expect entries_in(header + "A,x,Ann,Lee,old")[0].flaw
+    == "the age isn't a whole number from 0 to 125"
+  expect entries_in(header + "A,x,Ann,Lee")[0].flaw == "the row has 4 cells but the header has 5"
+  expect entries_in(header + "A,x,Ann,Lee,1,2")[0].flaw
+    == "the row has 6 cells but the header has 5"
+}
+
+test "a file whose entries can't all be found is refused" {
+  expect refusal("") == "the file is empty"
+  expect refusal("return,address,name\n") == "there's no column named given_name"
+  expect refusal("Age," + header) == "two columns are named age"
+  expect refusal(header + "A,x,\"Ann,Lee,1\n") == "a quote isn't closed, on line 2"
+  expect refusal(header + "A,x,Ann,\",1\nA,x,Bo,\",2\n")
+    == "line 2: a quote seems to run on into the next row"
+}
+
+test "any cells make one entry" (given: Text, family: Text, age: Text) {
+  var writer = csv.Writer.for_programs(',')
+  writer.write_row(["A", "x", given, family, age])
+  text = header + writer.take_text()
+  if [given, family, age].any(written => written.has('\n') and written.count(",") >= 4) {
+    expect refusal(text) == "line 2: a quote seems to run on into the next row"
+  } else {
+    expect entries_in(text).size == 1
+  }
+}
