@@ -1,0 +1,71 @@
+import ./samples { entries_of }
+
+// Shows who was merged, as 0+2, and then each doubtful pair, as 1?3.
+fn outcome(rows: [Text]) -> Text {
+  matches = match_entries(entries_of(rows))
+  groups = matches.groups.map(group => group.sorted().map(at => "{at}").join("+"))
+  (groups + matches.doubts.map(link => "{link.first}?{link.second}")).join(" ")
+}
+
+test "three returns of one person are merged, despite typos" {
+  expect outcome(["A,Robert,Hill,1980-01-02", "B,Robret,Hill,1980-02-01", "C,Robert,Hil,,50"])
+    == "0+1+2"
+  expect outcome(["A,Ann,Lee,,44", "B,Ann,Lee,,45", "C,Ann,Lee,,46"]) == "0+1+2"
+}
+
+test "names alone merge nobody, even a whole family of them" {
+  expect outcome(["A,John,Smith", "B,John,Smith"]) == "0 1 0?1"
+  expect outcome([
+    "A,John,Smith,,,self", "A,Ruth,Smith,,,wife", "B,John,Smith,,,self", "B,Ruth,Smith,,,wife",
+  ]) == "0 1 2 3 0?2 1?3"
+}
+
+test "a father and son with one name both survive" {
+  expect outcome(["A,John,Smith,,60", "B,John,Smith,,30"]) == "0 1"
+  expect outcome(["A,John,Smith,,60", "A,John,Smith,,30", "B,John,Smith,,30", "B,Jon,Smith,,60"])
+    == "0+3 1+2"
+}
+
+test "with no ages, a father and son are told apart through the mother" {
+  by_father: List<Text> = ["A,John,Smith,,,self", "A,Ruth,Smith,,58,wife"]
+  by_son: List<Text> = ["B,John,Smith,,,self", "B,Ruth,Smith,,58,mother"]
+  expect outcome(by_father + by_son) == "0 1+3 2"
+  expect outcome(by_father + by_son + ["A,John,Smith,,,son", "B,John,Smith,,,father"])
+    == "0+5 1+3 2+4"
+}
+
+test "a third entry that resembles two people equally joins neither" {
+  expect outcome(["A,John,Smith,,60", "A,John,Smith,,30", "B,John,Smith"]) == "0 1 2 0?2 1?2"
+  expect outcome(["A,Jean,Roy,,9", "A,Joan,Roy,,9", "B,Jan,Roy,,9"]) == "0 1 2 0?2 1?2"
+}
+
+test "a third entry with one person's name and another's birth date joins neither" {
+  expect outcome(["A,Jean,Roy,2020-01-02", "A,Joan,Roy", "B,Joan,Roy,2020-01-02"])
+    == "0 1 2 0?2 1?2"
+}
+
+test "twins each find their own entry" {
+  expect outcome(["A,Jean,Roy,,9", "A,Joan,Roy,,9", "B,Joan,Roy,,9"]) == "0 1+2"
+  expect outcome(["A,Jean,Roy,,9", "A,Joan,Roy,,9", "B,Jan,Roy,,9", "B,Joan,Roy,,9"]) == "0+2 1+3"
+}
+
+test "a nickname doesn't chain two people together" {
+  expect outcome(["A,Samuel,Roy,,9", "B,Sam,Roy,,9", "C,Samantha,Roy,,9"]) == "0 1 2 0?1 0?2 1?2"
+}
+
+test "one bad entry doesn't stop the others from merging" {
+  bad = each("C,Ann,Lee,,old", "C,Ann,Lee,,40,,m")
+  expect outcome(["A,Ann,Lee,,40,,f", "B,Ann,Lee,,40,,f", bad]) == "0+1 2 0?2 1?2"
+}
+
+test "someone who's listed twice on a return stays two people, in doubt" {
+  expect outcome(["A,Ann,Lee,1980-01-02", "A,Ann,Lee,1980-01-02"]) == "0 1 0?1"
+  expect outcome(["A,Ann,Lee", "A,Ann,Lee"]) == "0 1"
+}
+
+test "a return id that's in two files is one return, in doubt" {
+  var entries = entries_of(["A,Ann,Lee,,40", "A,Anne,Lee,,40"])
+  entries[1].file = "other"
+  matches = match_entries(entries)
+  expect matches.groups.size == 2 and matches.doubts.size == 1
+}
