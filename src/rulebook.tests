@@ -1,0 +1,59 @@
+fn refusal(text: Str) -> Text {
+  _ = read_rulebook(text) catch e { return e.message }
+  "accepted"
+}
+
+test "rules are read with their lines and reasons" {
+  book = read_rulebook("""
+    # A comment
+    Census day 2030-04-01
+
+    Exclude when Situation is Student-Away or blank and nights <= 182: Away: at college
+    resident otherwise: Lives here
+    """)
+  expect "{book.census_day}" == "2030-04-01"
+  expect book.rules == [
+    Rule {
+      line: 4,
+      outcome: :excluded,
+      conditions: [
+        Condition { column: "situation", test: :one_of([:answer("student_away"), :blank]) },
+        Condition { column: "nights", test: :number(:at_most, 182) },
+      ],
+      reason: "Away: at college",
+    },
+    Rule { line: 5, outcome: :resident, conditions: [], reason: "Lives here" },
+  ]
+}
+
+test "census day is given once" {
+  expect refusal("") == "there's no line 'census day YYYY-MM-DD'"
+  expect refusal("census day 1 April") == "line 1: expected a date as YYYY-MM-DD"
+  expect refusal("census day 2030-04-01\n".repeat(2)) == "line 2: census day is given twice"
+}
+
+test "a rule that can't be understood is refused" {
+  expect refusal("count otherwise: x")
+    == "line 1: a rule starts with 'resident', 'exclude' or 'review'"
+  expect refusal("exclude when age < 1") == "line 1: a rule ends with a colon and its reason"
+  expect refusal("exclude if age < 1: x") == "line 1: expected 'when' or 'otherwise'"
+  expect refusal(each("exclude when: x", "exclude when age < 1 and: x"))
+    == "line 1: a condition is missing"
+  expect refusal("exclude when age < ten: x") == "line 1: ten isn't a whole number or a date"
+  expect refusal("exclude when age ~ 1: x").starts_with("line 1: expected a condition")
+  expect refusal(each("exclude when a is: x", "exclude when a is b or c is d: x"))
+    .starts_with("line 1: after 'is'")
+  expect refusal("review otherwise: x\nexclude when a is b: x")
+    == "line 2: no rule can follow an 'otherwise' rule"
+}
+
+const vocabulary: List<Text> =
+  "exclude when otherwise and or is not age < 5 : census day".words().map(word => "{word}")
+
+test "no jumble of words makes it panic" (picks: List<u8>) {
+  _ = refusal(
+    each("", "exclude when ")
+      + picks.map(pick => vocabulary[pick % vocabulary.size]).join(" ")
+      + ": x"
+  )
+}
