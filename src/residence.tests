@@ -1,0 +1,59 @@
+import ./rulebook { read_rulebook }
+import ./samples { entries_of }
+
+const custody = """
+  exclude when situation is visitor or student_away: Lives elsewhere
+  resident when situation is custody and nights > 182: Mostly here
+  exclude when situation is custody: Mostly elsewhere
+  resident when situation is blank: Lives here
+  """
+
+// Each answer is one return's situation and nights, for a child of ten.
+fn decided(rule_lines: Str, answers: [Text]) -> Text {
+  book = read_rulebook("{rule_lines}\ncensus day 2030-04-01")
+  decision = decide(book.rules, entries_of(answers.map(cells => "A,Al,Lee,2020-01-02,,,,{cells}")))
+  "{decision.outcome.name}: {decision.reason}"
+}
+
+fn applies(condition: Str, answer: Str = "") -> Bool {
+  text = decided("exclude when {condition}: x\nresident otherwise: y", [answer])
+  expect not text.starts_with("review")
+  text.starts_with("excluded")
+}
+
+test "the first rule that applies decides" {
+  expect decided(custody, ["Student away"]) == "excluded: Lives elsewhere (rule on line 1)"
+  expect decided(custody, ["custody,183"]) == "resident: Mostly here (rule on line 2)"
+  expect decided(custody, ["custody,182"]) == "excluded: Mostly elsewhere (rule on line 3)"
+  expect decided(custody, [""]) == "resident: Lives here (rule on line 4)"
+  expect decided(custody, ["vistor"]) == "review: No residence rule applies"
+}
+
+test "returns fill in each other's blanks, and may differ where it doesn't matter" {
+  expect decided(custody, ["", "visitor", "student_away"]).starts_with("excluded")
+  expect decided(custody, ["custody", ",200", ",250"]).starts_with("resident: Mostly")
+}
+
+test "a missing, unreadable or disputed answer goes to review" {
+  prefix = "review: The rule on line 2 can't be decided:"
+  expect decided(custody, ["custody"]) == "{prefix} no return gives nights"
+  expect decided(custody, ["custody,half"]) == "{prefix} nights isn't a whole number (half)"
+  expect decided(custody, ["custody,100", "custody,250"])
+    == "{prefix} the returns disagree on nights (100, 250)"
+}
+
+test "each comparison, at and around its limit" {
+  limit = each(9, 10, 11)
+  expect applies("age < {limit}") == (limit == 11)
+  expect applies("age <= {limit}") == (limit != 9)
+  expect applies("age = {limit}") == (limit == 10)
+  expect applies("age >= {limit}") == (limit != 11)
+  expect applies("age > {limit}") == (limit == 9)
+}
+
+test "dates, blanks and 'is not'" {
+  expect applies("birth_date > 2020-01-01") and not applies("birth_date > 2020-01-02")
+  expect applies("situation is not blank", "visitor") and not applies("situation is not blank")
+  expect applies("situation is not visitor")
+    and not applies("situation is not a or visitor", "visitor")
+}
