@@ -65,7 +65,7 @@ pub fn Evidence.verdict(self) -> Verdict {
   verdict = weigh(@name, @birth, @kinship)
   if verdict == :two_people { return verdict }
   if @suffixes_differ and @birth != :same_date { return :two_people }
-  if @sexes_differ and @name is not :same | :close { return :two_people }
+  if @sexes_differ and (@name is not :same | :close or @birth == :unclear) { return :two_people }
   if @suffixes_differ or @sexes_differ { :doubtful } else { verdict }
 }
 

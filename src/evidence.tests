@@ -36,6 +36,10 @@ test "twins aren't merged" {
   expect verdict("Mario,Rossi,2020-01-02,,,m", "Maria,Rossi,2020-01-02,,,f") == :two_people
 }
 
+test "a husband and wife with like names and ages are two people" {
+  expect verdict("John,Smith,1975-07-19,,,m", "Joan,Smith,1975-11-02,,,f") == :two_people
+}
+
 test "evidence that points both ways is doubtful" {
   expect verdict("Sam,Lee,,20,,m", "Sam,Lee,,20,,f") == :doubtful
   expect verdict("Sam,Lee,,20", "Sam,Lee,,20", :conflicts) == :doubtful

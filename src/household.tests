@@ -1,0 +1,101 @@
+import ./rulebook { read_rulebook }
+import ./samples { entries_of }
+
+fn household_of(rows: [Text]) -> Household {
+  book = read_rulebook("""
+    census day 2030-04-01
+    exclude when situation is visitor: Visitor
+    resident otherwise: Lives here
+    """)
+  Household(entries_of(rows), book.rules)
+}
+
+fn outcomes(rows: [Text]) -> Text {
+  household_of(rows).people.map(person => person.decision.outcome.name).join(" ")
+}
+
+test "the rules are applied after merging" {
+  expect outcomes(["A,Al,Lee,,40", "A,Bo,Day,,70", "B,Bo,Day,,70,,,visitor"]) == "resident excluded"
+}
+
+test "of two who may be one, the better known is counted" {
+  expect outcomes(["A,Al,Lee", "B,Al,Lee,,40"]) == "review resident"
+}
+
+test "an entry that resembles two people is the one that's reviewed" {
+  expect outcomes(["A,Al,Lee,1970-01-02", "B,Al,Lee", "B,Al,Lee"]) == "review resident resident"
+}
+
+test "a flawed entry is reviewed, and keeps nobody else off the roster" {
+  expect outcomes(["A,Al,Lee,,old", "B,Al,Lee"]) == "review resident"
+}
+
+// A family that's as easy to confuse as can be. Each relationship is to the respondent that the
+// column names.
+table Member | given: Str | typo: Str | born: Str | age: Int | by_father: Str | by_mother: Str
+    | by_son: Str {
+  grandfather | "John"  | "Jhon"   | "1945-07-19" | 84 | "father"   | "father-in-law" | "grandfather"
+  father      | "John"  | "Jon"    | "1975-07-19" | 54 | "self"     | "husband"       | "father"
+  mother      | "Joan"  | "Joann"  | "1975-11-02" | 54 | "wife"     | "self"          | "mother"
+  son         | "John"  | "Johnny" | "2003-02-27" | 27 | "son"      | "son"           | "self"
+  twin_boy    | "Mario" | "Marrio" | "2015-09-08" | 14 | "son"      | "son"           | "brother"
+  twin_girl   | "Maria" | "Marria" | "2015-09-08" | 14 | "daughter" | "daughter"      | "sister"
+}
+
+type Respondent = father | mother | son
+type Known = date | age | nothing
+data Mention { by: Respondent, who: Member, known: Known, has_typo: Bool, has_relationship: Bool }
+
+fn Mention.row(self) -> Text {
+  name = if @has_typo { @who.typo } else { @who.given }
+  birth = match @known {
+    :date => "{@who.born},"
+    :age => ",{@who.age}"
+    :nothing => ","
+  }
+
+  relationship = match @by {
+    :father => @who.by_father
+    :mother => @who.by_mother
+    :son => @who.by_son
+  }
+
+  sex = if @who is :mother | :twin_girl { "f" } else { "m" }
+  "{@by.name},{name},Smith,{birth},{if @has_relationship { relationship } else { "" }},{sex}"
+}
+
+// A truthful return lists each member at most once.
+fn without_repeats(mentions: [Mention]) -> List<Mention> {
+  Map.of(mentions, mention => ((mention.by, mention.who), mention)).values()
+}
+
+test "whatever the returns leave out, no two relatives are merged and none is counted twice" (
+  drawn: List<Mention>,
+) {
+  mentions = without_repeats(drawn)
+  household = household_of(mentions.map(mention => mention.row()))
+  var counted = List<Member>()
+  for person in household.people {
+    who = mentions[person.entries[0]].who
+    expect person.entries.all(at => mentions[at].who == who)
+    if person.decision.outcome == :resident {
+      expect not counted.has(who)
+      counted.push(who)
+    }
+  }
+}
+
+test "given their birth dates, each relative is counted once, with nothing to review" (
+  drawn: List<Mention>,
+) {
+  // The grandfather shares the father's birthday, which is left to a clerk.
+  mentions = without_repeats(drawn).filter(mention => mention.who != :grandfather)
+  household = household_of(mentions.map(mention => Mention { ..mention, known: :date }.row()))
+  expect household.people.size == Set.of(mentions.map(mention => mention.who)).size
+  expect household.people.all(person => person.decision.outcome == :resident)
+}
+
+test "without any birth dates or ages, nobody is merged" (drawn: List<Mention>) {
+  rows = drawn.map(mention => Mention { ..mention, known: :nothing }.row())
+  expect household_of(rows).people.size == rows.size
+}
