@@ -1,4 +1,4 @@
-// roster --rules RULES RETURNS...
+// roster --rules RULES [--show VIEW] RETURNS...
 import cli
 import io
 import system
@@ -6,16 +6,21 @@ import ./census
 import ./report
 import ./returns { Entry, is_standard_column, read_sheet }
 import ./rulebook { Rulebook, read_rulebook }
+import ./sheets
 
 // Merges duplicate census returns into one roster of usual residents for each address.
 data Options {
   rules: cli.File,       // the residence rules, and census day
+  show: View = :report,  // what to print, which is CSV except for the report
   returns: ReturnFiles,  // CSV files, with a row for each person on each return
 }
 
+type View = report | residents | reviews | trace
 type ReturnFiles = List<cli.File> where it.size > 0
 
-Options is cli.Cli { rules as "--rules RULES", returns as "RETURNS" }
+Options is cli.Cli {
+  rules as "--rules RULES", show as "--show", returns as "RETURNS"
+}
 
 // Nothing is reported if any file is unusable, since a roster made without it would look complete.
 data UnusableFile { message: Text }
@@ -71,7 +76,12 @@ fn run(options: Options) -> Text {
   text = read_text(options.rules)
   book = read_rulebook(text) catch e { fail unusable(options.rules, e.message) }
   households = census.reconcile(read_entries(options, book), book.rules)
-  report.full_report(households)
+  match options.show {
+    :report => report.full_report(households)
+    :residents => sheets.people_sheet(households, :resident)
+    :reviews => sheets.people_sheet(households, :review)
+    :trace => sheets.trace_sheet(households)
+  }
 }
 
 fn main() -> u8 {

@@ -1,4 +1,5 @@
 // These tests run the real main on a simulated machine.
+import csv
 import server/scenarios { CommandResult, run_command, write_file }
 
 const header = "return,address,given_name,family_name,age,situation\n"
@@ -101,5 +102,71 @@ test "an entry with no address is reported, and can't control the terminal" with
     output = run_command("--rules rules a").stdout
     expect output.starts_with("(no address)\n  Residents: 0\n  To review: 1\n")
     expect not output.contains("\u{1b}")
+  })
+}
+
+// The CSV writer quotes every cell of a row that holds a semicolon.
+test "residents and review cases can be printed as CSV" with scenarios {
+  with_tool(() => {
+    expect run_command("--rules rules a b --show residents").stdout == """
+      address,person,name,birth_date,age,reason,entries,matching
+      "1 Oak Street","1","John Lee","","40","Lives here (rule on line 3)","a:2; b:2","Merged a:2 and b:2 (name differs by a typo, nickname or order; same age)"
+      2 Oak St,1,John Lee,,40,Lives here (rule on line 3),b:4,
+
+      """
+    expect run_command("--rules rules a b --show reviews").stdout == """
+      address,person,name,birth_date,age,reason,entries,matching
+      "1 Oak Street","3","Bo Day","","","Possible duplicate, neither merged nor counted","b:3","May be person 2 (same name; no birth date or age to compare)"
+
+      """
+  })
+}
+
+test "a name can't run as a spreadsheet formula" with scenarios {
+  with_tool(() => {
+    write_file("a", header + "A,x,=SUM(A1),Lee,,\n")
+    expect run_command("--rules rules a --show {each("residents", "trace")}").stdout
+      .contains("'=SUM(A1) Lee")
+  })
+}
+
+// Picks each cell of a row from a few good and bad ones.
+fn messy_row(picks: [u8; 5]) -> Text {
+  choices: List<Text> = [
+    "A|B|C|",
+    "1 Oak St|1 oak street|2 Oak St|",
+    "John,Lee|Jon,Lee|Bo,|,",
+    "40|41|9||old",
+    "||visitor|x,y",
+  ]
+  List
+    .filled_by(5, at => {
+      cells = choices[at].split('|').list()
+      "{cells[picks[at] % cells.size]}"
+    })
+    .join(",")
+}
+
+test "the trace has every entry once, with an outcome and a reason" (drawn: List<[u8; 5]>)
+    with scenarios {
+  rows = drawn.map(messy_row)
+  with_tool(() => {
+    write_file("a", header + rows.join("\n"))
+    result = run_command("--rules rules a --show trace")
+    expect result.exit_code == 0
+    traced = csv.rows(result.stdout, ',')
+    expect traced[0]
+      == ["file", "line", "return", "name", "address", "person", "outcome", "reason", "matching"]
+    expect traced[1..].all(
+      row => row[6] is "resident" | "excluded" | "review" and not row[7].is_empty()
+    )
+    for at, written in rows {
+      is_entry = not written.replace(",", "").is_empty()
+      expect traced.count(row => row[0] == "a" and row[1] == "{at + 2}")
+        == if is_entry { 1 } else { 0 }
+    }
+
+    // No person has two entries from one return.
+    expect Set.of(traced.map(row => "{row[2]}/{row[4]}/{row[5]}")).size == traced.size
   })
 }
