@@ -1,7 +1,7 @@
 // Reconciles one address: finds its people, and decides what becomes of each.
 import ./grouping { is_safe_group }
 import ./matching { Link, match_entries }
-import ./residence { Decision, decide }
+import ./residence { Decision, Reason, decide }
 import ./returns { Entry }
 import ./rulebook { Rule }
 
@@ -96,4 +96,8 @@ pub fn Household.new(take entries: List<Entry>, rules: [Rule]) -> Household {
   }
 
   Household { entries, people, merges: matches.merges, doubts }
+}
+
+pub fn Household.send_to_review(edit self, person: Size, take reason: Reason) {
+  @people[person].decision = Decision { outcome: :review, reason }
 }

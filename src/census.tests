@@ -1,0 +1,37 @@
+import ./returns { read_sheet }
+import ./rulebook { read_rulebook }
+
+// Each row is a return id, an address, a name, a birth date and the nights spent there.
+fn decisions(rows: [Text]) -> List<Text> {
+  book =
+    read_rulebook("census day 2030-04-01\nresident when nights > 182: In\nexclude otherwise: Out")
+  text = "return,address,given_name,family_name,birth_date,nights\n{rows.join("\n")}"
+  households = reconcile(read_sheet("in", text, book.census_day).entries, book.rules)
+  households
+    .flat_map(household => household.people)
+    .map(person => "{person.decision.outcome.name}: {person.decision.reason}")
+}
+
+const counted = "resident: In (rule on line 2)"
+
+test "a child in shared custody is counted at one home" {
+  expect decisions(["A,1 Oak St,Al,Lee,2020-01-02,200", "B,2 Elm St,Al,Lee,2020-01-02,165"])
+    == [counted, "excluded: Out (rule on line 3)"]
+}
+
+test "a child whom both homes claim is reviewed at both" {
+  prefix = "review: Someone with this name and birth date would also be a resident at"
+  expect decisions(["A,1 Oak St,Al,Lee,2020-01-02,200", "B,2 Elm St,AL J.,Lee,2020-01-02,200"])
+    == ["{prefix} 2 Elm St (in:3)", "{prefix} 1 Oak St (in:2)"]
+}
+
+test "namesakes at two addresses are both counted" {
+  (born, other) = each(("", ""), ("2020-01-02", "2020-01-03"))
+  expect decisions(["A,1 Oak St,Al,Lee,{born},365", "B,2 Elm St,Al,Lee,{other},365"])
+    == [counted, counted]
+}
+
+test "two spellings of an address are one home" {
+  expect decisions(["A,1 Oak St,Al,Lee,2020-01-02,365", "B,1 OAK STREET,Al,Lee,2020-01-02,365"])
+    == [counted]
+}
