@@ -105,9 +105,10 @@ fn compare_first_names(a: Name, b: Name) -> GivenLikeness {
   if are_sibling_names(first, other) { return :confusable }
   if is_typo(first, other) { return :variant }
 
+  // One name may be cut short, or each may have a typo of its own.
   shorter = min(first.size, other.size)
-  is_alike = first[..shorter] == other[..shorter]
-    or is_within_edits(first, other, if shorter >= 5 { 2 } else { 1 })
+  edits = if shorter >= 5 or (shorter == 4 and first[0] == other[0]) { 2 } else { 1 }
+  is_alike = first[..shorter] == other[..shorter] or is_within_edits(first, other, edits)
   if is_alike { :confusable } else { :different }
 }
 

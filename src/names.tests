@@ -37,6 +37,11 @@ test "names that siblings could have aren't taken for typos" {
   expect likeness("Min-jun/Kim", "Min-jae/Kim") == :confusable
 }
 
+test "a short name that's mistyped on both returns is still alike" {
+  expect likeness("Mayr/Rossi", "Mray/Rossi") == :confusable
+  expect likeness("Rtuh/Patel", "Ruht/Patel") == :confusable
+}
+
 test "other given names share only the family name" {
   expect likeness("John/Smith", each("Mary/Smith", "K/Smith", "/Smith")) == :family_only
   expect likeness("Samuel/Smith", "Samantha/Smith") == :family_only

@@ -1,0 +1,77 @@
+#!/usr/bin/env python3
+"""Runs the built program on a made-up town, and compares its trace with who really lives there."""
+import csv
+import os
+import random
+import subprocess
+import sys
+from collections import Counter, defaultdict
+
+HOUSEHOLDS = int(sys.argv[1]) if len(sys.argv) > 1 else 20_000
+MEN = "John James Robert David Carlos Ahmed Daniel Mario Peter Thomas".split()
+WOMEN = "Mary Joan Linda Susan Maria Fatima Daniela Emily Ruth Sofia".split()
+FAMILIES = "Smith Garcia Nguyen Patel Jones Okafor Rossi Murphy".split()
+
+# What the father, mother, son and daughter are to each of the first three.
+RELATIONSHIPS = [
+    ["self", "wife", "son", "daughter"],
+    ["husband", "self", "son", "daughter"],
+    ["father", "mother", "self", "sister"],
+]
+
+rng = random.Random(1)
+
+
+def perhaps_mistyped(name):
+    if rng.random() > 0.05:
+        return name
+    at = rng.randrange(1, len(name) - 1)
+    return name[:at] + name[at + 1] + name[at] + name[at + 2:]
+
+
+def household_rows(number):
+    """Yields each row of one household's returns, and who it really is."""
+    family = rng.choice(FAMILIES)
+    father = rng.choice(MEN)
+    names = [father, rng.choice(WOMEN), father, rng.choice(WOMEN)]
+    ages = [rng.randint(45, 70), rng.randint(45, 70), rng.randint(16, 25), rng.randint(0, 25)]
+    dates = [f"{2029 - age}-{rng.randint(5, 12):02}-{rng.randint(1, 28):02}" for age in ages]
+    for form in range(rng.randint(1, 3)):
+        for member, relationship in enumerate(rng.choice(RELATIONSHIPS)):
+            birth = rng.choices([(dates[member], ""), ("", ages[member]), ("", "")], [7, 2, 1])[0]
+            # The number keeps namesakes in other households from sharing a birth date by chance.
+            name = perhaps_mistyped(names[member]), f"{perhaps_mistyped(family)}{number}"
+            row = [f"R{number}-{form}", f"{number} High St", *name, *birth, relationship]
+            yield row, (number, member)
+
+
+truth = []
+with open("town.csv", "w", newline="") as file:
+    writer = csv.writer(file)
+    writer.writerow("return address given_name family_name birth_date age relationship".split())
+    for number in range(HOUSEHOLDS):
+        for row, who in household_rows(number):
+            writer.writerow(row)
+            truth.append(who)
+
+with open("rules.txt", "w") as file:
+    file.write("census day 2030-04-01\nresident otherwise: Lives here\n")
+
+command = [os.environ["PROGRAM"], "--rules", "rules.txt", "--show", "trace", "town.csv"]
+trace = list(csv.DictReader(subprocess.check_output(command, text=True).splitlines()))
+lines = sorted(int(row["line"]) for row in trace)
+assert lines == list(range(2, len(truth) + 2)), "an entry was lost or repeated"
+
+people = defaultdict(set)
+for row in trace:
+    people[row["address"], row["person"], row["outcome"]].add(truth[int(row["line"]) - 2])
+assert all(len(real) == 1 for real in people.values()), "two people were merged"
+
+counted = Counter(who for key, real in people.items() if key[2] == "resident" for who in real)
+twice = [who for who, times in counted.items() if times > 1]
+assert not twice, f"counted twice: {twice[:5]}"
+
+print(f"{len(truth)} entries, {len(counted)} of {4 * HOUSEHOLDS} people counted, "
+      f"{len(people) - len(counted)} to review")
+assert len(counted) >= 0.99 * 4 * HOUSEHOLDS, "too few people were counted"
+assert len(people) - len(counted) <= 0.03 * len(truth), "too many review cases"
