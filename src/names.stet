@@ -151,7 +151,7 @@ pub fn compare(a: Name, b: Name) -> NameLikeness {
   likeness = combine(compare_given_names(a, b), compare_family_names(a, b))
   are_swapped = a.has_given_name()
     and b.has_given_name()
-    and a.whole_given == b.whole_family
-    and a.whole_family == b.whole_given
+    and is_typo(a.whole_given, b.whole_family)
+    and is_typo(a.whole_family, b.whole_given)
   if are_swapped and likeness == :different { :close } else { likeness }
 }

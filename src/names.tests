@@ -19,7 +19,8 @@ test "case, accents, spacing, titles and a left-out middle name make no differen
 }
 
 test "typos, nicknames, half a family name and swapped boxes are close" {
-  expect likeness("John/Smith", each("Jhon/Smith", "Jon/Smyth", "Smith/John")) == :close
+  expect likeness("John/Smith", each("Jhon/Smith", "Jon/Smyth", "Smith/John", "Smyth/Jon"))
+    == :close
   expect likeness("Margaret/Smith", "Peggy/Smith") == :close
   expect likeness("Ana/Garcia", "Ana/García-López") == :close
 }

@@ -69,7 +69,7 @@ fn add_line(edit report: Text, indent: Size, line: Str) {
 }
 
 fn entry_line(entry: Entry) -> Text {
-  var line = "{entry.source()}, return {entry.return_id}: {entry.written_name()}"
+  var line = "{entry.source()}, return {entry.cell("return")}: {entry.written_name()}"
   for column in ["birth_date", "age", "sex", "relationship"] {
     if entry.cells.get(column) is some(answer) { line.add(", {answer}") }
   }

@@ -15,7 +15,7 @@ pub type Sex = female | male
 pub data Entry {
   file: Text,
   line: Int,
-  return_id: Text,
+  return_id: Text,  // In capitals, so that a slip of case doesn't split one return into two.
   address_key: Text,
   name: Name,
   birth: Birth?,
@@ -75,7 +75,7 @@ fn read_entry(file: Str, line: Int, columns: [Text], row: [Text], census_day: Da
   Entry {
     file,
     line,
-    return_id: cell(cells, "return"),
+    return_id: unicode.upper(cell(cells, "return")),
     address_key: address,
     name,
     birth,

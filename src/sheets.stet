@@ -46,7 +46,7 @@ pub fn trace_sheet(households: [Household]) -> Text {
         sheet.write_row([
           entry.file,
           "{entry.line}",
-          entry.return_id,
+          entry.cell("return"),
           entry.written_name(),
           address,
           "{at + 1}",
