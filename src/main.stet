@@ -90,7 +90,9 @@ fn main() -> u8 {
     return io.report(2, "roster: {system.unquoted_line(e.message)}")
   }
 
-  io.write_stdout(output) catch e { return io.report(3, "roster: the output is incomplete: {e}") }
+  io.with_stdout(print => print(output)) catch e {
+    return io.report(3, "roster: the output is incomplete: {e}")
+  }
 
   0
 }

@@ -1,6 +1,6 @@
 // These tests run the real main on a simulated machine.
 import csv
-import server/scenarios { CommandResult, run_command, write_file }
+import server/scenarios { CommandResult, run_command, start_command, write_file }
 
 const header = "return,address,given_name,family_name,age,situation\n"
 
@@ -168,5 +168,13 @@ test "the trace has every entry once, with an outcome and a reason" (drawn: List
 
     // No person has two entries from one return.
     expect Set.of(traced.map(row => "{row[2]}/{row[4]}/{row[5]}")).size == traced.size
+  })
+}
+
+test "a reader that goes away, as head does, ends the run quietly" with scenarios {
+  with_tool(() => {
+    process = start_command("--rules rules a b")
+    process.close_output()
+    expect process.wait_for_exit(1m) == 141
   })
 }

@@ -100,8 +100,8 @@ fn totals(households: [Household]) -> Text {
   entries = households.sum(household => household.entries.size).with_noun("entry", "entries")
   addresses = households.size.with_noun("address", "addresses")
   residents = outcomes.count(outcome => outcome == :resident).with_noun("resident", "residents")
-  excluded = outcomes.count(outcome => outcome == :excluded)
-  to_review = outcomes.count(outcome => outcome == :review)
+  excluded = outcomes.count(outcome => outcome == :excluded).with_commas()
+  to_review = outcomes.count(outcome => outcome == :review).with_commas()
   "{entries} at {addresses}: {residents}, {excluded} excluded, {to_review} to review\n"
 }
 
