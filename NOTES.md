@@ -1,9 +1,11 @@
 # Notes
 
 ## Open questions
-- **Is a doubtful duplicate counted?** The spec doesn't say. Of two people who may be one, one stays on the roster and the other is a review case, so a roster can be short until its cases are settled.
+- **Is a doubtful duplicate counted?** The spec doesn't say. Of two people who may be one, one is decided by the rules and the other is a review case, so a roster can be short until its cases are settled.
 - **What if one return lists the very same name and birth date twice?** They stay two people, as the spec asks, but the second is a review case and isn't counted.
 - **Do return ids start again in each file?** We assume not. Rows with one id at one address are one return, whichever files they're in, so they're never merged. If rows of it in two files look alike, that's a review case.
+- **Should addresses be compared with each other?** The spec only merges within one. So that a child isn't counted at both parents' homes, residents of two addresses with the same first name, family name and birth date are reviewed at both. True namesakes are caught by that too.
+- **How does a clerk record the result of a review?** The spec doesn't ask for it. They correct the rows and run again, or else adjust the roster by hand.
 
 ## Rules that must always hold
 1. A matching name alone never merges two people.
@@ -14,3 +16,13 @@
 6. Somebody who is plainly the same person on several returns is counted once.
 
 ## Other rules
+- A row goes to review, and is never merged, if it lacks a return id, an address or a given name, has the wrong number of cells, or has an impossible birth date or age. "Unknown", "Baby" and the like aren't given names.
+- An age is impossible if it's over 125 or more than a year from the birth date's. So is a birth date a year or more after census day.
+- A row whose cells are all blank isn't an entry.
+- A sex or a relationship that isn't recognized is no evidence either way.
+- Case doesn't matter in a return id or a column's name.
+- The run is refused if a file's quotes are broken or swallow a row, a file is named twice, or a rule asks about a column that isn't standard and that no file has. A column that only some files have is blank in the others.
+- A column that isn't standard and that no rule uses gets a warning.
+- Birth dates that differ by a slip in the year are never merged, since a father and son can share a birthday.
+- A merged person is shown with the name and birth date from a form that they filled in themselves, or else the commonest. A birth date is preferred to an age.
+- The order in which files are named doesn't change the output. People's numbers start again at each address, and may change when the returns do.
