@@ -53,7 +53,7 @@ Proved, for the entries of an address as they've been read:
 - Two entries with one return id never end up as one person, even by way of a third.
 - Nor do two whose ages are more than three years apart, or whose suffixes differ, as a father's and son's would.
 - Every entry belongs to exactly one person, who has an outcome and a reason that isn't empty.
-- Two entries are never judged a match unless their ages or their places in the family agree. Working out those places, and merging only what's judged a match, are only tested.
+- Two entries are never judged a match unless both have ages, within three years of each other, or their places in the family agree. Working out those places, and merging only what's judged a match, are only tested.
 - The rules make someone a resident or an exclusion only by the first rule that applies, and never pass over one that's undecided. Whether a rule applies is only tested.
 
 The rest is tested: reading files, sorting entries by address, comparing names, finding duplicates and doubtful cases, and all that's printed. The tests include generated families whose true members are known. The weights haven't been tried on real census returns, and the nicknames are English and Spanish.

@@ -16,6 +16,13 @@ pub type Verdict = one_person | doubtful | two_people
 
 // Leaves the kinship unknown, since that depends on who else the two returns have in common.
 pub fn Evidence.of(a: Entry, b: Entry) -> Evidence {
+  // A birth only counts as support if both entries give an age, and the two are close.
+  claim if result.birth.is_support {
+    a.birth is some(first) and b.birth is some(second) and -3 <= first.age - second.age <= 3
+  }
+
+  claim result.kinship == :unknown
+
   Evidence {
     name: names.compare(a.name, b.name),
     birth: births.compare(a.birth, b.birth),
