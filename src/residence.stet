@@ -1,6 +1,9 @@
 // Applies the clerk's rules to one person, using the answers from all of their entries.
 import time { Date }
 import ./returns { Entry }
+import ./rule_meaning {
+  answer_passes, has_answer, is_ruled_out, is_settled_as, outcome_by_rules, rule_applies,
+}
 import ./rulebook { Choice, Comparison, Condition, Outcome, Rule, plain_answer }
 
 pub type Reason = Text where it.size > 0
@@ -24,6 +27,8 @@ fn settled(is_met: Bool) -> Finding {
 }
 
 fn answer_of(entry: Entry, column: Str) -> Text? {
+  claim (result is not none) == has_answer(entry, column)
+
   if column == "age" { entry.birth.map(birth => "{birth.age}") } else { entry.cells.get(column) }
 }
 
@@ -33,6 +38,10 @@ fn is_among(answer: Str?, choices: [Choice]) -> Bool {
 
 // An answer of none means that every return left the column blank.
 fn check_answer(condition: Condition, answer: Str?) -> Finding {
+  spec passes = answer_passes(condition.test, answer)
+  claim (result == :met) == (passes == true)
+  claim (result == :unmet) == (passes == false)
+
   column = condition.column
   match (condition.test, answer) {
     (:one_of(choices), _) => settled(is_among(answer, choices))
@@ -51,6 +60,9 @@ fn check_answer(condition: Condition, answer: Str?) -> Finding {
 
 // A blank on one return doesn't contradict an answer on another.
 fn check_condition(condition: Condition, entries: [Entry]) -> Finding {
+  claim (result == :met) == is_settled_as(true, condition, entries)
+  claim (result == :unmet) == is_settled_as(false, condition, entries)
+
   answers = entries.filter_map(entry => answer_of(entry, condition.column))
   if answers.is_empty() { return check_answer(condition, none) }
 
@@ -60,6 +72,9 @@ fn check_condition(condition: Condition, entries: [Entry]) -> Finding {
 }
 
 fn check_rule(rule: Rule, entries: [Entry]) -> Finding {
+  claim (result == :met) == rule_applies(rule, entries)
+  claim (result == :unmet) == is_ruled_out(rule, entries)
+
   findings = rule.conditions.map(condition => check_condition(condition, entries))
   if findings.has(:unmet) {
     :unmet
@@ -70,6 +85,8 @@ fn check_rule(rule: Rule, entries: [Entry]) -> Finding {
 
 // A rule that might apply is never passed over for a later one.
 pub fn decide(rules: [Rule], entries: [Entry]) -> Decision {
+  claim result.outcome == outcome_by_rules(rules, entries)
+
   // Nobody is counted or excluded unless a rule says so, and no earlier rule could apply.
   claim result.outcome == :review or any at in 0..rules.size {
     rules[at].outcome == result.outcome
@@ -85,7 +102,9 @@ pub fn decide(rules: [Rule], entries: [Entry]) -> Decision {
     }
   }
 
-  for rule in rules {
+  for at, rule in rules {
+    invariant every earlier in 0..at { is_ruled_out(rules[earlier], entries) }
+
     match check_rule(rule, entries) {
       :unmet => {}
       :met => return Decision {

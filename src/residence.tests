@@ -57,3 +57,44 @@ test "dates, blanks and 'is not'" {
   expect applies("situation is not visitor")
     and not applies("situation is not a or visitor", "visitor")
 }
+
+// Reads the condition from its text, which no claim covers.
+fn finding(condition: Str, rows: [Text]) -> Finding {
+  book = read_rulebook("census day 2030-04-01\nexclude when {condition}: x")
+  check_rule(book.rules[0], entries_of(rows.map(cells => "A,Al,Lee,{cells}")))
+}
+
+test "each comparison of dates, at and around the turn of a year" {
+  born = each("2019-12-31", "2020-01-01", "2020-01-02")
+  expect finding("birth_date < 2020-01-01", [born]) == settled(born == "2019-12-31")
+  expect finding("birth_date <= 2020-01-01", [born]) == settled(born != "2020-01-02")
+  expect finding("birth_date = 2020-01-01", [born]) == settled(born == "2020-01-01")
+  expect finding("birth_date >= 2020-01-01", [born]) == settled(born != "2019-12-31")
+  expect finding("birth_date > 2020-01-01", [born]) == settled(born == "2020-01-02")
+}
+
+test "a rule goes by the age on census day, and not the one that was written" {
+  expect finding("age < 18", ["2012-04-02,18"]) == :met
+  expect finding("age < 18", ["2012-04-01,17"]) == :unmet
+  expect finding("age is 17 or 18", ["2012-04-02"]) == :met
+  expect finding("age < 18", ["2012-04-02", ",18"]) == :open("the returns disagree on age (17, 18)")
+}
+
+test "an unreadable answer is never taken for a blank, nor outvoted" {
+  answer = each("-1", "1.5", "2 nights", "?", "99999999999999999999")
+  expect finding("nights < 182", [",,,,,{answer}"]) is :open(_)
+  expect finding("nights < 182", [",,,,,5", ",,,,,{answer}", ",,,,,5"]) is :open(_)
+  expect finding("nights is blank", [",,,,,{answer}", ""]) == :unmet
+  expect finding("nights > 2020-01-01", [",,,,,{answer}"])
+    == :open("nights isn't a date ({answer})")
+}
+
+test "a condition that fails settles a rule, even after one that's open" {
+  expect finding("nights > 1 and situation is visitor", [",,,,usual"]) == :unmet
+  expect finding("nights > 1 and situation is visitor", [",,,,visitor"]) is :open(_)
+}
+
+test "answers are compared as whole words, whatever their case and punctuation" {
+  expect applies("situation is student_away", each("STUDENT  AWAY", "Student-away."))
+  expect not applies("situation is student_away", each("student", "not student away", "blank"))
+}

@@ -1,0 +1,72 @@
+// What the clerk's rules mean, as README.md gives it. Only claims use this. It mustn't share code
+// with residence.stet, or one slip would change both.
+import time { Date }
+import ./returns { Entry }
+import ./rulebook { Choice, Comparison, Condition, Outcome, Rule, Test, plain_answer }
+
+spec fn compares(value: Int, comparison: Comparison, limit: Int) -> Bool {
+  if value < limit { return comparison is :less | :at_most }
+  if value > limit { return comparison is :more | :at_least }
+  comparison is :at_most | :equal | :at_least
+}
+
+// An answer of none is a blank. The result is none if the test needs a number or a date, and the
+// answer isn't one.
+pub spec fn answer_passes(test: Test, answer: Str?) -> Bool? {
+  match test {
+    :one_of(choices) => is_listed(answer, choices)
+    :none_of(choices) => not is_listed(answer, choices)
+    :number(comparison, limit) => compares(try (try answer).parse_digits(10), comparison, limit)
+    :date(comparison, limit) =>
+      compares((try Date.parse(try answer)).day_number(), comparison, limit.day_number())
+  }
+}
+
+spec fn is_listed(answer: Str?, choices: [Choice]) -> Bool {
+  text = answer else return choices.has(:blank)
+  choices.has(:answer(plain_answer(text)))
+}
+
+pub spec fn has_answer(entry: Entry, column: Str) -> Bool {
+  if column == "age" { entry.birth is not none } else { entry.cells.has(column) }
+}
+
+// `age` is the age on census day, and not what was written in that column.
+spec fn entry_passes(condition: Condition, entry: Entry) -> Bool? {
+  if condition.column != "age" {
+    return answer_passes(condition.test, try entry.cells.get(condition.column))
+  }
+
+  age = (try entry.birth).age
+  if condition.test is :number(comparison, limit) { return compares(age, comparison, limit) }
+  answer_passes(condition.test, "{age}")
+}
+
+// A column is only blank if no return answers it. Otherwise all that do answer have to agree.
+pub spec fn is_settled_as(is_met: Bool, condition: Condition, entries: [Entry]) -> Bool {
+  if any entry in entries { has_answer(entry, condition.column) } {
+    every entry in entries {
+      if has_answer(entry, condition.column) { entry_passes(condition, entry) == is_met }
+    }
+  } else {
+    answer_passes(condition.test, none) == is_met
+  }
+}
+
+pub spec fn rule_applies(rule: Rule, entries: [Entry]) -> Bool {
+  opaque
+
+  every condition in rule.conditions { is_settled_as(true, condition, entries) }
+}
+
+pub spec fn is_ruled_out(rule: Rule, entries: [Entry]) -> Bool {
+  opaque
+
+  any condition in rule.conditions { is_settled_as(false, condition, entries) }
+}
+
+// The first rule that isn't ruled out decides, but only if it's sure to apply.
+pub spec fn outcome_by_rules(rules: [Rule], entries: [Entry]) -> Outcome {
+  rule = rules.first_where(rule => not is_ruled_out(rule, entries)) else return :review
+  if rule_applies(rule, entries) { rule.outcome } else { :review }
+}
