@@ -1,12 +1,16 @@
 // Keeps track of which entries have been merged. Matching proposes merges, but they're all made
-// here, so however it weighs evidence it can't lose an entry or merge two that must stay apart.
+// here, so however it weighs evidence it can't lose an entry, merge two that must stay apart or
+// merge two without a match.
 import ./births
 import ./evidence { suffixes_differ }
+import ./links { Link, are_joined, is_match, is_true_link }
 import ./returns { Entry }
 
 // What's true of any two entries of one person.
 pub spec fn is_safe_pair(a: Entry, b: Entry) -> Bool {
   a.return_id != b.return_id
+    and a.flaw is none
+    and b.flaw is none
     and (if a.birth is some(first) and b.birth is some(second) {
       -3 <= first.age - second.age <= 3
     })
@@ -14,7 +18,7 @@ pub spec fn is_safe_pair(a: Entry, b: Entry) -> Bool {
 }
 
 pub spec fn is_safe_group(entries: [Entry], group: [Size]) -> Bool {
-  (every a in group { a < entries.size }) and every a in group {
+  (every a in group { a < entries.size and group.count_of(a) == 1 }) and every a in group {
     every b in group { a == b or is_safe_pair(entries[a], entries[b]) }
   }
 }
@@ -24,12 +28,23 @@ pub type Grouping {
   pub readonly entries: [Entry],
   pub readonly groups: List<List<Size>>,
   pub readonly group_of: List<Size>,
+  pub readonly merges: List<Link>,
 }
   claim every group in @groups { is_safe_group(@entries, group) }
   claim every entry in 0..@entries.size { @groups.count(group => group.has(entry)) == 1 }
+  claim @group_of.size == @entries.size and @groups.size == @entries.size
+  claim every entry, at in @group_of { at < @groups.size and @groups[at].has(entry) }
+  claim every at, group in @groups {
+    every entry in group { @group_of[entry] == at }
+  }
+  // Matches, and nothing else, put entries together.
+  claim every link in @merges { is_match(@entries, link) }
+  claim every a in 0..@group_of.size {
+    every b in 0..@group_of.size { (@group_of[a] == @group_of[b]) == are_joined(@merges, a, b) }
+  }
 
 pub fn Grouping.new(entries: [Entry]) -> Grouping {
-  claim identical(result.entries, entries)
+  claim identical(result.entries, entries) and result.merges.is_empty()
 
   var groups = List<List<Size>>(), group_of = List<Size>()
   for entry in 0..entries.size {
@@ -37,7 +52,7 @@ pub fn Grouping.new(entries: [Entry]) -> Grouping {
     group_of.push(entry)
   }
 
-  Grouping { entries, groups, group_of }
+  Grouping { entries, groups, group_of, merges: [] }
 }
 
 // The entries that have been merged with this one, including itself.
@@ -56,13 +71,15 @@ fn may_merge(a: Entry, b: Entry) -> Bool {
     and not suffixes_differ(a, b)
 }
 
-// Merges the groups of two entries, unless any of their entries must stay apart.
-pub fn Grouping.try_merge(edit self, first: Size, second: Size) -> Bool {
+// Merges the groups of two entries that match, unless any of their entries must stay apart.
+pub fn Grouping.try_merge(edit self, link: Link) -> Bool {
+  proved require is_true_link(@entries, link)
   claim identical(@entries, old @entries)
+  claim @merges == if result { old @merges + [link] } else { old @merges }
 
-  into = min(@group_of[first], @group_of[second])
-  from = max(@group_of[first], @group_of[second])
-  if into == from { return false }
+  into = min(@group_of[link.first], @group_of[link.second])
+  from = max(@group_of[link.first], @group_of[link.second])
+  if into == from or link.evidence.verdict() != :one_person { return false }
   if not @groups[into].all(a => @groups[from].all(b => may_merge(@entries[a], @entries[b]))) {
     return false
   }
@@ -70,5 +87,6 @@ pub fn Grouping.try_merge(edit self, first: Size, second: Size) -> Bool {
   moved = replace(edit @groups[from], [])
   for entry in moved { @group_of[entry] = into }
   @groups[into].extend(moved)
+  @merges.push(link)
   true
 }

@@ -1,6 +1,7 @@
 // Reconciles one address: finds its people, and decides what becomes of each.
 import ./grouping { is_safe_group }
-import ./matching { Link, match_entries }
+import ./links { Link, are_joined, has_more_than_a_name, is_match }
+import ./matching { match_entries }
 import ./residence { Decision, Reason, decide }
 import ./returns { Entry }
 import ./rulebook { Rule }
@@ -14,10 +15,20 @@ pub type Household {
   pub readonly merges: List<Link>,
   pub readonly doubts: List<List<Doubt>>,  // For each person.
 }
-  // Nobody is made of two entries from one return, or of a parent's and a child's.
+  // Nobody is made of two entries from one return, or of a parent's and a child's. A flawed entry
+  // is never merged.
   claim every person in @people { is_safe_group(@entries, person.entries) }
   // Every entry leads to exactly one person, and so to one decision and its reason.
   claim every entry in 0..@entries.size { @people.count(person => person.entries.has(entry)) == 1 }
+  // Two entries are one person just when a chain of matches joins them.
+  claim every link in @merges { is_match(@entries, link) }
+  claim every person in @people {
+    every a in person.entries {
+      every b in 0..@entries.size { person.entries.has(b) == are_joined(@merges, a, b) }
+    }
+  }
+  // No step in that chain rests on a name alone.
+  claim every link in @merges { has_more_than_a_name(@entries, link) }
 
 // Another person who may be the same one, and the strongest link with them.
 pub data Doubt { person: Size, link: Link }

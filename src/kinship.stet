@@ -84,6 +84,14 @@ pub data Placing { anchor: Relationship?, person: Relationship? }
 
 // Only a difference of generation is a conflict, since families are more varied than `relative_to`.
 pub fn compare(first: Placing, second: Placing) -> Kinship {
+  // Two people of different generations never agree, and nothing is made of a blank.
+  claim if result != :unknown {
+    (first.anchor, first.person) is (some(anchor), some(person))
+      and (second.anchor, second.person) is (some(other_anchor), some(other))
+      and (result == :agrees)
+        == (person.generation - other.generation == anchor.generation - other_anchor.generation)
+  }
+
   (some(anchor), some(person)) = (first.anchor, first.person) else return :unknown
   (some(other_anchor), some(other)) = (second.anchor, second.person) else return :unknown
   if person.generation - anchor.generation != other.generation - other_anchor.generation {
@@ -96,6 +104,8 @@ pub fn compare(first: Placing, second: Placing) -> Kinship {
 
 // Each anchor has a vote, as an anchor's own relationship may be the wrong one.
 pub fn majority(votes: [Kinship]) -> Kinship {
+  claim result == :unknown or votes.has(result)
+
   lead = votes.count(vote => vote == :agrees) - votes.count(vote => vote == :conflicts)
   if lead > 0 { :agrees } else if lead < 0 { :conflicts } else { :unknown }
 }

@@ -2,10 +2,8 @@
 import ./evidence { Evidence }
 import ./grouping { Grouping, is_safe_group }
 import ./kinship { Kinship, Placing }
+import ./links { Link, are_joined, have_close_ages, is_match, is_true_link, relative_shows }
 import ./returns { Entry }
-
-// Two entries, by position, and how they resemble each other.
-pub data Link { first: Size, second: Size, evidence: Evidence }
 
 pub data Matches {
   groups: List<List<Size>>,  // Each person's entries.
@@ -26,11 +24,11 @@ fn Resemblances.new(entry_count: Size, links: [Link]) -> Resemblances {
   Resemblances { of }
 }
 
-pub fn Link.is_within_return(self, entries: [Entry]) -> Bool {
-  entries[@first].return_id == entries[@second].return_id
-}
-
 fn find_links(entries: [Entry]) -> List<Link> {
+  claim every link in result {
+    is_true_link(entries, link) and link.evidence.kinship == :unknown
+  }
+
   var links = List<Link>()
   for second, entry in entries {
     if entry.address_key.is_empty() { continue }
@@ -43,33 +41,77 @@ fn find_links(entries: [Entry]) -> List<Link> {
   links
 }
 
-// Judges each link by the other people whom `anchors` has found on both of its returns.
-fn add_kinship(edit links: [Link], anchors: Grouping) {
+// No relationship helped to find these people, so each merge rests on ages.
+spec fn is_merged_by_age(anchors: Grouping) -> Bool {
+  every link in anchors.merges { link.evidence.kinship == :unknown }
+}
+
+// Lets each of `relatives` vote, if `anchors` has found them on the link's second return too.
+fn kinship_of(link: Link, relatives: [Size], anchors: Grouping) -> Kinship {
+  spec listed = anchors.entries
+  proved require is_merged_by_age(anchors)
+  proved require link.first < link.second < listed.size and not link.is_within_return(listed)
+  proved require every at in relatives {
+    at < listed.size and listed[at].return_id == listed[link.first].return_id
+  }
+
+  claim result == :unknown or relative_shows(result, listed, link.first, link.second)
+
   entries = anchors.entries
+  first = entries[link.first]
+  second = entries[link.second]
+  var votes = List<Kinship>()
+  for anchor in relatives {
+    invariant every vote in votes { relative_shows(vote, entries, link.first, link.second) }
+
+    counterpart = anchors.group_with(anchor)
+        .first_where(at => entries[at].return_id == second.return_id)
+      else continue
+    if anchor == link.first or counterpart == link.second { continue }
+    prove are_joined(anchors.merges, anchor, counterpart)
+    prove every merge in anchors.merges {
+      have_close_ages(entries[merge.first], entries[merge.second])
+    }
+
+    prove have_close_ages(entries[anchor], entries[counterpart])
+    votes.push(
+      kinship.compare(
+        Placing { anchor: entries[anchor].relationship, person: first.relationship },
+        Placing { anchor: entries[counterpart].relationship, person: second.relationship },
+      )
+    )
+  }
+
+  kinship.majority(votes)
+}
+
+// The entries that give a relationship, by return.
+fn relatives_by_return(entries: [Entry]) -> Map<Text, List<Size>> {
+  claim every id, listed in result {
+    every at in listed { at < entries.size and entries[at].return_id == id }
+  }
+
   var relatives = Map<Text, List<Size>>()
   for at, entry in entries {
     if entry.relationship is not none { relatives.get_or_insert(entry.return_id, []).push(at) }
   }
 
-  for edit link in links {
-    first = entries[link.first]
-    second = entries[link.second]
-    on_first_return = relatives.get(first.return_id) else continue
-    var votes = List<Kinship>()
-    for anchor in on_first_return {
-      counterpart = anchors.group_with(anchor)
-          .first_where(at => entries[at].return_id == second.return_id)
-        else continue
-      if anchor == link.first or counterpart == link.second { continue }
-      votes.push(
-        kinship.compare(
-          Placing { anchor: entries[anchor].relationship, person: first.relationship },
-          Placing { anchor: entries[counterpart].relationship, person: second.relationship },
-        )
-      )
-    }
+  relatives
+}
 
-    link.evidence.kinship = kinship.majority(votes)
+// Judges each link by the other people whom `anchors` has found on both of its returns.
+fn add_kinship(edit links: [Link], anchors: Grouping) {
+  proved require is_merged_by_age(anchors)
+  proved require every link in links {
+    is_true_link(anchors.entries, link) and not link.is_within_return(anchors.entries)
+  }
+
+  claim every link in links { is_true_link(anchors.entries, link) }
+
+  relatives = relatives_by_return(anchors.entries)
+  for edit link in links {
+    on_first_return = relatives.get(anchors.entries[link.first].return_id) else continue
+    link.evidence.kinship = kinship_of(link, on_first_return, anchors)
   }
 }
 
@@ -115,23 +157,27 @@ fn has_rival(grouping: Grouping, resemblances: Resemblances, entry: Size, partne
 }
 
 // Merges the best matches first. A merge can rule out another match's rival, so it goes round
-// again until nothing changes. Returns the links that it followed.
-fn merge_matches(edit grouping: Grouping, links: [Link]) -> List<Link> {
-  claim identical(grouping.entries, old grouping.entries)
+// again until nothing changes.
+fn merge_matches(entries: [Entry], links: [Link]) -> Grouping {
+  from entries
+  proved require every link in links { is_true_link(entries, link) }
+  claim identical(result.entries, entries)
+  claim every link in result.merges { links.has(link) }
 
-  resemblances = Resemblances(grouping.entries.size, links)
-  var matches = links.filter(link => link.evidence.verdict() == :one_person), merges = List<Link>()
+  resemblances = Resemblances(entries.size, links)
+  var grouping = Grouping(entries)
+  var matches = links.filter(link => link.evidence.verdict() == :one_person)
   matches.sort_by(link => link.evidence.rank())
   loop {
-    merged_before = merges.size
+    merged_before = grouping.merges.size
     for link in matches {
       is_clear = are_consistent(grouping, resemblances, link.first, link.second)
         and not has_rival(grouping, resemblances, link.first, link.second)
         and not has_rival(grouping, resemblances, link.second, link.first)
-      if is_clear and grouping.try_merge(link.first, link.second) { merges.push(link) }
+      if is_clear { _ = grouping.try_merge(link) }
     }
 
-    if merges.size == merged_before { return merges }
+    if grouping.merges.size == merged_before { return grouping }
   }
 }
 
@@ -145,17 +191,21 @@ fn is_repeat(entries: [Entry], link: Link) -> Bool {
 pub fn match_entries(entries: [Entry]) -> Matches {
   claim every group in result.groups { is_safe_group(entries, group) }
   claim every entry in 0..entries.size { result.groups.count(group => group.has(entry)) == 1 }
+  claim every link in result.merges { is_match(entries, link) }
+  claim every group in result.groups {
+    every a in group {
+      every b in 0..entries.size { group.has(b) == are_joined(result.merges, a, b) }
+    }
+  }
 
   all_links = find_links(entries)
   var links = all_links.filter(link => not link.is_within_return(entries))
 
   // A first pass, by names and births alone, finds the people whom relationships are compared by.
-  var anchors = Grouping(entries)
-  _ = merge_matches(edit anchors, links)
+  anchors = merge_matches(entries, links)
   add_kinship(edit links, anchors)
 
-  var grouping = Grouping(entries)
-  merges = merge_matches(edit grouping, links)
+  grouping = merge_matches(entries, links)
   resemblances = Resemblances(entries.size, links)
   doubts = all_links.filter(link => link.is_within_return(entries) and is_repeat(entries, link))
     + links.filter(link => {
@@ -164,5 +214,9 @@ pub fn match_entries(entries: [Entry]) -> Matches {
         and not are_known_apart(grouping, resemblances, link.first, link.second)
     })
 
-  Matches { groups: grouping.groups.filter(group => not group.is_empty()), merges, doubts }
+  Matches {
+    groups: grouping.groups.filter(group => not group.is_empty()),
+    merges: grouping.merges,
+    doubts,
+  }
 }
