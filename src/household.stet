@@ -4,6 +4,7 @@ import ./links { Link, are_joined, has_more_than_a_name, is_match }
 import ./matching { match_entries }
 import ./residence { Decision, Reason, decide }
 import ./returns { Entry }
+import ./rule_meaning { outcome_by_rules }
 import ./rulebook { Rule }
 
 // `entries` holds positions in the household's entries.
@@ -29,18 +30,67 @@ pub type Household {
   }
   // No step in that chain rests on a name alone.
   claim every link in @merges { has_more_than_a_name(@entries, link) }
+  // A flawed entry is never counted or excluded.
+  claim every person in @people {
+    if is_flawed(@entries, person.entries) { person.decision.outcome == :review }
+  }
+  // Of two people who are in doubt with each other, at least one is reviewed.
+  claim are_mutual(@doubts) and @doubts.size == @people.size
+  claim every at, person in @people {
+    person.decision.outcome == :review
+      or every doubt in @doubts[at] { @people[doubt.person].decision.outcome == :review }
+  }
 
 // Another person who may be the same one, and the strongest link with them.
 pub data Doubt { person: Size, link: Link }
 
-fn doubts_by_person(groups: [List<Size>], links: [Link]) -> List<List<Doubt>> {
+pub spec fn is_flawed(entries: [Entry], group: [Size]) -> Bool {
+  any at in group { at < entries.size and entries[at].flaw is not none }
+}
+
+// The person has the outcome that the clerk's rules give for all of their entries.
+pub spec fn follows_rules(entries: [Entry], person: Person, rules: [Rule]) -> Bool {
+  (every at in person.entries { at < entries.size and entries[at].flaw is none })
+    and person.decision.outcome == outcome_by_rules(rules, person.entries.map(at => entries[at]))
+}
+
+spec fn is_in_doubt_with(doubts: [Doubt], other: Int) -> Bool {
+  any doubt in doubts { doubt.person == other }
+}
+
+spec fn are_mutual(doubts: [List<Doubt>]) -> Bool {
+  every at, own in doubts {
+    every doubt in own {
+      doubt.person < doubts.size
+        and doubt.person != at
+        and is_in_doubt_with(doubts[doubt.person], at)
+    }
+  }
+}
+
+fn people_by_entry(groups: [List<Size>]) -> Map<Size, Size> {
+  claim every entry, person in result { person < groups.size and groups[person].has(entry) }
+
   var person_of = Map<Size, Size>()
   for person, group in groups {
     for entry in group { person_of[entry] = person }
   }
 
+  person_of
+}
+
+fn doubts_by_person(groups: [List<Size>], links: [Link]) -> List<List<Doubt>> {
+  proved require every link in links {
+    every group in groups { not (group.has(link.first) and group.has(link.second)) }
+  }
+
+  claim result.size == groups.size and are_mutual(result)
+
+  person_of = people_by_entry(groups)
   var doubts = List.filled(groups.size, List<Doubt>()), seen = Set<(Size, Size)>()
   for link in links.sorted_by(link => link.evidence.rank()) {
+    invariant doubts.size == groups.size and are_mutual(doubts)
+
     a = person_of.get(link.first) else panic("every entry is in a group")
     b = person_of.get(link.second) else panic("every entry is in a group")
     pair = (min(a, b), max(a, b))
@@ -53,7 +103,11 @@ fn doubts_by_person(groups: [List<Size>], links: [Link]) -> List<List<Doubt>> {
   doubts
 }
 
-fn flaw_of(entries: [Entry]) -> Text? { entries.filter_map(entry => entry.flaw).first() }
+fn flaw_of(entries: [Entry]) -> Text? {
+  claim (result is none) == every entry in entries { entry.flaw is none }
+
+  entries.filter_map(entry => entry.flaw).first()
+}
 
 // More entries, ages and birth dates each make a person better known.
 fn detail(entries: [Entry]) -> Int {
@@ -62,18 +116,84 @@ fn detail(entries: [Entry]) -> Int {
     + entries.count(entry => entry.birth?.date is not none)
 }
 
+fn hold_all(edit is_held: [Bool], doubts: [Doubt]) {
+  claim every at in 0..is_held.size {
+    is_held[at] == ((old is_held)[at] or is_in_doubt_with(doubts, at))
+  }
+
+  for doubt in doubts { is_held[doubt.person] = true }
+}
+
 // Holds people back for review until no two of the others may be one person. Those with the fewest
 // doubts are kept first, so that an entry that resembles two people is held, and they aren't.
 fn choose_held(people: [List<Entry>], doubts: [List<Doubt>]) -> List<Bool> {
+  proved require doubts.size == people.size and are_mutual(doubts)
+  claim result.size == people.size
+  claim every at in 0..people.size {
+    result[at]
+      == (flaw_of(people[at]) is not none or any doubt in doubts[at] { not result[doubt.person] })
+  }
+
   var is_held = people.map(entries => flaw_of(entries) is not none)
   order =
     List.filled_by(people.size, at => at).sorted_by(at => (doubts[at].size, -detail(people[at])))
-  for person in order {
+  prove every at in 0..people.size { order.has(at) }
+  for done, person in order {
+    invariant is_held.size == people.size
+    invariant every at in 0..people.size {
+      if flaw_of(people[at]) is not none { is_held[at] }
+    }
+
+    invariant every at in order[..done] {
+      is_held[at] or every doubt in doubts[at] { is_held[doubt.person] }
+    }
+
+    invariant every at in 0..people.size {
+      if is_held[at] and flaw_of(people[at]) is none {
+        any doubt in doubts[at] {
+          not is_held[doubt.person] and order[..done].has(doubt.person)
+        }
+      }
+    }
+
     if is_held[person] { continue }
-    for doubt in doubts[person] { is_held[doubt.person] = true }
+    hold_all(edit is_held, doubts[person])
   }
 
   is_held
+}
+
+fn decide_one(entries: [Entry], is_held: Bool, rules: [Rule]) -> Decision {
+  claim result.outcome
+    == if is_held or flaw_of(entries) is not none {
+      :review
+    } else {
+      outcome_by_rules(rules, entries)
+    }
+
+  if flaw_of(entries) is some(flaw) {
+    Decision { outcome: :review, reason: "The entry needs correcting: {flaw}" }
+  } else if is_held {
+    Decision { outcome: :review, reason: "Possible duplicate, neither merged nor counted" }
+  } else {
+    decide(rules, entries)
+  }
+}
+
+// The rules decide, unless the person is reviewed for a flaw, or in favor of someone who may be the
+// same person and whom the rules do decide.
+spec fn is_decided_fairly(
+  entries: [Entry],
+  people: [Person],
+  doubts: [Doubt],
+  person: Person,
+  rules: [Rule],
+) -> Bool {
+  follows_rules(entries, person, rules)
+    or (person.decision.outcome == :review
+      and (is_flawed(entries, person.entries) or any doubt in doubts {
+        doubt.person < people.size and follows_rules(entries, people[doubt.person], rules)
+      }))
 }
 
 fn decide_all(
@@ -81,31 +201,38 @@ fn decide_all(
   groups: [List<Size>],
   doubts: [List<Doubt>],
   rules: [Rule],
-) -> List<Decision> {
+) -> List<Person> {
+  proved require doubts.size == groups.size and are_mutual(doubts)
+  proved require every group in groups {
+    every at in group { at < entries.size }
+  }
+
+  claim result.map(person => person.entries) == groups
+  claim every at, person in result {
+    is_decided_fairly(entries, result, doubts[at], person, rules)
+  }
+
+  claim every at, person in result {
+    person.decision.outcome == :review
+      or every doubt in doubts[at] { result[doubt.person].decision.outcome == :review }
+  }
+
   people = groups.map(group => group.map(at => entries[at]))
   is_held = choose_held(people, doubts)
   List.filled_by(people.size, at => {
-    if flaw_of(people[at]) is some(flaw) {
-      Decision { outcome: :review, reason: "The entry needs correcting: {flaw}" }
-    } else if is_held[at] {
-      Decision { outcome: :review, reason: "Possible duplicate, neither merged nor counted" }
-    } else {
-      decide(rules, people[at])
-    }
+    Person { entries: groups[at], decision: decide_one(people[at], is_held[at], rules) }
   })
 }
 
 pub fn Household.new(take entries: List<Entry>, rules: [Rule]) -> Household {
   claim identical(result.entries, old entries)
+  claim every at, person in result.people {
+    is_decided_fairly(result.entries, result.people, result.doubts[at], person, rules)
+  }
 
   matches = match_entries(entries)
   doubts = doubts_by_person(matches.groups, matches.doubts)
-  decisions = decide_all(entries, matches.groups, doubts, rules)
-  var people = List<Person>()
-  for at, group in matches.groups {
-    people.push(Person { entries: group, decision: decisions[at] })
-  }
-
+  people = decide_all(entries, matches.groups, doubts, rules)
   Household { entries, people, merges: matches.merges, doubts }
 }
 

@@ -30,6 +30,15 @@ test "a flawed entry is reviewed, and keeps nobody else off the roster" {
   expect outcomes(["A,Al,Lee,,old", "B,Al,Lee"]) == "review resident"
 }
 
+test "a flawed entry is reviewed even if a rule would exclude it" {
+  expect outcomes(["A,Al,Lee,,old,,,visitor"]) == "review"
+}
+
+test "nobody is held for someone who is held too" {
+  expect outcomes(["A,Al,Lee,,20", "B,Al,Lee,,28", "C,Al,Lee,,36", "D,Al,Lee,,44", "E,Al,Lee,,52"])
+    == "resident review resident review resident"
+}
+
 // A family that's as easy to confuse as can be. Each relationship is to the respondent that the
 // column names.
 table Member | given: Str | typo: Str | born: Str | age: Int | by_father: Str | by_mother: Str

@@ -198,6 +198,10 @@ pub fn match_entries(entries: [Entry]) -> Matches {
     }
   }
 
+  claim every link in result.doubts {
+    every group in result.groups { not (group.has(link.first) and group.has(link.second)) }
+  }
+
   all_links = find_links(entries)
   var links = all_links.filter(link => not link.is_within_return(entries))
 

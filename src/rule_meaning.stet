@@ -67,6 +67,8 @@ pub spec fn is_ruled_out(rule: Rule, entries: [Entry]) -> Bool {
 
 // The first rule that isn't ruled out decides, but only if it's sure to apply.
 pub spec fn outcome_by_rules(rules: [Rule], entries: [Entry]) -> Outcome {
+  opaque
+
   rule = rules.first_where(rule => not is_ruled_out(rule, entries)) else return :review
   if rule_applies(rule, entries) { rule.outcome } else { :review }
 }
