@@ -3,7 +3,7 @@
 ## Open questions
 - **Is a doubtful duplicate counted?** The spec doesn't say. Of two people who may be one, one is decided by the rules and the other is a review case, so a roster can be short until its cases are settled.
 - **What if one return lists the very same name and birth date twice?** They stay two people, as the spec asks, but the second is a review case and isn't counted.
-- **Do return ids start again in each file?** We assume not. Rows with one id at one address are one return, whichever files they're in, so they're never merged. If rows of it in two files look alike, that's a review case.
+- **Do return ids start again in each file?** We assume not. Rows with one id at one address are one return, whichever files they're in, so they're never merged. If rows of it in two files look alike, that's a review case, unless other returns tell the two apart, as by their ages.
 - **Should addresses be compared with each other?** The spec only merges within one. So that a child isn't counted at both parents' homes, residents of two addresses with the same first name, family name and birth date are reviewed at both. True namesakes are caught by that too.
 - **How does a clerk record the result of a review?** The spec doesn't ask for it. They correct the rows and run again, or else adjust the roster by hand.
 

@@ -83,6 +83,17 @@ claim every evidence: Evidence {
   }
 }
 
+// Whether something other than their names shows that these are two people.
+pub fn Evidence.tells_apart(self) -> Bool {
+  claim result
+    == (@birth == :different
+      or (@suffixes_differ and @birth != :same_date)
+      or (@sexes_differ and @birth == :unclear)
+      or (@kinship == :conflicts and @birth is :unknown | :unclear))
+
+  Evidence { ..self, name: :same }.verdict() == :two_people
+}
+
 // Whether nothing speaks against one person, though there may be too little that speaks for it.
 pub fn Evidence.is_consistent(self) -> Bool {
   match @verdict() {

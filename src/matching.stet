@@ -127,8 +127,13 @@ fn are_consistent(
   }))
 }
 
-// Whether something other than their names shows that these are two people.
-fn are_known_apart(
+fn share_a_return(grouping: Grouping, first: Size, second: Size) -> Bool {
+  entries = grouping.entries
+  grouping.group_with(first).any(a => grouping.group_with(second)
+    .any(b => { entries[a].return_id == entries[b].return_id }))
+}
+
+fn are_told_apart(
   grouping: Grouping,
   resemblances: Resemblances,
   first: Size,
@@ -136,10 +141,19 @@ fn are_known_apart(
 ) -> Bool {
   entries = grouping.entries
   grouping.group_with(first).any(a => grouping.group_with(second).any(b => {
-    if entries[a].return_id == entries[b].return_id { return true }
     evidence = resemblances.of[a].get(b) else Evidence.of(entries[a], entries[b])
-    Evidence { ..evidence, name: :same }.verdict() == :two_people
+    evidence.tells_apart()
   }))
+}
+
+// Whether something other than their names shows that these are two people.
+fn are_known_apart(
+  grouping: Grouping,
+  resemblances: Resemblances,
+  first: Size,
+  second: Size,
+) -> Bool {
+  share_a_return(grouping, first, second) or are_told_apart(grouping, resemblances, first, second)
 }
 
 // Whether `entry` might just as well be someone whom `partner` can't be, such as their twin.
@@ -211,12 +225,17 @@ pub fn match_entries(entries: [Entry]) -> Matches {
 
   grouping = merge_matches(entries, links)
   resemblances = Resemblances(entries.size, links)
-  doubts = all_links.filter(link => link.is_within_return(entries) and is_repeat(entries, link))
-    + links.filter(link => {
-      link.evidence.verdict() != :two_people
-        and not grouping.are_merged(link.first, link.second)
-        and not are_known_apart(grouping, resemblances, link.first, link.second)
-    })
+  repeats = all_links.filter(link => {
+    link.is_within_return(entries)
+      and is_repeat(entries, link)
+      and not are_told_apart(grouping, resemblances, link.first, link.second)
+  })
+
+  doubts = repeats + links.filter(link => {
+    link.evidence.verdict() != :two_people
+      and not grouping.are_merged(link.first, link.second)
+      and not are_known_apart(grouping, resemblances, link.first, link.second)
+  })
 
   Matches {
     groups: grouping.groups.filter(group => not group.is_empty()),

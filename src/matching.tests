@@ -70,3 +70,13 @@ test "a return id that's in two files is one return, in doubt" {
   matches = match_entries(entries)
   expect matches.groups.size == 2 and matches.doubts.size == 1
 }
+
+test "a father and son whose ages are known aren't in doubt when a return is split between files" {
+  var entries = entries_of([
+    "A,John,Smith,,60,self", "A,John,Smith,,30,son", "A,Ruth,Smith,,58,wife",
+    "B,John,Smith,,,self", "B,John,Smith,,,son", "B,Ruth,Smith,,58,wife",
+  ])
+  entries[4].file = "other"
+  matches = match_entries(entries)
+  expect matches.groups == [[0, 3], [1, 4], [2, 5]] and matches.doubts.is_empty()
+}
