@@ -135,8 +135,10 @@ fn choose_held(people: [List<Entry>], doubts: [List<Doubt>]) -> List<Bool> {
   }
 
   var is_held = people.map(entries => flaw_of(entries) is not none)
-  order =
-    List.filled_by(people.size, at => at).sorted_by(at => (doubts[at].size, -detail(people[at])))
+
+  // A flawed entry is reviewed anyway, so resembling one mustn't count against anybody.
+  rivals = doubts.map(own => own.count(doubt => not is_held[doubt.person]))
+  order = List.filled_by(people.size, at => at).sorted_by(at => (rivals[at], -detail(people[at])))
   prove every at in 0..people.size { order.has(at) }
   for done, person in order {
     invariant is_held.size == people.size

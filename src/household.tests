@@ -30,6 +30,13 @@ test "a flawed entry is reviewed, and keeps nobody else off the roster" {
   expect outcomes(["A,Al,Lee,,old", "B,Al,Lee"]) == "review resident"
 }
 
+test "flawed entries don't cost a father and son their places to an entry that resembles both" {
+  expect outcomes([
+    "A,John,Smith,,60", "A,John,Smith,,30", "B,John,Smith",
+    "C,Unknown,Smith,,60", "C,Unknown,Smith,,30", "D,,Smith,,60", "D,,Smith,,30",
+  ]) == "resident resident review review review review review"
+}
+
 test "a flawed entry is reviewed even if a rule would exclude it" {
   expect outcomes(["A,Al,Lee,,old,,,visitor"]) == "review"
 }
