@@ -75,6 +75,7 @@ fn differs_by_slip_in_year(a: Date, b: Date) -> Bool {
 }
 
 pub fn compare(first: Birth?, second: Birth?) -> BirthLikeness {
+  claim if result == :same_date { first?.date is not none and first?.date == second?.date }
   claim (result == :unknown) == (first is none or second is none)
   claim if result.is_support {
     first is some(a) and second is some(b) and -3 <= a.age - b.age <= 3
@@ -96,4 +97,8 @@ pub fn compare(first: Birth?, second: Birth?) -> BirthLikeness {
   if gap == 1 { return :next_age }
   if gap <= max_guess_error { return :rough_age }
   if gap < min_generation_gap { :unclear } else { :different }
+}
+
+pub proof fn order_is_ignored(first: Birth?, second: Birth?) {
+  claim compare(first, second) == compare(second, first)
 }

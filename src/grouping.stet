@@ -56,9 +56,27 @@ pub fn Grouping.new(entries: [Entry]) -> Grouping {
 }
 
 // The entries that have been merged with this one, including itself.
-pub fn Grouping.group_with(self, entry: Size) -> [Size] { @groups[@group_of[entry]] }
+pub fn Grouping.group_with(self, entry: Size) -> [Size] {
+  require entry < @entries.size
 
-pub fn Grouping.are_merged(self, a: Size, b: Size) -> Bool { @group_of[a] == @group_of[b] }
+  @groups[@group_of[entry]]
+}
+
+pub fn Grouping.are_merged(self, a: Size, b: Size) -> Bool {
+  require a < @entries.size and b < @entries.size
+
+  @group_of[a] == @group_of[b]
+}
+
+pub fn Grouping.people(self) -> List<List<Size>> {
+  claim every group in result { not group.is_empty() and is_safe_group(@entries, group) }
+  claim every entry in 0..@entries.size { result.count(group => group.has(entry)) == 1 }
+  claim every group in result {
+    every entry in group { group == @group_with(entry) }
+  }
+
+  @groups.filter(group => not group.is_empty())
+}
 
 fn may_merge(a: Entry, b: Entry) -> Bool {
   claim if result { is_safe_pair(a, b) and is_safe_pair(b, a) }

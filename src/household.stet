@@ -6,6 +6,7 @@ import ./residence { Decision, Reason, decide }
 import ./returns { Entry }
 import ./rule_meaning { outcome_by_rules }
 import ./rulebook { Rule }
+import ./telling_apart { are_a_generation_apart, may_be_confused }
 
 // `entries` holds positions in the household's entries.
 pub data Person { entries: List<Size>, decision: Decision }
@@ -19,6 +20,7 @@ pub type Household {
   // Nobody is made of two entries from one return, or of a parent's and a child's. A flawed entry
   // is never merged.
   claim every person in @people { is_safe_group(@entries, person.entries) }
+  claim every person in @people { not person.entries.is_empty() }
   // Every entry leads to exactly one person, and so to one decision and its reason.
   claim every entry in 0..@entries.size { @people.count(person => person.entries.has(entry)) == 1 }
   // Two entries are one person just when a chain of matches joins them.
@@ -39,6 +41,12 @@ pub type Household {
   claim every at, person in @people {
     person.decision.outcome == :review
       or every doubt in @doubts[at] { @people[doubt.person].decision.outcome == :review }
+  }
+  // A father and son are never in doubt with each other, and nor are people with nothing in common.
+  claim every at, person in @people {
+    every doubt in @doubts[at] {
+      may_be_confused(@entries, person.entries, @people[doubt.person].entries)
+    }
   }
 
 // Another person who may be the same one, and the strongest link with them.
@@ -68,6 +76,11 @@ spec fn are_mutual(doubts: [List<Doubt>]) -> Bool {
   }
 }
 
+spec fn connects(link: Link, group: [Size], other: [Size]) -> Bool {
+  (group.has(link.first) and other.has(link.second))
+    or (group.has(link.second) and other.has(link.first))
+}
+
 fn people_by_entry(groups: [List<Size>]) -> Map<Size, Size> {
   claim every entry, person in result { person < groups.size and groups[person].has(entry) }
 
@@ -85,11 +98,21 @@ fn doubts_by_person(groups: [List<Size>], links: [Link]) -> List<List<Doubt>> {
   }
 
   claim result.size == groups.size and are_mutual(result)
+  claim every at, own in result {
+    every doubt in own {
+      links.has(doubt.link) and connects(doubt.link, groups[at], groups[doubt.person])
+    }
+  }
 
   person_of = people_by_entry(groups)
   var doubts = List.filled(groups.size, List<Doubt>()), seen = Set<(Size, Size)>()
   for link in links.sorted_by(link => link.evidence.rank()) {
     invariant doubts.size == groups.size and are_mutual(doubts)
+    invariant every at, own in doubts {
+      every doubt in own {
+        links.has(doubt.link) and connects(doubt.link, groups[at], groups[doubt.person])
+      }
+    }
 
     a = person_of.get(link.first) else panic("every entry is in a group")
     b = person_of.get(link.second) else panic("every entry is in a group")
@@ -232,6 +255,16 @@ pub fn Household.new(take entries: List<Entry>, rules: [Rule]) -> Household {
     is_decided_fairly(result.entries, result.people, result.doubts[at], person, rules)
   }
 
+  // So whoever else is listed, a father and son can only lose their places to a third person.
+  claim every person in result.people {
+    follows_rules(result.entries, person, rules)
+      or is_flawed(result.entries, person.entries)
+      or any other in result.people {
+        follows_rules(result.entries, other, rules)
+          and may_be_confused(result.entries, person.entries, other.entries)
+      }
+  }
+
   matches = match_entries(entries)
   doubts = doubts_by_person(matches.groups, matches.doubts)
   people = decide_all(entries, matches.groups, doubts, rules)
@@ -240,4 +273,45 @@ pub fn Household.new(take entries: List<Entry>, rules: [Rule]) -> Household {
 
 pub fn Household.send_to_review(edit self, person: Size, take reason: Reason) {
   @people[person].decision = Decision { outcome: :review, reason }
+}
+
+// The plainest case, which holds whatever their names, returns and relationships are.
+pub proof fn father_and_son_both_survive(father: Entry, son: Entry, rules: [Rule]) {
+  require are_a_generation_apart(father, son) and father.flaw is none and son.flaw is none
+
+  claim if Household([father, son], rules) returns household {
+    every person in household.people {
+      person.entries.size == 1 and follows_rules(household.entries, person, rules)
+    }
+  }
+
+  if Household([father, son], rules) returns household {
+    prove household.entries.size == 2
+      and are_a_generation_apart(household.entries[0], household.entries[1])
+      and are_a_generation_apart(household.entries[1], household.entries[0])
+    prove every person in household.people { not (person.entries.has(0) and person.entries.has(1)) }
+    prove every person in household.people { person.entries == [0] or person.entries == [1] } by {
+      prove every at in person.entries { at == person.entries[0] }
+      prove person.entries.count_of(person.entries[0]) == person.entries.size
+    }
+
+    prove every person in household.people {
+      every other in household.people {
+        if may_be_confused(household.entries, person.entries, other.entries) {
+          person.entries == other.entries
+        }
+      }
+    }
+
+    prove every person in household.people { follows_rules(household.entries, person, rules) } by {
+      if household.people.find_where(other => other == person) is some(at) {
+        prove every doubt in household.doubts[at] {
+          household.people[doubt.person].entries == person.entries
+        }
+
+        prove household.people.count(other => other.entries.has(person.entries[0])) == 1
+        prove household.doubts[at].is_empty()
+      }
+    }
+  }
 }

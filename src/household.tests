@@ -26,6 +26,19 @@ test "an entry that resembles two people is the one that's reviewed" {
   expect outcomes(["A,Al,Lee,1970-01-02", "B,Al,Lee", "B,Al,Lee"]) == "review resident resident"
 }
 
+test "a father and son are both counted, from twelve years apart" {
+  son = each("A", "B")
+  expect outcomes(["A,Al,Lee,,42", "{son},Al,Lee,,30"]) == "resident resident"
+  expect outcomes(["A,Al,Lee Sr", "{son},Al,Lee Jr", "C,Al,Lee"]) == "resident resident review"
+  expect outcomes(["A,Al,Lee,,41", "B,Al,Lee,,30"]) == "resident review"
+}
+
+test "a shared birthday may be a slip in the year, unless a return lists them both" {
+  expect outcomes(["A,Al,Lee,1968-03-12", "B,Al,Lee,1998-03-12"]) == "resident review"
+  expect outcomes(["A,Al,Lee,1968-03-12", "A,Al,Lee,1998-03-12"]) == "resident resident"
+  expect outcomes(["A,Al,Lee,1968-03-12", "B,Al,Lee,1997-03-12"]) == "resident resident"
+}
+
 test "a flawed entry is reviewed, and keeps nobody else off the roster" {
   expect outcomes(["A,Al,Lee,,old", "B,Al,Lee"]) == "review resident"
 }

@@ -1,9 +1,14 @@
 // Sorts the entries at one address into people, and lists the pairs that it couldn't decide.
+import ./births
 import ./evidence { Evidence }
 import ./grouping { Grouping, is_safe_group }
 import ./kinship { Kinship, Placing }
 import ./links { Link, are_joined, have_close_ages, is_match, is_true_link, relative_shows }
 import ./returns { Entry }
+import ./telling_apart {
+  are_a_generation_apart, are_on_one_return, are_shown_apart, are_two_generations, may_be_confused,
+  may_be_repeated, resemble,
+}
 
 pub data Matches {
   groups: List<List<Size>>,  // Each person's entries.
@@ -14,14 +19,54 @@ pub data Matches {
 // For each entry, the entries on other returns that resemble it.
 type Resemblances { of: List<Map<Size, Evidence>> }
 
-fn Resemblances.new(entry_count: Size, links: [Link]) -> Resemblances {
-  var of = List.filled(entry_count, Map<Size, Evidence>())
+// The evidence tells a father from his son, and never tells two entries apart without cause.
+spec fn tells_truly(entries: [Entry], a: Int, b: Int, evidence: Evidence) -> Bool {
+  0 <= a < entries.size
+    and 0 <= b < entries.size
+    and if evidence.tells_apart() {
+      are_shown_apart(entries, a, b)
+    } else {
+      not are_a_generation_apart(entries[a], entries[b])
+    }
+}
+
+proof fn link_tells_truly(entries: [Entry], link: Link) {
+  require is_true_link(entries, link)
+  claim tells_truly(entries, link.first, link.second, link.evidence)
+  claim tells_truly(entries, link.second, link.first, link.evidence)
+
+  births.order_is_ignored(entries[link.first].birth, entries[link.second].birth)
+}
+
+spec fn Resemblances.are_true_of(self, entries: [Entry]) -> Bool {
+  every a, row in @of {
+    every b, evidence in row { tells_truly(entries, a, b, evidence) }
+  }
+}
+
+fn Resemblances.new(entries: [Entry], links: [Link]) -> Resemblances {
+  proved require every link in links { is_true_link(entries, link) }
+  claim result.are_true_of(entries)
+
+  var of = List.filled(entries.size, Map<Size, Evidence>())
   for link in links {
+    invariant every a, row in of {
+      every b, evidence in row { tells_truly(entries, a, b, evidence) }
+    }
+
+    proof link_tells_truly(entries, link)
     of[link.first][link.second] = link.evidence
     of[link.second][link.first] = link.evidence
   }
 
   Resemblances { of }
+}
+
+fn Resemblances.between(self, entries: [Entry], a: Size, b: Size) -> Evidence {
+  proved require @are_true_of(entries)
+  claim tells_truly(entries, a, b, result)
+
+  @of[a].get(b) else Evidence.of(entries[a], entries[b])
 }
 
 fn find_links(entries: [Entry]) -> List<Link> {
@@ -128,6 +173,10 @@ fn are_consistent(
 }
 
 fn share_a_return(grouping: Grouping, first: Size, second: Size) -> Bool {
+  require first < grouping.entries.size and second < grouping.entries.size
+  claim result
+    == are_on_one_return(grouping.entries, grouping.group_with(first), grouping.group_with(second))
+
   entries = grouping.entries
   grouping.group_with(first).any(a => grouping.group_with(second)
     .any(b => { entries[a].return_id == entries[b].return_id }))
@@ -139,11 +188,27 @@ fn are_told_apart(
   first: Size,
   second: Size,
 ) -> Bool {
-  entries = grouping.entries
-  grouping.group_with(first).any(a => grouping.group_with(second).any(b => {
-    evidence = resemblances.of[a].get(b) else Evidence.of(entries[a], entries[b])
-    evidence.tells_apart()
-  }))
+  require first < grouping.entries.size and second < grouping.entries.size
+  proved require resemblances.are_true_of(grouping.entries)
+  claim result
+    or not are_two_generations(
+      grouping.entries,
+      grouping.group_with(first),
+      grouping.group_with(second),
+    )
+  claim if result {
+    any a in grouping.group_with(first) {
+      any b in grouping.group_with(second) { are_shown_apart(grouping.entries, a, b) }
+    }
+  }
+
+  for a in grouping.group_with(first) {
+    for b in grouping.group_with(second) {
+      if resemblances.between(grouping.entries, a, b).tells_apart() { return true }
+    }
+  }
+
+  false
 }
 
 // Whether something other than their names shows that these are two people.
@@ -153,11 +218,15 @@ fn are_known_apart(
   first: Size,
   second: Size,
 ) -> Bool {
+  proved require resemblances.are_true_of(grouping.entries)
+
   share_a_return(grouping, first, second) or are_told_apart(grouping, resemblances, first, second)
 }
 
 // Whether `entry` might just as well be someone whom `partner` can't be, such as their twin.
 fn has_rival(grouping: Grouping, resemblances: Resemblances, entry: Size, partner: Size) -> Bool {
+  proved require resemblances.are_true_of(grouping.entries)
+
   proposed = resemblances.of[entry].get(partner) else panic("only linked entries are merged")
   resemblances.of[entry].any((rival, evidence) => {
     evidence.name != :family_only
@@ -178,7 +247,7 @@ fn merge_matches(entries: [Entry], links: [Link]) -> Grouping {
   claim identical(result.entries, entries)
   claim every link in result.merges { links.has(link) }
 
-  resemblances = Resemblances(entries.size, links)
+  resemblances = Resemblances(entries, links)
   var grouping = Grouping(entries)
   var matches = links.filter(link => link.evidence.verdict() == :one_person)
   matches.sort_by(link => link.evidence.rank())
@@ -202,8 +271,43 @@ fn is_repeat(entries: [Entry], link: Link) -> Bool {
     or link.evidence == Evidence { name: :same, birth: :same_date }
 }
 
+spec fn is_fair_doubt(grouping: Grouping, link: Link) -> Bool {
+  link.first < link.second < grouping.entries.size
+    and not grouping.are_merged(link.first, link.second)
+    and may_be_confused(
+      grouping.entries,
+      grouping.group_with(link.first),
+      grouping.group_with(link.second),
+    )
+}
+
+// Whether the link is between two people who may be one.
+fn is_doubt(grouping: Grouping, resemblances: Resemblances, link: Link) -> Bool {
+  proved require resemblances.are_true_of(grouping.entries) and is_true_link(grouping.entries, link)
+  claim if result { is_fair_doubt(grouping, link) }
+
+  if link.evidence.verdict() == :two_people { return false }
+  if link.is_within_return(grouping.entries) {
+    return is_repeat(grouping.entries, link)
+      and not are_told_apart(grouping, resemblances, link.first, link.second)
+  }
+
+  not grouping.are_merged(link.first, link.second)
+    and not are_known_apart(grouping, resemblances, link.first, link.second)
+}
+
+fn find_doubts(grouping: Grouping, within_returns: [Link], across_returns: [Link]) -> List<Link> {
+  proved require every link in within_returns { is_true_link(grouping.entries, link) }
+  proved require every link in across_returns { is_true_link(grouping.entries, link) }
+  claim every link in result { is_fair_doubt(grouping, link) }
+
+  resemblances = Resemblances(grouping.entries, across_returns)
+  within_returns.filter(link => is_doubt(grouping, resemblances, link))
+    + across_returns.filter(link => is_doubt(grouping, resemblances, link))
+}
+
 pub fn match_entries(entries: [Entry]) -> Matches {
-  claim every group in result.groups { is_safe_group(entries, group) }
+  claim every group in result.groups { not group.is_empty() and is_safe_group(entries, group) }
   claim every entry in 0..entries.size { result.groups.count(group => group.has(entry)) == 1 }
   claim every link in result.merges { is_match(entries, link) }
   claim every group in result.groups {
@@ -216,6 +320,16 @@ pub fn match_entries(entries: [Entry]) -> Matches {
     every group in result.groups { not (group.has(link.first) and group.has(link.second)) }
   }
 
+  claim every link in result.doubts {
+    every group in result.groups {
+      every other in result.groups {
+        if group.has(link.first) and other.has(link.second) {
+          may_be_confused(entries, group, other)
+        }
+      }
+    }
+  }
+
   all_links = find_links(entries)
   var links = all_links.filter(link => not link.is_within_return(entries))
 
@@ -224,22 +338,6 @@ pub fn match_entries(entries: [Entry]) -> Matches {
   add_kinship(edit links, anchors)
 
   grouping = merge_matches(entries, links)
-  resemblances = Resemblances(entries.size, links)
-  repeats = all_links.filter(link => {
-    link.is_within_return(entries)
-      and is_repeat(entries, link)
-      and not are_told_apart(grouping, resemblances, link.first, link.second)
-  })
-
-  doubts = repeats + links.filter(link => {
-    link.evidence.verdict() != :two_people
-      and not grouping.are_merged(link.first, link.second)
-      and not are_known_apart(grouping, resemblances, link.first, link.second)
-  })
-
-  Matches {
-    groups: grouping.groups.filter(group => not group.is_empty()),
-    merges: grouping.merges,
-    doubts,
-  }
+  doubts = find_doubts(grouping, all_links.filter(link => link.is_within_return(entries)), links)
+  Matches { groups: grouping.people(), merges: grouping.merges, doubts }
 }

@@ -1,0 +1,81 @@
+// When two people at an address must be taken for two, and when they may be. Only claims use this.
+// A group holds one person's positions in `entries`.
+import ./births
+import ./evidence { Evidence }
+import ./links { relative_shows }
+import ./returns { Entry }
+
+spec fn have_different_suffixes(a: Entry, b: Entry) -> Bool {
+  a.name.suffix is not none and b.name.suffix is not none and a.name.suffix != b.name.suffix
+}
+
+// A father and son. A shared birthday is left out, since it may be one person and a slip in the
+// year, and so is Sr and Jr with the very same birth date.
+pub spec fn are_a_generation_apart(a: Entry, b: Entry) -> Bool {
+  dates = (a.birth?.date, b.birth?.date)
+  if have_different_suffixes(a, b) and (dates.0 is none or dates.0 != dates.1) { return true }
+  if dates is (some(date), some(other)) and date.month == other.month and date.day == other.day {
+    return false
+  }
+
+  a.birth is some(first) and b.birth is some(second) and not -12 < first.age - second.age < 12
+}
+
+// All that can show two entries with one name, on different returns, to be two people.
+pub spec fn are_shown_apart(entries: [Entry], first: Int, second: Int) -> Bool {
+  a = entries.get(first) else return false
+  b = entries.get(second) else return false
+  birth = births.compare(a.birth, b.birth)
+  birth == :different
+    or (have_different_suffixes(a, b) and birth != :same_date)
+    or (birth == :unclear and a.sex is not none and b.sex is not none and a.sex != b.sex)
+    or (birth is :unknown | :unclear
+      and (relative_shows(:conflicts, entries, first, second)
+        or relative_shows(:conflicts, entries, second, first)))
+}
+
+pub spec fn are_on_one_return(entries: [Entry], group: [Size], other: [Size]) -> Bool {
+  any a in group {
+    any b in other {
+      a < entries.size and b < entries.size and entries[a].return_id == entries[b].return_id
+    }
+  }
+}
+
+pub spec fn are_two_generations(entries: [Entry], group: [Size], other: [Size]) -> Bool {
+  any a in group {
+    any b in other {
+      a < entries.size and b < entries.size and are_a_generation_apart(entries[a], entries[b])
+    }
+  }
+}
+
+// A return seems to list one person twice, or to be in two files.
+pub spec fn may_be_repeated(a: Entry, b: Entry) -> Bool {
+  a.return_id == b.return_id
+    and (a.file != b.file or (a.birth?.date is not none and a.birth?.date == b.birth?.date))
+}
+
+// The only people who can be held for each other.
+pub spec fn may_be_confused(entries: [Entry], group: [Size], other: [Size]) -> Bool {
+  opaque
+
+  not are_two_generations(entries, group, other) and any a in group {
+    any b in other {
+      a < entries.size
+        and b < entries.size
+        and resemble(entries[min(a, b)], entries[max(a, b)])
+        and (may_be_repeated(entries[a], entries[b])
+          or not are_on_one_return(entries, group, other))
+    }
+  }
+}
+
+pub spec fn resemble(a: Entry, b: Entry) -> Bool {
+  Evidence.of(a, b) returns _ and Evidence.of(a, b).verdict() != :two_people
+}
+
+pub proof fn confusion_is_mutual(entries: [Entry], group: [Size], other: [Size]) {
+  about may_be_confused
+  claim may_be_confused(entries, group, other) == may_be_confused(entries, other, group)
+}
