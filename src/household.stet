@@ -6,7 +6,7 @@ import ./residence { Decision, Reason, decide }
 import ./returns { Entry }
 import ./rule_meaning { outcome_by_rules }
 import ./rulebook { Rule }
-import ./telling_apart { are_a_generation_apart, may_be_confused }
+import ./telling_apart { are_a_generation_apart, may_be_confused, may_be_one }
 
 // `entries` holds positions in the household's entries.
 pub data Person { entries: List<Size>, decision: Decision }
@@ -42,6 +42,14 @@ pub type Household {
     person.decision.outcome == :review
       or every doubt in @doubts[at] { @people[doubt.person].decision.outcome == :review }
   }
+  // Any two who may be one are in doubt with each other.
+  claim every at, person in @people {
+    every other_at, other in @people {
+      if are_possibly_one(@entries, person.entries, other.entries) {
+        is_in_doubt_with(@doubts[at], other_at)
+      }
+    }
+  }
   // A father and son are never in doubt with each other, and nor are people with nothing in common.
   claim every at, person in @people {
     every doubt in @doubts[at] {
@@ -60,6 +68,14 @@ pub spec fn is_flawed(entries: [Entry], group: [Size]) -> Bool {
 pub spec fn follows_rules(entries: [Entry], person: Person, rules: [Rule]) -> Bool {
   (every at in person.entries { at < entries.size and entries[at].flaw is none })
     and person.decision.outcome == outcome_by_rules(rules, person.entries.map(at => entries[at]))
+}
+
+pub spec fn are_possibly_one(entries: [Entry], group: [Size], other: [Size]) -> Bool {
+  any first in group {
+    any second in other {
+      not group.has(second) and may_be_one(entries, first, second, group, other)
+    }
+  }
 }
 
 spec fn is_in_doubt_with(doubts: [Doubt], other: Int) -> Bool {
@@ -81,6 +97,14 @@ spec fn connects(link: Link, group: [Size], other: [Size]) -> Bool {
     or (group.has(link.second) and other.has(link.first))
 }
 
+spec fn is_recorded(link: Link, groups: [List<Size>], doubts: [List<Doubt>]) -> Bool {
+  doubts.size == groups.size and every at, group in groups {
+    every other_at, other in groups {
+      if group.has(link.first) and other.has(link.second) { is_in_doubt_with(doubts[at], other_at) }
+    }
+  }
+}
+
 fn people_by_entry(groups: [List<Size>]) -> Map<Size, Size> {
   claim every entry, person in result { person < groups.size and groups[person].has(entry) }
 
@@ -93,11 +117,18 @@ fn people_by_entry(groups: [List<Size>]) -> Map<Size, Size> {
 }
 
 fn doubts_by_person(groups: [List<Size>], links: [Link]) -> List<List<Doubt>> {
+  proved require every at, group in groups {
+    every other_at, other in groups {
+      at == other_at or every entry in group { not other.has(entry) }
+    }
+  }
+
   proved require every link in links {
     every group in groups { not (group.has(link.first) and group.has(link.second)) }
   }
 
   claim result.size == groups.size and are_mutual(result)
+  claim every link in links { is_recorded(link, groups, result) }
   claim every at, own in result {
     every doubt in own {
       links.has(doubt.link) and connects(doubt.link, groups[at], groups[doubt.person])
@@ -106,7 +137,13 @@ fn doubts_by_person(groups: [List<Size>], links: [Link]) -> List<List<Doubt>> {
 
   person_of = people_by_entry(groups)
   var doubts = List.filled(groups.size, List<Doubt>()), seen = Set<(Size, Size)>()
-  for link in links.sorted_by(link => link.evidence.rank()) {
+  ranked = links.sorted_by(link => link.evidence.rank())
+  for done, link in ranked {
+    invariant every earlier in ranked[..done] { is_recorded(earlier, groups, doubts) }
+    invariant every pair in seen {
+      pair.0 < doubts.size and is_in_doubt_with(doubts[pair.0], pair.1)
+    }
+
     invariant doubts.size == groups.size and are_mutual(doubts)
     invariant every at, own in doubts {
       every doubt in own {
@@ -260,13 +297,24 @@ pub fn Household.new(take entries: List<Entry>, rules: [Rule]) -> Household {
     follows_rules(result.entries, person, rules)
       or is_flawed(result.entries, person.entries)
       or any other in result.people {
-        follows_rules(result.entries, other, rules)
+        other.entries != person.entries
+          and follows_rules(result.entries, other, rules)
           and may_be_confused(result.entries, person.entries, other.entries)
       }
   }
 
   matches = match_entries(entries)
   doubts = doubts_by_person(matches.groups, matches.doubts)
+  prove every at, group in matches.groups {
+    every other_at, other in matches.groups {
+      if are_possibly_one(entries, group, other) { is_in_doubt_with(doubts[at], other_at) }
+    }
+  }
+
+  prove every at, own in doubts {
+    every doubt in own { matches.groups[at] != matches.groups[doubt.person] }
+  }
+
   people = decide_all(entries, matches.groups, doubts, rules)
   Household { entries, people, merges: matches.merges, doubts }
 }
@@ -302,16 +350,16 @@ pub proof fn father_and_son_both_survive(father: Entry, son: Entry, rules: [Rule
         }
       }
     }
+  }
+}
 
-    prove every person in household.people { follows_rules(household.entries, person, rules) } by {
-      if household.people.find_where(other => other == person) is some(at) {
-        prove every doubt in household.doubts[at] {
-          household.people[doubt.person].entries == person.entries
-        }
+// Two people who may be one are never both counted, nor is one counted and the other excluded.
+pub proof fn nobody_is_counted_twice(household: Household, at: Size, other_at: Size) {
+  require at < household.people.size and other_at < household.people.size
 
-        prove household.people.count(other => other.entries.has(person.entries[0])) == 1
-        prove household.doubts[at].is_empty()
-      }
-    }
+  spec person = household.people[at]
+  spec other = household.people[other_at]
+  claim if are_possibly_one(household.entries, person.entries, other.entries) {
+    person.decision.outcome == :review or other.decision.outcome == :review
   }
 }

@@ -45,6 +45,10 @@ pub spec fn is_true_link(entries: [Entry], link: Link) -> Bool {
     and (found == :unknown or relative_shows(found, entries, link.first, link.second))
 }
 
+pub spec fn has_link(links: [Link], first: Int, second: Int) -> Bool {
+  any link in links { link.first == first and link.second == second }
+}
+
 pub spec fn is_match(entries: [Entry], link: Link) -> Bool {
   is_true_link(entries, link) and link.evidence.verdict() == :one_person
 }

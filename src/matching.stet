@@ -3,11 +3,13 @@ import ./births
 import ./evidence { Evidence }
 import ./grouping { Grouping, is_safe_group }
 import ./kinship { Kinship, Placing }
-import ./links { Link, are_joined, have_close_ages, is_match, is_true_link, relative_shows }
+import ./links {
+  Link, are_joined, has_link, have_close_ages, is_match, is_true_link, relative_shows,
+}
 import ./returns { Entry }
 import ./telling_apart {
   are_a_generation_apart, are_on_one_return, are_shown_apart, are_two_generations, may_be_confused,
-  may_be_repeated, resemble,
+  may_be_one, may_be_repeated, resemble,
 }
 
 pub data Matches {
@@ -69,15 +71,33 @@ fn Resemblances.between(self, entries: [Entry], a: Size, b: Size) -> Evidence {
   @of[a].get(b) else Evidence.of(entries[a], entries[b])
 }
 
+// Every two of the first `count` entries are linked, if they resemble each other.
+spec fn links_all(entries: [Entry], links: [Link], count: Int) -> Bool {
+  count <= entries.size and every second in 0..count {
+    entries[second].address_key.is_empty() or every first in 0..second {
+      if resemble(entries[first], entries[second]) { has_link(links, first, second) }
+    }
+  }
+}
+
 fn find_links(entries: [Entry]) -> List<Link> {
   claim every link in result {
     is_true_link(entries, link) and link.evidence.kinship == :unknown
   }
 
+  claim links_all(entries, result, entries.size)
+
   var links = List<Link>()
   for second, entry in entries {
+    invariant links_all(entries, links, second)
+
     if entry.address_key.is_empty() { continue }
     for first in 0..second {
+      invariant links_all(entries, links, second)
+      invariant every at in 0..first {
+        if resemble(entries[at], entry) { has_link(links, at, second) }
+      }
+
       evidence = Evidence.of(entries[first], entry)
       if evidence.verdict() != :two_people { links.push(Link { first, second, evidence }) }
     }
@@ -151,7 +171,13 @@ fn add_kinship(edit links: [Link], anchors: Grouping) {
     is_true_link(anchors.entries, link) and not link.is_within_return(anchors.entries)
   }
 
-  claim every link in links { is_true_link(anchors.entries, link) }
+  claim every link in links {
+    is_true_link(anchors.entries, link) and not link.is_within_return(anchors.entries)
+  }
+
+  claim every at, link in old links {
+    links[at].first == link.first and links[at].second == link.second
+  }
 
   relatives = relatives_by_return(anchors.entries)
   for edit link in links {
@@ -281,10 +307,34 @@ spec fn is_fair_doubt(grouping: Grouping, link: Link) -> Bool {
     )
 }
 
+spec fn needs_doubt(grouping: Grouping, first: Int, second: Int) -> Bool {
+  0 <= first < second < grouping.entries.size
+    and not grouping.are_merged(first, second)
+    and may_be_one(
+      grouping.entries,
+      first,
+      second,
+      grouping.group_with(first),
+      grouping.group_with(second),
+    )
+}
+
+// Only what shows two entries apart can keep those that look alike from being linked.
+proof fn doubt_needs_resemblance(grouping: Grouping, first: Size, second: Size) {
+  require needs_doubt(grouping, first, second)
+  claim resemble(grouping.entries[first], grouping.entries[second])
+  claim not grouping.entries[second].address_key.is_empty()
+
+  prove grouping.group_with(first).has(first) and grouping.group_with(second).has(second)
+  prove not are_shown_apart(grouping.entries, first, second)
+}
+
 // Whether the link is between two people who may be one.
 fn is_doubt(grouping: Grouping, resemblances: Resemblances, link: Link) -> Bool {
   proved require resemblances.are_true_of(grouping.entries) and is_true_link(grouping.entries, link)
+  proved require link.evidence.kinship == :unknown or not link.is_within_return(grouping.entries)
   claim if result { is_fair_doubt(grouping, link) }
+  claim if needs_doubt(grouping, link.first, link.second) { result }
 
   if link.evidence.verdict() == :two_people { return false }
   if link.is_within_return(grouping.entries) {
@@ -297,9 +347,22 @@ fn is_doubt(grouping: Grouping, resemblances: Resemblances, link: Link) -> Bool 
 }
 
 fn find_doubts(grouping: Grouping, within_returns: [Link], across_returns: [Link]) -> List<Link> {
-  proved require every link in within_returns { is_true_link(grouping.entries, link) }
-  proved require every link in across_returns { is_true_link(grouping.entries, link) }
+  proved require every link in within_returns {
+    is_true_link(grouping.entries, link) and link.evidence.kinship == :unknown
+  }
+
+  proved require every link in across_returns {
+    is_true_link(grouping.entries, link) and not link.is_within_return(grouping.entries)
+  }
+
   claim every link in result { is_fair_doubt(grouping, link) }
+  claim every link in within_returns {
+    if needs_doubt(grouping, link.first, link.second) { result.has(link) }
+  }
+
+  claim every link in across_returns {
+    if needs_doubt(grouping, link.first, link.second) { result.has(link) }
+  }
 
   resemblances = Resemblances(grouping.entries, across_returns)
   within_returns.filter(link => is_doubt(grouping, resemblances, link))
@@ -330,6 +393,18 @@ pub fn match_entries(entries: [Entry]) -> Matches {
     }
   }
 
+  claim every group in result.groups {
+    every other in result.groups {
+      every first in group {
+        every second in other {
+          if not group.has(second) and may_be_one(entries, first, second, group, other) {
+            has_link(result.doubts, first, second)
+          }
+        }
+      }
+    }
+  }
+
   all_links = find_links(entries)
   var links = all_links.filter(link => not link.is_within_return(entries))
 
@@ -338,6 +413,17 @@ pub fn match_entries(entries: [Entry]) -> Matches {
   add_kinship(edit links, anchors)
 
   grouping = merge_matches(entries, links)
-  doubts = find_doubts(grouping, all_links.filter(link => link.is_within_return(entries)), links)
+  within_returns = all_links.filter(link => link.is_within_return(entries))
+  doubts = find_doubts(grouping, within_returns, links)
+  prove every second in 0..entries.size {
+    every first in 0..second {
+      if needs_doubt(grouping, first, second) { has_link(doubts, first, second) }
+    }
+  } by {
+    doubt_needs_resemblance(grouping, first, second)
+    prove has_link(all_links, first, second)
+    prove has_link(within_returns, first, second) or has_link(links, first, second)
+  }
+
   Matches { groups: grouping.people(), merges: grouping.merges, doubts }
 }

@@ -79,3 +79,36 @@ pub proof fn confusion_is_mutual(entries: [Entry], group: [Size], other: [Size])
   about may_be_confused
   claim may_be_confused(entries, group, other) == may_be_confused(entries, other, group)
 }
+
+// A like name is enough, however evidence is weighed. Entries with no address aren't compared.
+pub spec fn look_alike(a: Entry, b: Entry) -> Bool {
+  not b.address_key.is_empty()
+    and Evidence.of(a, b) returns _
+    and (Evidence.of(a, b).name is :same | :close or resemble(a, b))
+}
+
+pub spec fn is_listed_twice(a: Entry, b: Entry) -> Bool {
+  a.return_id == b.return_id
+    and Evidence.of(a, b) returns _
+    and Evidence.of(a, b) == Evidence { name: :same, birth: :same_date }
+}
+
+// Entry `first` of one person and the later entry `second` of another may be the same person, for
+// all that their returns show.
+pub spec fn may_be_one(
+  entries: [Entry],
+  first: Int,
+  second: Int,
+  group: [Size],
+  other: [Size],
+) -> Bool {
+  opaque
+
+  0 <= first < second < entries.size
+    and look_alike(entries[first], entries[second])
+    and not (any a in group {
+      any b in other { are_shown_apart(entries, a, b) }
+    })
+    and (is_listed_twice(entries[first], entries[second])
+      or not are_on_one_return(entries, group, other))
+}
