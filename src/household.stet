@@ -320,6 +320,8 @@ pub fn Household.new(take entries: List<Entry>, rules: [Rule]) -> Household {
 }
 
 pub fn Household.send_to_review(edit self, person: Size, take reason: Reason) {
+  claim identical(@entries, old @entries)
+
   @people[person].decision = Decision { outcome: :review, reason }
 }
 
