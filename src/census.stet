@@ -1,45 +1,8 @@
 // Reconciles every address.
-import time { Date }
+import ./double_counts { review_double_counts }
 import ./household { Household }
 import ./returns { Entry }
 import ./rulebook { Rule }
-
-data Sighting { household: Size, person: Size, entry: Size }
-
-fn residents_by_name_and_birth(households: [Household]) -> Map<(List<Char>, Date), List<Sighting>> {
-  var sightings = Map<(List<Char>, Date), List<Sighting>>()
-  for at, household in households {
-    for number, person in household.people {
-      if person.decision.outcome != :resident { continue }
-      for position in person.entries {
-        entry = household.entries[position]
-        date = entry.birth?.date else continue
-        sighting = Sighting { household: at, person: number, entry: position }
-        sightings.get_or_insert((entry.name.key(), date), []).push(sighting)
-      }
-    }
-  }
-
-  sightings
-}
-
-// A person has one usual residence, but both parents may claim a child in shared custody. It may
-// also be two people, so they're reviewed and not merged.
-fn review_double_counts(edit households: [Household]) {
-  claim identical(
-    households.map(household => household.entries),
-    (old households).map(household => household.entries),
-  )
-
-  for _, sightings in residents_by_name_and_birth(households) {
-    for here in sightings {
-      there = sightings.first_where(other => other.household != here.household) else continue
-      entry = households[there.household].entries[there.entry]
-      reason = "Someone with this name and birth date would also be a resident at {entry.cell("address")} ({entry.source()})"
-      households[here.household].send_to_review(here.person, reason)
-    }
-  }
-}
 
 fn by_address(take entries: List<Entry>) -> Map<Text, List<Entry>> {
   claim every address, listed in result {

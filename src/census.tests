@@ -35,3 +35,18 @@ test "two spellings of an address are one home" {
   expect decisions(["A,1 Oak St,Al,Lee,2020-01-02,365", "B,1 OAK STREET,Al,Lee,2020-01-02,365"])
     == [counted]
 }
+
+test "only those who would be residents are reviewed, at however many homes" {
+  rows =
+    List.filled_by(4, at => "R{at},{at} Oak St,Al,Lee,2020-01-02,{if at == 1 { 9 } else { 200 }}")
+  expect decisions(rows + ["R0,0 Oak St,Bo,Lee,2020-01-02,200"]).map(line => "{line.cut(':').0}")
+    == ["review", "resident", "excluded", "review", "review"]
+}
+
+test "any of a merged person's entries can clash with another home's" {
+  expect decisions([
+    "A,1 Oak St,Robert,Lee,2020-01-02,200",
+    "B,1 Oak St,Bob,Lee,2020-01-02,200",
+    "C,2 Elm St,Bob,Lee,2020-01-02,200",
+  ]).map(line => "{line.cut('(').1 else ""}") == ["in:4)", "in:3)"]
+}

@@ -320,7 +320,12 @@ pub fn Household.new(take entries: List<Entry>, rules: [Rule]) -> Household {
 }
 
 pub fn Household.send_to_review(edit self, person: Size, take reason: Reason) {
-  claim identical(@entries, old @entries)
+  claim identical(@entries, old @entries) and @people.size == old @people.size
+  claim every at, before in old @people {
+    @people[at].entries == before.entries
+      and @people[at].decision.outcome
+        == if at == person { :review } else { before.decision.outcome }
+  }
 
   @people[person].decision = Decision { outcome: :review, reason }
 }
