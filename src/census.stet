@@ -1,8 +1,9 @@
 // Reconciles every address.
-import ./double_counts { review_double_counts }
-import ./household { Household }
+import ./double_counts { are_namesakes, is_counted_twice, review_double_counts }
+import ./household { Household, Person, follows_rules, is_flawed, outcome_for }
 import ./returns { Entry }
 import ./rulebook { Rule }
+import ./telling_apart { may_be_confused }
 
 fn by_address(take entries: List<Entry>) -> Map<Text, List<Entry>> {
   claim every address, listed in result {
@@ -46,6 +47,7 @@ spec fn times_listed(households: [Household], entry: Entry) -> Int {
 fn households_of(take entries: List<Entry>, rules: [Rule]) -> List<Household> {
   claim every entry: Entry { times_listed(result, entry) == (old entries).count_of(entry) }
   claim are_one_per_address(result)
+  claim every household in result { household.is_decided_by(rules) }
 
   var remaining = by_address(entries), households = List<Household>()
   addresses = remaining.keys().sorted()
@@ -62,6 +64,7 @@ fn households_of(take entries: List<Entry>, rules: [Rule]) -> List<Household> {
     }
 
     invariant households.size == done
+    invariant every household in households { household.is_decided_by(rules) }
     invariant every at, household in households {
       not household.entries.is_empty()
         and not remaining.has(addresses[at])
@@ -80,12 +83,74 @@ fn households_of(take entries: List<Entry>, rules: [Rule]) -> List<Household> {
   households
 }
 
+spec fn would_be_resident(household: Household, person: Person, rules: [Rule]) -> Bool {
+  outcome_for(household.entries, person.entries, rules) == :resident
+}
+
+// The rules would count this person, and also a namesake at another address.
+spec fn is_claimed_elsewhere(
+  households: [Household],
+  at: Int,
+  person: Person,
+  rules: [Rule],
+) -> Bool {
+  0 <= at < households.size
+    and would_be_resident(households[at], person, rules)
+    and any other_at, there in households {
+      other_at != at and any other in there.people {
+        would_be_resident(there, other, rules)
+          and are_namesakes(households[at], person, there, other)
+      }
+    }
+}
+
+spec fn was_put_to_rules(households: [Household], at: Int, person: Person, rules: [Rule]) -> Bool {
+  0 <= at < households.size
+    and (follows_rules(households[at].entries, person, rules)
+      or is_claimed_elsewhere(households, at, person, rules))
+}
+
 pub fn reconcile(take entries: List<Entry>, rules: [Rule]) -> List<Household> {
   // No entry is lost, repeated or changed on its way to a household.
   claim every entry: Entry { times_listed(result, entry) == (old entries).count_of(entry) }
   claim are_one_per_address(result)
 
+  // Nobody is counted or excluded unless the clerk's rules say so.
+  claim every household in result {
+    every person in household.people {
+      person.decision.outcome == :review or follows_rules(household.entries, person, rules)
+    }
+  }
+
+  // Their word stands, except for a flaw, a namesake elsewhere or a possible duplicate. A father
+  // and son are never that to each other.
+  claim every at, household in result {
+    every person in household.people {
+      was_put_to_rules(result, at, person, rules)
+        or is_flawed(household.entries, person.entries)
+        or any other in household.people {
+          other.entries != person.entries
+            and was_put_to_rules(result, at, other, rules)
+            and may_be_confused(household.entries, person.entries, other.entries)
+        }
+    }
+  }
+
+  // No name and birth date is on the rosters of two addresses.
+  claim every at, household in result {
+    every person in household.people { not is_counted_twice(result, at, person) }
+  }
+
   var households = households_of(entries, rules)
+  spec before = households
   review_double_counts(edit households)
+  prove every at, household in before {
+    every number, person in household.people {
+      if follows_rules(household.entries, person, rules) {
+        was_put_to_rules(households, at, households[at].people[number], rules)
+      }
+    }
+  }
+
   households
 }

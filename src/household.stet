@@ -5,7 +5,7 @@ import ./matching { match_entries }
 import ./residence { Decision, Reason, decide }
 import ./returns { Entry }
 import ./rule_meaning { outcome_by_rules }
-import ./rulebook { Rule }
+import ./rulebook { Outcome, Rule }
 import ./telling_apart { are_a_generation_apart, may_be_confused, may_be_one }
 
 // `entries` holds positions in the household's entries.
@@ -64,10 +64,16 @@ pub spec fn is_flawed(entries: [Entry], group: [Size]) -> Bool {
   any at in group { at < entries.size and entries[at].flaw is not none }
 }
 
-// The person has the outcome that the clerk's rules give for all of their entries.
+// What the clerk's rules give for all of one person's entries, or none if one of them is flawed.
+pub spec fn outcome_for(entries: [Entry], group: [Size], rules: [Rule]) -> Outcome? {
+  opaque
+
+  if not every at in group { at < entries.size and entries[at].flaw is none } { return none }
+  outcome_by_rules(rules, group.map(at => entries[at]))
+}
+
 pub spec fn follows_rules(entries: [Entry], person: Person, rules: [Rule]) -> Bool {
-  (every at in person.entries { at < entries.size and entries[at].flaw is none })
-    and person.decision.outcome == outcome_by_rules(rules, person.entries.map(at => entries[at]))
+  outcome_for(entries, person.entries, rules) == person.decision.outcome
 }
 
 pub spec fn are_possibly_one(entries: [Entry], group: [Size], other: [Size]) -> Bool {
@@ -286,22 +292,23 @@ fn decide_all(
   })
 }
 
+// Each person has the outcome that the rules give, or else is reviewed for a flaw, or in favor of
+// another who may be the same. So a father and son can only lose their places to a third person.
+pub spec fn Household.is_decided_by(self, rules: [Rule]) -> Bool {
+  every person in @people {
+    follows_rules(@entries, person, rules)
+      or (person.decision.outcome == :review
+        and (is_flawed(@entries, person.entries) or any other in @people {
+          other.entries != person.entries
+            and follows_rules(@entries, other, rules)
+            and may_be_confused(@entries, person.entries, other.entries)
+        }))
+  }
+}
+
 pub fn Household.new(take entries: List<Entry>, rules: [Rule]) -> Household {
   claim identical(result.entries, old entries)
-  claim every at, person in result.people {
-    is_decided_fairly(result.entries, result.people, result.doubts[at], person, rules)
-  }
-
-  // So whoever else is listed, a father and son can only lose their places to a third person.
-  claim every person in result.people {
-    follows_rules(result.entries, person, rules)
-      or is_flawed(result.entries, person.entries)
-      or any other in result.people {
-        other.entries != person.entries
-          and follows_rules(result.entries, other, rules)
-          and may_be_confused(result.entries, person.entries, other.entries)
-      }
-  }
+  claim result.is_decided_by(rules)
 
   matches = match_entries(entries)
   doubts = doubts_by_person(matches.groups, matches.doubts)
