@@ -76,6 +76,15 @@ fn differs_by_slip_in_year(a: Date, b: Date) -> Bool {
 
 pub fn compare(first: Birth?, second: Birth?) -> BirthLikeness {
   claim if result == :same_date { first?.date is not none and first?.date == second?.date }
+  claim if first == second and first is some(birth) {
+    result == if birth.date is none { :same_age } else { :same_date }
+  }
+
+  // Only a generation, or two birth dates that are over a year apart, shows two people.
+  claim if result == :different and first is some(a) and second is some(b) {
+    (a.age - b.age).abs() >= if a.date is none or b.date is none { 12 } else { 2 }
+  }
+
   claim (result == :unknown) == (first is none or second is none)
   claim if result.is_support {
     first is some(a) and second is some(b) and -3 <= a.age - b.age <= 3

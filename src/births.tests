@@ -47,3 +47,11 @@ test "an age is compared with an age or a date" {
 test "any two births compare the same way round" (a: Birth?, b: Birth?) {
   expect compare(a, b) == compare(b, a)
 }
+
+test "the edges of what's possible" {
+  expect read_birth("2000-04-01", each("29", "31"), census_day)?.age == 30
+  expect read_birth("2000-04-01", each("28", "32"), census_day) fails :age_contradicts_date
+  expect birth(each("125", "1904-04-02"))?.age == 125
+  expect birth(each("0", "2031-03-31"))?.age == 0
+  expect birth(each("1904-04-01", "2031-04-01")) fails :unlikely_date
+}

@@ -61,7 +61,10 @@ pub fn Evidence.verdict(self) -> Verdict {
     @birth.is_support or (@birth == :unknown and @kinship == :agrees)
   }
 
-  // Nor is it ignored.
+  // Nor does anything else, if the names don't match.
+  claim if result == :one_person { @name is :same | :close | :partial }
+
+  // Nor is a name ignored.
   claim if self == Evidence { name: :same, birth: :unknown } { result == :doubtful }
 
   // A plain duplicate is always recognized.

@@ -51,6 +51,14 @@ table sex_named(word: Str) -> Sex? {
 }
 
 fn read_entry(file: Str, line: Int, columns: [Text], row: [Text], census_day: Date) -> Entry {
+  claim result.file == file and result.line == line
+  claim (result.flaw is none)
+    == (row.size == columns.size
+      and result.cells.has("return")
+      and not result.address_key.is_empty()
+      and result.name.has_given_name()
+      and read_birth(result.cell("birth_date"), result.cell("age"), census_day) succeeds)
+
   var cells = Map<Text, Text>(), flaws = List<Text>()
   for at, column in columns {
     if row.get(at) is some(text) and not is_blank(text) { cells[column] = unicode.trim(text) }

@@ -18,6 +18,8 @@ pub fn plain_words(text: Str) -> List<Text> {
 
 // An edit adds, drops or changes one letter, or swaps two that are next to each other.
 pub fn is_within_edits(a: [Char], b: [Char], edits: Int) -> Bool {
+  claim if a == b and edits >= 0 { result }
+
   if (a.size - b.size).abs() > edits { return false }
   var at = 0
   while at < a.size and at < b.size and a[at] == b[at] { at += 1 }
