@@ -33,6 +33,13 @@ fn read_text(file: cli.File) -> Text {
   io.read_text(file.path()) catch e { fail UnusableFile { message: e.unquoted() } }
 }
 
+// It's the same however the file's name is spelled.
+fn identity_of(file: cli.File) -> (Int, Int) {
+  found = io.stat(file.path()) catch e { fail UnusableFile { message: e.unquoted() } }
+  stat = found else fail unusable(file, "no such file or folder")
+  (stat.device, stat.inode)
+}
+
 // A misspelled column would otherwise be read as blank for everyone.
 fn check_columns(options: Options, book: Rulebook, columns: Set<Text>) {
   var used = Set<Text>()
@@ -55,11 +62,12 @@ fn check_columns(options: Options, book: Rulebook, columns: Set<Text>) {
 }
 
 fn read_entries(options: Options, book: Rulebook) -> List<Entry> {
-  var entries = List<Entry>(), columns = Set<Text>(), seen = Set<Text>()
+  var entries = List<Entry>(), columns = Set<Text>(), seen = Set<(Int, Int)>()
   for file in options.returns {
-    if seen.has(file.text()) { fail unusable(file, "it's named twice") }
-    seen.add(file.text())
     text = read_text(file)
+    identity = identity_of(file)
+    if seen.has(identity) { fail unusable(file, "it's named twice") }
+    seen.add(identity)
     sheet = read_sheet(file.text(), text, book.census_day) catch e {
       fail unusable(file, e.message)
     }

@@ -77,6 +77,7 @@ test "an unusable file stops the run before anything is reported" with scenarios
     write_file("short", "return,address,given_name,family_name\n")
     expect run_command("--rules rules a x") == refused("x: no such file or folder")
     expect run_command("--rules rules a a") == refused("a: it's named twice")
+    expect run_command("--rules rules a b ./a") == refused("./a: it's named twice")
     expect run_command("--rules rules a rules") == refused("rules: there's no column named return")
     expect run_command("--rules a b")
       == refused("a: line 1: a rule starts with 'resident', 'exclude' or 'review'")

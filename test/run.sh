@@ -10,3 +10,9 @@ code=0
 "$PROGRAM" --rules rules.txt missing.csv 2> err || code=$?
 test "$code" = 2
 grep -q 'no such file or folder' err
+
+ln -s paper.csv link.csv
+code=0
+"$PROGRAM" --rules rules.txt paper.csv link.csv 2> err || code=$?
+test "$code" = 2
+grep -q "link.csv: it's named twice" err
