@@ -179,3 +179,137 @@ test "a reader that goes away, as head does, ends the run quietly" with scenario
     expect process.wait_for_exit(1m) == 141
   })
 }
+
+// No claim covers what's printed, so each view is checked against the rows that were submitted.
+type Submission = List<[u8; 6]> where it.size <= 12
+
+// Shares the rows out between the files a and b. Returns the row at each file and line.
+fn submit(drawn: Submission) -> Map<Text, Text> {
+  var submitted = Map<Text, Text>()
+  for at, file in ["a", "b"] {
+    rows = drawn
+      .filter(picks => picks[5] % 2 == at)
+      .map(picks => messy_row([picks[0], picks[1], picks[2], picks[3], picks[4]]))
+      .filter(row => not row.replace(",", "").is_empty())
+    write_file("{file}", header + rows.join("\n"))
+    for line, row in rows { submitted["{file}:{line + 2}"] = row }
+  }
+
+  submitted
+}
+
+fn printed(view: Str, files: Str = "a b") -> Text {
+  result = run_command("--rules rules --show {view} {files}")
+  expect result.exit_code == 0
+  result.stdout
+}
+
+// Where one entry ended up.
+data Fate { address: Text, person: Text, outcome: Text, reason: Text }
+
+fn add_fate(edit fates: Map<Text, Fate>, source: Str, take fate: Fate) {
+  expect not fates.has(source)
+  fates[source] = fate
+}
+
+fn fates_in_trace() -> Map<Text, Fate> {
+  var fates = Map<Text, Fate>()
+  for row in csv.rows(printed("trace"), ',')[1..] {
+    fate = Fate { address: row[4], person: row[5], outcome: row[6], reason: row[7] }
+    add_fate(edit fates, "{row[0]}:{row[1]}", fate)
+  }
+
+  fates
+}
+
+fn fates_in_sheet(view: Str, outcome: Str) -> Map<Text, Fate> {
+  var fates = Map<Text, Fate>()
+  for row in csv.rows(printed(view), ',')[1..] {
+    for source in row[6].split(';') {
+      add_fate(edit fates, source.trim(), Fate {
+        address: row[0],
+        person: row[1],
+        outcome,
+        reason: row[5],
+      })
+    }
+  }
+
+  fates
+}
+
+fn fates_in_report(report: Str) -> Map<Text, Fate> {
+  var fates = Map<Text, Fate>(), fate = Fate { address: "", person: "", outcome: "", reason: "" }
+  lines = report.lines()
+  for at, line in lines {
+    if not line.starts_with(" ") { fate.address = line }
+    if line.starts_with("  Residents") { fate.outcome = "resident" }
+    if line.starts_with("  Excluded") { fate.outcome = "excluded" }
+    if line.starts_with("  To review") { fate.outcome = "review" }
+    if line.strip_prefix("    Person ") is some(title) {
+      fate.person = title.cut(':').0
+      fate.reason = lines[at + 1].trim()
+    }
+
+    if line.strip_prefix("      - ") is some(entry) { add_fate(edit fates, entry.cut(',').0, fate) }
+  }
+
+  fates
+}
+
+fn people_among(fates: Map<Text, Fate>, outcome: Str) -> Int {
+  Set.of(
+    fates.values()
+      .filter(fate => fate.outcome == outcome)
+      .map(fate => "{fate.address}/{fate.person}")
+  ).size
+}
+
+test "every view gives each entry the same fate, and its row bears that out" (drawn: Submission)
+    with scenarios {
+  with_tool(() => {
+    submitted = submit(drawn)
+    fates = fates_in_trace()
+    expect Set.of(fates.keys()) == Set.of(submitted.keys())
+    for source, fate in fates {
+      row = submitted.get(source) else panic("the keys are the same")
+      cells = row.split(',').list()
+      is_flawed = cells.size != 6 or cells[..3].has("") or cells[4] == "old"
+      expect is_flawed == fate.reason.starts_with("The entry needs correcting")
+      if is_flawed { expect fate.outcome == "review" }
+      if fate.outcome == "resident" { expect not row.ends_with("visitor") }
+      if fate.outcome == "excluded" {
+        expect submitted.any(
+          (other, written) => fates.get(other) == fate and written.ends_with("visitor")
+        )
+      }
+    }
+
+    (view, outcome) = each(("residents", "resident"), ("reviews", "review"))
+    var expected = copy fates
+    expected.retain((_, fate) => fate.outcome == outcome)
+    expect fates_in_sheet(view, outcome) == expected
+
+    report = printed("report")
+    expect fates_in_report(report) == fates
+    expect report.contains(": {people_among(fates, "resident")} resident")
+    expect report.ends_with(
+      ", {people_among(fates, "excluded")} excluded, {people_among(fates, "review")} to review\n"
+    )
+  })
+}
+
+test "the order of the files never matters" (drawn: Submission) with scenarios {
+  with_tool(() => {
+    _ = submit(drawn)
+    expect printed("report", "a b") == printed("report", "b a")
+  })
+}
+
+test "a birth date is printed in CSV" with scenarios {
+  with_tool(() => {
+    write_file("a", "birth_date,{header}1980-01-02,A,x,Al,Lee,,\n")
+    expect printed("residents", "a")
+      .ends_with("\nx,1,Al Lee,1980-01-02,50,Lives here (rule on line 3),a:2,\n")
+  })
+}

@@ -1,0 +1,44 @@
+import ./rulebook { read_rulebook }
+import ./samples { entries_of }
+
+fn household_of(rows: [Text]) -> Household {
+  book = read_rulebook("census day 2030-04-01\nresident otherwise: Lives here")
+  Household(entries_of(rows), book.rules)
+}
+
+// The rows have to be merged into one person.
+fn title(rows: [Text]) -> Text {
+  household = household_of(rows)
+  expect household.people.size == 1
+  full_report([household]).lines()[2].trim()
+}
+
+test "a person is shown as they described themselves" {
+  expect title(["A,Robert,Lee,1980-01-02", "B,Robert,Lee,1980-01-02", "C,Bob,Lee,1980-02-01,,self"])
+    == "Person 1: Bob Lee, age 50, born 1980-02-01"
+}
+
+test "or else as most returns describe them" {
+  expect title(["A,Robert,Lee,1980-01-02", "B,Bob,Lee,1980-02-01", "C,Bob,Lee,1980-02-01"])
+    == "Person 1: Bob Lee, age 50, born 1980-02-01"
+}
+
+test "a birth date is preferred to an age, even their own" {
+  expect title(["A,Al,Lee,,51,self", "B,Al,Lee,,51", "C,Al,Lee,1980-01-02"])
+    == "Person 1: Al Lee, age 50, born 1980-01-02"
+}
+
+test "a doubt says what speaks against it" {
+  expect matching_notes(
+    household_of(["A,Al,Lee Sr,1980-01-02,,,m", "B,Al,Lee Jr,1980-01-02,,,f"]),
+    0,
+  ) == ["May be person 2 (same name; same birth date; different sexes; different suffixes)"]
+  expect matching_notes(household_of(["A,Al,Lee,1980-01-02", "A,Al,Lee,1980-01-02"]), 1)
+    == ["May be person 1 (same name; same birth date; same return id)"]
+  expect matching_notes(
+    household_of([
+      "A,Al,Lee,,30,son", "B,Al,Lee,,30,husband", "A,Bo,Day,,55,self", "B,Bo,Day,,55,self",
+    ]),
+    0,
+  ) == ["May be person 2 (same name; same age; different generations of the family)"]
+}
