@@ -39,6 +39,14 @@ test "a shared birthday may be a slip in the year, unless a return lists them bo
   expect outcomes(["A,Al,Lee,1968-03-12", "B,Al,Lee,1997-03-12"]) == "resident resident"
 }
 
+test "a father can still be held for a third person who may be him" {
+  family: List<Text> = ["A,John,Smith,,54,,m", "A,John,Smith,,27,,m"]
+  expect outcomes(family + ["B,Joan,Smith,1975-11-02,,,f"]) == "review resident resident"
+  expect outcomes([
+    "A,John,Smith,,54,,m", "B,John,Smith,,27,,m", "B,John,Smith,,,,m", "B,Joan,Smith,,,,f",
+  ]) == "review resident resident resident"
+}
+
 test "a flawed entry is reviewed, and keeps nobody else off the roster" {
   expect outcomes(["A,Al,Lee,,old", "B,Al,Lee"]) == "review resident"
 }
@@ -122,6 +130,35 @@ test "given their birth dates, each relative is counted once, with nothing to re
   household = household_of(mentions.map(mention => Mention { ..mention, known: :date }.row()))
   expect household.people.size == Set.of(mentions.map(mention => mention.who)).size
   expect household.people.all(person => person.decision.outcome == :resident)
+}
+
+test "a father or son who gives his age is counted, or held for someone counted who may be him" (
+  drawn: List<Mention>,
+  father: Mention,
+  son: Mention,
+) {
+  aged: List<Mention> = [
+    Mention { ..father, who: :father, known: :age },
+    Mention { ..son, who: :son, known: :age },
+  ]
+  mentions = without_repeats(drawn + aged)
+  household = household_of(mentions.map(mention => mention.row()))
+  who = household.people.map(person => mentions[person.entries[0]].who)
+  is_counted = household.people.map(person => person.decision.outcome == :resident)
+  for at, person in household.people {
+    has_age = person.entries.any(entry => mentions[entry].known != :nothing)
+    if who[at] is not :father | :son or not has_age or is_counted[at] { continue }
+
+    // That's another entry of his own or one with no age. For the father it may also be Joan, who
+    // is 54 too, or the grandfather, who shares his birthday.
+    expect household.doubts[at].any(doubt => {
+      other = household.people[doubt.person]
+      is_counted[doubt.person]
+        and (who[doubt.person] == who[at]
+          or other.entries.all(entry => mentions[entry].known == :nothing)
+          or (who[at] == :father and who[doubt.person] is :mother | :grandfather))
+    })
+  }
 }
 
 test "without any birth dates or ages, nobody is merged" (drawn: List<Mention>) {
