@@ -104,6 +104,7 @@ spec fn is_claimed_elsewhere(
     }
 }
 
+// No flaw or possible duplicate kept the rules from deciding this person.
 spec fn was_put_to_rules(households: [Household], at: Int, person: Person, rules: [Rule]) -> Bool {
   0 <= at < households.size
     and (follows_rules(households[at].entries, person, rules)

@@ -57,6 +57,26 @@ spec fn is_sighting_of(identity: Identity, households: [Household], sighting: Si
     and identity_of(entry) == identity
 }
 
+// `found` has the sightings of everyone before person `number` of household `at`, and those of that
+// person's entries that are `done`.
+spec fn are_found_up_to(
+  found: Map<Identity, List<Sighting>>,
+  households: [Household],
+  at: Int,
+  number: Int,
+  done: [Size],
+) -> Bool {
+  every identity: Identity {
+    every sighting: Sighting {
+      is_done = sighting.household < at
+        or (sighting.household == at and sighting.person < number)
+        or (sighting.household == at and sighting.person == number and done.has(sighting.entry))
+      (found.get(identity) is some(listed) and listed.has(sighting))
+        == (is_done and is_sighting_of(identity, households, sighting))
+    }
+  }
+}
+
 fn residents_by_identity(households: [Household]) -> Map<Identity, List<Sighting>> {
   claim every identity: Identity {
     every sighting: Sighting {
@@ -67,36 +87,14 @@ fn residents_by_identity(households: [Household]) -> Map<Identity, List<Sighting
 
   var sightings = Map<Identity, List<Sighting>>()
   for at, household in households {
-    invariant every identity: Identity {
-      every sighting: Sighting {
-        (sightings.get(identity) is some(listed) and listed.has(sighting))
-          == (is_sighting_of(identity, households, sighting) and sighting.household < at)
-      }
-    }
+    invariant are_found_up_to(sightings, households, at, 0, [])
 
     for number, person in household.people {
-      invariant every identity: Identity {
-        every sighting: Sighting {
-          (sightings.get(identity) is some(listed) and listed.has(sighting))
-            == (is_sighting_of(identity, households, sighting)
-              and (sighting.household < at
-                or (sighting.household == at and sighting.person < number)))
-        }
-      }
+      invariant are_found_up_to(sightings, households, at, number, [])
 
       if person.decision.outcome != :resident { continue }
       for done, position in person.entries {
-        invariant every identity: Identity {
-          every sighting: Sighting {
-            (sightings.get(identity) is some(listed) and listed.has(sighting))
-              == (is_sighting_of(identity, households, sighting)
-                and (sighting.household < at
-                  or (sighting.household == at
-                    and (sighting.person < number
-                      or (sighting.person == number
-                        and person.entries[..done].has(sighting.entry))))))
-          }
-        }
+        invariant are_found_up_to(sightings, households, at, number, person.entries[..done])
 
         identity = identity_of(household.entries[position]) else continue
         sighting = Sighting { household: at, person: number, entry: position }

@@ -205,13 +205,7 @@ fn choose_held(people: [List<Entry>], doubts: [List<Doubt>]) -> List<Bool> {
   // A flawed entry is reviewed anyway, so resembling one mustn't count against anybody.
   rivals = doubts.map(own => own.count(doubt => not is_held[doubt.person]))
   order = List.filled_by(people.size, at => at).sorted_by(at => (rivals[at], -detail(people[at])))
-  prove every at in 0..people.size { order.has(at) }
   for done, person in order {
-    invariant is_held.size == people.size
-    invariant every at in 0..people.size {
-      if flaw_of(people[at]) is not none { is_held[at] }
-    }
-
     invariant every at in order[..done] {
       is_held[at] or every doubt in doubts[at] { is_held[doubt.person] }
     }
@@ -353,7 +347,6 @@ pub proof fn father_and_son_both_survive(father: Entry, son: Entry, rules: [Rule
       and are_a_generation_apart(household.entries[1], household.entries[0])
     prove every person in household.people { not (person.entries.has(0) and person.entries.has(1)) }
     prove every person in household.people { person.entries == [0] or person.entries == [1] } by {
-      prove every at in person.entries { at == person.entries[0] }
       prove person.entries.count_of(person.entries[0]) == person.entries.size
     }
 

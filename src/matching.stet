@@ -1,5 +1,4 @@
 // Sorts the entries at one address into people, and lists the pairs that it couldn't decide.
-import ./births
 import ./evidence { Evidence }
 import ./grouping { Grouping, is_safe_group }
 import ./kinship { Kinship, Placing }
@@ -9,7 +8,7 @@ import ./links {
 import ./returns { Entry }
 import ./telling_apart {
   are_a_generation_apart, are_on_one_return, are_shown_apart, are_two_generations, may_be_confused,
-  may_be_one, may_be_repeated, resemble,
+  may_be_one, resemble,
 }
 
 pub data Matches {
@@ -36,8 +35,6 @@ proof fn link_tells_truly(entries: [Entry], link: Link) {
   require is_true_link(entries, link)
   claim tells_truly(entries, link.first, link.second, link.evidence)
   claim tells_truly(entries, link.second, link.first, link.evidence)
-
-  births.order_is_ignored(entries[link.first].birth, entries[link.second].birth)
 }
 
 spec fn Resemblances.are_true_of(self, entries: [Entry]) -> Bool {
@@ -52,10 +49,6 @@ fn Resemblances.new(entries: [Entry], links: [Link]) -> Resemblances {
 
   var of = List.filled(entries.size, Map<Size, Evidence>())
   for link in links {
-    invariant every a, row in of {
-      every b, evidence in row { tells_truly(entries, a, b, evidence) }
-    }
-
     proof link_tells_truly(entries, link)
     of[link.first][link.second] = link.evidence
     of[link.second][link.first] = link.evidence
@@ -89,8 +82,6 @@ fn find_links(entries: [Entry]) -> List<Link> {
 
   var links = List<Link>()
   for second, entry in entries {
-    invariant links_all(entries, links, second)
-
     if entry.address_key.is_empty() { continue }
     for first in 0..second {
       invariant links_all(entries, links, second)
@@ -204,8 +195,8 @@ fn share_a_return(grouping: Grouping, first: Size, second: Size) -> Bool {
     == are_on_one_return(grouping.entries, grouping.group_with(first), grouping.group_with(second))
 
   entries = grouping.entries
-  grouping.group_with(first).any(a => grouping.group_with(second)
-    .any(b => { entries[a].return_id == entries[b].return_id }))
+  grouping.group_with(first)
+    .any(a => grouping.group_with(second).any(b => entries[a].return_id == entries[b].return_id))
 }
 
 fn are_told_apart(
@@ -324,9 +315,6 @@ proof fn doubt_needs_resemblance(grouping: Grouping, first: Size, second: Size) 
   require needs_doubt(grouping, first, second)
   claim resemble(grouping.entries[first], grouping.entries[second])
   claim not grouping.entries[second].address_key.is_empty()
-
-  prove grouping.group_with(first).has(first) and grouping.group_with(second).has(second)
-  prove not are_shown_apart(grouping.entries, first, second)
 }
 
 // Whether the link is between two people who may be one.

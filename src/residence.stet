@@ -102,9 +102,7 @@ pub fn decide(rules: [Rule], entries: [Entry]) -> Decision {
     }
   }
 
-  for at, rule in rules {
-    invariant every earlier in 0..at { is_ruled_out(rules[earlier], entries) }
-
+  for rule in rules {
     match check_rule(rule, entries) {
       :unmet => {}
       :met => return Decision {
