@@ -2,7 +2,8 @@
 
 ## Open questions
 - **Is a doubtful duplicate counted?** The spec doesn't say. Of two people who may be one, one is decided by the rules and the other is a review case, so a roster can be short until its cases are settled.
-- **What if one return lists the very same name and birth date twice?** They stay two people, as the spec asks, but the second is a review case and isn't counted.
+- **Does a father or son "survive" as a review case?** We assume so. He can be held for a third person who may be him, such as a namesake with no age on another return. And if two birth dates differ only by a slip in the year, such as 1968 and 1998, one of the two is reviewed, unless a return lists both or a suffix, sex or relationship tells them apart.
+- **What if one return lists the very same name and birth date twice?** They stay two people, as the spec asks, but the second is a review case and isn't counted, unless their sexes or suffixes differ, or other returns tell them apart.
 - **Do return ids start again in each file?** We assume not. Rows with one id at one address are one return, whichever files they're in, so they're never merged. If rows of it in two files look alike, that's a review case, unless other returns tell the two apart, as by their ages.
 - **Should addresses be compared with each other?** The spec only merges within one. So that a child isn't counted at both parents' homes, residents of two addresses with the same first name, family name and birth date are reviewed at both. True namesakes are caught by that too.
 - **How does a clerk record the result of a review?** The spec doesn't ask for it. They correct the rows and run again, or else adjust the roster by hand.
@@ -18,6 +19,7 @@
 ## Other rules
 - A row goes to review, and is never merged, if it lacks a return id, an address or a given name, has the wrong number of cells, or has an impossible birth date or age. "Unknown", "Baby" and the like aren't given names.
 - An age is impossible if it's over 125 or more than a year from the birth date's. So is a birth date a year or more after census day.
+- Nobody is held for review as a possible duplicate of such a row.
 - A row whose cells are all blank isn't an entry.
 - A sex or a relationship that isn't recognized is no evidence either way.
 - Case doesn't matter in a return id or a column's name.
