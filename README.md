@@ -56,7 +56,7 @@ The proofs start from the entries and rules as they've been read, and end at the
 | **No entry is lost or repeated.** Each is in the one household for its address, and belongs to exactly one person, who has one outcome. | Which spellings are one address is only tested. So is what a reason says, and its type keeps it from being empty, by a check at run time if need be. |
 | **A name alone never merges.** Two entries are one person only if a chain of matches joins them. Each match has ages within three years, or else places in the family that agree, measured from another entry on each return. Those two have ages within three years. | That those two are one relative is only tested, as are comparing names and the table of relatives. |
 | **Two entries with one return id are never one person,** even by way of a third. | |
-| **A father and son are never merged.** No person has ages more than three years apart, or two suffixes. | Telling them apart with no ages or suffixes, by their places in the family, is only tested. |
+| **A father and son are never merged.** No person has ages more than three years apart, or two different suffixes. | Telling them apart with no ages or suffixes, by their places in the family, is only tested. |
 | **Neither is held for review because of the other,** if their ages are 12 or more years apart or their suffixes differ. | It leaves out ages that come from birth dates with the same day and month, and suffixes with the very same birth date. Either man can still be held for a third person who resembles him. |
 | **Nobody is counted or excluded unless the rules say so.** The first rule that isn't ruled out decides, and sends the person to review unless it's sure to apply. That covers blanks, unreadable answers, returns that disagree and the edge of each comparison, as [src/rule_meaning.stet](src/rule_meaning.stet) states them. | Reading the rules file is only tested, as is ignoring case and punctuation in an answer. |
 | **Everyone gets the outcome that the rules give,** or is reviewed for one of three causes: a flawed row, someone who resembles them and who was put to the rules, or a namesake whom the rules would count at another address. | Which of two such people is held is only tested. |
