@@ -80,3 +80,9 @@ test "a father and son whose ages are known aren't in doubt when a return is spl
   matches = match_entries(entries)
   expect matches.groups == [[0, 3], [1, 4], [2, 5]] and matches.doubts.is_empty()
 }
+
+test "siblings whose names differ only after the first are never merged" {
+  (name, other) = each(("María del Carmen", "María del Pilar"), ("Ji-hoon", "Ji-yoon"))
+  expect outcome(["A,{name},Ruiz,,10", "B,{other},Ruiz,,11"]) == "0 1 0?1"
+  expect outcome(["A,{name},Ruiz,,10", "A,{other},Ruiz,,10", "B,{other},Ruiz,,10"]) == "0 1+2"
+}
