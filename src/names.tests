@@ -60,3 +60,19 @@ test "a suffix is found in either box" {
 }
 
 test "any two names compare the same way round" (a: Text, b: Text) { _ = likeness(a, b) }
+
+// Few letters, so that two words are often a letter apart.
+type Letters = List<u8> where 2 <= it.size <= 5
+
+fn spelled(letters: Letters) -> Text { letters.map(letter => ["a", "o", "n"][letter % 3]).join("") }
+
+test "words that tell two first names apart do so anywhere in a given name" (
+  first: Letters,
+  second: Letters,
+) {
+  (word, other) = (spelled(first), spelled(second))
+  if likeness("{word}/Ruiz", "{other}/Ruiz") is :same | :close { return }
+  before = each("Maria", "Maria del", "Maria de los")
+  after = each("", "Luz")
+  expect likeness("{before} {word} {after}/Ruiz", "{before} {other} {after}/Ruiz") == :confusable
+}
