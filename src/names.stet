@@ -112,10 +112,17 @@ fn compare_first_names(a: Name, b: Name) -> GivenLikeness {
   if is_alike { :confusable } else { :different }
 }
 
+fn may_be_one_middle_name(a: [Char], b: [Char]) -> Bool {
+  a == b or is_initial(a, b) or (is_typo(a, b) and not are_sibling_names(a, b))
+}
+
+// Siblings may share all but the last word, as María del Carmen and María del Pilar do.
 fn middle_names_conflict(a: Name, b: Name) -> Bool {
-  middle = a.given.get(1) else return false
-  other = b.given.get(1) else return false
-  not is_initial(middle, other) and not is_typo(middle, other)
+  for at in 1..min(a.given.size, b.given.size) {
+    if not may_be_one_middle_name(a.given[at], b.given[at]) { return true }
+  }
+
+  false
 }
 
 fn compare_given_names(a: Name, b: Name) -> GivenLikeness {
