@@ -86,3 +86,12 @@ test "siblings whose names differ only after the first are never merged" {
   expect outcome(["A,{name},Ruiz,,10", "B,{other},Ruiz,,11"]) == "0 1 0?1"
   expect outcome(["A,{name},Ruiz,,10", "A,{other},Ruiz,,10", "B,{other},Ruiz,,10"]) == "0 1+2"
 }
+
+test "a son and a daughter, or a father and a mother, aren't merged for want of a sex column" {
+  (man, woman) = each(
+    ("Francis,Lee,,9,son", "Frances,Lee,,10,daughter"),
+    ("John,Lee,,64,father", "Joan,Lee,,64,mother"),
+  )
+  expect outcome(["A,Ann,Lee,,40,self", "A,{man}", "B,Ann,Lee,,40,self", "B,{woman}"])
+    == "0+2 1 3 1?3"
+}
