@@ -165,3 +165,10 @@ test "without any birth dates or ages, nobody is merged" (drawn: List<Mention>) 
   rows = drawn.map(mention => Mention { ..mention, known: :nothing }.row())
   expect household_of(rows).people.size == rows.size
 }
+
+test "a return's word for a relative tells as much as their sex would" (drawn: List<Mention>) {
+  rows = without_repeats(drawn).map(mention => Mention { ..mention, has_relationship: true }.row())
+  without_sexes: List<Text> =
+    rows.map(row => if row.contains(",self,") { row } else { row.cut_last(',').0 })
+  expect household_of(without_sexes).people == household_of(rows).people
+}

@@ -50,3 +50,30 @@ test "any cells make one entry" (given: Text, family: Text, age: Text) {
     expect entries_in(text).size == 1
   }
 }
+
+fn sex_of(relationship: Str, sex: Str = "") -> Sex? {
+  entries_of(["A,Sam,Lee,,,{relationship},{sex}"])[0].sex
+}
+
+test "a relationship gives the sex, unless the row does" {
+  (woman, man) = each(
+    ("Wife", "Husband"),
+    ("sister", "brother"),
+    ("mother", "father"),
+    ("daughter", "son"),
+    ("aunt", "uncle"),
+    ("niece", "nephew"),
+    ("grandmother", "grandfather"),
+    ("granddaughter", "grandson"),
+    ("sister-in-law", "brother-in-law"),
+    ("mother in law", "father in law"),
+    ("daughter-in-law", "son-in-law"),
+    ("stepdaughter", "foster son"),
+  )
+  expect sex_of(woman) == :female and sex_of(man) == :male
+  expect sex_of(woman, "M") == :male and sex_of(man, "F") == :female
+}
+
+test "other relationships give no sex" {
+  expect sex_of(each("", "self", "partner", "child", "cousin", "lodger", "son's wife")) is none
+}
