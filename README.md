@@ -18,7 +18,7 @@ A file is UTF-8 CSV with a header, and a row for each person on each return.
 | `return`, `address` (required) | The return's id, and its address. Case, punctuation and short forms such as St don't matter in an address, but typos do. |
 | `given_name`, `family_name` (required) | Middle names follow the given name. Either may end in Sr, Jr, II, III or IV. |
 | `birth_date`, `age` | YYYY-MM-DD, and whole years. |
-| `sex` | F, M, female or male. |
+| `sex` | F, M, female or male. Without one, it's taken from a relationship such as son or wife. |
 | `relationship` | To whoever filled in the form: self, wife, partner, son, stepdaughter, father, sister, grandson, mother-in-law, aunt, cousin and so on. |
 | any other | Whatever your rules ask about. |
 

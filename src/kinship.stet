@@ -36,13 +36,14 @@ table relationship_named(word: Str) -> Relationship? {
   else                                         => none
 }
 
-// Returns none for an answer that doesn't place someone in the family, such as "lodger".
-pub fn read_relationship(text: Str) -> Relationship? {
+// "Step-daughter" is daughter, and "Son in law" is soninlaw.
+pub fn relationship_word(text: Str) -> Text {
   word = plain_words(text).join("")
-  relationship_named(
-    word.trim_prefix("step").trim_prefix("adopted").trim_prefix("foster").trim_prefix("half")
-  )
+  word.trim_prefix("step").trim_prefix("adopted").trim_prefix("foster").trim_prefix("half")
 }
+
+// Returns none for an answer that doesn't place someone in the family, such as "lodger".
+pub fn read_relationship(text: Str) -> Relationship? { relationship_named(relationship_word(text)) }
 
 // What `person` most likely is to `anchor`, given what each is to the respondent.
 table relative_to(anchor: Relationship, person: Relationship) -> Relationship? {

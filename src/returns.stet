@@ -4,7 +4,7 @@ import time { Date }
 import unicode
 import ./addresses { address_key }
 import ./births { Birth, read_birth }
-import ./kinship { Relationship, read_relationship }
+import ./kinship { Relationship, read_relationship, relationship_word }
 import ./names { Name }
 
 const required_columns: List<Text> = ["return", "address", "given_name", "family_name"]
@@ -50,6 +50,18 @@ table sex_named(word: Str) -> Sex? {
   else            => none
 }
 
+table sex_of_relative(word: Str) -> Sex? {
+  "wife" or "sister" or "mother" or "daughter" or "aunt" or "niece" => :female
+  "husband" or "brother" or "father" or "son" or "uncle" or "nephew" => :male
+  else => none
+}
+
+// Many forms don't ask for a sex, but a son still isn't a daughter.
+fn read_sex(sex: Str, relationship: Str) -> Sex? {
+  sex_named(sex.lower_ascii())
+    else sex_of_relative(relationship_word(relationship).trim_prefix("grand").trim_suffix("inlaw"))
+}
+
 fn read_entry(file: Str, line: Int, columns: [Text], row: [Text], census_day: Date) -> Entry {
   claim result.file == file and result.line == line
   claim (result.flaw is none)
@@ -87,7 +99,7 @@ fn read_entry(file: Str, line: Int, columns: [Text], row: [Text], census_day: Da
     address_key: address,
     name,
     birth,
-    sex: sex_named(cell(cells, "sex").lower_ascii()),
+    sex: read_sex(cell(cells, "sex"), cell(cells, "relationship")),
     relationship: read_relationship(cell(cells, "relationship")),
     cells,
     flaw: if flaws.is_empty() { none } else { flaws.join(", and ") },
