@@ -77,3 +77,12 @@ test "a relationship gives the sex, unless the row does" {
 test "other relationships give no sex" {
   expect sex_of(each("", "self", "partner", "child", "cousin", "lodger", "son's wife")) is none
 }
+
+test "ditto marks never hide a row" {
+  text = each(
+    header + "A,x,Bo,\",9\nA,\",Cy,Lee,7\n",
+    header + "A,x,Bo,\"\nA,x,Cy,\",7\n",
+    "return,address,given_name,family_name,\"\nA,x,Cy,Lee,\"\n",
+  )
+  expect refusal(text).ends_with("a quote seems to run on into the next row")
+}
