@@ -86,3 +86,28 @@ test "ditto marks never hide a row" {
   )
   expect refusal(text).ends_with("a quote seems to run on into the next row")
 }
+
+// A row as someone might type it. Only the first five of these positions are cells.
+type Position = Int where 0 <= it <= 7
+data TypedRow { quotes: [Position; 2], last: Position }
+type TypedRows = List<TypedRow> where it.size <= 4
+
+fn TypedRow.cells(self, mistyped: Str) -> List<Text> {
+  List.filled_by(5, at => if @quotes.any(quote => quote == at) { "{mistyped}" } else { "7" })
+}
+
+fn is_refused_or_traced(lines: [Text]) -> Bool {
+  entries = entries_in(header + lines.join("\n")) catch _ { return true }
+  entries.map(entry => entry.line) == List.filled_by(lines.size, at => at + 2)
+}
+
+test "wherever ditto marks are, each row is an entry or the file is refused" (rows: TypedRows) {
+  expect is_refused_or_traced(rows.map(row => row.cells("\"").first_items(row.last + 1).join(",")))
+}
+
+test "so it is with a quote that's opened on one full row and closed on another" (
+  opening: TypedRow,
+  closing: TypedRow,
+) {
+  expect is_refused_or_traced([opening.cells("\"7").join(","), closing.cells("7\"").join(",")])
+}
