@@ -128,21 +128,32 @@ fn read_header(row: [Text]) -> List<Text> {
   columns
 }
 
-// Two stray quotes, such as ditto marks, make valid CSV in which one cell holds the rows between.
-fn holds_a_row(text: Str, column_count: Size) -> Bool {
-  text.has('\n') and text.count(",") >= column_count - 1
+// A ditto mark is a whole cell, so it has a comma or a line break on each side.
+fn is_between_ditto_marks(text: Str) -> Bool {
+  text.bytes.first() is some(',' | '\r' | '\n') and text.bytes.last() is some(',' | '\n')
+}
+
+// Two stray quotes make valid CSV in which one cell holds the rows between. A cell may really have
+// several lines, but not with any sign of that.
+fn check_quotes(reader: csv.Reader, column_count: Size) {
+  for text in reader.row {
+    if not text.has('\n') { continue }
+    if reader.row.size != column_count
+        or text.count(",") >= column_count - 1
+        or is_between_ditto_marks(text) {
+      fail InvalidFile { message: "line {reader.line}: a quote seems to run on into the next row" }
+    }
+  }
 }
 
 pub fn read_sheet(file: Str, text: Str, census_day: Date) -> Sheet {
   var reader = csv.reader(text, ','), entries = List<Entry>()
   if not next_row(edit reader) { fail InvalidFile { message: "the file is empty" } }
   columns = read_header(reader.row)
+  check_quotes(reader, columns.size)
   while next_row(edit reader) {
+    check_quotes(reader, columns.size)
     if reader.row.all(is_blank) { continue }
-    if reader.row.any(written => holds_a_row(written, columns.size)) {
-      fail InvalidFile { message: "line {reader.line}: a quote seems to run on into the next row" }
-    }
-
     entries.push(read_entry(file, reader.line, columns, reader.row, census_day))
   }
 

@@ -44,7 +44,13 @@ test "any cells make one entry" (given: Text, family: Text, age: Text) {
   var writer = csv.Writer.for_programs(',')
   writer.write_row(["A", "x", given, family, age])
   text = header + writer.take_text()
-  if [given, family, age].any(written => written.has('\n') and written.count(",") >= 4) {
+  may_hide_a_row = [given, family, age].any(written => {
+    written.has('\n')
+      and (written.count(",") >= 4
+        or (",\r\n".bytes.has(written[0]) and ",\n".bytes.has(written[written.size - 1])))
+  })
+
+  if may_hide_a_row {
     expect refusal(text) == "line 2: a quote seems to run on into the next row"
   } else {
     expect entries_in(text).size == 1
