@@ -98,3 +98,10 @@ test "answers are compared as whole words, whatever their case and punctuation" 
   expect applies("situation is student_away", each("STUDENT  AWAY", "Student-away."))
   expect not applies("situation is student_away", each("student", "not student away", "blank"))
 }
+
+test "a rule for one answer doesn't take its opposite" {
+  (word, answer, opposite) =
+    each(("<6_months", "< 6 months", ">6 months"), ("9", "9", "-9"), ("✓", "✓", "✗"))
+  expect applies("situation is {word}", answer)
+  expect not applies("situation is {word}", opposite)
+}
