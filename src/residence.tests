@@ -105,3 +105,17 @@ test "a rule for one answer doesn't take its opposite" {
   expect applies("situation is {word}", answer)
   expect not applies("situation is {word}", opposite)
 }
+
+const signs: List<Text> = ["", "<", ">", "<=", "≤", "≥", "=", "≠", "+", "-", "£", "✓", "✗"]
+
+test "answers that differ in a sign are different answers" {
+  (sign, other) = (each(signs), each(signs))
+  rest = each("6", "6_months")
+  expect applies("situation is {sign}{rest}", "{other}{rest.replace("_", " ")}") == (sign == other)
+}
+
+test "so are answers that are nothing but marks" {
+  marks: List<Text> = ["✓", "✗", "?", "-", "+", "*", "..."]
+  (mark, other) = (each(marks), each(marks))
+  expect applies("situation is {mark}", other) == (mark == other)
+}
