@@ -68,6 +68,8 @@ fn check_condition(condition: Condition, entries: [Entry]) -> Finding {
 
   findings = answers.map(answer => check_answer(condition, answer))
   if findings.all(finding => finding == findings[0]) { return findings[0] }
+  prove any answer in answers { answer_passes(condition.test, answer) != true }
+  prove any answer in answers { answer_passes(condition.test, answer) != false }
   :open("the returns disagree on {condition.column} ({answers.join(", ")})")
 }
 

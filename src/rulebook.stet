@@ -1,4 +1,5 @@
 // Reads the clerk's file of residence rules. README.md describes how they're written.
+import text_search
 import time { Date }
 import unicode
 import ./words { plain_words }
@@ -28,8 +29,34 @@ pub data Rule { line: Int, outcome: Outcome, conditions: List<Condition>, reason
 pub data Rulebook { census_day: Date, rules: List<Rule> }
 pub data InvalidRules { message: Text }
 
+fn is_sign(c: Char) -> Bool {
+  unicode.category(c) is :math_symbol | :currency_symbol | :other_symbol
+}
+
+fn is_negative(text: Str) -> Bool {
+  text.strip_prefix("-") is some(rest) and rest.get(0) is some('0'..='9')
+}
+
+// A sign isn't mere punctuation, since it's all that tells "<6 months" from ">6 months".
+fn words_and_signs(text: Str) -> List<Text> {
+  folded = text_search.fold(text)
+  var words = List<Text>(), since_sign = ""
+  if is_negative(folded) { words.push("-") }
+  for c in folded.chars {
+    if is_sign(c) {
+      words.append(plain_words(replace(edit since_sign, "")))
+      words.push("{c}")
+    } else {
+      since_sign.push_char(c)
+    }
+  }
+
+  words.append(plain_words(since_sign))
+  if words.is_empty() { [folded] } else { words }
+}
+
 // The form in which answers are compared, so that "Student away" is student_away.
-pub fn plain_answer(text: Str) -> Text { plain_words(text).join("_") }
+pub fn plain_answer(text: Str) -> Text { words_and_signs(text).join("_") }
 
 fn mistake(line: Int, message: Str) -> InvalidRules {
   InvalidRules { message: "line {line}: {message}" }
