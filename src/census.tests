@@ -50,3 +50,13 @@ test "any of a merged person's entries can clash with another home's" {
     "C,2 Elm St,Bob,Lee,2020-01-02,200",
   ]).map(line => "{line.cut('(').1 else ""}") == ["in:4)", "in:3)"]
 }
+
+test "punctuation doesn't make two homes of one" {
+  (address, other) = each(
+    ("1 Oak St Apt 2-B", "1 Oak St Apt 2B"),
+    ("1 Oak St N.W.", "1 Oak St NW"),
+    ("1 St Mary´s Rd", "1 St Mary's Rd"),
+  )
+  expect decisions(["A,{address},Al,Lee,2020-01-02,365", "B,{other},Al,Lee,2020-01-02,365"])
+    == [counted]
+}
