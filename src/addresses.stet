@@ -1,5 +1,6 @@
 // Decides which spellings are one address. Typos aren't allowed for, because a neighbor's address
 // looks just like a typo.
+import text_search
 import ./words { plain_words }
 
 table abbreviation(word: Str) -> Str? {
@@ -15,15 +16,42 @@ table abbreviation(word: Str) -> Str? {
   "south"                         => "s"
   "east"                          => "e"
   "west"                          => "w"
+  "northeast"                     => "ne"
+  "northwest"                     => "nw"
+  "southeast"                     => "se"
+  "southwest"                     => "sw"
   "apartment" or "flat" or "unit" => "apt"
   else                            => none
 }
 
+// 2B is 2 and B, as 2-B is.
+fn with_numbers_apart(text: Str) -> Text {
+  var spaced = "", was_digit = false
+  for c in text.chars {
+    if c.is_digit() != was_digit { spaced.push(' ') }
+    spaced.push_char(c)
+    was_digit = c.is_digit()
+  }
+
+  spaced
+}
+
+// A word this short may be initials, so it's spelled out to make JFK the same as J.F.K.
+const max_initials = 3
+
 // The key is empty if the text holds no address.
 pub fn address_key(address: Str) -> Text {
-  var words = List<Text>()
-  for word in plain_words(address) { words.push(abbreviation(word) else word) }
-  words.join(" ")
+  var parts = List<Text>()
+  for written in plain_words(with_numbers_apart(text_search.fold(address))) {
+    word = abbreviation(written) else written
+    if word.size > max_initials or not word.bytes.all(byte => byte.is_letter()) {
+      parts.push(word)
+    } else {
+      for letter in word.chars { parts.push("{letter}") }
+    }
+  }
+
+  parts.join(" ")
 }
 
 expect address_key("12 North Oak Street, Flat 2") == address_key(" 12 n. OAK st apt #2")

@@ -2,9 +2,18 @@
 import text_search
 import unicode
 
+// An apostrophe, or something that can't be seen, such as a zero-width space.
+fn is_silent(c: Char) -> Bool {
+  c is '\'' | '’' | '`' | '´' or unicode.category(c) == :format
+}
+
 // Splits text into lower-case words with no accents or punctuation. O'Brien is one word.
 pub fn plain_words(text: Str) -> List<Text> {
-  folded = text_search.fold(text).replace("'", "").replace("’", "")
+  var folded = ""
+  for c in text_search.fold(text).chars {
+    if not is_silent(c) { folded.push_char(c) }
+  }
+
   var words = List<Text>()
   for word in unicode.split_where(
     folded,
