@@ -60,3 +60,13 @@ test "punctuation doesn't make two homes of one" {
   expect decisions(["A,{address},Al,Lee,2020-01-02,365", "B,{other},Al,Lee,2020-01-02,365"])
     == [counted]
 }
+
+test "nobody is counted or merged on an answer that says there's none" {
+  (row, other) = each(
+    ("N/A,1 Oak St,Al,Lee,,365", "N/A,1 Oak St,Al,Lee,,365"),
+    ("A,Unknown,Al,Lee,2020-01-02,365", "B,Unknown,Al,Lee,2020-01-02,365"),
+    ("A,1 Oak St,Not known,Lee,2020-01-02,365", "B,1 Oak St,Not known,Lee,2020-01-02,365"),
+    ("A,1 Oak St,Infant,Lee,2030-01-02,365", "B,1 Oak St,Infant,Lee,2030-01-02,365"),
+  )
+  expect decisions([row, other]).count(line => line.contains("needs correcting")) == 2
+}
