@@ -1,5 +1,6 @@
+import ./returns { read_sheet }
 import ./rulebook { read_rulebook }
-import ./samples { entries_of }
+import ./samples { census_day, entries_of }
 
 fn household_of(rows: [Text]) -> Household {
   book = read_rulebook("census day 2030-04-01\nresident otherwise: Lives here")
@@ -41,4 +42,13 @@ test "a doubt says what speaks against it" {
     ]),
     0,
   ) == ["May be person 2 (same name; same age; different generations of the family)"]
+}
+
+test "rows that give no address are never shown under one" {
+  entries = read_sheet(
+    "in",
+    "return,address,given_name,family_name\nA,{each("", "-", "Unknown")},Al,Lee",
+    census_day,
+  ).entries
+  expect address_of(Household(entries, [])) == "(no address)"
 }

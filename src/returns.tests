@@ -117,3 +117,26 @@ test "so it is with a quote that's opened on one full row and closed on another"
 ) {
   expect is_refused_or_traced([opening.cells("\"7").join(","), closing.cells("7\"").join(",")])
 }
+
+test "however a cell says that there's no answer, its row has the flaw of a blank" {
+  cell = each(
+    "?",
+    "-",
+    "N/A",
+    "n.a.",
+    "UNKNOWN",
+    "Not known",
+    "Don't know",
+    "not given",
+    "Not stated",
+    "None",
+    "Refused",
+  )
+  row = each("_,x,Ann,Lee,", "A,_,Ann,Lee,", "A,x,_,Lee,")
+  flaw = entries_in(header + row.replace("_", cell))[0].flaw
+  expect flaw is not none and flaw == entries_in(header + row.replace("_", ""))[0].flaw
+}
+
+test "a real answer may look like a missing one" {
+  expect entries_in(header + "NA-17,1 Unknown Soldier Rd,Na,Li,")[0].flaw is none
+}
