@@ -17,7 +17,7 @@
 6. Somebody who is plainly the same person on several returns is counted once.
 
 ## Other rules
-- A row goes to review, and is never merged, if it lacks a return id, an address or a given name, has the wrong number of cells, or has an impossible birth date or age. "Unknown", "Baby" and the like aren't given names.
+- A row goes to review, and is never merged, if it lacks a return id, an address or a given name, has the wrong number of cells, or has an impossible birth date or age. "?", "N/A", "Unknown", "Not known" and the like are none of those three, and "Baby", "Infant" and the like aren't given names.
 - An age is impossible if it's over 125 or more than a year from the birth date's. So is a birth date a year or more after census day.
 - Nobody is held for review as a possible duplicate of such a row.
 - A row whose cells are all blank isn't an entry.

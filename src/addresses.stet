@@ -1,7 +1,7 @@
 // Decides which spellings are one address. Typos aren't allowed for, because a neighbor's address
 // looks just like a typo.
 import text_search
-import ./words { plain_words }
+import ./words { is_non_answer, plain_words }
 
 table abbreviation(word: Str) -> Str? {
   "street"                        => "st"
@@ -41,6 +41,7 @@ const max_initials = 3
 
 // The key is empty if the text holds no address.
 pub fn address_key(address: Str) -> Text {
+  if is_non_answer(address) { return "" }
   var parts = List<Text>()
   for written in plain_words(with_numbers_apart(text_search.fold(address))) {
     word = abbreviation(written) else written

@@ -1,7 +1,7 @@
 // How alike two names are. A likeness is only evidence, and decides nothing by itself.
 import unicode
 import ./nicknames
-import ./words { is_within_edits, plain_words }
+import ./words { is_non_answer, is_within_edits, plain_words }
 
 type Word = List<Char>
 
@@ -47,8 +47,9 @@ fn remove_suffix(edit words: List<Text>) -> Suffix? {
 }
 
 fn is_placeholder(given: [Text]) -> Bool {
-  given is ["n", "a"]
-    or given is ["unknown" | "refused" | "anonymous" | "person" | "occupant" | "child" | "baby", ..]
+  is_non_answer(given.join(" "))
+    or given is ["unknown" | "refused" | "anonymous" | "person" | "occupant", ..]
+    or given is ["child" | "baby" | "infant" | "newborn", ..]
 }
 
 pub fn Name.new(given_names: Str, family_name: Str) -> Name {

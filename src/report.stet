@@ -20,8 +20,8 @@ fn commonest_spelling(spellings: [Text]) -> Text {
 }
 
 pub fn address_of(household: Household) -> Text {
-  address = commonest_spelling(household.entries.map(entry => "{entry.cell("address")}"))
-  if address.is_empty() { "(no address)" } else { address }
+  if household.entries.any(entry => entry.address_key.is_empty()) { return "(no address)" }
+  commonest_spelling(household.entries.map(entry => "{entry.cell("address")}"))
 }
 
 // People know their own details best, so these are their own entries if they filled in a form.

@@ -6,6 +6,7 @@ import ./addresses { address_key }
 import ./births { Birth, read_birth }
 import ./kinship { Relationship, read_relationship, relationship_word }
 import ./names { Name }
+import ./words { is_non_answer }
 
 const required_columns: List<Text> = ["return", "address", "given_name", "family_name"]
 const optional_columns: List<Text> = ["birth_date", "age", "sex", "relationship"]
@@ -67,6 +68,7 @@ fn read_entry(file: Str, line: Int, columns: [Text], row: [Text], census_day: Da
   claim (result.flaw is none)
     == (row.size == columns.size
       and result.cells.has("return")
+      and not is_non_answer(result.cell("return"))
       and not result.address_key.is_empty()
       and result.name.has_given_name()
       and read_birth(result.cell("birth_date"), result.cell("age"), census_day) succeeds)
@@ -82,7 +84,7 @@ fn read_entry(file: Str, line: Int, columns: [Text], row: [Text], census_day: Da
     )
   }
 
-  if not cells.has("return") { flaws.push("there's no return id") }
+  if is_non_answer(cell(cells, "return")) { flaws.push("there's no return id") }
   address = address_key(cell(cells, "address"))
   if address.is_empty() { flaws.push("there's no address") }
   name = Name(cell(cells, "given_name"), cell(cells, "family_name"))

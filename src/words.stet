@@ -25,6 +25,15 @@ pub fn plain_words(text: Str) -> List<Text> {
   words
 }
 
+const non_answers: List<Text> = [
+  "", "n a", "none", "unknown", "not known", "dont know", "not given", "not stated", "refused",
+]
+
+// Whether the text is blank, or only says that there's no answer.
+pub fn is_non_answer(text: Str) -> Bool {
+  text.is_empty() or non_answers.has(plain_words(text).join(" "))
+}
+
 // An edit adds, drops or changes one letter, or swaps two that are next to each other.
 pub fn is_within_edits(a: [Char], b: [Char], edits: Int) -> Bool {
   claim if a == b and edits >= 0 { result }
