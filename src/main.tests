@@ -313,3 +313,11 @@ test "a birth date is printed in CSV" with scenarios {
       .ends_with("\nx,1,Al Lee,1980-01-02,50,Lives here (rule on line 3),a:2,\n")
   })
 }
+
+test "a header further down isn't counted as a resident" with scenarios {
+  with_tool(() => {
+    write_file("a", "return,address,given_name,family_name\nA,x,Ann,Lee\n".repeat(2))
+    expect run_command("--rules rules a b")
+      == refused("a: line 3: there's a second header, so name each file separately")
+  })
+}
