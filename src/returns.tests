@@ -140,3 +140,17 @@ test "however a cell says that there's no answer, its row has the flaw of a blan
 test "a real answer may look like a missing one" {
   expect entries_in(header + "NA-17,1 Unknown Soldier Rd,Na,Li,")[0].flaw is none
 }
+
+test "two files that were joined are refused, however each was written" {
+  first = header + "A,x,Ann,Lee,4" + each("\n", "\r\n\r\n", "")
+  second = each("", "\u{feff}") + each(
+    header,
+    "Family Name, Given Name, Address, Return\n",
+    "age,return,address,given_name,family_name,sex\n",
+  )
+  expect refusal(first + second + "B,x,Bo,Lee,9\n").contains("there's a second header")
+}
+
+test "a row may still use a column's name as an answer" {
+  expect entries_in(header + "Return,Address,Ann,Lee,4")[0].flaw is none
+}
