@@ -24,7 +24,7 @@
 - A sex or a relationship that isn't recognized is no evidence either way.
 - In an address, a letter may be joined to a number or not, so 12N Oak St is 12 N Oak St. Longer words aren't joined, so Oak-wood isn't Oakwood.
 - Case doesn't matter in a return id or a column's name.
-- The run is refused if a file's quotes are broken or swallow a row, a file is named twice (under any name), or a rule asks about a column that isn't standard and that no file has. A column that only some files have is blank in the others.
+- The run is refused if a file's quotes are broken or swallow a row, a file has a second header, a file is named twice (under any name), or a rule asks about a column that isn't standard and that no file has. A column that only some files have is blank in the others.
 - A cell with a line break is taken to have swallowed a row if its row has the wrong number of cells, it has as many commas as a row, or it begins and ends with a comma or a line break.
 - A column that isn't standard and that no rule uses gets a warning.
 - Birth dates that differ by a slip in the year are never merged, since a father and son can share a birthday.

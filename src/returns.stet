@@ -110,8 +110,15 @@ fn read_entry(file: Str, line: Int, columns: [Text], row: [Text], census_day: Da
 
 fn is_blank(text: Str) -> Bool { unicode.trim(text).is_empty() }
 
+fn column_named(name: Str) -> Text { unicode.lower(unicode.trim(name)).replace(" ", "_") }
+
+// Where files were joined, the first name may have a byte-order mark or another row stuck to it.
+fn is_header(row: [Text]) -> Bool {
+  row.count(name => required_columns.has(column_named(name))) >= required_columns.size - 1
+}
+
 fn read_header(row: [Text]) -> List<Text> {
-  columns = row.map(name => unicode.lower(unicode.trim(name)).replace(" ", "_"))
+  columns = row.map(name => column_named(name))
   for column in required_columns {
     if not columns.has(column) {
       fail InvalidFile { message: "there's no column named {column}" }
@@ -156,6 +163,12 @@ pub fn read_sheet(file: Str, text: Str, census_day: Date) -> Sheet {
   while next_row(edit reader) {
     check_quotes(reader, columns.size)
     if reader.row.all(is_blank) { continue }
+    if is_header(reader.row) {
+      fail InvalidFile {
+        message: "line {reader.line}: there's a second header, so name each file separately",
+      }
+    }
+
     entries.push(read_entry(file, reader.line, columns, reader.row, census_day))
   }
 
