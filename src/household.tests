@@ -172,3 +172,8 @@ test "a return's word for a relative tells as much as their sex would" (drawn: L
     rows.map(row => if row.contains(",self,") { row } else { row.cut_last(',').0 })
   expect household_of(without_sexes).people == household_of(rows).people
 }
+
+test "someone who's listed twice is counted once, even if their name begins with an initial" {
+  row = "A,{each("J. Robert", "J")},Lee,1980-01-02"
+  expect outcomes([row, row]) == "resident review"
+}
