@@ -156,8 +156,9 @@ table combine(given: GivenLikeness, family: FamilyLikeness) -> NameLikeness {
 }
 
 pub fn compare(a: Name, b: Name) -> NameLikeness {
-  // A name always matches itself, unless it begins with a bare initial.
+  // A name always matches itself, though only in part if it begins with a bare initial.
   claim if a == b and a.given.first() is some(first) and first.size > 1 { result == :same }
+  claim if a == b and a.has_given_name() { result is :same | :partial }
 
   likeness = combine(compare_given_names(a, b), compare_family_names(a, b))
   are_swapped = a.has_given_name()

@@ -87,10 +87,26 @@ pub spec fn look_alike(a: Entry, b: Entry) -> Bool {
     and (Evidence.of(a, b).name is :same | :close or resemble(a, b))
 }
 
+// This doesn't depend on how names or births are compared.
+spec fn are_written_alike(a: Entry, b: Entry) -> Bool {
+  a.name == b.name
+    and a.name.has_given_name()
+    and a.birth == b.birth
+    and a.birth?.date is not none
+    and (a.sex is none or b.sex is none or a.sex == b.sex)
+}
+
 pub spec fn is_listed_twice(a: Entry, b: Entry) -> Bool {
   a.return_id == b.return_id
     and Evidence.of(a, b) returns _
-    and Evidence.of(a, b) == Evidence { name: :same, birth: :same_date }
+    and (are_written_alike(a, b)
+      or Evidence.of(a, b) == Evidence { name: :same, birth: :same_date })
+}
+
+// So a return that repeats someone word for word can't slip past `may_be_one`.
+pub proof fn repeats_look_alike(a: Entry, b: Entry) {
+  require is_listed_twice(a, b) and not b.address_key.is_empty()
+  claim look_alike(a, b)
 }
 
 // Entry `first` of one person and the later entry `second` of another may be the same person, for
