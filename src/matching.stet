@@ -284,8 +284,12 @@ fn merge_matches(entries: [Entry], links: [Link]) -> Grouping {
 // Whether a return seems to list one person twice. It may also be in two files, or two returns may
 // have been given one id.
 fn is_repeat(entries: [Entry], link: Link) -> Bool {
-  entries[link.first].file != entries[link.second].file
-    or link.evidence == Evidence { name: :same, birth: :same_date }
+  first = entries[link.first]
+  second = entries[link.second]
+
+  // A name that begins with an initial is only a partial match even for itself.
+  name = if first.name == second.name { link.evidence.name } else { :same }
+  first.file != second.file or link.evidence == Evidence { name, birth: :same_date }
 }
 
 spec fn is_fair_doubt(grouping: Grouping, link: Link) -> Bool {
