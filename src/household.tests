@@ -177,3 +177,8 @@ test "someone who's listed twice is counted once, even if their name begins with
   row = "A,{each("J. Robert", "J")},Lee,1980-01-02"
   expect outcomes([row, row]) == "resident review"
 }
+
+test "a slip in the year is reviewed, even if it changes two digits" {
+  (born, slip) = each(("2025-01-02", "1925-01-02"), ("1979-01-02", "1981-01-02"))
+  expect outcomes(["A,Al,Lee,{born}", "B,Al,Lee,{slip}"]) == "resident review"
+}
