@@ -85,6 +85,13 @@ pub fn compare(first: Birth?, second: Birth?) -> BirthLikeness {
     (a.age - b.age).abs() >= if a.date is none or b.date is none { 12 } else { 2 }
   }
 
+  // One birthday is only two people's if they could be of two generations, and never if it's the
+  // same date with a two-digit year.
+  claim if result == :different and first?.date is some(date) and second?.date is some(other) {
+    (date.month, date.day) != (other.month, other.day)
+      or ((date.year - other.year).abs() >= 12 and (date.year - other.year).abs() != 100)
+  }
+
   claim (result == :unknown) == (first is none or second is none)
   claim if result.is_support {
     first is some(a) and second is some(b) and -3 <= a.age - b.age <= 3
