@@ -27,6 +27,6 @@
 - The run is refused if a file's quotes are broken or swallow a row, a file has a second header, a file is named twice (under any name), or a rule asks about a column that isn't standard and that no file has. A column that only some files have is blank in the others.
 - A cell with a line break is taken to have swallowed a row if its row has the wrong number of cells, it has as many commas as a row, or it begins and ends with a comma or a line break.
 - A column that isn't standard and that no rule uses gets a warning.
-- Birth dates that differ by a slip in the year are never merged, since a father and son can share a birthday.
+- Birth dates that differ by a slip in the year are never merged, since a father and son can share a birthday. A slip is one of the last two digits, those two swapped, the century, or anything under 12 years.
 - A merged person is shown with the name and birth date from a form that they filled in themselves, or else the commonest. A birth date is preferred to an age.
 - The order in which files are named doesn't change the output. People's numbers start again at each address, and may change when the returns do.

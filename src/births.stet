@@ -71,7 +71,10 @@ fn is_mistyped(a: Date, b: Date) -> Bool {
 
 // This is never taken for a typo, because it may be a father and son who share a birthday.
 fn differs_by_slip_in_year(a: Date, b: Date) -> Bool {
-  a.month == b.month and a.day == b.day and is_digit_slip(a.year, b.year)
+  years = (a.year - b.year).abs()
+  a.month == b.month
+    and a.day == b.day
+    and (is_digit_slip(a.year, b.year) or years < min_generation_gap or years == 100)
 }
 
 pub fn compare(first: Birth?, second: Birth?) -> BirthLikeness {
