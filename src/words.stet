@@ -4,7 +4,7 @@ import unicode
 
 // An apostrophe, or something that can't be seen, such as a zero-width space.
 fn is_silent(c: Char) -> Bool {
-  c is '\'' | '’' | '`' | '´' or unicode.category(c) == :format
+  c is '\'' | '’' | '`' | '´' or (c > '~' and unicode.category(c) == :format)
 }
 
 // Splits text into lower-case words with no accents or punctuation. O'Brien is one word.
