@@ -2,10 +2,15 @@
 
 ## Open questions
 - **Is a doubtful duplicate counted?** The spec doesn't say. Of two people who may be one, one is decided by the rules and the other is a review case, so a roster can be short until its cases are settled.
-- **Does a father or son "survive" as a review case?** We assume so. He can be held for a third person who may be him, such as a namesake with no age on another return. And if two birth dates differ only by a slip in the year, such as 1968 and 1998, one of the two is reviewed, unless a return lists both or a suffix, sex or relationship tells them apart.
-- **What if one return lists the very same name and birth date twice?** They stay two people, as the spec asks, but the second is a review case and isn't counted, unless their sexes or suffixes differ, or other returns tell them apart.
+- **Does a father or son "survive" as a review case?** We assume so. He can be held for a third person who may be him, such as a namesake with no age on another return, or Joan of his age if he's John. And if two birth dates differ only by a slip in the year, such as 1968 and 1998, one of the two is reviewed, unless a return lists both or a suffix, sex or relationship tells them apart.
+- **What if one return lists the very same name and birth date twice?** They stay two people, as the spec asks, but the second is a review case and isn't counted, unless their sexes or suffixes differ, or other returns tell them apart. If the two rows have only an age, or the names differ by a typo, both are counted with no warning. Reviewing those too would also hold back twins and cousins.
 - **Do return ids start again in each file?** We assume not. Rows with one id at one address are one return, whichever files they're in, so they're never merged. If rows of it in two files look alike, that's a review case, unless other returns tell the two apart, as by their ages.
-- **Should addresses be compared with each other?** The spec only merges within one. So that a child isn't counted at both parents' homes, residents of two addresses with the same first name, family name and birth date are reviewed at both. True namesakes are caught by that too.
+- **Should addresses be compared with each other?** The spec only merges within one. So that a child isn't counted at both parents' homes, residents of two addresses with the same first name, family name and birth date are reviewed at both. True namesakes are caught by that too. But a child who's Bob at one home and Robert at the other, or who has only an age, is counted at both with no warning. Looser terms would catch more strangers.
+- **Is there an official list of addresses?** We assume not. So "#2" and "Apt 2", "Ter" and "Terrace", or a flat's number in another place make two rosters, and whoever has no birth date is counted on both with no warning. A list would let us send unknown addresses to review.
+- **Is a name that's one typo away a typo or a twin?** We assume a typo, apart from patterns such as Mario and Maria. So Jean and Joan, or Alexander and Alexandra, of one age are merged if no return lists both and nothing gives them different sexes. Reviewing them would mean reviewing most typos.
+- **How many mistakes should one match survive?** Two entries are counted as two people, with no warning, if their full birth dates differ in both day and year and the ages by two years, or if they have names like Marie and Maria and ages two years apart. So they are if a relationship is given backwards, as "mother" for her son, and there's no age or only part of a name. Reviewing these would hold back more cousins, siblings and sons.
+- **Should a word in a rule that matches no answer get a warning?** It gets none, since a batch may simply have no visitors. But `is vistor`, `is visitor,student` and `sex is female` where the forms say F then never apply, and a later rule decides.
+- **Are dormitories, shelters and prisons in scope?** We assume not. Strangers there with one family name (or none) and one age are held as possible duplicates, and 2,000 returns for "John Doe" at one address take four minutes and are mostly merged.
 - **How does a clerk record the result of a review?** The spec doesn't ask for it. They correct the rows and run again, or else adjust the roster by hand.
 
 ## Rules that must always hold

@@ -44,7 +44,7 @@ A rule is `resident`, `exclude` or `review`, its conditions, a colon and its rea
 | The same name, allowing for a typo or nickname, and the same birth date or age, allowing for a typo in the day or month | merged |
 | Part of a name and the same birth date or age, or the same name and a rough age or none | merged if they have the same place in the family, and otherwise reviewed |
 | The same name, but ages a generation apart, Sr and Jr, or (lacking ages) different generations of the family | two people, but reviewed if the birth dates differ only by a slip in the year |
-| Names that twins might have, such as Mario and Maria, and the same age | reviewed, unless their sexes differ |
+| Names that twins might have, such as Mario and Maria or two with different middle names, and the same age | reviewed, unless their sexes differ |
 
 A place in the family is measured from another person who has been matched on both returns, so it doesn't matter who filled them in. An entry that fits two people equally well joins neither. Of two people who may be one, one is decided by the rules and the other is reviewed, and each names the other. Someone whose name and birth date would be on two addresses' rosters is reviewed at both. The full table is `weigh`, in [src/evidence.stet](src/evidence.stet).
 
@@ -58,12 +58,12 @@ The proofs start from the entries and rules as they've been read, and end at the
 | **Two entries with one return id are never one person,** even by way of a third. | |
 | **A father and son are never merged.** No person has ages more than three years apart, or two different suffixes. | Telling them apart with no ages or suffixes, by their places in the family, is only tested. |
 | **Neither is held for review because of the other,** if their ages are 12 or more years apart or their suffixes differ. | It leaves out ages that come from birth dates with the same day and month, and suffixes with the very same birth date. Either man can still be held for a third person who resembles him. |
-| **Nobody is counted or excluded unless the rules say so.** The first rule that isn't ruled out decides, and sends the person to review unless it's sure to apply. That covers blanks, unreadable answers, returns that disagree and the edge of each comparison, as [src/rule_meaning.stet](src/rule_meaning.stet) states them. | Reading the rules file is only tested, as is ignoring case and punctuation in an answer. |
+| **Nobody is counted or excluded unless the rules say so.** The first rule that isn't ruled out decides, and sends the person to review unless it's sure to apply. That covers blanks, unreadable answers, returns that disagree and the edge of each comparison, as [src/rule_meaning.stet](src/rule_meaning.stet) states them. | Reading the rules file is only tested, as is which spellings are one answer. |
 | **Everyone gets the outcome that the rules give,** or is reviewed for one of three causes: a flawed row, someone who resembles them and who was put to the rules, or a namesake whom the rules would count at another address. | Which of two such people is held is only tested. |
-| **A flawed row is never merged, counted or excluded.** A row is flawed just when it has the wrong number of cells, or no return id, address, given name or possible birth. | What counts as a given name or a possible birth is only tested. |
-| **Of two people who may be one, at least one is reviewed.** That's any two at an address with entries that look alike, unless one return lists both, or their ages, suffixes, sexes or generations show them apart. It includes a return that lists the same name and birth date twice, with no other difference. [src/telling_apart.stet](src/telling_apart.stet) has the exact terms. | A name is proved to be like itself, unless it begins with an initial. Other likenesses are only tested. So is that plain duplicates are merged, and don't merely go to review. |
-| **No name and birth date is on the rosters of two addresses.** | Reducing a name to its first name and family name is only tested. |
+| **A flawed row is never merged, counted or excluded.** A row is flawed just when it has the wrong number of cells, or no return id, address, given name or possible birth. | What counts as a placeholder, a given name or a possible birth is only tested. |
+| **Of two people who may be one, at least one is reviewed.** That's any two at an address with entries that look alike, unless one return lists both, or their ages, suffixes, sexes or generations show them apart. Ages do that from 12 years apart, or from two if both come from birth dates. It includes a return that lists the same name and birth date twice, with no other difference, but not the same name and age. [src/telling_apart.stet](src/telling_apart.stet) has the exact terms. | A name is proved to be like itself. Other likenesses are only tested. So is that plain duplicates are merged, and don't merely go to review. |
+| **No name and birth date is on the rosters of two addresses.** | That's the same first name and family name, with no allowance for typos or nicknames, and finding those in a name is only tested. Someone with only an age can be on two rosters. |
 
 The rest is tested: reading the files, and all that's printed. The tests include generated families whose true members are known, and generated files on which the report, the sheets and the trace have to agree. The weights haven't been tried on real census returns, and the nicknames are English and Spanish.
 
-A million entries take about 6 seconds and 2 GB. Time grows with the square of the entries at one address, and 10,000 there take about 5 seconds.
+A million entries take about 6 seconds and 2 GB. Time grows with the square of the entries at one address, and 10,000 there take about 5 seconds. It grows much faster if they share a name: 1,000 returns for one name, with all sorts of ages, take 10 seconds, and 2,000 take 4 minutes.
