@@ -87,8 +87,6 @@ fn residents_by_identity(households: [Household]) -> Map<Identity, List<Sighting
 
   var sightings = Map<Identity, List<Sighting>>()
   for at, household in households {
-    invariant are_found_up_to(sightings, households, at, 0, [])
-
     for number, person in household.people {
       invariant are_found_up_to(sightings, households, at, number, [])
 
