@@ -114,7 +114,7 @@ fn column_named(name: Str) -> Text { unicode.lower(unicode.trim(name)).replace("
 
 // Where files were joined, the first name may have a byte-order mark or another row stuck to it.
 fn is_header(row: [Text]) -> Bool {
-  row.count(name => required_columns.has(column_named(name))) >= required_columns.size - 1
+  required_columns.all(column => row.any(name => column_named(name).ends_with(column)))
 }
 
 fn read_header(row: [Text]) -> List<Text> {

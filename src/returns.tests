@@ -151,6 +151,12 @@ test "two files that were joined are refused, however each was written" {
   expect refusal(first + second + "B,x,Bo,Lee,9\n").contains("there's a second header")
 }
 
+test "so are two whose headers are quoted" {
+  quoted = "\u{feff}\"return\",\"address\",\"given_name\",\"family_name\"\n"
+  expect refusal(quoted) == "accepted" and refusal(quoted + quoted) != "accepted"
+}
+
 test "a row may still use a column's name as an answer" {
   expect entries_in(header + "Return,Address,Ann,Lee,4")[0].flaw is none
+  expect entries_in(header + "A,x,family_name,family_name,family_name").size == 1
 }
