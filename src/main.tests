@@ -321,3 +321,42 @@ test "a header further down isn't counted as a resident" with scenarios {
       == refused("a: line 3: there's a second header, so name each file separately")
   })
 }
+
+// The rules start on line 2.
+fn run_on(rules: Str, rows: Str) -> CommandResult {
+  write_file("rules.txt", "census day 2030-04-01\n{rules}\n")
+  write_file("a.csv", "{rows}\n")
+  run_command("--rules rules.txt a.csv")
+}
+
+test "a flat has one roster, however it's written" with scenarios {
+  with_tool(() => {
+    rules = "resident otherwise: Lives here"
+    rows = """
+      return,address,given_name,family_name,birth_date,age,sex,relationship
+      A,12 Oak Terrace Apt 2,Ann,Lee,,40,F,self
+      B,12 Oak Ter #2,Ann,Lee,,40,F,self
+      C,12 Oak Ter #3,Raj,Patel,,33,M,self
+      """
+    expect run_on(rules, rows) == CommandResult {
+      stdout: """
+        12 Oak Terrace Apt 2
+          Residents: 1
+            Person 1: Ann Lee, age 40
+              Lives here (rule on line 2)
+              - a.csv:2, return A: Ann Lee, 40, F, self
+              - a.csv:3, return B: Ann Lee, 40, F, self
+              Merged a.csv:2 and a.csv:3 (same name; same age)
+
+        12 Oak Ter #3
+          Residents: 1
+            Person 1: Raj Patel, age 33
+              Lives here (rule on line 2)
+              - a.csv:4, return C: Raj Patel, 33, M, self
+
+        3 entries at 2 addresses: 2 residents, 0 excluded, 0 to review
+
+        """,
+    }
+  })
+}
