@@ -33,3 +33,100 @@ test "a direction isn't run into a street's name" {
   expect address_key("1 S Park St") != address_key("1 Spark St")
   expect address_key("1 N Ash St") != address_key("1 Nash St")
 }
+
+// Each row is the spellings of one thing, with | between them.
+const streets: List<Text> = [
+  "Oak Street|Oak St.",
+  "Oak Terrace|Oak Ter",
+  "Oak Circle|Oak Cir",
+  "Oak Highway|Oak Hwy",
+  "Oak Parkway|Oak Pkwy",
+  "Oak Square|Oak Sq",
+  "Oak Trail|Oak Trl",
+  "Oak Crescent|Oak Cres",
+  "Oak Avenue|Oak Ave|Oak Av",
+  "Oak Road|Oak Rd",
+  "Oak Street East|Oak St E",
+  "Oak St Northwest|Oak St N.W.",
+  "Oak St Extension",
+  "Oak Way",
+  "Oak",
+  "Broadway",
+  "The Crescent",
+  "West 5th Street|W 5th St",
+  "St Marys Road",
+  "State Street",
+  "North Road",
+  "Avenue B",
+  "M-22",
+  "County Road",
+  "County Road 5|County Rd #5",
+  "County Road 2|County Road # 2",
+  "Route 9|Route #9",
+  "Route 9B",
+  "Highway 9|Hwy #9",
+  "State Highway 9|State Hwy #9",
+  "U.S. Highway 9|US Hwy #9",
+  "Forest Road 7|Forest Road #7",
+  "C.R. 5|CR #5|C.R. #5",
+  "Oak St 2nd Floor",
+  "Oak St Floor 3|Oak St Floor #3",
+  "Oak St Building 1|Oak St Building #1",
+]
+
+const flats: List<Text> = [
+  "",
+  " Apt 2| #2|, # 2|#2| Apt #2| Flat 2| ＃2",
+  " Apt 3| #3",
+  " Apt 23| #23",
+  " Apt B| #B| Unit #b",
+  " Apt E| #E",
+  " Apt NW| #N.W.",
+  " Apt 2B| #2-B| Apt 2 #B",
+  " Apt E2| #E2",
+]
+
+fn spellings(row: Str) -> List<Text> { row.split('|').map(spelling => "{spelling}") }
+
+test "two addresses are one just when their streets and flats are" {
+  var homes = Map<Text, Text>()
+  for street in streets {
+    for flat in flats {
+      home = "12 {street.cut('|').0}{flat.cut('|').0}"
+      homes[address_key(home)] = homes.get(address_key(home)) else home
+      for written in spellings(street).flat_map(name => spellings(flat).map(end => name + end)) {
+        // Here a # gives the road's own number.
+        if street == "County Road" and not written.contains("Apt") { continue }
+        expect (written, homes.get(address_key("12 {written}"))) == (written, home)
+      }
+    }
+  }
+}
+
+test "a # that isn't a flat's is only punctuation" {
+  address = each(
+    "#12 Oak St",
+    "#2, 12 Oak St",
+    "12 #A Broadway",
+    "Apt 2, #12 Oak St",
+    "Rose Cottage, #12 Oak St",
+    "County Road #5",
+    "12 County Road #B",
+    "P.O. Box #7",
+    "R.R. #2 Box #7",
+    "12 Oak St Suite #200",
+    "12 Oak St Lot #B",
+    "12 Oak St #Apt 2",
+    "12 Oak St #",
+  )
+  expect address_key(address) == address_key(address.replace("#", " "))
+}
+
+test "a number straight after the street is a flat's, with or without a #" {
+  expect address_key("12 Oak St {each("2", "#2")}") == address_key("12 Oak St Apt 2")
+}
+
+test "a town after the flat isn't taken for the street" {
+  (street, town) = (each("12 Broadway", "Rose House, 12 Oak St"), each("St Paul", "Hartford CT"))
+  expect address_key("{street} #B, {town}") == address_key("{street} Apt B, {town}")
+}
