@@ -6,7 +6,6 @@
 - **What if one return lists the very same name and birth date twice?** They stay two people, as the spec asks, but the second is a review case and isn't counted, unless their sexes or suffixes differ, or other returns tell them apart. If the two rows have only an age, or the names differ by a typo, both are counted with no warning. Reviewing those too would also hold back twins and cousins.
 - **Do return ids start again in each file?** We assume not. Rows with one id at one address are one return, whichever files they're in, so they're never merged. If rows of it in two files look alike, that's a review case, unless other returns tell the two apart, as by their ages.
 - **Should addresses be compared with each other?** The spec only merges within one. So that a child isn't counted at both parents' homes, residents of two addresses with the same first name, family name and birth date are reviewed at both. True namesakes are caught by that too. But a child who's Bob at one home and Robert at the other, or who has only an age, is counted at both with no warning. Looser terms would catch more strangers.
-- **Is there an official list of addresses?** We assume not. So "#2" and "Apt 2", "Ter" and "Terrace", or a flat's number in another place make two rosters, and whoever has no birth date is counted on both with no warning. A list would let us send unknown addresses to review.
 - **Is a name that's one typo away a typo or a twin?** We assume a typo, apart from patterns such as Mario and Maria. So Jean and Joan, or Alexander and Alexandra, of one age are merged if no return lists both and nothing gives them different sexes. Reviewing them would mean reviewing most typos.
 - **How many mistakes should one match survive?** Two entries are counted as two people, with no warning, if their full birth dates differ in both day and year and the ages by two years, or if they have names like Marie and Maria and ages two years apart. So they are if a relationship is given backwards, as "mother" for her son, and there's no age or only part of a name. Reviewing these would hold back more cousins, siblings and sons.
 - **Should a word in a rule that matches no answer get a warning?** It gets none, since a batch may simply have no visitors. But `is vistor`, `is visitor,student` and `sex is female` where the forms say F then never apply, and a later rule decides.
@@ -20,6 +19,7 @@
 4. Every submitted entry leads to exactly one resident, exclusion or review case, with the reason given.
 5. Nobody is counted or excluded unless one of the clerk's rules says so. Doubt goes to review.
 6. Somebody who is plainly the same person on several returns is counted once.
+7. People at different flats are never merged, nor are those at a flat and at the house with no flat.
 
 ## Other rules
 - A row goes to review, and is never merged, if it lacks a return id, an address or a given name, has the wrong number of cells, or has an impossible birth date or age. "?", "N/A", "Unknown", "Not known" and the like are none of those three, and "Baby", "Infant" and the like aren't given names.
@@ -28,6 +28,9 @@
 - A row whose cells are all blank isn't an entry.
 - A sex or a relationship that isn't recognized is no evidence either way.
 - In an address, a letter may be joined to a number or not, so 12N Oak St is 12 N Oak St. Longer words aren't joined, so Oak-wood isn't Oakwood.
+- There's no official list of addresses, so an unknown one gets its own roster.
+- A # isn't a flat's before the street, or after a word that has a number of its own, as in PO Box #7, Suite #200, Highway #9 and Apt 2 #B.
+- A number straight after St, Rd or the like needs no #, so 12 Oak St 2 is 12 Oak St Apt 2. A letter does need one, since it may be a direction or an initial.
 - Case doesn't matter in a return id or a column's name.
 - The run is refused if a file's quotes are broken or swallow a row, a file has a second header, a file is named twice (under any name), or a rule asks about a column that isn't standard and that no file has. A column that only some files have is blank in the others.
 - A cell with a line break is taken to have swallowed a row if its row has the wrong number of cells, it has as many commas as a row, or it begins and ends with a comma or a line break.

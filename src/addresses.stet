@@ -6,12 +6,19 @@ import ./words { is_non_answer, plain_words }
 table abbreviation(word: Str) -> Str? {
   "street"                        => "st"
   "road"                          => "rd"
-  "avenue"                        => "ave"
+  "avenue" or "av"                => "ave"
   "lane"                          => "ln"
   "drive"                         => "dr"
   "court"                         => "ct"
   "place"                         => "pl"
   "boulevard"                     => "blvd"
+  "terrace"                       => "ter"
+  "circle"                        => "cir"
+  "highway"                       => "hwy"
+  "parkway"                       => "pkwy"
+  "square"                        => "sq"
+  "trail"                         => "trl"
+  "crescent"                      => "cres"
   "north"                         => "n"
   "south"                         => "s"
   "east"                          => "e"
@@ -36,6 +43,69 @@ fn with_numbers_apart(text: Str) -> Text {
   spaced
 }
 
+const street_kinds: List<Text> = [
+  "st", "rd", "ave", "ln", "dr", "ct", "pl", "blvd", "ter", "cir", "hwy", "pkwy", "sq", "trl",
+  "cres", "way",
+]
+
+// A # after one of these gives its number, as in PO Box #7.
+const numbered_things: List<Text> = [
+  "apt", "box", "pmb", "route", "rte", "rt", "rr", "cr", "sr", "fm", "interstate", "suite", "ste",
+  "room", "rm", "building", "bldg", "block", "lot", "space", "spc", "trailer", "no", "number",
+]
+
+fn is_number(word: Str) -> Bool { word.bytes.all(byte => byte.is_digit()) }
+fn has_street_kind(words: [Text]) -> Bool { words.any(word => street_kinds.has(word)) }
+
+// Whether the next word belongs to these, as in County Road #5, Highway #9 and Apt 2 #B.
+fn awaits_number(words: [Text]) -> Bool {
+  match words {
+    [.., "county" | "state" | "township" | "parish", "rd" | "hwy"] => true
+    [.., "apt", flat] => not street_kinds.has(flat)  // Oak Flat Road is a street.
+    ["hwy"] => true
+    [house, "hwy"] => is_number(house)
+    [.., last] => numbered_things.has(last)
+    [] => false
+  }
+}
+
+// It may have no kind, as with Broadway and M-22. But Rose Cottage isn't the street if Oak St
+// follows, and nor are a house's number and letter.
+fn is_street_among(before: [Text], after: [Text]) -> Bool {
+  if has_street_kind(before) { return true }
+  is_named = before.any(word => word.size > 1 and not is_number(word))
+    or (before.size > 2 and is_number(before[before.size - 1]))
+  is_named and (is_number(before[0]) or not has_street_kind(after))
+}
+
+// Whether a flat starts at this word, though Apt wasn't written. A number needs no # after St or
+// the like, so Forest Road #7 is still Forest Road 7, whether that's a flat or the road.
+fn is_apt_implied(words: [Text], at: Size, has_hash: Bool) -> Bool {
+  before = words[..at]
+  previous = before.last() else return false
+  is_marked = has_hash
+    or (is_number(words[at]) and (street_kinds.has(previous) or previous is "floor" | "fl"))
+  is_marked
+    and words[at] != "apt"
+    and not awaits_number(before)
+    and is_street_among(before, words[at..])
+}
+
+// In their short forms, and with "apt" before a flat's number.
+fn address_words(address: Str) -> List<Text> {
+  var words = List<Text>(), after_hashes = List<Size>()
+  for piece in with_numbers_apart(text_search.fold(address)).split('#') {
+    after_hashes.push(words.size)
+    for written in plain_words(piece) { words.push(abbreviation(written) else written) }
+  }
+
+  for at in reverse 0..words.size {
+    if is_apt_implied(words, at, after_hashes.has(at)) { words.insert(at, "apt") }
+  }
+
+  words
+}
+
 // A word this short may be initials, so it's spelled out to make JFK the same as J.F.K.
 const max_initials = 3
 
@@ -43,8 +113,7 @@ const max_initials = 3
 pub fn address_key(address: Str) -> Text {
   if is_non_answer(address) { return "" }
   var parts = List<Text>()
-  for written in plain_words(with_numbers_apart(text_search.fold(address))) {
-    word = abbreviation(written) else written
+  for word in address_words(address) {
     if word.size > max_initials or not word.bytes.all(byte => byte.is_letter()) {
       parts.push(word)
     } else {

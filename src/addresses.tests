@@ -50,6 +50,7 @@ const streets: List<Text> = [
   "Oak St Northwest|Oak St N.W.",
   "Oak St Extension",
   "Oak Way",
+  "Oak Flat Road",
   "Oak",
   "Broadway",
   "The Crescent",
