@@ -360,3 +360,35 @@ test "a flat has one roster, however it's written" with scenarios {
     }
   })
 }
+
+test "a rule for a sex takes its initial too" with scenarios {
+  with_tool(() => {
+    rules = """
+      resident when sex is female: A woman who lives here
+      resident when sex is male: A man who lives here
+      """
+    rows = """
+      return,address,given_name,family_name,birth_date,age,sex,relationship
+      A,12 Oak St,Ann,Lee,,40,F,self
+      A,12 Oak St,Tom,Lee,,9,M,son
+      B,12 Oak St,Ann,Lee,,40,female,self
+      """
+    expect run_on(rules, rows) == CommandResult {
+      stdout: """
+        12 Oak St
+          Residents: 2
+            Person 1: Ann Lee, age 40
+              A woman who lives here (rule on line 2)
+              - a.csv:2, return A: Ann Lee, 40, F, self
+              - a.csv:4, return B: Ann Lee, 40, female, self
+              Merged a.csv:2 and a.csv:4 (same name; same age)
+            Person 2: Tom Lee, age 9
+              A man who lives here (rule on line 3)
+              - a.csv:3, return A: Tom Lee, 9, M, son
+
+        3 entries at 1 address: 2 residents, 0 excluded, 0 to review
+
+        """,
+    }
+  })
+}
