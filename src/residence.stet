@@ -38,7 +38,7 @@ fn is_among(answer: Str?, choices: [Choice]) -> Bool {
 
 // An answer of none means that every return left the column blank.
 fn check_answer(condition: Condition, answer: Str?) -> Finding {
-  spec passes = answer_passes(condition.test, answer)
+  spec passes = answer_passes(condition, answer)
   claim (result == :met) == (passes == true)
   claim (result == :unmet) == (passes == false)
 
@@ -68,8 +68,8 @@ fn check_condition(condition: Condition, entries: [Entry]) -> Finding {
 
   findings = answers.map(answer => check_answer(condition, answer))
   if findings.all(finding => finding == findings[0]) { return findings[0] }
-  prove any answer in answers { answer_passes(condition.test, answer) != true }
-  prove any answer in answers { answer_passes(condition.test, answer) != false }
+  prove any answer in answers { answer_passes(condition, answer) != true }
+  prove any answer in answers { answer_passes(condition, answer) != false }
   :open("the returns disagree on {condition.column} ({answers.join(", ")})")
 }
 

@@ -2,7 +2,7 @@
 // with residence.stet, or one slip would change both.
 import time { Date }
 import ./returns { Entry }
-import ./rulebook { Choice, Comparison, Condition, Outcome, Rule, Test, plain_answer }
+import ./rulebook { Choice, Comparison, Condition, Outcome, Rule, plain_answer }
 
 spec fn compares(value: Int, comparison: Comparison, limit: Int) -> Bool {
   if value < limit { return comparison is :less | :at_most }
@@ -12,19 +12,29 @@ spec fn compares(value: Int, comparison: Comparison, limit: Int) -> Bool {
 
 // An answer of none is a blank. The result is none if the test needs a number or a date, and the
 // answer isn't one.
-pub spec fn answer_passes(test: Test, answer: Str?) -> Bool? {
-  match test {
-    :one_of(choices) => is_listed(answer, choices)
-    :none_of(choices) => not is_listed(answer, choices)
+pub spec fn answer_passes(condition: Condition, answer: Str?) -> Bool? {
+  match condition.test {
+    :one_of(choices) => is_listed(condition.column, answer, choices)
+    :none_of(choices) => not is_listed(condition.column, answer, choices)
     :number(comparison, limit) => compares(try (try answer).parse_digits(10), comparison, limit)
     :date(comparison, limit) =>
       compares((try Date.parse(try answer)).day_number(), comparison, limit.day_number())
   }
 }
 
-spec fn is_listed(answer: Str?, choices: [Choice]) -> Bool {
+// Both are in their plain form.
+spec fn are_one_answer(column: Str, a: Str, b: Str) -> Bool {
+  a == b
+    or (column == "sex"
+      and ((a is "f" | "female" and b is "f" | "female")
+        or (a is "m" | "male" and b is "m" | "male")))
+}
+
+spec fn is_listed(column: Str, answer: Str?, choices: [Choice]) -> Bool {
   text = answer else return choices.has(:blank)
-  choices.has(:answer(plain_answer(text)))
+  any choice in choices {
+    choice is :answer(word) and are_one_answer(column, word, plain_answer(text))
+  }
 }
 
 pub spec fn has_answer(entry: Entry, column: Str) -> Bool {
@@ -34,12 +44,12 @@ pub spec fn has_answer(entry: Entry, column: Str) -> Bool {
 // `age` is the age on census day, and not what was written in that column.
 spec fn entry_passes(condition: Condition, entry: Entry) -> Bool? {
   if condition.column != "age" {
-    return answer_passes(condition.test, try entry.cells.get(condition.column))
+    return answer_passes(condition, try entry.cells.get(condition.column))
   }
 
   age = (try entry.birth).age
   if condition.test is :number(comparison, limit) { return compares(age, comparison, limit) }
-  answer_passes(condition.test, "{age}")
+  answer_passes(condition, "{age}")
 }
 
 // A column is only blank if no return answers it. Otherwise all that do answer have to agree.
@@ -49,7 +59,7 @@ pub spec fn is_settled_as(is_met: Bool, condition: Condition, entries: [Entry]) 
       if has_answer(entry, condition.column) { entry_passes(condition, entry) == is_met }
     }
   } else {
-    answer_passes(condition.test, none) == is_met
+    answer_passes(condition, none) == is_met
   }
 }
 
