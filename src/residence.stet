@@ -32,8 +32,16 @@ fn answer_of(entry: Entry, column: Str) -> Text? {
   if column == "age" { entry.birth.map(birth => "{birth.age}") } else { entry.cells.get(column) }
 }
 
-fn is_among(answer: Str?, choices: [Choice]) -> Bool {
-  choices.has(if answer is some(text) { :answer(plain_answer(text)) } else { :blank })
+table in_full(column: Str, plain: Str) -> Str {
+  "sex" | "f" => "female"
+  "sex" | "m" => "male"
+  _     | _   => plain
+}
+
+fn is_among(column: Str, answer: Str?, choices: [Choice]) -> Bool {
+  text = answer else return choices.has(:blank)
+  plain = plain_answer(text)
+  choices.any(choice => choice is :answer(word) and in_full(column, word) == in_full(column, plain))
 }
 
 // An answer of none means that every return left the column blank.
@@ -44,8 +52,8 @@ fn check_answer(condition: Condition, answer: Str?) -> Finding {
 
   column = condition.column
   match (condition.test, answer) {
-    (:one_of(choices), _) => settled(is_among(answer, choices))
-    (:none_of(choices), _) => settled(not is_among(answer, choices))
+    (:one_of(choices), _) => settled(is_among(column, answer, choices))
+    (:none_of(choices), _) => settled(not is_among(column, answer, choices))
     (_, none) => :open("no return gives {column}")
     (:number(comparison, limit), some(text)) => {
       number = text.parse_digits(10) else return :open("{column} isn't a whole number ({text})")

@@ -119,3 +119,24 @@ test "so are answers that are nothing but marks" {
   (mark, other) = (each(marks), each(marks))
   expect applies("situation is {mark}", other) == (mark == other)
 }
+
+test "a sex may be spelled either way, in a rule and on each return" {
+  sexes: List<Text> = ["F", "female", "m", "Male"]
+  (word, first, second) = (each(0..4), each(0..4), each(0..4))
+  rows: List<Text> = [",,,{sexes[first]}", ",,,{sexes[second]}"]
+  if first / 2 != second / 2 {
+    expect finding("sex is {sexes[word]}", rows) is :open(_)
+  } else {
+    expect finding("sex is {sexes[word]}", rows) == settled(word / 2 == first / 2)
+    expect finding("sex is not {sexes[word]}", rows) == settled(word / 2 != first / 2)
+  }
+}
+
+test "rules don't see a sex that a relationship implies" {
+  expect finding("sex is {each("f", "female")}", [",,daughter"]) == :unmet
+  expect finding("sex is blank", [",,daughter"]) == :met
+}
+
+test "M isn't male in another column" {
+  expect not applies("situation is male", "M") and not applies("situation is f", "female")
+}
