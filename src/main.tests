@@ -392,3 +392,19 @@ test "a rule for a sex takes its initial too" with scenarios {
     }
   })
 }
+
+test "a rule with a comma between its words is refused" with scenarios {
+  with_tool(() => {
+    rules = """
+      exclude when situation is visitor,student: Lives elsewhere
+      resident otherwise: Lives here
+      """
+    rows = """
+      return,address,given_name,family_name,birth_date,age,sex,relationship,situation
+      A,12 Oak St,Ann,Lee,,40,F,self,
+      A,12 Oak St,Ruth,Day,,70,F,mother,visitor
+      """
+    expect run_on(rules, rows)
+      == refused("rules.txt: line 2: after 'is', put single words with 'or' between them")
+  })
+}
