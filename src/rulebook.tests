@@ -57,3 +57,12 @@ test "no jumble of words makes it panic" (picks: List<u8>) {
       + ": x"
   )
 }
+
+test "a comma is refused wherever it falls among a condition's words" {
+  (words, comma) = (each("blank", "a or bc or 1000"), each(",", "，"))
+  at = each(0..=words.size)
+  start = "exclude when {each("", "age < 9 and ")}a {each("is", "is not")}"
+  expect refusal("census day 2030-04-01\n{start} {words}: Yes, away") == "accepted"
+  expect refusal("census day 2030-04-01\n{start} {words[..at]}{comma}{words[at..]}: Yes, away")
+    == "line 2: after 'is', put single words with 'or' between them"
+}
