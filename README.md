@@ -33,7 +33,7 @@ A row with a mistake, such as an impossible date, becomes a review case.
 
 A rule is `resident`, `exclude` or `review`, its conditions, a colon and its reason. The first that applies decides. [examples/rules.txt](examples/rules.txt) is a fuller set.
 
-- A condition names a column. `is` and `is not` take words with `or` between them, where `blank` means that no return answered, and `student_away` also matches "Student away". Signs count, so `<6_months` doesn't match ">6 months", nor `9` "-9". `<`, `<=`, `=`, `>=` and `>` take a whole number or a date, and need spaces around them.
+- A condition names a column. `is` and `is not` take words with `or` between them, and no commas, where `blank` means that no return answered, and `student_away` also matches "Student away". Signs count, so `<6_months` doesn't match ">6 months", nor `9` "-9". `<`, `<=`, `=`, `>=` and `>` take a whole number or a date, and need spaces around them.
 - In the `sex` column, F and female are one answer, as are M and male. Rules only see a sex that was written.
 - `age` is the age on census day, worked out from the birth date if there is one.
 - Rules see all of a person's entries, and one return fills in another's blanks.

@@ -72,7 +72,11 @@ table outcome_named(word: Str) -> Outcome? {
 fn read_choices(line: Int, words: [Str]) -> List<Choice> {
   var choices = List<Choice>()
   for part in words.split_where(word => word == "or") {
-    [word] = part else fail mistake(line, "after 'is', put single words with 'or' between them")
+    if part.size != 1 or text_search.fold(part[0]).has(',') {
+      fail mistake(line, "after 'is', put single words with 'or' between them")
+    }
+
+    word = part[0]
     choices.push(if word == "blank" { :blank } else { :answer(plain_answer(word)) })
   }
 
