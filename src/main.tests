@@ -408,3 +408,33 @@ test "a rule with a comma between its words is refused" with scenarios {
       == refused("rules.txt: line 2: after 'is', put single words with 'or' between them")
   })
 }
+
+test "a misspelled word in a rule gets a warning, and changes nothing else" with scenarios {
+  with_tool(() => {
+    rules = """
+      exclude when situation is vistor: Lives elsewhere
+      resident otherwise: Lives here
+      """
+    rows = """
+      return,address,given_name,family_name,birth_date,age,sex,relationship,situation
+      A,12 Oak St,Ann,Lee,,40,F,self,
+      A,12 Oak St,Ruth,Day,,70,F,mother,visitor
+      """
+    expect run_on(rules, rows) == CommandResult {
+      stdout: """
+        12 Oak St
+          Residents: 2
+            Person 1: Ann Lee, age 40
+              Lives here (rule on line 3)
+              - a.csv:2, return A: Ann Lee, 40, F, self
+            Person 2: Ruth Day, age 70
+              Lives here (rule on line 3)
+              - a.csv:3, return A: Ruth Day, 70, F, mother
+
+        2 entries at 1 address: 2 residents, 0 excluded, 0 to review
+
+        """,
+      stderr: "roster: warning: rules.txt: line 2: vistor matches no entry's situation\n",
+    }
+  })
+}
