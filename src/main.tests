@@ -438,3 +438,51 @@ test "a misspelled word in a rule gets a warning, and changes nothing else" with
     }
   })
 }
+
+// A word in a rule, and the cells from birth_date on of the rows that have it as an answer.
+table Sought   | column: Str    | word: Str      | found_in: Str {
+  visitor      | "situation"    | "visitor"      | ",,,,visitor|,old,,,VISITOR"
+  student      | "situation"    | "student-away" | ",,,,Student away"
+  short_stay   | "situation"    | "<6_months"    | ",,,,< 6 months"
+  long_stay    | "situation"    | ">6_months"    | ""
+  other_column | "situation"    | "female"       | ""
+  female       | "sex"          | "female"       | ",,F,,|,,female,,"
+  f            | "sex"          | "f"            | ",,F,,|,,female,,"
+  implied_sex  | "sex"          | "male"         | ""
+  son          | "relationship" | "son"          | ",,,son,"
+  age          | "age"          | "17"           | "2012-04-02,18,,,|,17,,,"
+  written_age  | "age"          | "18"           | ""
+}
+
+type FewWords = List<(Sought, Sought, Bool)> where it.size <= 6
+
+test "each word in the rules gets a warning just if it's no entry's answer" (
+  drawn: FewWords,
+  picks: List<u8>,
+) with scenarios {
+  known = Sought.all
+    .flat_map(word => word.found_in.split('|').map(row => "{row}"))
+    .filter(row => row != "")
+  rows = picks.map(pick => known[pick % known.size])
+  var rules = "", expected = ""
+  for at, (first, second, is_negated) in drawn {
+    verb = if is_negated { "is not" } else { "is" }
+    rules.add("review when {first.column} is {first.word} and ")
+    rules.add("{second.column} {verb} blank or {second.word}: Why\n")
+    for word in Set.of([first, second]) {
+      if rows.any(row => word.found_in.split('|').has(row)) { continue }
+      expected.add("roster: warning: rules.txt: line {at + 2}: ")
+      expected.add("{word.word} matches no entry's {word.column}\n")
+    }
+  }
+
+  with_tool(() => {
+    result = run_on(
+      rules + "resident when situation is blank: Lives here",
+      "return,address,given_name,family_name,birth_date,age,sex,relationship,situation"
+        + rows.map(row => "\nA,1 Oak St,Al,Lee,{row}").join(""),
+    )
+    expect result.exit_code == 0
+    expect result.stderr == expected
+  })
+}
