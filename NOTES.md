@@ -8,7 +8,6 @@
 - **Should addresses be compared with each other?** The spec only merges within one. So that a child isn't counted at both parents' homes, residents of two addresses with the same first name, family name and birth date are reviewed at both. True namesakes are caught by that too. But a child who's Bob at one home and Robert at the other, or who has only an age, is counted at both with no warning. Looser terms would catch more strangers.
 - **Is a name that's one typo away a typo or a twin?** We assume a typo, apart from patterns such as Mario and Maria. So Jean and Joan, or Alexander and Alexandra, of one age are merged if no return lists both and nothing gives them different sexes. Reviewing them would mean reviewing most typos.
 - **How many mistakes should one match survive?** Two entries are counted as two people, with no warning, if their full birth dates differ in both day and year and the ages by two years, or if they have names like Marie and Maria and ages two years apart. So they are if a relationship is given backwards, as "mother" for her son, and there's no age or only part of a name. Reviewing these would hold back more cousins, siblings and sons.
-- **Should a word in a rule that matches no answer get a warning?** It gets none, since a batch may simply have no visitors. But `is vistor`, `is visitor,student` and `sex is female` where the forms say F then never apply, and a later rule decides.
 - **Are dormitories, shelters and prisons in scope?** We assume not. Strangers there with one family name (or none) and one age are held as possible duplicates, and 2,000 returns for "John Doe" at one address take four minutes and are mostly merged.
 - **How does a clerk record the result of a review?** The spec doesn't ask for it. They correct the rows and run again, or else adjust the roster by hand.
 
@@ -20,6 +19,7 @@
 5. Nobody is counted or excluded unless one of the clerk's rules says so. Doubt goes to review.
 6. Somebody who is plainly the same person on several returns is counted once.
 7. People at different flats are never merged, nor are those at a flat and at the house with no flat.
+8. A rule's word that matches nobody never passes in silence.
 
 ## Other rules
 - A row goes to review, and is never merged, if it lacks a return id, an address or a given name, has the wrong number of cells, or has an impossible birth date or age. "?", "N/A", "Unknown", "Not known" and the like are none of those three, and "Baby", "Infant" and the like aren't given names.
@@ -35,6 +35,8 @@
 - The run is refused if a file's quotes are broken or swallow a row, a file has a second header, a file is named twice (under any name), or a rule asks about a column that isn't standard and that no file has. A column that only some files have is blank in the others.
 - A cell with a line break is taken to have swallowed a row if its row has the wrong number of cells, it has as many commas as a row, or it begins and ends with a comma or a line break.
 - A column that isn't standard and that no rule uses gets a warning.
+- A word that's twice in one rule, for one column, gets one warning. A flawed row's answer counts as a match.
+- F is female, and M male, only in the column named `sex`.
 - Birth dates that differ by a slip in the year are never merged, since a father and son can share a birthday. A slip is one of the last two digits, those two swapped, the century, or anything under 12 years.
 - A merged person is shown with the name and birth date from a form that they filled in themselves, or else the commonest. A birth date is preferred to an age.
 - The order in which files are named doesn't change the output. People's numbers start again at each address, and may change when the returns do.

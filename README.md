@@ -36,6 +36,7 @@ A rule is `resident`, `exclude` or `review`, its conditions, a colon and its rea
 - A condition names a column. `is` and `is not` take words with `or` between them, and no commas, where `blank` means that no return answered, and `student_away` also matches "Student away". Signs count, so `<6_months` doesn't match ">6 months", nor `9` "-9". `<`, `<=`, `=`, `>=` and `>` take a whole number or a date, and need spaces around them.
 - In the `sex` column, F and female are one answer, as are M and male. Rules only see a sex that was written.
 - `age` is the age on census day, worked out from the birth date if there is one.
+- A word other than `blank` that matches no entry's answer in its column gets a warning on standard error, since it may be misspelled. The run goes on.
 - Rules see all of a person's entries, and one return fills in another's blanks.
 - A person goes to review if no rule applies, if their returns disagree on a rule, or if it needs a number or date that's missing. To pass over a rule instead, add `COLUMN is not blank` to it.
 

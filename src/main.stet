@@ -7,6 +7,7 @@ import ./report
 import ./returns { Entry, is_standard_column, read_sheet }
 import ./rulebook { Rulebook, read_rulebook }
 import ./sheets
+import ./unmatched_words { unmatched_words }
 
 // Merges duplicate census returns into one roster of usual residents for each address.
 data Options {
@@ -61,6 +62,14 @@ fn check_columns(options: Options, book: Rulebook, columns: Set<Text>) {
   }
 }
 
+// It isn't refused, since a batch may simply have no visitors.
+fn warn_of_unmatched_words(options: Options, book: Rulebook, entries: [Entry]) {
+  for word in unmatched_words(book.rules, entries) {
+    place = "{options.rules.text()}: line {word.line}"
+    io.print_error("roster: warning: {place}: {word.written} matches no entry's {word.column}")
+  }
+}
+
 fn read_entries(options: Options, book: Rulebook) -> List<Entry> {
   var entries = List<Entry>(), columns = Set<Text>(), seen = Set<(Int, Int)>()
   for file in options.returns {
@@ -83,7 +92,9 @@ fn read_entries(options: Options, book: Rulebook) -> List<Entry> {
 fn run(options: Options) -> Text {
   text = read_text(options.rules)
   book = read_rulebook(text) catch e { fail unusable(options.rules, e.message) }
-  households = census.reconcile(read_entries(options, book), book.rules)
+  entries = read_entries(options, book)
+  warn_of_unmatched_words(options, book, entries)
+  households = census.reconcile(entries, book.rules)
   match options.show {
     :report => report.full_report(households)
     :residents => sheets.people_sheet(households, :resident)

@@ -23,6 +23,8 @@ fn with_tool(scene: fn()) {
   })
 }
 
+const no_visitors = "roster: warning: rules: line 2: visitor matches no entry's situation\n"
+
 fn refused(message: Str) -> CommandResult {
   CommandResult { exit_code: 2, stderr: "roster: {message}\n" }
 }
@@ -67,6 +69,7 @@ test "a file with no rows has no rosters" with scenarios {
     write_file("a", header)
     expect run_command("--rules rules a") == CommandResult {
       stdout: "0 entries at 0 addresses: 0 residents, 0 excluded, 0 to review\n",
+      stderr: no_visitors,
     }
   })
 }
@@ -93,7 +96,8 @@ test "a column that nothing uses gets a warning" with scenarios {
     write_file("a", "dob," + header)
     result = run_command("--rules rules a")
     expect result.exit_code == 0
-    expect result.stderr == "roster: warning: the column dob is ignored, as no rule uses it\n"
+    expect result.stderr
+      == "roster: warning: the column dob is ignored, as no rule uses it\n" + no_visitors
   })
 }
 

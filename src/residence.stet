@@ -26,13 +26,13 @@ fn settled(is_met: Bool) -> Finding {
   if is_met { :met } else { :unmet }
 }
 
-fn answer_of(entry: Entry, column: Str) -> Text? {
+pub fn answer_of(entry: Entry, column: Str) -> Text? {
   claim (result is not none) == has_answer(entry, column)
 
   if column == "age" { entry.birth.map(birth => "{birth.age}") } else { entry.cells.get(column) }
 }
 
-table in_full(column: Str, plain: Str) -> Str {
+pub table in_full(column: Str, plain: Str) -> Str {
   "sex" | "f" => "female"
   "sex" | "m" => "male"
   _     | _   => plain
@@ -41,7 +41,9 @@ table in_full(column: Str, plain: Str) -> Str {
 fn is_among(column: Str, answer: Str?, choices: [Choice]) -> Bool {
   text = answer else return choices.has(:blank)
   plain = plain_answer(text)
-  choices.any(choice => choice is :answer(word) and in_full(column, word) == in_full(column, plain))
+  choices.any(
+    choice => choice is :answer(word, _) and in_full(column, word) == in_full(column, plain)
+  )
 }
 
 // An answer of none means that every return left the column blank.

@@ -33,7 +33,7 @@ spec fn are_one_answer(column: Str, a: Str, b: Str) -> Bool {
 spec fn is_listed(column: Str, answer: Str?, choices: [Choice]) -> Bool {
   text = answer else return choices.has(:blank)
   any choice in choices {
-    choice is :answer(word) and are_one_answer(column, word, plain_answer(text))
+    choice is :answer(word, _) and are_one_answer(column, word, plain_answer(text))
   }
 }
 
@@ -50,6 +50,19 @@ spec fn entry_passes(condition: Condition, entry: Entry) -> Bool? {
   age = (try entry.birth).age
   if condition.test is :number(comparison, limit) { return compares(age, comparison, limit) }
   answer_passes(condition, "{age}")
+}
+
+// Whether some entry gives this word, in its plain form, as its answer.
+pub spec fn is_given(word: Str, column: Str, entries: [Entry]) -> Bool {
+  opaque
+
+  any entry in entries {
+    if column == "age" {
+      entry.birth is some(birth) and word == plain_answer("{birth.age}")
+    } else {
+      entry.cells.get(column) is some(text) and are_one_answer(column, word, plain_answer(text))
+    }
+  }
 }
 
 // A column is only blank if no return answers it. Otherwise all that do answer have to agree.

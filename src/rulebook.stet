@@ -14,13 +14,20 @@ pub table Comparison | symbol: Str {
   more               | ">"
 }
 
-pub type Choice = blank | answer(Text)
+pub type Choice = blank | answer(plain: Text, written: Text)
 
 pub type Test =
   | one_of(List<Choice>)
   | none_of(List<Choice>)
   | number(Comparison, Int)
   | date(Comparison, Date)
+
+pub fn Test.choices(self) -> [Choice] {
+  match self {
+    :one_of(choices) | :none_of(choices) => choices
+    :number(_, _) | :date(_, _) => []
+  }
+}
 
 pub data Condition { column: Text, test: Test }
 
@@ -77,7 +84,7 @@ fn read_choices(line: Int, words: [Str]) -> List<Choice> {
     }
 
     word = part[0]
-    choices.push(if word == "blank" { :blank } else { :answer(plain_answer(word)) })
+    choices.push(if word == "blank" { :blank } else { :answer(plain_answer(word), word) })
   }
 
   choices

@@ -17,7 +17,10 @@ test "rules are read with their lines and reasons" {
       line: 4,
       outcome: :excluded,
       conditions: [
-        Condition { column: "situation", test: :one_of([:answer("student_away"), :blank]) },
+        Condition {
+          column: "situation",
+          test: :one_of([:answer("student_away", "student-away"), :blank]),
+        },
         Condition { column: "nights", test: :number(:at_most, 182) },
       ],
       reason: "Away: at college",
