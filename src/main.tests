@@ -490,3 +490,38 @@ test "each word in the rules gets a warning just if it's no entry's answer" (
     expect result.stderr == expected
   })
 }
+
+test "a child who has a nickname at one home is reviewed at both" with scenarios {
+  with_tool(() => {
+    rules = "resident otherwise: Lives here"
+    rows = """
+      return,address,given_name,family_name,birth_date,age,sex,relationship
+      A,12 Oak St,Bob,Lee,2020-05-05,,M,son
+      B,7 Elm St,Robert,Lee,2020-05-05,,M,son
+      B,7 Elm St,Alice,Lee,2020-05-05,,F,daughter
+      """
+    expect run_on(rules, rows) == CommandResult {
+      stdout: """
+        12 Oak St
+          Residents: 0
+          To review: 1
+            Person 1: Bob Lee, age 9, born 2020-05-05
+              Someone with this name and birth date would also be a resident at 7 Elm St (a.csv:3)
+              - a.csv:2, return A: Bob Lee, 2020-05-05, M, son
+
+        7 Elm St
+          Residents: 1
+            Person 2: Alice Lee, age 9, born 2020-05-05
+              Lives here (rule on line 2)
+              - a.csv:4, return B: Alice Lee, 2020-05-05, F, daughter
+          To review: 1
+            Person 1: Robert Lee, age 9, born 2020-05-05
+              Someone with this name and birth date would also be a resident at 12 Oak St (a.csv:2)
+              - a.csv:3, return B: Robert Lee, 2020-05-05, M, son
+
+        3 entries at 2 addresses: 1 resident, 0 excluded, 2 to review
+
+        """,
+    }
+  })
+}
