@@ -70,3 +70,18 @@ test "nobody is counted or merged on an answer that says there's none" {
   )
   expect decisions([row, other]).count(line => line.contains("needs correcting")) == 2
 }
+
+const first_names: List<Text> = [
+  "Robert", "Bob", "Rob", "Robret", "Roberta", "Alice", "Mario", "Maria", "Tim", "Tom", "Sam",
+  "Samuel", "Samantha", "Mary Ann", "Maryann", "Jean", "Joan", "Margaret", "Mragret",
+]
+
+test "two homes are reviewed for just the names that one home would merge" {
+  (name, other) = (each(first_names), each(first_names + ["R"]))
+  row = "A,1 Oak St,{name},Lee,2020-01-02,200"
+  is_one_child = decisions([row, "B,1 Oak St,{other},Lee,2020-01-02,200"]).size == 1
+  at_two_homes = decisions([row, "B,2 Elm St,{other},Lee,2020-01-02,200"])
+  expect at_two_homes.count(line => line.starts_with("review: Someone with this name"))
+    == if is_one_child { 2 } else { 0 }
+  expect at_two_homes.count(line => line == counted) == if is_one_child { 0 } else { 2 }
+}

@@ -2,6 +2,7 @@
 // also be two people, so they're reviewed and not merged.
 import time { Date }
 import ./household { Household, Person }
+import ./names
 import ./returns { Entry }
 
 data Sighting { household: Size, person: Size, entry: Size }
@@ -227,4 +228,13 @@ pub fn review_double_counts(edit households: [Household]) {
     reason = "Someone with this name and birth date would also be a resident at {entry.cell("address")} ({entry.source()})"
     households[clash.here.household].send_to_review(clash.here.person, reason)
   }
+}
+
+// Whatever one address would allow for in a given name, two addresses do too.
+pub proof fn spelling_hides_no_namesake(a: Entry, b: Entry) {
+  require a.name.has_given_name() and b.name.has_given_name()
+  require a.name.family_key() == b.name.family_key()
+  require a.birth?.date is not none and a.birth?.date == b.birth?.date
+
+  claim if names.compare(a.name, b.name) is :same | :close { is_same_identity(a, b) }
 }

@@ -73,6 +73,8 @@ pub fn Name.has_given_name(self) -> Bool { not @given.is_empty() }
 // The first and family names, for looking someone up with no allowance for typos.
 pub fn Name.key(self) -> List<Char> { @given.first_items(1).join([]) + [' '] + @whole_family }
 
+pub fn Name.family_key(self) -> [Char] { @whole_family }
+
 // In a short name one letter makes another name, as with Tim and Tom, so that's no typo.
 fn is_typo(a: [Char], b: [Char]) -> Bool {
   edits = if min(a.size, b.size) >= 8 { 2 } else if max(a.size, b.size) >= 4 { 1 } else { 0 }
