@@ -5,7 +5,6 @@
 - **Does a father or son "survive" as a review case?** We assume so. He can be held for a third person who may be him, such as a namesake with no age on another return, or Joan of his age if he's John. And if two birth dates differ only by a slip in the year, such as 1968 and 1998, one of the two is reviewed, unless a return lists both or a suffix, sex or relationship tells them apart.
 - **What if one return lists the very same name and birth date twice?** They stay two people, as the spec asks, but the second is a review case and isn't counted, unless their sexes or suffixes differ, or other returns tell them apart. If the two rows have only an age, or the names differ by a typo, both are counted with no warning. Reviewing those too would also hold back twins and cousins.
 - **Do return ids start again in each file?** We assume not. Rows with one id at one address are one return, whichever files they're in, so they're never merged. If rows of it in two files look alike, that's a review case, unless other returns tell the two apart, as by their ages.
-- **Should addresses be compared with each other?** The spec only merges within one. So that a child isn't counted at both parents' homes, residents of two addresses with the same first name, family name and birth date are reviewed at both. True namesakes are caught by that too. But a child who's Bob at one home and Robert at the other, or who has only an age, is counted at both with no warning. Looser terms would catch more strangers.
 - **Is a name that's one typo away a typo or a twin?** We assume a typo, apart from patterns such as Mario and Maria. So Jean and Joan, or Alexander and Alexandra, of one age are merged if no return lists both and nothing gives them different sexes. Reviewing them would mean reviewing most typos.
 - **How many mistakes should one match survive?** Two entries are counted as two people, with no warning, if their full birth dates differ in both day and year and the ages by two years, or if they have names like Marie and Maria and ages two years apart. So they are if a relationship is given backwards, as "mother" for her son, and there's no age or only part of a name. Reviewing these would hold back more cousins, siblings and sons.
 - **Are dormitories, shelters and prisons in scope?** We assume not. Strangers there with one family name (or none) and one age are held as possible duplicates, and 2,000 returns for "John Doe" at one address take four minutes and are mostly merged.
@@ -20,6 +19,7 @@
 6. Somebody who is plainly the same person on several returns is counted once.
 7. People at different flats are never merged, nor are those at a flat and at the house with no flat.
 8. A rule's word that matches nobody never passes in silence.
+9. Nobody with one birth date and family name is on two rosters just because of a nickname or typo that one address would allow for.
 
 ## Other rules
 - A row goes to review, and is never merged, if it lacks a return id, an address or a given name, has the wrong number of cells, or has an impossible birth date or age. "?", "N/A", "Unknown", "Not known" and the like are none of those three, and "Baby", "Infant" and the like aren't given names.
@@ -38,5 +38,6 @@
 - A word that's twice in one rule, for one column, gets one warning. A flawed row's answer counts as a match.
 - F is female, and M male, only in the column named `sex`.
 - Birth dates that differ by a slip in the year are never merged, since a father and son can share a birthday. A slip is one of the last two digits, those two swapped, the century, or anything under 12 years.
+- Residents of two addresses are compared by first name, family name and birth date alone, and not by middle names, suffixes or sexes. So true namesakes are reviewed too. Mary Ann is Maryann there, but R isn't Robert, and a typo in the family name or the date makes two residents.
 - A merged person is shown with the name and birth date from a form that they filled in themselves, or else the commonest. A birth date is preferred to an age.
 - The order in which files are named doesn't change the output. People's numbers start again at each address, and may change when the returns do.

@@ -48,7 +48,7 @@ A rule is `resident`, `exclude` or `review`, its conditions, a colon and its rea
 | The same name, but ages a generation apart, Sr and Jr, or (lacking ages) different generations of the family | two people, but reviewed if the birth dates differ only by a slip in the year |
 | Names that twins might have, such as Mario and Maria or two with different middle names, and the same age | reviewed, unless their sexes differ |
 
-A place in the family is measured from another person who has been matched on both returns, so it doesn't matter who filled them in. An entry that fits two people equally well joins neither. Of two people who may be one, one is decided by the rules and the other is reviewed, and each names the other. Someone whose name and birth date would be on two addresses' rosters is reviewed at both. The full table is `weigh`, in [src/evidence.stet](src/evidence.stet).
+A place in the family is measured from another person who has been matched on both returns, so it doesn't matter who filled them in. An entry that fits two people equally well joins neither. Of two people who may be one, one is decided by the rules and the other is reviewed, and each names the other. Someone whose name and birth date would be on two addresses' rosters is reviewed at both, even if the first names differ by a nickname or a typo. The full table is `weigh`, in [src/evidence.stet](src/evidence.stet).
 
 ## What's proved and what's tested
 The proofs start from the entries and rules as they've been read, and end at the rosters that [`reconcile`](src/census.stet) returns. They cover any run that finishes, and don't say that every run does.
@@ -64,7 +64,7 @@ The proofs start from the entries and rules as they've been read, and end at the
 | **Everyone gets the outcome that the rules give,** or is reviewed for one of three causes: a flawed row, someone who resembles them and who was put to the rules, or a namesake whom the rules would count at another address. | Which of two such people is held is only tested. |
 | **A flawed row is never merged, counted or excluded.** A row is flawed just when it has the wrong number of cells, or no return id, address, given name or possible birth. | What counts as a placeholder, a given name or a possible birth is only tested. |
 | **Of two people who may be one, at least one is reviewed.** That's any two at an address with entries that look alike, unless one return lists both, or their ages, suffixes, sexes or generations show them apart. Ages do that from 12 years apart, or from two if both come from birth dates. It includes a return that lists the same name and birth date twice, with no other difference, but not the same name and age. [src/telling_apart.stet](src/telling_apart.stet) has the exact terms. | A name is proved to be like itself. Other likenesses are only tested. So is that plain duplicates are merged, and don't merely go to review. |
-| **No name and birth date is on the rosters of two addresses.** | That's the same first name and family name, with no allowance for typos or nicknames, and finding those in a name is only tested. Someone with only an age can be on two rosters. |
+| **No name and birth date is on the rosters of two addresses.** That's the same family name, with the same first name or any nickname or typo of it that one address would allow for. | Finding those in a name is only tested, as is what counts as a nickname or a typo, and so that Mario and Maria are both counted. |
 
 The rest is tested: reading the files, and all that's printed. The tests include generated families whose true members are known, and generated files on which the report, the sheets and the trace have to agree. The weights haven't been tried on real census returns, and the nicknames are English and Spanish.
 

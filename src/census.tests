@@ -85,3 +85,23 @@ test "two homes are reviewed for just the names that one home would merge" {
     == if is_one_child { 2 } else { 0 }
   expect at_two_homes.count(line => line == counted) == if is_one_child { 0 } else { 2 }
 }
+
+test "a nickname is caught whatever the middle names are" {
+  (name, other) = each(("Bob J.", "Robert"), ("Bob James", "Robert Paul"), ("J", "J"))
+  expect decisions([
+    "A,1 Oak St,{name},Lee,2020-01-02,200",
+    "B,2 Elm St,{other},Lee,2020-01-02,200",
+  ]).all(line => line.starts_with("review"))
+}
+
+test "a nickname isn't enough without the family name, the birth date and a second claim" {
+  other = each("Robert,Lea,2020-01-02,200", "Robert,Lee,2020-01-03,200", "Robert,Lee,2020-01-02,9")
+  expect decisions(["A,1 Oak St,Bob,Lee,2020-01-02,200", "B,2 Elm St,{other}"])[0] == counted
+}
+
+test "the reason names the very same name if there is one" {
+  names: List<Text> = ["Sam", "Samuel", "Samantha", "Samuel", "Alice"]
+  rows = List.filled_by(5, at => "R,{at} Oak St,{names[at]},Lee,2020-01-02,200")
+  expect decisions(rows).map(line => "{line.cut('(').1 else ""}")
+    == ["in:3)", "in:5)", "in:2)", "in:3)", "rule on line 2)"]
+}

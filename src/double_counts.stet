@@ -2,25 +2,27 @@
 // also be two people, so they're reviewed and not merged.
 import time { Date }
 import ./household { Household, Person }
-import ./names
+import ./names { Name, have_one_first_name }
 import ./returns { Entry }
 
 data Sighting { household: Size, person: Size, entry: Size }
-type Identity = (List<Char>, Date)
 
-fn identity_of(entry: Entry) -> Identity? {
+// Those who have one family name and birth date.
+type Cohort = (List<Char>, Date)
+
+fn cohort_of(entry: Entry) -> Cohort? {
   claim (result is none) == (entry.birth?.date is none)
-  claim if result is some(identity) {
-    identity.0 == entry.name.key() and identity.1 == entry.birth?.date
+  claim if result is some(cohort) {
+    cohort.0 == entry.name.family_key() and cohort.1 == entry.birth?.date
   }
 
   date = try entry.birth?.date
-  (entry.name.key(), date)
+  (entry.name.family_key(), date)
 }
 
-// The same first name, family name and birth date.
+// The same family name and birth date, and the same first name but for a nickname or a typo.
 spec fn is_same_identity(a: Entry, b: Entry) -> Bool {
-  identity_of(a) is not none and identity_of(a) == identity_of(b)
+  cohort_of(a) is not none and cohort_of(a) == cohort_of(b) and have_one_first_name(a.name, b.name)
 }
 
 pub spec fn are_namesakes(
@@ -49,44 +51,44 @@ pub spec fn is_counted_twice(households: [Household], at: Int, person: Person) -
     }
 }
 
-spec fn is_sighting_of(identity: Identity, households: [Household], sighting: Sighting) -> Bool {
+spec fn is_sighting_of(cohort: Cohort, households: [Household], sighting: Sighting) -> Bool {
   households.get(sighting.household) is some(household)
     and household.people.get(sighting.person) is some(person)
     and person.decision.outcome == :resident
     and person.entries.has(sighting.entry)
     and household.entries.get(sighting.entry) is some(entry)
-    and identity_of(entry) == identity
+    and cohort_of(entry) == cohort
 }
 
 // `found` has the sightings of everyone before person `number` of household `at`, and those of that
 // person's entries that are `done`.
 spec fn are_found_up_to(
-  found: Map<Identity, List<Sighting>>,
+  found: Map<Cohort, List<Sighting>>,
   households: [Household],
   at: Int,
   number: Int,
   done: [Size],
 ) -> Bool {
-  every identity: Identity {
+  every cohort: Cohort {
     every sighting: Sighting {
       is_done = sighting.household < at
         or (sighting.household == at and sighting.person < number)
         or (sighting.household == at and sighting.person == number and done.has(sighting.entry))
-      (found.get(identity) is some(listed) and listed.has(sighting))
-        == (is_done and is_sighting_of(identity, households, sighting))
+      (found.get(cohort) is some(listed) and listed.has(sighting))
+        == (is_done and is_sighting_of(cohort, households, sighting))
     }
   }
 }
 
-fn residents_by_identity(households: [Household]) -> Map<Identity, List<Sighting>> {
-  claim every identity: Identity {
+fn residents_by_cohort(households: [Household]) -> Map<Cohort, List<Sighting>> {
+  claim every cohort: Cohort {
     every sighting: Sighting {
-      (result.get(identity) is some(listed) and listed.has(sighting))
-        == is_sighting_of(identity, households, sighting)
+      (result.get(cohort) is some(listed) and listed.has(sighting))
+        == is_sighting_of(cohort, households, sighting)
     }
   }
 
-  var sightings = Map<Identity, List<Sighting>>()
+  var sightings = Map<Cohort, List<Sighting>>()
   for at, household in households {
     for number, person in household.people {
       invariant are_found_up_to(sightings, households, at, number, [])
@@ -95,9 +97,9 @@ fn residents_by_identity(households: [Household]) -> Map<Identity, List<Sighting
       for done, position in person.entries {
         invariant are_found_up_to(sightings, households, at, number, person.entries[..done])
 
-        identity = identity_of(household.entries[position]) else continue
+        cohort = cohort_of(household.entries[position]) else continue
         sighting = Sighting { household: at, person: number, entry: position }
-        sightings.get_or_insert(identity, []).push(sighting)
+        sightings.get_or_insert(cohort, []).push(sighting)
       }
     }
   }
@@ -112,22 +114,70 @@ spec fn is_among(clashes: [Clash], at: Int, number: Int) -> Bool {
   any clash in clashes { clash.here.household == at and clash.here.person == number }
 }
 
-fn clashes_among(sightings: [Sighting]) -> List<Clash> {
+fn Sighting.name(self, households: [Household]) -> read Name {
+  households[@household].entries[@entry].name
+}
+
+// They're at two addresses, and have one first name.
+spec fn do_clash(households: [Household], here: Sighting, there: Sighting) -> Bool {
+  here.household != there.household
+    and households.get(here.household)?.entries.get(here.entry) is some(a)
+    and households.get(there.household)?.entries.get(there.entry) is some(b)
+    and have_one_first_name(a.name, b.name)
+}
+
+fn first_clash(households: [Household], here: Sighting, others: [Sighting]) -> Sighting? {
+  claim if result is some(there) { others.has(there) and do_clash(households, here, there) }
+  claim if result is none {
+    every there in others { not do_clash(households, here, there) }
+  }
+
+  name = here.name(households)
+  others.first_where(there => {
+    there.household != here.household and have_one_first_name(name, there.name(households))
+  })
+}
+
+// The sightings are of one cohort.
+fn clashes_among(households: [Household], sightings: [Sighting]) -> List<Clash> {
   claim every clash in result {
     sightings.has(clash.here)
       and sightings.has(clash.there)
-      and clash.here.household != clash.there.household
+      and do_clash(households, clash.here, clash.there)
   }
 
   claim every here in sightings {
     every there in sightings {
-      if here.household != there.household { is_among(result, here.household, here.person) }
+      if do_clash(households, here, there) { is_among(result, here.household, here.person) }
     }
   }
 
-  sightings.filter_map(here => {
-    Clash { here, there: try sightings.first_where(other => other.household != here.household) }
-  })
+  if sightings.all(other => other.household == sightings[0].household) { return [] }
+
+  // The very same name makes the best reason, and saves a search of the whole cohort.
+  spellings = sightings.group_by(sighting => copy sighting.name(households).first_key()).values()
+  prove every here in sightings {
+    any spelled_alike in spellings { spelled_alike.has(here) }
+  }
+
+  var clashes = List<Clash>()
+  for done, spelled_alike in spellings {
+    invariant every earlier in spellings[..done] {
+      every here in earlier {
+        every there in sightings {
+          if do_clash(households, here, there) { is_among(clashes, here.household, here.person) }
+        }
+      }
+    }
+
+    clashes.append(spelled_alike.filter_map(here => {
+      there =
+        first_clash(households, here, spelled_alike) else first_clash(households, here, sightings)
+      Clash { here, there: try there }
+    }))
+  }
+
+  clashes
 }
 
 spec fn is_real(clash: Clash, households: [Household]) -> Bool {
@@ -144,20 +194,20 @@ fn find_clashes(households: [Household]) -> List<Clash> {
     }
   }
 
-  residents = residents_by_identity(households)
+  residents = residents_by_cohort(households)
   var clashes = List<Clash>()
-  for identity, sightings in residents {
+  for cohort, sightings in residents {
     invariant every clash in clashes { is_real(clash, households) }
     invariant every key, listed in residents {
       _rest.has(key) or every here in listed {
         every there in listed {
-          if here.household != there.household { is_among(clashes, here.household, here.person) }
+          if do_clash(households, here, there) { is_among(clashes, here.household, here.person) }
         }
       }
     }
 
-    prove every sighting in sightings { is_sighting_of(identity, households, sighting) }
-    clashes.append(clashes_among(sightings))
+    prove every sighting in sightings { is_sighting_of(cohort, households, sighting) }
+    clashes.append(clashes_among(households, sightings))
   }
 
   prove every at, household in households {
@@ -178,14 +228,10 @@ fn find_clashes(households: [Household]) -> List<Clash> {
       }
     }
   } by {
-    if identity_of(household.entries[a]) is some(identity) {
-      prove is_sighting_of(identity, households, Sighting {
-        household: at,
-        person: number,
-        entry: a,
-      })
+    if cohort_of(household.entries[a]) is some(cohort) {
+      prove is_sighting_of(cohort, households, Sighting { household: at, person: number, entry: a })
 
-      prove is_sighting_of(identity, households, Sighting {
+      prove is_sighting_of(cohort, households, Sighting {
         household: other_at,
         person: other_number,
         entry: b,
@@ -232,7 +278,6 @@ pub fn review_double_counts(edit households: [Household]) {
 
 // Whatever one address would allow for in a given name, two addresses do too.
 pub proof fn spelling_hides_no_namesake(a: Entry, b: Entry) {
-  require a.name.has_given_name() and b.name.has_given_name()
   require a.name.family_key() == b.name.family_key()
   require a.birth?.date is not none and a.birth?.date == b.birth?.date
 

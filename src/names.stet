@@ -70,9 +70,8 @@ pub fn Name.new(given_names: Str, family_name: Str) -> Name {
 
 pub fn Name.has_given_name(self) -> Bool { not @given.is_empty() }
 
-// The first and family names, for looking someone up with no allowance for typos.
-pub fn Name.key(self) -> List<Char> { @given.first_items(1).join([]) + [' '] + @whole_family }
-
+// These are for looking someone up with no allowance for typos.
+pub fn Name.first_key(self) -> [Char] { @given.first() else [] }
 pub fn Name.family_key(self) -> [Char] { @whole_family }
 
 // In a short name one letter makes another name, as with Tim and Tom, so that's no typo.
@@ -128,8 +127,20 @@ fn middle_names_conflict(a: Name, b: Name) -> Bool {
   false
 }
 
+// Mary Ann and Maryann.
+fn differ_by_spaces(a: Name, b: Name) -> Bool {
+  a.given.size != b.given.size and a.whole_given == b.whole_given
+}
+
+// The first names are the same, but for a nickname or a typo. Middle names aren't compared.
+pub fn have_one_first_name(a: Name, b: Name) -> Bool {
+  claim if a.first_key() == b.first_key() { result }
+
+  a.first_key() == b.first_key() or differ_by_spaces(a, b) or compare_first_names(a, b) == :variant
+}
+
 fn compare_given_names(a: Name, b: Name) -> GivenLikeness {
-  if a.given.size != b.given.size and a.whole_given == b.whole_given { return :same }
+  if differ_by_spaces(a, b) { return :same }
   likeness = compare_first_names(a, b)
   if likeness != :different and middle_names_conflict(a, b) { :confusable } else { likeness }
 }
