@@ -525,3 +525,36 @@ test "a child who has a nickname at one home is reviewed at both" with scenarios
     }
   })
 }
+
+test "a repeated row that gives only an age is reviewed" with scenarios {
+  with_tool(() => {
+    rules = "resident otherwise: Lives here"
+    rows = """
+      return,address,given_name,family_name,birth_date,age,sex,relationship
+      A,12 Oak St,Tom,Lee,,40,M,self
+      A,12 Oak St,Tom,Lee,,9,M,son
+      A,12 Oak St,Tom,Lee,,9,M,son
+      """
+    expect run_on(rules, rows) == CommandResult {
+      stdout: """
+        12 Oak St
+          Residents: 2
+            Person 1: Tom Lee, age 40
+              Lives here (rule on line 2)
+              - a.csv:2, return A: Tom Lee, 40, M, self
+            Person 2: Tom Lee, age 9
+              Lives here (rule on line 2)
+              - a.csv:3, return A: Tom Lee, 9, M, son
+              May be person 3 (same name; same age; same return id)
+          To review: 1
+            Person 3: Tom Lee, age 9
+              Possible duplicate, neither merged nor counted
+              - a.csv:4, return A: Tom Lee, 9, M, son
+              May be person 2 (same name; same age; same return id)
+
+        3 entries at 1 address: 2 residents, 0 excluded, 1 to review
+
+        """,
+    }
+  })
+}
