@@ -50,10 +50,16 @@ pub spec fn are_two_generations(entries: [Entry], group: [Size], other: [Size]) 
   }
 }
 
+// The same birth date, or the same age where either has no birth date.
+spec fn have_one_birth(a: Entry, b: Entry) -> Bool {
+  (some(first), some(second)) = (a.birth, b.birth) else return false
+  if first.date is none or second.date is none { return first.age == second.age }
+  first.date == second.date
+}
+
 // A return seems to list one person twice, or to be in two files.
 pub spec fn may_be_repeated(a: Entry, b: Entry) -> Bool {
-  a.return_id == b.return_id
-    and (a.file != b.file or (a.birth?.date is not none and a.birth?.date == b.birth?.date))
+  a.return_id == b.return_id and (a.file != b.file or have_one_birth(a, b))
 }
 
 // The only people who can be held for each other.
@@ -91,8 +97,8 @@ pub spec fn look_alike(a: Entry, b: Entry) -> Bool {
 spec fn are_written_alike(a: Entry, b: Entry) -> Bool {
   a.name == b.name
     and a.name.has_given_name()
-    and a.birth == b.birth
-    and a.birth?.date is not none
+    and have_one_birth(a, b)
+    and a.birth?.age == b.birth?.age
     and (a.sex is none or b.sex is none or a.sex == b.sex)
 }
 
@@ -100,7 +106,8 @@ pub spec fn is_listed_twice(a: Entry, b: Entry) -> Bool {
   a.return_id == b.return_id
     and Evidence.of(a, b) returns _
     and (are_written_alike(a, b)
-      or Evidence.of(a, b) == Evidence { name: :same, birth: :same_date })
+      or Evidence.of(a, b) == Evidence { name: :same, birth: :same_date }
+      or Evidence.of(a, b) == Evidence { name: :same, birth: :same_age })
 }
 
 // So a return that repeats someone word for word can't slip past `may_be_one`.
