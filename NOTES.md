@@ -3,7 +3,6 @@
 ## Open questions
 - **Is a doubtful duplicate counted?** The spec doesn't say. Of two people who may be one, one is decided by the rules and the other is a review case, so a roster can be short until its cases are settled.
 - **Does a father or son "survive" as a review case?** We assume so. He can be held for a third person who may be him, such as a namesake with no age on another return, or Joan of his age if he's John. And if two birth dates differ only by a slip in the year, such as 1968 and 1998, one of the two is reviewed, unless a return lists both or a suffix, sex or relationship tells them apart.
-- **What if one return lists the very same name and birth date twice?** They stay two people, as the spec asks, but the second is a review case and isn't counted, unless their sexes or suffixes differ, or other returns tell them apart. If the two rows have only an age, or the names differ by a typo, both are counted with no warning. Reviewing those too would also hold back twins and cousins.
 - **Do return ids start again in each file?** We assume not. Rows with one id at one address are one return, whichever files they're in, so they're never merged. If rows of it in two files look alike, that's a review case, unless other returns tell the two apart, as by their ages.
 - **Is a name that's one typo away a typo or a twin?** We assume a typo, apart from patterns such as Mario and Maria. So Jean and Joan, or Alexander and Alexandra, of one age are merged if no return lists both and nothing gives them different sexes. Reviewing them would mean reviewing most typos.
 - **How many mistakes should one match survive?** Two entries are counted as two people, with no warning, if their full birth dates differ in both day and year and the ages by two years, or if they have names like Marie and Maria and ages two years apart. So they are if a relationship is given backwards, as "mother" for her son, and there's no age or only part of a name. Reviewing these would hold back more cousins, siblings and sons.
@@ -24,6 +23,7 @@
 ## Other rules
 - A row goes to review, and is never merged, if it lacks a return id, an address or a given name, has the wrong number of cells, or has an impossible birth date or age. "?", "N/A", "Unknown", "Not known" and the like are none of those three, and "Baby", "Infant" and the like aren't given names.
 - An age is impossible if it's over 125 or more than a year from the birth date's. So is a birth date a year or more after census day.
+- If one return lists the same name twice, with the same birth date, or the same age on census day where either row has no birth date, they stay two people, and one is a review case. Both are counted if their sexes or suffixes differ, other returns tell them apart, or the names differ by a typo or a nickname.
 - Nobody is held for review as a possible duplicate of such a row.
 - A row whose cells are all blank isn't an entry.
 - A sex or a relationship that isn't recognized is no evidence either way.

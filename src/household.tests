@@ -182,3 +182,22 @@ test "a slip in the year is reviewed, even if it changes two digits" {
   (born, slip) = each(("2025-01-02", "1925-01-02"), ("1979-01-02", "1981-01-02"))
   expect outcomes(["A,Al,Lee,{born}", "B,Al,Lee,{slip}"]) == "resident review"
 }
+
+test "a repeated row is reviewed if either copy has only an age" {
+  name = each("Tom", "J. Robert")
+  (birth, other) = each((",9", ",9"), ("2020-05-05", ",9"), (",9", "2020-05-05"), (",0", ",0"))
+  expect outcomes(["A,{name},Lee,{birth}", "A,{name},Lee,{other}"]).words().list().sorted()
+    == ["resident", "review"]
+}
+
+test "two of one age on a return are both counted if anything else differs" {
+  other = each(
+    "Thomas,Lee Jr,,9,son",
+    "Tom,Lee Jr,,10,son",
+    "Tom,Lee Jr,2020-06-06,,son",
+    "Tom,Lee III,,9,son",
+    "Tom,Lee Jr,,9,daughter",
+    "Tom,Lee Jr,,9,son,f",
+  )
+  expect outcomes(["A,Tom,Lee Jr,2020-05-05,,son", "A,{other}"]) == "resident resident"
+}

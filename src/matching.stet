@@ -289,7 +289,9 @@ fn is_repeat(entries: [Entry], link: Link) -> Bool {
 
   // A name that begins with an initial is only a partial match even for itself.
   name = if first.name == second.name { link.evidence.name } else { :same }
-  first.file != second.file or link.evidence == Evidence { name, birth: :same_date }
+  birth = link.evidence.birth
+  first.file != second.file
+    or (birth is :same_date | :same_age and link.evidence == Evidence { name, birth })
 }
 
 spec fn is_fair_doubt(grouping: Grouping, link: Link) -> Bool {

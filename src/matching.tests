@@ -61,7 +61,7 @@ test "one bad entry doesn't stop the others from merging" {
 test "someone who's listed twice on a return stays two people, in doubt" {
   expect outcome(["A,Ann,Lee,1980-01-02", "A,Ann,Lee,1980-01-02"]) == "0 1 0?1"
   expect outcome(["A,Ann,Lee", "A,Ann,Lee"]) == "0 1"
-  expect outcome(["A1,Ann,Lee,,40", "a1,Ann,Lee,,40"]) == "0 1"
+  expect outcome(["A1,Ann,Lee,,40", "a1,Ann,Lee,,40"]) == "0 1 0?1"
 }
 
 test "a return id that's in two files is one return, in doubt" {
