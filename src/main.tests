@@ -558,3 +558,39 @@ test "a repeated row that gives only an age is reviewed" with scenarios {
     }
   })
 }
+
+test "a child whose relationship is given backwards is reviewed" with scenarios {
+  with_tool(() => {
+    rules = "resident otherwise: Lives here"
+    rows = """
+      return,address,given_name,family_name,birth_date,age,sex,relationship
+      A,12 Oak St,Ann,Lee,,40,,self
+      A,12 Oak St,Tom,Lee,2020-05-05,,,son
+      B,12 Oak St,Ann,Lee,,40,,self
+      B,12 Oak St,Tom,Novak,2020-05-05,,,mother
+      """
+    expect run_on(rules, rows) == CommandResult {
+      stdout: """
+        12 Oak St
+          Residents: 2
+            Person 1: Ann Lee, age 40
+              Lives here (rule on line 2)
+              - a.csv:2, return A: Ann Lee, 40, self
+              - a.csv:4, return B: Ann Lee, 40, self
+              Merged a.csv:2 and a.csv:4 (same name; same age)
+            Person 2: Tom Lee, age 9, born 2020-05-05
+              Lives here (rule on line 2)
+              - a.csv:3, return A: Tom Lee, 2020-05-05, son
+              May be person 3 (part of the name matches; same birth date; different generations of the family; different sexes)
+          To review: 1
+            Person 3: Tom Novak, age 9, born 2020-05-05
+              Possible duplicate, neither merged nor counted
+              - a.csv:5, return B: Tom Novak, 2020-05-05, mother
+              May be person 2 (part of the name matches; same birth date; different generations of the family; different sexes)
+
+        4 entries at 1 address: 2 residents, 0 excluded, 1 to review
+
+        """,
+    }
+  })
+}
