@@ -52,3 +52,24 @@ test "a better name and a better birth date don't beat each other" {
   expect not by_name.beats(by_birth) and not by_birth.beats(by_name) and not by_name.beats(by_name)
   expect Evidence { ..by_name, kinship: :agrees }.beats(by_name)
 }
+
+test "part of a name and one birth are reviewed, unless two written sexes differ" {
+  (name, birth) = (each("Tom,Novak", "T,Lee"), each("2020-05-05,", ",9"))
+  (sex, other) = (each("", "M"), each("", "F", "x"))
+  expect verdict(
+    "Tom,Lee,2020-05-05,,son,{sex}",
+    "{name},{birth},mother,{other}",
+    each(Kinship.all),
+  ) == if sex == "M" and other == "F" { :two_people } else { :doubtful }
+}
+
+test "implied sexes still tell apart those who have less in common" {
+  other = each(
+    "Maria,Lee,2020-05-05,",
+    "Alice,Lee,2020-05-05,",
+    "Mario,Novak,,10",
+    "Mario,Novak,,",
+    "Mario,Novak Sr,,9",
+  )
+  expect verdict("Mario,Lee Jr,2020-05-05,,son", "{other},daughter") == :two_people
+}

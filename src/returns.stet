@@ -20,7 +20,8 @@ pub data Entry {
   address_key: Text,
   name: Name,
   birth: Birth?,
-  sex: Sex?,
+  written_sex: Sex?,
+  sex: Sex?,  // The written one, or else what the relationship implies.
   relationship: Relationship?,
   cells: Map<Text, Text>,  // By column, as they were written. Blank ones are left out.
   flaw: Text?,             // Why a clerk has to look at the row before it can be merged or counted.
@@ -58,9 +59,8 @@ table sex_of_relative(word: Str) -> Sex? {
 }
 
 // Many forms don't ask for a sex, but a son still isn't a daughter.
-fn read_sex(sex: Str, relationship: Str) -> Sex? {
-  sex_named(sex.lower_ascii())
-    else sex_of_relative(relationship_word(relationship).trim_prefix("grand").trim_suffix("inlaw"))
+fn implied_sex(relationship: Str) -> Sex? {
+  sex_of_relative(relationship_word(relationship).trim_prefix("grand").trim_suffix("inlaw"))
 }
 
 fn read_entry(file: Str, line: Int, columns: [Text], row: [Text], census_day: Date) -> Entry {
@@ -94,6 +94,7 @@ fn read_entry(file: Str, line: Int, columns: [Text], row: [Text], census_day: Da
     none
   }
 
+  written_sex = sex_named(cell(cells, "sex").lower_ascii())
   Entry {
     file,
     line,
@@ -101,7 +102,8 @@ fn read_entry(file: Str, line: Int, columns: [Text], row: [Text], census_day: Da
     address_key: address,
     name,
     birth,
-    sex: read_sex(cell(cells, "sex"), cell(cells, "relationship")),
+    written_sex,
+    sex: written_sex else implied_sex(cell(cells, "relationship")),
     relationship: read_relationship(cell(cells, "relationship")),
     cells,
     flaw: if flaws.is_empty() { none } else { flaws.join(", and ") },

@@ -86,11 +86,20 @@ pub proof fn confusion_is_mutual(entries: [Entry], group: [Size], other: [Size])
   claim may_be_confused(entries, group, other) == may_be_confused(entries, other, group)
 }
 
-// A like name is enough, however evidence is weighed. Entries with no address aren't compared.
+// A sex that's only implied may come from a relationship that was given backwards.
+spec fn are_partly_alike(a: Entry, b: Entry) -> Bool {
+  Evidence.of(a, b) returns _
+    and Evidence.of(a, b).name == :partial
+    and Evidence.of(a, b).birth is :same_date | :same_age
+    and (a.written_sex is none or b.written_sex is none or a.written_sex == b.written_sex)
+}
+
+// A like name is enough, however evidence is weighed, and so is part of one with the same birth
+// date or age. Entries with no address aren't compared.
 pub spec fn look_alike(a: Entry, b: Entry) -> Bool {
   not b.address_key.is_empty()
     and Evidence.of(a, b) returns _
-    and (Evidence.of(a, b).name is :same | :close or resemble(a, b))
+    and (Evidence.of(a, b).name is :same | :close or are_partly_alike(a, b) or resemble(a, b))
 }
 
 // This doesn't depend on how names or births are compared.
