@@ -5,7 +5,6 @@
 - **Does a father or son "survive" as a review case?** We assume so. He can be held for a third person who may be him, such as a namesake with no age on another return, or Joan of his age if he's John. And if two birth dates differ only by a slip in the year, such as 1968 and 1998, one of the two is reviewed, unless a return lists both or a suffix, sex or relationship tells them apart.
 - **Do return ids start again in each file?** We assume not. Rows with one id at one address are one return, whichever files they're in, so they're never merged. If rows of it in two files look alike, that's a review case, unless other returns tell the two apart, as by their ages.
 - **Is a name that's one typo away a typo or a twin?** We assume a typo, apart from patterns such as Mario and Maria. So Jean and Joan, or Alexander and Alexandra, of one age are merged if no return lists both and nothing gives them different sexes. Reviewing them would mean reviewing most typos.
-- **How many mistakes should one match survive?** Two entries are counted as two people, with no warning, if their full birth dates differ in both day and year and the ages by two years, or if they have names like Marie and Maria and ages two years apart. So they are if a relationship is given backwards, as "mother" for her son, and there's no age or only part of a name. Reviewing these would hold back more cousins, siblings and sons.
 - **Are dormitories, shelters and prisons in scope?** We assume not. Strangers there with one family name (or none) and one age are held as possible duplicates, and 2,000 returns for "John Doe" at one address take four minutes and are mostly merged.
 - **How does a clerk record the result of a review?** The spec doesn't ask for it. They correct the rows and run again, or else adjust the roster by hand.
 
@@ -39,5 +38,7 @@
 - F is female, and M male, only in the column named `sex`.
 - Birth dates that differ by a slip in the year are never merged, since a father and son can share a birthday. A slip is one of the last two digits, those two swapped, the century, or anything under 12 years.
 - Residents of two addresses are compared by first name, family name and birth date alone, and not by middle names, suffixes or sexes. So true namesakes are reviewed too. Mary Ann is Maryann there, but R isn't Robert, and a typo in the family name or the date makes two residents.
+- Two entries are two people, with no review, if their full birth dates differ in both day and year and the ages by two years, or if they have names like Marie and Maria and ages two years apart.
+- Different sexes keep two entries from being merged, even if a relationship only implies them. With part of a name, implied ones mean review just when the birth dates are the same, or the ages are and either has no date. Sr and Jr of one age are still two people.
 - A merged person is shown with the name and birth date from a form that they filled in themselves, or else the commonest. A birth date is preferred to an age.
 - The order in which files are named doesn't change the output. People's numbers start again at each address, and may change when the returns do.

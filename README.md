@@ -45,6 +45,7 @@ A rule is `resident`, `exclude` or `review`, its conditions, a colon and its rea
 |-|-|
 | The same name, allowing for a typo or nickname, and the same birth date or age, allowing for a typo in the day or month | merged |
 | Part of a name and the same birth date or age, or the same name and a rough age or none | merged if they have the same place in the family, and otherwise reviewed |
+| Part of a name and the same birth date or age, but different sexes | two people if both sexes were written, and otherwise reviewed, since a relationship may be given backwards |
 | The same name, but ages a generation apart, Sr and Jr, or (lacking ages) different generations of the family | two people, but reviewed if the birth dates differ only by a slip in the year |
 | Names that twins might have, such as Mario and Maria or two with different middle names, and the same age | reviewed, unless their sexes differ |
 
@@ -63,7 +64,7 @@ The proofs start from the entries and rules as they've been read, and end at the
 | **Nobody is counted or excluded unless the rules say so.** The first rule that isn't ruled out decides, and sends the person to review unless it's sure to apply. That covers blanks, unreadable answers, returns that disagree and the edge of each comparison, as [src/rule_meaning.stet](src/rule_meaning.stet) states them. | Reading the rules file is only tested, as is which spellings are one answer. |
 | **Everyone gets the outcome that the rules give,** or is reviewed for one of three causes: a flawed row, someone who resembles them and who was put to the rules, or a namesake whom the rules would count at another address. | Which of two such people is held is only tested. |
 | **A flawed row is never merged, counted or excluded.** A row is flawed just when it has the wrong number of cells, or no return id, address, given name or possible birth. | What counts as a placeholder, a given name or a possible birth is only tested. |
-| **Of two people who may be one, at least one is reviewed.** That's any two at an address with entries that look alike, unless one return lists both, or their ages, suffixes, sexes or generations show them apart. Ages do that from 12 years apart, or from two if both come from birth dates. It includes a return that lists the same name and birth date twice, with no other difference, or the same name and age where either row has no birth date. [src/telling_apart.stet](src/telling_apart.stet) has the exact terms. | A name is proved to be like itself. Other likenesses are only tested. So is that plain duplicates are merged, and don't merely go to review. |
+| **Of two people who may be one, at least one is reviewed.** That's any two at an address with entries that look alike, unless one return lists both, or their ages, suffixes, sexes or generations show them apart. Ages do that from 12 years apart, or from two if both come from birth dates. It includes a return that lists the same name and birth date twice, with no other difference, or the same name and age where either row has no birth date. It also includes part of a name with the same birth date or age, unless two written sexes differ. [src/telling_apart.stet](src/telling_apart.stet) has the exact terms. | A name is proved to be like itself. Other likenesses are only tested. So is that plain duplicates are merged, and don't merely go to review. |
 | **No name and birth date is on the rosters of two addresses.** That's the same family name, with the same first name or any nickname or typo of it that one address would allow for. | Finding those in a name is only tested, as is what counts as a nickname or a typo, and so that Mario and Maria are both counted. |
 
 The rest is tested: reading the files, and all that's printed. The tests include generated families whose true members are known, and generated files on which the report, the sheets and the trace have to agree. The weights haven't been tried on real census returns, and the nicknames are English and Spanish.

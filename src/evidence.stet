@@ -2,13 +2,14 @@
 import ./births { BirthLikeness }
 import ./kinship { Kinship }
 import ./names { NameLikeness }
-import ./returns { Entry }
+import ./returns { Entry, Sex }
 
 pub data Evidence {
   name: NameLikeness,
   birth: BirthLikeness,
   kinship: Kinship = :unknown,
-  sexes_differ: Bool = false,
+  sexes_differ: Bool = false,  // Whether they were written, or implied by a relationship.
+  written_sexes_differ: Bool = false,
   suffixes_differ: Bool = false,
 }
 
@@ -26,10 +27,13 @@ pub fn Evidence.of(a: Entry, b: Entry) -> Evidence {
   Evidence {
     name: names.compare(a.name, b.name),
     birth: births.compare(a.birth, b.birth),
-    sexes_differ: a.sex is some(sex) and b.sex is some(other) and sex != other,
+    sexes_differ: are_opposite(a.sex(), b.sex()),
+    written_sexes_differ: are_opposite(a.written_sex, b.written_sex),
     suffixes_differ: suffixes_differ(a, b),
   }
 }
+
+fn are_opposite(a: Sex?, b: Sex?) -> Bool { a is not none and b is not none and a != b }
 
 pub fn suffixes_differ(a: Entry, b: Entry) -> Bool {
   a.name.suffix is some(suffix) and b.name.suffix is some(other) and suffix != other
@@ -55,6 +59,16 @@ table weigh(name: NameLikeness, birth: BirthLikeness, kinship: Kinship) -> Verdi
   _               | _                           | _          => :doubtful
 }
 
+// Whether different sexes show two people, and aren't just cause for doubt.
+fn Evidence.do_sexes_settle_it(self) -> Bool {
+  match (@name, @birth) {
+    (:same | :close, _) => @birth == :unclear
+    // A relationship that's given backwards, as "mother" for her son, implies the wrong sex.
+    (:partial, :same_date | :same_age) => @written_sexes_differ
+    else => true
+  }
+}
+
 pub fn Evidence.verdict(self) -> Verdict {
   // A matching name alone never merges two people.
   claim if result == :one_person {
@@ -63,6 +77,9 @@ pub fn Evidence.verdict(self) -> Verdict {
 
   // Nor does anything else, if the names don't match.
   claim if result == :one_person { @name is :same | :close | :partial }
+
+  // Nor are a man and a woman merged, even if only their relationships say so.
+  claim if @sexes_differ { result != :one_person }
 
   // Nor is a name ignored.
   claim if self == Evidence { name: :same, birth: :unknown } { result == :doubtful }
@@ -75,7 +92,7 @@ pub fn Evidence.verdict(self) -> Verdict {
   verdict = weigh(@name, @birth, @kinship)
   if verdict == :two_people { return verdict }
   if @suffixes_differ and @birth != :same_date { return :two_people }
-  if @sexes_differ and (@name is not :same | :close or @birth == :unclear) { return :two_people }
+  if @sexes_differ and @do_sexes_settle_it() { return :two_people }
   if @suffixes_differ or @sexes_differ { :doubtful } else { verdict }
 }
 

@@ -21,7 +21,7 @@ pub data Entry {
   name: Name,
   birth: Birth?,
   written_sex: Sex?,
-  sex: Sex?,  // The written one, or else what the relationship implies.
+  implied_sex: Sex?,  // By the relationship.
   relationship: Relationship?,
   cells: Map<Text, Text>,  // By column, as they were written. Blank ones are left out.
   flaw: Text?,             // Why a clerk has to look at the row before it can be merged or counted.
@@ -37,6 +37,7 @@ pub fn is_standard_column(column: Str) -> Bool {
 }
 
 pub fn Entry.cell(self, column: Str) -> Str { cell(@cells, column) }
+pub fn Entry.sex(self) -> Sex? { @written_sex else @implied_sex }
 pub fn Entry.source(self) -> Text { "{@file}:{@line}" }
 
 pub fn Entry.written_name(self) -> Text {
@@ -94,7 +95,6 @@ fn read_entry(file: Str, line: Int, columns: [Text], row: [Text], census_day: Da
     none
   }
 
-  written_sex = sex_named(cell(cells, "sex").lower_ascii())
   Entry {
     file,
     line,
@@ -102,8 +102,8 @@ fn read_entry(file: Str, line: Int, columns: [Text], row: [Text], census_day: Da
     address_key: address,
     name,
     birth,
-    written_sex,
-    sex: written_sex else implied_sex(cell(cells, "relationship")),
+    written_sex: sex_named(cell(cells, "sex").lower_ascii()),
+    implied_sex: implied_sex(cell(cells, "relationship")),
     relationship: read_relationship(cell(cells, "relationship")),
     cells,
     flaw: if flaws.is_empty() { none } else { flaws.join(", and ") },

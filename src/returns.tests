@@ -12,7 +12,7 @@ fn refusal(text: Str) -> Text {
 test "a row becomes an entry" {
   entry = entries_of(["A, Ann ,Lee,1980-01-02,,Wife,F,visitor"])[0]
   expect entry.source() == "in:2" and entry.return_id == "A" and entry.written_name() == "Ann Lee"
-  expect entry.birth?.age == 50 and entry.sex == :female and entry.relationship == :spouse
+  expect entry.birth?.age == 50 and entry.sex() == :female and entry.relationship == :spouse
   expect entry.cell("situation") == "visitor" and entry.flaw is none
 }
 
@@ -58,7 +58,7 @@ test "any cells make one entry" (given: Text, family: Text, age: Text) {
 }
 
 fn sex_of(relationship: Str, sex: Str = "") -> Sex? {
-  entries_of(["A,Sam,Lee,,,{relationship},{sex}"])[0].sex
+  entries_of(["A,Sam,Lee,,,{relationship},{sex}"])[0].sex()
 }
 
 test "a relationship gives the sex, unless the row does" {

@@ -28,7 +28,7 @@ pub spec fn are_shown_apart(entries: [Entry], first: Int, second: Int) -> Bool {
   birth = births.compare(a.birth, b.birth)
   birth == :different
     or (have_different_suffixes(a, b) and birth != :same_date)
-    or (birth == :unclear and a.sex is not none and b.sex is not none and a.sex != b.sex)
+    or (birth == :unclear and a.sex() is not none and b.sex() is not none and a.sex() != b.sex())
     or (birth is :unknown | :unclear
       and (relative_shows(:conflicts, entries, first, second)
         or relative_shows(:conflicts, entries, second, first)))
@@ -108,7 +108,7 @@ spec fn are_written_alike(a: Entry, b: Entry) -> Bool {
     and a.name.has_given_name()
     and have_one_birth(a, b)
     and a.birth?.age == b.birth?.age
-    and (a.sex is none or b.sex is none or a.sex == b.sex)
+    and (a.sex() is none or b.sex() is none or a.sex() == b.sex())
 }
 
 pub spec fn is_listed_twice(a: Entry, b: Entry) -> Bool {
