@@ -97,15 +97,23 @@ fn are_sibling_names(a: [Char], b: [Char]) -> Bool {
   a[1..] == b[1..] or is_a_form_of(a, b) or is_a_form_of(b, a)
 }
 
+fn is_nickname_or_typo(a: Name, b: Name) -> Bool {
+  first = a.first_key()
+  other = b.first_key()
+  a.nickname_families.any(family => b.nickname_families.has(family))
+    or (min(first.size, other.size) > 1
+      and is_typo(first, other)
+      and not are_sibling_names(first, other))
+}
+
 fn compare_first_names(a: Name, b: Name) -> GivenLikeness {
   first = a.given.first() else return :different
   other = b.given.first() else return :different
   if is_initial(first, other) { return :initial }
   if first == other { return :same }
-  if a.nickname_families.any(family => b.nickname_families.has(family)) { return :variant }
+  if is_nickname_or_typo(a, b) { return :variant }
   if min(first.size, other.size) == 1 { return :different }
   if are_sibling_names(first, other) { return :confusable }
-  if is_typo(first, other) { return :variant }
 
   // One name may be cut short, or each may have a typo of its own.
   shorter = min(first.size, other.size)
@@ -136,7 +144,7 @@ fn differ_by_spaces(a: Name, b: Name) -> Bool {
 pub fn have_one_first_name(a: Name, b: Name) -> Bool {
   claim if a.first_key() == b.first_key() { result }
 
-  a.first_key() == b.first_key() or differ_by_spaces(a, b) or compare_first_names(a, b) == :variant
+  a.first_key() == b.first_key() or differ_by_spaces(a, b) or is_nickname_or_typo(a, b)
 }
 
 fn compare_given_names(a: Name, b: Name) -> GivenLikeness {
