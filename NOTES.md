@@ -1,12 +1,7 @@
 # Notes
 
 ## Open questions
-- **Is a doubtful duplicate counted?** The spec doesn't say. Of two people who may be one, one is decided by the rules and the other is a review case, so a roster can be short until its cases are settled.
-- **Does a father or son "survive" as a review case?** We assume so. He can be held for a third person who may be him, such as a namesake with no age on another return, or Joan of his age if he's John. And if two birth dates differ only by a slip in the year, such as 1968 and 1998, one of the two is reviewed, unless a return lists both or a suffix, sex or relationship tells them apart.
-- **Do return ids start again in each file?** We assume not. Rows with one id at one address are one return, whichever files they're in, so they're never merged. If rows of it in two files look alike, that's a review case, unless other returns tell the two apart, as by their ages.
-- **Is a name that's one typo away a typo or a twin?** We assume a typo, apart from patterns such as Mario and Maria. So Jean and Joan, or Alexander and Alexandra, of one age are merged if no return lists both and nothing gives them different sexes. Reviewing them would mean reviewing most typos.
-- **Are dormitories, shelters and prisons in scope?** We assume not. Strangers there with one family name (or none) and one age are held as possible duplicates, and 2,000 returns for "John Doe" at one address take four minutes and are mostly merged.
-- **How does a clerk record the result of a review?** The spec doesn't ask for it. They correct the rows and run again, or else adjust the roster by hand.
+None.
 
 ## Rules that must always hold
 1. A matching name alone never merges two people.
@@ -22,8 +17,11 @@
 ## Other rules
 - A row goes to review, and is never merged, if it lacks a return id, an address or a given name, has the wrong number of cells, or has an impossible birth date or age. "?", "N/A", "Unknown", "Not known" and the like are none of those three, and "Baby", "Infant" and the like aren't given names.
 - An age is impossible if it's over 125 or more than a year from the birth date's. So is a birth date a year or more after census day.
-- If one return lists the same name twice, with the same birth date, or the same age on census day where either row has no birth date, they stay two people, and one is a review case. Both are counted if their sexes or suffixes differ, other returns tell them apart, or the names differ by a typo or a nickname.
 - Nobody is held for review as a possible duplicate of such a row.
+- A roster leaves out a possible duplicate, so it can be short until its cases are settled.
+- A father or son survives even as a review case. He can be held for a third person who may be him, such as a namesake with no age on another return, or Joan of his age if he's John. If two birth dates differ only by a slip in the year, such as 1968 and 1998, one of the two is reviewed, unless a return lists both or a suffix, sex or relationship tells them apart.
+- Return ids don't start again in each file. Rows with one id at one address are one return, whichever files they're in, so they're never merged. If rows of it in two files look alike, that's a review case, unless other returns tell the two apart, as by their ages.
+- If one return lists the same name twice, with the same birth date, or the same age on census day where either row has no birth date, they stay two people, and one is a review case. Both are counted if their sexes or suffixes differ, other returns tell them apart, or the names differ by a typo or a nickname.
 - A row whose cells are all blank isn't an entry.
 - A sex or a relationship that isn't recognized is no evidence either way.
 - In an address, a letter may be joined to a number or not, so 12N Oak St is 12 N Oak St. Longer words aren't joined, so Oak-wood isn't Oakwood.
@@ -42,3 +40,4 @@
 - Different sexes keep two entries from being merged, even if a relationship only implies them. With part of a name, implied ones mean review just when the birth dates are the same, or the ages are and either has no date. Sr and Jr of one age are still two people.
 - A merged person is shown with the name and birth date from a form that they filled in themselves, or else the commonest. A birth date is preferred to an age.
 - The order in which files are named doesn't change the output. People's numbers start again at each address, and may change when the returns do.
+- A review's result isn't recorded. The clerk corrects the rows and runs it again, or else adjusts the roster by hand.

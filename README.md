@@ -33,7 +33,7 @@ A row with a mistake, such as an impossible date, becomes a review case.
 
 A rule is `resident`, `exclude` or `review`, its conditions, a colon and its reason. The first that applies decides. [examples/rules.txt](examples/rules.txt) is a fuller set.
 
-- A condition names a column. `is` and `is not` take words with `or` between them, and no commas, where `blank` means that no return answered, and `student_away` also matches "Student away". Signs count, so `<6_months` doesn't match ">6 months", nor `9` "-9". `<`, `<=`, `=`, `>=` and `>` take a whole number or a date, and need spaces around them.
+- A condition names a column. `is` and `is not` take words with `or` between them, and a comma there is refused. `blank` means that no return answered, and `student_away` also matches "Student away". Signs count, so `<6_months` doesn't match ">6 months", nor `9` "-9". `<`, `<=`, `=`, `>=` and `>` take a whole number or a date, and need spaces around them.
 - In the `sex` column, F and female are one answer, as are M and male. Rules only see a sex that was written.
 - `age` is the age on census day, worked out from the birth date if there is one.
 - A word other than `blank` that matches no entry's answer in its column gets a warning on standard error, since it may be misspelled. The run goes on.
@@ -51,22 +51,31 @@ A rule is `resident`, `exclude` or `review`, its conditions, a colon and its rea
 
 A place in the family is measured from another person who has been matched on both returns, so it doesn't matter who filled them in. An entry that fits two people equally well joins neither. Of two people who may be one, one is decided by the rules and the other is reviewed, and each names the other. Someone whose name and birth date would be on two addresses' rosters is reviewed at both, even if the first names differ by a nickname or a typo. The full table is `weigh`, in [src/evidence.stet](src/evidence.stet).
 
+## Limits
+None of these gets a warning.
+- Someone with only an age can be counted at two addresses.
+- An address with a typo, or with its words in another order, is another address. Whoever has no birth date is then counted at both.
+- Twins whose names are one typo apart, such as Jean and Joan or Alexander and Alexandra, can be merged, if no return lists both and nothing gives them different sexes.
+- A relationship that's given backwards, such as "mother" for her son, can make two people of one who has no age or birth date.
+- Dormitories, shelters and prisons are out of scope. Strangers there with one family name (or none) and one age are held as possible duplicates, and many returns for one name, such as John Doe, are slow and mostly merged.
+
 ## What's proved and what's tested
-The proofs start from the entries and rules as they've been read, and end at the rosters that [`reconcile`](src/census.stet) returns. They cover any run that finishes, and don't say that every run does.
+The proofs start from the entries and rules as they've been read, and end at the rosters that [`reconcile`](src/census.stet) returns, and the words that [`unmatched_words`](src/unmatched_words.stet) does. They cover any run that finishes, and don't say that every run does.
 
 | Proved | Where the proof stops |
 |-|-|
-| **No entry is lost or repeated.** Each is in the one household for its address, and belongs to exactly one person, who has one outcome. | Which spellings are one address is only tested. So is what a reason says, and its type keeps it from being empty, by a check at run time if need be. |
+| **No entry is lost or repeated.** Each is in the one household for its address, and belongs to exactly one person, who has one outcome. | Which spellings are one address is only tested, which includes keeping flats apart. So is what a reason says, and its type keeps it from being empty, by a check at run time if need be. |
 | **A name alone never merges.** Two entries are one person only if a chain of matches joins them. Each match has ages within three years, or else places in the family that agree, measured from another entry on each return. Those two have ages within three years. | That those two are one relative is only tested, as are comparing names and the table of relatives. |
 | **Two entries with one return id are never one person,** even by way of a third. | |
 | **A father and son are never merged.** No person has ages more than three years apart, or two different suffixes. | Telling them apart with no ages or suffixes, by their places in the family, is only tested. |
 | **Neither is held for review because of the other,** if their ages are 12 or more years apart or their suffixes differ. | It leaves out ages that come from birth dates with the same day and month, and suffixes with the very same birth date. Either man can still be held for a third person who resembles him. |
-| **Nobody is counted or excluded unless the rules say so.** The first rule that isn't ruled out decides, and sends the person to review unless it's sure to apply. That covers blanks, unreadable answers, returns that disagree and the edge of each comparison, as [src/rule_meaning.stet](src/rule_meaning.stet) states them. | Reading the rules file is only tested, as is which spellings are one answer. |
+| **Nobody is counted or excluded unless the rules say so.** The first rule that isn't ruled out decides, and sends the person to review unless it's sure to apply. That covers blanks, unreadable answers, returns that disagree and the edge of each comparison, as [src/rule_meaning.stet](src/rule_meaning.stet) states them. | Reading the rules file is only tested, as is which spellings are one answer, beyond F being female and M male. |
+| **A word in a rule is picked for a warning just when it's no entry's answer** in its column. | Printing the warning is only tested, and again so is which spellings are one answer. |
 | **Everyone gets the outcome that the rules give,** or is reviewed for one of three causes: a flawed row, someone who resembles them and who was put to the rules, or a namesake whom the rules would count at another address. | Which of two such people is held is only tested. |
 | **A flawed row is never merged, counted or excluded.** A row is flawed just when it has the wrong number of cells, or no return id, address, given name or possible birth. | What counts as a placeholder, a given name or a possible birth is only tested. |
-| **Of two people who may be one, at least one is reviewed.** That's any two at an address with entries that look alike, unless one return lists both, or their ages, suffixes, sexes or generations show them apart. Ages do that from 12 years apart, or from two if both come from birth dates. It includes a return that lists the same name and birth date twice, with no other difference, or the same name and age where either row has no birth date. It also includes part of a name with the same birth date or age, unless two written sexes differ. [src/telling_apart.stet](src/telling_apart.stet) has the exact terms. | A name is proved to be like itself. Other likenesses are only tested. So is that plain duplicates are merged, and don't merely go to review. |
-| **No name and birth date is on the rosters of two addresses.** That's the same family name, with the same first name or any nickname or typo of it that one address would allow for. | Finding those in a name is only tested, as is what counts as a nickname or a typo, and so that Mario and Maria are both counted. |
+| **Of two people who may be one, at least one is reviewed.** That's any two at an address with entries that look alike, unless one return lists both, or their ages, suffixes, sexes or generations show them apart. Ages do that from 12 years apart, or from two if both come from birth dates. It includes a return that lists the same name and birth date twice, with no other difference, or the same name and age where either row has no birth date. It also includes part of a name with the same birth date or age, unless two written sexes differ. [src/telling_apart.stet](src/telling_apart.stet) has the exact terms. | A name is proved to be like itself. Other likenesses are only tested, as is reading a sex. So is that plain duplicates are merged, and don't merely go to review. |
+| **No name and birth date is on the rosters of two addresses.** That's the same family name, with the same first name or any nickname or typo of it that one address would allow for. | Finding those in a name is only tested, as is what counts as a nickname or a typo. So is that Mario and Maria are both counted. |
 
 The rest is tested: reading the files, and all that's printed. The tests include generated families whose true members are known, and generated files on which the report, the sheets and the trace have to agree. The weights haven't been tried on real census returns, and the nicknames are English and Spanish.
 
-A million entries take about 6 seconds and 2 GB. Time grows with the square of the entries at one address, and 10,000 there take about 5 seconds. It grows much faster if they share a name: 1,000 returns for one name, with all sorts of ages, take 10 seconds, and 2,000 take 4 minutes.
+A million entries take about 6 seconds and 2 GB. Time grows with the square of the entries at one address, and 10,000 there take about 5 seconds. It grows much faster if they share a name: 1,000 returns for one name, with all sorts of ages, take 10 seconds, and 2,000 take 4 minutes. It also grows with the square of the residents who have one family name and birth date but different first names, and 10,000 of those take about 4 seconds.
