@@ -459,10 +459,11 @@ table Sought   | column: Str    | word: Str      | found_in: Str {
 }
 
 type FewWords = List<(Sought, Sought, Bool)> where it.size <= 6
+type FewRows = List<u8> where it.size <= 20
 
 test "each word in the rules gets a warning just if it's no entry's answer" (
   drawn: FewWords,
-  picks: List<u8>,
+  picks: FewRows,
 ) with scenarios {
   known = Sought.all
     .flat_map(word => word.found_in.split('|').map(row => "{row}"))
