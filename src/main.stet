@@ -66,7 +66,7 @@ fn check_columns(options: Options, book: Rulebook, columns: Set<Text>) {
 fn warn_of_unmatched_words(options: Options, book: Rulebook, entries: [Entry]) {
   for word in unmatched_words(book.rules, entries) {
     place = "{options.rules.text()}: line {word.line}"
-    io.print_error("roster: warning: {place}: {word.written} matches no entry's {word.column}")
+    io.print_error("roster: warning: {place}: no entry's {word.column} is '{word.written}'")
   }
 }
 

@@ -23,7 +23,7 @@ fn with_tool(scene: fn()) {
   })
 }
 
-const no_visitors = "roster: warning: rules: line 2: visitor matches no entry's situation\n"
+const no_visitors = "roster: warning: rules: line 2: no entry's situation is 'visitor'\n"
 
 fn refused(message: Str) -> CommandResult {
   CommandResult { exit_code: 2, stderr: "roster: {message}\n" }
@@ -438,7 +438,7 @@ test "a misspelled word in a rule gets a warning, and changes nothing else" with
         2 entries at 1 address: 2 residents, 0 excluded, 0 to review
 
         """,
-      stderr: "roster: warning: rules.txt: line 2: vistor matches no entry's situation\n",
+      stderr: "roster: warning: rules.txt: line 2: no entry's situation is 'vistor'\n",
     }
   })
 }
@@ -477,7 +477,7 @@ test "each word in the rules gets a warning just if it's no entry's answer" (
     for word in Set.of([first, second]) {
       if rows.any(row => word.found_in.split('|').has(row)) { continue }
       expected.add("roster: warning: rules.txt: line {at + 2}: ")
-      expected.add("{word.word} matches no entry's {word.column}\n")
+      expected.add("no entry's {word.column} is '{word.word}'\n")
     }
   }
 
