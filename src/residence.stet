@@ -88,6 +88,10 @@ fn check_rule(rule: Rule, entries: [Entry]) -> Finding {
   claim (result == :unmet) == is_ruled_out(rule, entries)
 
   findings = rule.conditions.map(condition => check_condition(condition, entries))
+  prove every at, condition in rule.conditions {
+    (findings[at] == :unmet) == is_settled_as(false, condition, entries)
+  }
+
   if findings.has(:unmet) {
     :unmet
   } else {
