@@ -8,14 +8,17 @@ None.
 2. A father and son with the same name both survive.
 3. Two people listed separately on one return stay separate, even when a third record resembles both.
 4. Every submitted entry leads to exactly one resident, exclusion or review case, with the reason given.
-5. Nobody is counted or excluded unless one of the clerk's rules says so. Doubt goes to review.
-6. Somebody who is plainly the same person on several returns is counted once.
+5. Nobody is counted or excluded unless one of the clerk's rules or decisions says so. Doubt goes to review.
+6. Somebody who is plainly the same person on several returns is counted once, unless the clerk decides that they're different.
 7. People at different flats are never merged, nor are those at a flat and at the house with no flat.
 8. A rule's word that matches nobody never passes in silence.
 9. Nobody with one birth date and family name is on two rosters just because of a nickname or typo that one address would allow for.
+10. Every decision is obeyed and shown, or the clerk is told why not. It never lands on a row that reads differently from the one pasted.
+11. No decision merges two people on one return, or a father and son whose ages or suffixes differ.
+12. The order of decisions never changes who is merged or counted.
 
 ## Other rules
-- A row goes to review, and is never merged, if it lacks a return id, an address or a given name, has the wrong number of cells, or has an impossible birth date or age. "?", "N/A", "Unknown", "Not known" and the like are none of those three, and "Baby", "Infant" and the like aren't given names.
+- A row goes to review unless it's voided, and is never merged, if it lacks a return id, an address or a given name, has the wrong number of cells, or has an impossible birth date or age. "?", "N/A", "Unknown", "Not known" and the like are none of those three, and "Baby", "Infant" and the like aren't given names.
 - An age is impossible if it's over 125 or more than a year from the birth date's. So is a birth date a year or more after census day.
 - Nobody is held for review as a possible duplicate of such a row.
 - A roster leaves out a possible duplicate, so it can be short until its cases are settled.
@@ -32,12 +35,17 @@ None.
 - The run is refused if a file's quotes are broken or swallow a row, a file has a second header, a file is named twice (under any name), or a rule asks about a column that isn't standard and that no file has. A column that only some files have is blank in the others.
 - A cell with a line break is taken to have swallowed a row if its row has the wrong number of cells, it has as many commas as a row, or it begins and ends with a comma or a line break.
 - A column that isn't standard and that no rule uses gets a warning.
-- A word that's twice in one rule, for one column, gets one warning. A flawed row's answer counts as a match.
+- A word that's twice in one rule, for one column, gets one warning. A flawed or voided row's answer counts as a match.
 - F is female, and M male, only in the column named `sex`.
-- Birth dates that differ by a slip in the year are never merged, since a father and son can share a birthday. A slip is one of the last two digits, those two swapped, the century, or anything under 12 years.
-- Residents of two addresses are compared by first name, family name and birth date alone, and not by middle names, suffixes or sexes. So true namesakes are reviewed too. Mary Ann is Maryann there, but R isn't Robert, and a typo in the family name or the date makes two residents.
+- Matching never merges birth dates that differ by a slip in the year, since a father and son can share a birthday. A slip is one of the last two digits, those two swapped, the century, or anything under 12 years.
+- Residents of two addresses are compared by first name, family name and birth date alone, and not by middle names, suffixes or sexes. So true namesakes are reviewed too, until a `different` parts them. Mary Ann is Maryann there, but R isn't Robert, and a typo in the family name or the date makes two residents.
 - Two entries are two people, with no review, if their full birth dates differ in both day and year and the ages by two years, or if they have names like Marie and Maria and ages two years apart.
-- Different sexes keep two entries from being merged, even if a relationship only implies them. With part of a name, implied ones mean review just when the birth dates are the same, or the ages are and either has no date. Sr and Jr of one age are still two people.
+- Different sexes keep matching from merging two entries, even if a relationship only implies them. With part of a name, implied ones mean review just when the birth dates are the same, or the ages are and either has no date. Sr and Jr of one age are still two people.
 - A merged person is shown with the name and birth date from a form that they filled in themselves, or else the commonest. A birth date is preferred to an age.
 - The order in which files are named doesn't change the output. People's numbers start again at each address, and may change when the returns do.
-- A review's result isn't recorded. The clerk corrects the rows and runs it again, or else adjusts the roster by hand.
+- Case doesn't matter in a decision's word.
+- A pasted line is refused if two entries have it, as they can in files whose names print alike.
+- Only one faulty decision is named in a run. In a chain of `same`s, it's one that can't be added to those above it.
+- A `same` or a `different` gets its note even if it changes nothing, or repeats another.
+- A `same` is applied after matching, so it leads to no other merges. The people whom it joins have their entries listed in the order of those people's first entries.
+- A `resident` or an `exclude` has no say in which of two possible duplicates is held. Each one on a person who is still reviewed gets its own warning.
