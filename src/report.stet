@@ -63,18 +63,22 @@ pub fn matching_notes(household: Household, person: Size) -> List<Text> {
 }
 
 // Text from the forms goes to a terminal, so it mustn't hold control characters.
-fn add_line(edit report: Text, indent: Size, line: Str) {
-  one_line = line.replace("\r\n", " ").replace("\n", " ")
-  report.add("{" ".repeat(indent)}{printf.replace_control_chars(one_line)}\n")
+pub fn printable(line: Str) -> Text {
+  printf.replace_control_chars(line.replace("\r\n", " ").replace("\n", " "))
 }
 
-fn entry_line(entry: Entry) -> Text {
-  var line = "{entry.source()}, return {entry.cell("return")}: {entry.written_name()}"
+fn add_line(edit report: Text, indent: Size, line: Str) {
+  report.add("{" ".repeat(indent)}{printable(line)}\n")
+}
+
+// Clerks paste these into their decisions, which any change to the form would make stale.
+pub fn entry_line(entry: Entry) -> Text {
+  var line = "- {entry.source()}, return {entry.cell("return")}: {entry.written_name()}"
   for column in ["birth_date", "age", "sex", "relationship"] {
     if entry.cells.get(column) is some(answer) { line.add(", {answer}") }
   }
 
-  line
+  printable(line)
 }
 
 fn add_person(edit report: Text, household: Household, at: Size) {
@@ -87,9 +91,7 @@ fn add_person(edit report: Text, household: Household, at: Size) {
 
   add_line(edit report, 4, title)
   add_line(edit report, 6, person.decision.reason)
-  for entry in person.entries {
-    add_line(edit report, 6, "- {entry_line(household.entries[entry])}")
-  }
+  for entry in person.entries { report.add("      {entry_line(household.entries[entry])}\n") }
 
   for note in matching_notes(household, at) { add_line(edit report, 6, note) }
 }

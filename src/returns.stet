@@ -6,6 +6,7 @@ import ./addresses { address_key }
 import ./births { Birth, read_birth }
 import ./kinship { Relationship, read_relationship, relationship_word }
 import ./names { Name }
+import ./rulings { Ruling }
 import ./words { is_non_answer }
 
 const required_columns: List<Text> = ["return", "address", "given_name", "family_name"]
@@ -24,7 +25,8 @@ pub data Entry {
   implied_sex: Sex?,  // By the relationship.
   relationship: Relationship?,
   cells: Map<Text, Text>,  // By column, as they were written. Blank ones are left out.
-  flaw: Text?,             // Why a clerk has to look at the row before it can be merged or counted.
+  flaw: Text?,  // Why a clerk has to look at the row before it can be merged or counted.
+  rulings: Map<Int, Ruling> = Map(),  // The clerk's decisions about it, by their lines.
 }
 
 pub data Sheet { columns: List<Text>, entries: List<Entry> }

@@ -1,0 +1,110 @@
+// Reads the clerk's file of decisions, and finds the entries that they name. README.md describes
+// how they're written.
+import unicode
+import ./report { entry_line }
+import ./returns { Entry }
+import ./rulings { Ruling, Word }
+
+pub data WrittenDecision { line: Int, word: Word, reason: Text, pasted: List<Text> = [] }
+pub data InvalidDecision { line: Int, why: Text }
+
+fn WrittenDecision.mistake(self, why: Str) -> InvalidDecision {
+  InvalidDecision { line: @line, why }
+}
+
+fn unknown_word(line: Int, previous: WrittenDecision?) -> InvalidDecision {
+  if previous is some(decision) and decision.pasted.size < decision.word.entry_count {
+    return decision.mistake("expected an entry's line, starting with '- ', on line {line}")
+  }
+
+  words = Word.all.map(word => "'{word.name}'").join(", ")
+  InvalidDecision { line, why: "a decision starts with one of {words}" }
+}
+
+fn check_form(decision: WrittenDecision) {
+  if decision.reason.is_empty() {
+    fail decision.mistake("a decision's word is followed by a colon and its reason")
+  }
+
+  if decision.pasted.size != decision.word.entry_count {
+    needed = decision.word.entry_count.with_noun("entry", "entries")
+    fail decision.mistake("'{decision.word.name}' takes {needed}, but has {decision.pasted.size}")
+  }
+}
+
+pub fn read_decisions(text: Str) -> List<WrittenDecision> {
+  var decisions = List<WrittenDecision>()
+  for index, written in text.trim_prefix("\u{feff}").lines() {
+    line = index + 1
+    trimmed = unicode.trim(written)
+    if trimmed.is_empty() or trimmed.starts_with("#") { continue }
+
+    if trimmed.starts_with("-") {
+      edit decision = decisions.last()
+        else fail InvalidDecision { line, why: "this line belongs to no decision" }
+      decision.pasted.push(trimmed)
+    } else {
+      (head, reason) = trimmed.cut(':')
+      word = Word.from_name(unicode.lower(unicode.trim(head)))
+        else fail unknown_word(line, decisions.last())
+      decisions.push(WrittenDecision { line, word, reason: unicode.trim(reason else "") })
+    }
+  }
+
+  for decision in decisions { check_form(decision) }
+  decisions
+}
+
+// For each pasted line, the positions of the entries that the report prints that way.
+fn entries_by_line(entries: [Entry], decisions: [WrittenDecision]) -> Map<Text, List<Size>> {
+  claim every pasted, found in result {
+    every at in found { at < entries.size and entry_line(entries[at]) == pasted }
+  }
+
+  var by_line = Map<Text, List<Size>>()
+  for decision in decisions {
+    for pasted in decision.pasted { by_line[pasted] = [] }
+  }
+
+  if by_line.is_empty() { return by_line }
+  for at, entry in entries {
+    if edit by_line.get(entry_line(entry)) is some(found) { found.push(at) }
+  }
+
+  by_line
+}
+
+// For each decision, the positions of its entries, in the order pasted.
+fn locate(entries: [Entry], decisions: [WrittenDecision]) -> List<List<Size>> {
+  // A decision never lands on a row that reads differently from the one pasted.
+  claim if succeeds {
+    result.size == decisions.size and every number, decision in decisions {
+      result[number].size == decision.pasted.size and every place, at in result[number] {
+        at < entries.size and entry_line(entries[at]) == decision.pasted[place]
+      }
+    }
+  }
+
+  by_line = entries_by_line(entries, decisions)
+  decisions.map(decision => decision.pasted.map(pasted => {
+    match by_line.get(pasted) else panic("every pasted line is a key") {
+      [at] => at
+      [] => fail decision.mistake("no entry in this run has the line '{pasted}'")
+      else => fail decision.mistake("several entries have the line '{pasted}'")
+    }
+  }))
+}
+
+// Records each decision on the entries that it names.
+pub fn attach(edit entries: [Entry], decisions: [WrittenDecision]) {
+  located = locate(entries, decisions)
+  for number, decision in decisions {
+    for at in located[number] {
+      entries[at].rulings[decision.line] = Ruling {
+        line: decision.line,
+        word: decision.word,
+        reason: decision.reason,
+      }
+    }
+  }
+}

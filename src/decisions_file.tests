@@ -1,0 +1,60 @@
+import ./samples { entries_of }
+
+fn refusal(text: Str) -> Text {
+  _ = read_decisions(text) catch e { return "{e.line}: {e.why}" }
+  "accepted"
+}
+
+test "blank lines, comments, spaces and case are ignored" {
+  text = "\u{feff}# Monday\r\n\r\n  Void : At 10:30, #2 \r\n\t# - no\r\n\r\n      - in:2, x\t\r\n"
+  expect read_decisions(text)
+    == [WrittenDecision { line: 3, word: :void, reason: "At 10:30, #2", pasted: ["- in:2, x"] }]
+  expect read_decisions(each("", "\n", "# Nothing yet")).is_empty()
+}
+
+test "a badly formed decision is refused, with its line" {
+  expect refusal("\n- a\nvoid: Why\n- b") == "2: this line belongs to no decision"
+  expect refusal("void: Why\n- a\n{each("viod: Why", "Lives here", ": Why", "void it: Why")}\n- b")
+    .starts_with("3: a decision starts with one of 'void'")
+  expect refusal("\n{each("void", "void:", "void: \u{a0}")}\n- a")
+    == "2: a decision's word is followed by a colon and its reason"
+  expect refusal("void: Why\nvoid: Why\n- a") == "1: 'void' takes 1 entry, but has 0"
+  expect refusal("void: Why\n- a\n\n- b") == "1: 'void' takes 1 entry, but has 2"
+  expect refusal("void: Why\nin:2, return A: Al Lee")
+    == "1: expected an entry's line, starting with '- ', on line 2"
+}
+
+test "a decision is recorded on just the entry that was pasted" {
+  var entries = entries_of(["A,Al,Lee,,40", "A,Al,Lee,,40"])
+  attach(edit entries, read_decisions("\nvoid: Why\n- in:3, return A: Al Lee, 40"))
+  expect entries.map(entry => entry.rulings.keys()) == [[], [2]]
+}
+
+test "a line that differs at all is refused" {
+  pasted = each(
+    "- in:3, return A: Al Lee, 40",
+    "- ./in:2, return A: Al Lee, 40",
+    "- in:2, return a: Al Lee, 40",
+    "- in:2, return A: Al  Lee, 40",
+    "- in:2, return A: Al Lee, 4",
+    "- in:2, return A: Al Lee, 40, M",
+    "-in:2, return A: Al Lee, 40",
+    "- in:2",
+  )
+  var entries = entries_of(["A,Al,Lee,,40", "A,Bo,Lee,,40"])
+  why = "no entry in this run has the line '{pasted}'"
+  expect attach(edit entries, read_decisions("void: Why\n{pasted}")) fails InvalidDecision {
+    line: 1,
+    why,
+  }
+}
+
+test "a line is pasted as it's printed, and refused if two entries print that way" {
+  var entries = entries_of(["A,\"Al\nJo\",Lee\u{1b}", "A,Al Jo,Lee\u{7}"])
+  decisions = read_decisions("void: Why\n- in:2, return A: Al Jo Lee\u{fffd}")
+  attach(edit entries, decisions)
+  expect entries.map(entry => entry.rulings.size) == [1, 0]
+
+  entries[1].line = 2
+  expect attach(edit entries, decisions) fails InvalidDecision { line: 1, .. }
+}
