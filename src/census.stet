@@ -87,7 +87,7 @@ spec fn would_be_resident(household: Household, person: Person, rules: [Rule]) -
   outcome_for(household.entries, person.entries, rules) == :resident
 }
 
-// The rules would count this person, and also a namesake at another address.
+// The clerk would count this person, and also a namesake at another address.
 spec fn is_claimed_elsewhere(
   households: [Household],
   at: Int,
@@ -116,7 +116,7 @@ pub fn reconcile(take entries: List<Entry>, rules: [Rule]) -> List<Household> {
   claim every entry: Entry { times_listed(result, entry) == (old entries).count_of(entry) }
   claim are_one_per_address(result)
 
-  // Nobody is counted or excluded unless the clerk's rules say so.
+  // Nobody is counted or excluded unless the clerk's rules or decisions say so.
   claim every household in result {
     every person in household.people {
       person.decision.outcome == :review or follows_rules(household.entries, person, rules)

@@ -5,12 +5,15 @@ import ./births
 import ./evidence { suffixes_differ }
 import ./links { Link, are_joined, is_match, is_true_link }
 import ./returns { Entry }
+import ./rulings { has_ruling, may_compare }
 
 // What's true of any two entries of one person.
 pub spec fn is_safe_pair(a: Entry, b: Entry) -> Bool {
   a.return_id != b.return_id
     and a.flaw is none
     and b.flaw is none
+    and not has_ruling(a, :void)
+    and not has_ruling(b, :void)
     and (if a.birth is some(first) and b.birth is some(second) {
       -3 <= first.age - second.age <= 3
     })
@@ -85,6 +88,7 @@ fn may_merge(a: Entry, b: Entry) -> Bool {
   a.return_id != b.return_id
     and a.flaw is none
     and b.flaw is none
+    and may_compare(a, b)
     and (birth.is_support or birth == :unknown)
     and not suffixes_differ(a, b)
 }

@@ -6,6 +6,7 @@ import ./residence { Decision, Reason, decide }
 import ./returns { Entry }
 import ./rule_meaning { outcome_by_rules }
 import ./rulebook { Outcome, Rule }
+import ./rulings { decide_by_rulings, needs_correcting, outcome_by_rulings }
 import ./telling_apart { are_a_generation_apart, may_be_confused, may_be_one }
 
 // `entries` holds positions in the household's entries.
@@ -17,8 +18,8 @@ pub type Household {
   pub readonly merges: List<Link>,
   pub readonly doubts: List<List<Doubt>>,  // For each person.
 }
-  // Nobody is made of two entries from one return, or of a parent's and a child's. A flawed entry
-  // is never merged.
+  // Nobody is made of two entries from one return, or of a parent's and a child's. A flawed or
+  // voided entry is never merged.
   claim every person in @people { is_safe_group(@entries, person.entries) }
   claim every person in @people { not person.entries.is_empty() }
   // Every entry leads to exactly one person, and so to one decision and its reason.
@@ -32,7 +33,7 @@ pub type Household {
   }
   // No step in that chain rests on a name alone.
   claim every link in @merges { has_more_than_a_name(@entries, link) }
-  // A flawed entry is never counted or excluded.
+  // A flawed entry is never counted or excluded, unless it's voided.
   claim every person in @people {
     if is_flawed(@entries, person.entries) { person.decision.outcome == :review }
   }
@@ -61,15 +62,20 @@ pub type Household {
 pub data Doubt { person: Size, link: Link }
 
 pub spec fn is_flawed(entries: [Entry], group: [Size]) -> Bool {
-  any at in group { at < entries.size and entries[at].flaw is not none }
+  any at in group { at < entries.size and needs_correcting(entries[at]) }
 }
 
-// What the clerk's rules give for all of one person's entries, or none if one of them is flawed.
+// What the clerk's decisions give for all of one person's entries, or else the clerk's rules. It's
+// none if one of the entries needs correcting.
 pub spec fn outcome_for(entries: [Entry], group: [Size], rules: [Rule]) -> Outcome? {
   opaque
 
-  if not every at in group { at < entries.size and entries[at].flaw is none } { return none }
-  outcome_by_rules(rules, group.map(at => entries[at]))
+  if not every at in group { at < entries.size and not needs_correcting(entries[at]) } {
+    return none
+  }
+
+  own = group.map(at => entries[at])
+  outcome_by_rulings(own) else outcome_by_rules(rules, own)
 }
 
 pub spec fn follows_rules(entries: [Entry], person: Person, rules: [Rule]) -> Bool {
@@ -170,9 +176,9 @@ fn doubts_by_person(groups: [List<Size>], links: [Link]) -> List<List<Doubt>> {
 }
 
 fn flaw_of(entries: [Entry]) -> Text? {
-  claim (result is none) == every entry in entries { entry.flaw is none }
+  claim (result is none) == every entry in entries { not needs_correcting(entry) }
 
-  entries.filter_map(entry => entry.flaw).first()
+  entries.first_where(needs_correcting)?.flaw
 }
 
 // More entries, ages and birth dates each make a person better known.
@@ -230,7 +236,7 @@ fn decide_one(entries: [Entry], is_held: Bool, rules: [Rule]) -> Decision {
     == if is_held or flaw_of(entries) is not none {
       :review
     } else {
-      outcome_by_rules(rules, entries)
+      outcome_by_rulings(entries) else outcome_by_rules(rules, entries)
     }
 
   if flaw_of(entries) is some(flaw) {
@@ -238,12 +244,12 @@ fn decide_one(entries: [Entry], is_held: Bool, rules: [Rule]) -> Decision {
   } else if is_held {
     Decision { outcome: :review, reason: "Possible duplicate, neither merged nor counted" }
   } else {
-    decide(rules, entries)
+    decide_by_rulings(entries) else decide(rules, entries)
   }
 }
 
-// The rules decide, unless the person is reviewed for a flaw, or in favor of someone who may be the
-// same person and whom the rules do decide.
+// The clerk's decisions or rules stand, unless the person is reviewed for a flaw, or in favor of
+// someone who may be the same person and for whom they do stand.
 spec fn is_decided_fairly(
   entries: [Entry],
   people: [Person],
@@ -286,7 +292,7 @@ fn decide_all(
   })
 }
 
-// Each person has the outcome that the rules give, or else is reviewed for a flaw, or in favor of
+// Each person has the outcome that the clerk gives, or else is reviewed for a flaw, or in favor of
 // another who may be the same. So a father and son can only lose their places to a third person.
 pub spec fn Household.is_decided_by(self, rules: [Rule]) -> Bool {
   every person in @people {

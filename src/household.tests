@@ -1,17 +1,17 @@
 import ./rulebook { read_rulebook }
-import ./samples { entries_of }
+import ./samples { entries_of, with_decisions }
 
-fn household_of(rows: [Text]) -> Household {
+fn household_of(rows: [Text], decisions: [Text] = []) -> Household {
   book = read_rulebook("""
     census day 2030-04-01
     exclude when situation is visitor: Visitor
     resident otherwise: Lives here
     """)
-  Household(entries_of(rows), book.rules)
+  Household(with_decisions(entries_of(rows), decisions), book.rules)
 }
 
-fn outcomes(rows: [Text]) -> Text {
-  household_of(rows).people.map(person => person.decision.outcome.name).join(" ")
+fn outcomes(rows: [Text], decisions: [Text] = []) -> Text {
+  household_of(rows, decisions).people.map(person => person.decision.outcome.name).join(" ")
 }
 
 test "the rules are applied after merging" {
@@ -200,4 +200,34 @@ test "two of one age on a return are both counted if anything else differs" {
     "Tom,Lee Jr,,9,son,f",
   )
   expect outcomes(["A,Tom,Lee Jr,2020-05-05,,son", "A,{other}"]) == "resident resident"
+}
+
+test "a voided row is excluded by itself, even if it's flawed, for the first reason given" {
+  rows: List<Text> = ["A,Al,Lee,,40", "{each("A", "B")},Al,Lee,,{each("40", "", "old")}"]
+  household = household_of(rows, ["void 1", "void 1"])
+  expect household.people.map(person => person.decision) == [
+    Decision { outcome: :resident, reason: "Lives here (rule on line 3)" },
+    Decision { outcome: :excluded, reason: "Why (decision on line 1)" },
+  ]
+  expect household.doubts.all(doubts => doubts.is_empty())
+}
+
+// Each person's entries by their lines, with the decision and the number of doubts.
+fn Household.summary(self) -> List<(List<Int>, Decision, Int)> {
+  List.filled_by(@people.size, at => {
+    (@people[at].entries.map(entry => @entries[entry].line), @people[at].decision, @doubts[at].size)
+  })
+}
+
+test "voiding a row does to everyone else what deleting it would" (drawn: List<Mention>, pick: u8) {
+  mentions = without_repeats(drawn)
+  if mentions.is_empty() { return }
+  rows = mentions.map(mention => mention.row())
+  at = pick % rows.size
+  var kept = entries_of(rows)
+  voided = kept.remove(at)
+  others = Household(with_decisions(entries_of(rows), ["void {at}"]), [])
+    .summary()
+    .filter(person => person.0 != [voided.line])
+  expect others == Household(kept, []).summary()
 }

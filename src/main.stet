@@ -1,8 +1,9 @@
-// roster --rules RULES [--show VIEW] RETURNS...
+// roster --rules RULES [--decisions FILE] [--show VIEW] RETURNS...
 import cli
 import io
 import system
 import ./census
+import ./decisions_file { attach, read_decisions }
 import ./report
 import ./returns { Entry, is_standard_column, read_sheet }
 import ./rulebook { Rulebook, read_rulebook }
@@ -12,6 +13,7 @@ import ./unmatched_words { unmatched_words }
 // Merges duplicate census returns into one roster of usual residents for each address.
 data Options {
   rules: cli.File,       // the residence rules, and census day
+  decisions: cli.File?,  // what the clerk has decided about particular entries
   show: View = :report,  // what to print, which is CSV except for the report
   returns: ReturnFiles,  // CSV files, with a row for each person on each return
 }
@@ -20,7 +22,7 @@ type View = report | residents | reviews | trace
 type ReturnFiles = List<cli.File> where it.size > 0
 
 Options is cli.Cli {
-  rules as "--rules RULES", show as "--show", returns as "RETURNS"
+  rules as "--rules RULES", decisions as "--decisions FILE", show as "--show", returns as "RETURNS"
 }
 
 // Nothing is reported if any file is unusable, since a roster made without it would look complete.
@@ -89,10 +91,18 @@ fn read_entries(options: Options, book: Rulebook) -> List<Entry> {
   entries
 }
 
+fn attach_decisions(edit entries: [Entry], file: cli.File) {
+  text = read_text(file)
+  attach(edit entries, read_decisions(text)) catch e {
+    fail unusable(file, "line {e.line}: {e.why}")
+  }
+}
+
 fn run(options: Options) -> Text {
   text = read_text(options.rules)
   book = read_rulebook(text) catch e { fail unusable(options.rules, e.message) }
-  entries = read_entries(options, book)
+  var entries = read_entries(options, book)
+  if options.decisions is some(file) { attach_decisions(edit entries, file) }
   warn_of_unmatched_words(options, book, entries)
   households = census.reconcile(entries, book.rules)
   match options.show {

@@ -595,3 +595,69 @@ test "a child whose relationship is given backwards is reviewed" with scenarios 
     }
   })
 }
+
+fn run_deciding(rules: Str, rows: Str, decisions: Str, more_arguments: Str = "") -> CommandResult {
+  write_file("rules.txt", "census day 2030-04-01\n{rules}\n")
+  write_file("a.csv", "{rows}\n")
+  write_file("decisions.txt", "{decisions}\n")
+  run_command("--rules rules.txt --decisions decisions.txt a.csv {more_arguments}")
+}
+
+test "a file with no decisions changes nothing" with scenarios {
+  with_tool(() => {
+    write_file("decisions", each("", "# Nothing yet\n\n"))
+    command = "--rules rules a b --show {each(View.all).name}"
+    expect run_command("{command} --decisions decisions") == run_command(command)
+  })
+}
+
+test "an unusable file of decisions stops the run" with scenarios {
+  with_tool(() => {
+    command = "--rules rules a b --decisions d --show {each(View.all).name}"
+    expect run_command(command) == refused("d: no such file or folder")
+    write_file("d", [u8(0xe9)])
+    expect run_command(command) == refused("d: it isn't UTF-8 text")
+    write_file("d", "\n- a:2, return A: John Lee, 40")
+    expect run_command(command) == refused("d: line 2: this line belongs to no decision")
+  })
+}
+
+test "a row that was keyed twice, or names nobody, can be voided" with scenarios {
+  with_tool(() => {
+    rules = "resident otherwise: Lives here"
+    rows = """
+      return,address,given_name,family_name,birth_date,age,sex,relationship
+      A,1 Oak St,Tom,Lee,,9,M,son
+      A,1 Oak St,Tom,Lee,,9,M,son
+      A,1 Oak St,Unknown,Lee,,,,
+      B,1 Oak St,Tom,Lee,,9,M,brother
+      """
+    decisions = """
+      void: Keyed twice
+      - a.csv:2, return A: Tom Lee, 9, M, son
+      void: Nobody else lives here
+      - a.csv:4, return A: Unknown Lee
+      """
+    expect run_deciding(rules, rows, decisions) == CommandResult {
+      stdout: """
+        1 Oak St
+          Residents: 1
+            Person 2: Tom Lee, age 9
+              Lives here (rule on line 2)
+              - a.csv:3, return A: Tom Lee, 9, M, son
+              - a.csv:5, return B: Tom Lee, 9, M, brother
+              Merged a.csv:3 and a.csv:5 (same name; same age)
+          Excluded: 2
+            Person 1: Tom Lee, age 9
+              Keyed twice (decision on line 1)
+              - a.csv:2, return A: Tom Lee, 9, M, son
+            Person 3: Unknown Lee
+              Nobody else lives here (decision on line 3)
+              - a.csv:4, return A: Unknown Lee
+
+        4 entries at 1 address: 1 resident, 2 excluded, 0 to review
+
+        """,
+    }
+  })
+}

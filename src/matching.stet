@@ -6,6 +6,7 @@ import ./links {
   Link, are_joined, has_link, have_close_ages, is_match, is_true_link, relative_shows,
 }
 import ./returns { Entry }
+import ./rulings { may_compare }
 import ./telling_apart {
   are_a_generation_apart, are_on_one_return, are_shown_apart, are_two_generations, may_be_confused,
   may_be_one, resemble,
@@ -64,11 +65,13 @@ fn Resemblances.between(self, entries: [Entry], a: Size, b: Size) -> Evidence {
   @of[a].get(b) else Evidence.of(entries[a], entries[b])
 }
 
-// Every two of the first `count` entries are linked, if they resemble each other.
+spec fn needs_link(a: Entry, b: Entry) -> Bool { resemble(a, b) and may_compare(a, b) }
+
+// Every two of the first `count` entries are linked, if they need to be.
 spec fn links_all(entries: [Entry], links: [Link], count: Int) -> Bool {
   count <= entries.size and every second in 0..count {
     entries[second].address_key.is_empty() or every first in 0..second {
-      if resemble(entries[first], entries[second]) { has_link(links, first, second) }
+      if needs_link(entries[first], entries[second]) { has_link(links, first, second) }
     }
   }
 }
@@ -86,11 +89,13 @@ fn find_links(entries: [Entry]) -> List<Link> {
     for first in 0..second {
       invariant links_all(entries, links, second)
       invariant every at in 0..first {
-        if resemble(entries[at], entry) { has_link(links, at, second) }
+        if needs_link(entries[at], entry) { has_link(links, at, second) }
       }
 
       evidence = Evidence.of(entries[first], entry)
-      if evidence.verdict() != :two_people { links.push(Link { first, second, evidence }) }
+      if evidence.verdict() != :two_people and may_compare(entries[first], entry) {
+        links.push(Link { first, second, evidence })
+      }
     }
   }
 
@@ -319,7 +324,7 @@ spec fn needs_doubt(grouping: Grouping, first: Int, second: Int) -> Bool {
 // Only what shows two entries apart can keep those that look alike from being linked.
 proof fn doubt_needs_resemblance(grouping: Grouping, first: Size, second: Size) {
   require needs_doubt(grouping, first, second)
-  claim resemble(grouping.entries[first], grouping.entries[second])
+  claim needs_link(grouping.entries[first], grouping.entries[second])
   claim not grouping.entries[second].address_key.is_empty()
 }
 

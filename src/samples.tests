@@ -1,5 +1,7 @@
 // Helpers that several modules' tests share.
 import time { Date }
+import ./decisions_file { attach, read_decisions }
+import ./report { entry_line }
 import ./returns { Entry, read_sheet }
 
 pub const census_day = Date { year: 2030, month: 4, day: 1 }
@@ -11,4 +13,22 @@ const header =
 pub fn entries_of(rows: [Text]) -> List<Entry> {
   lines = rows.map(row => "1 Oak St,{row}{",".repeat(8 - row.count(","))}")
   read_sheet("in", "{header}\n{lines.join("\n")}", census_day).entries
+}
+
+// Each decision is a word and the positions of its entries, as in "void 2". Its reason is "Why",
+// and it's on line 1, 11, 21 and so on.
+pub fn with_decisions(take entries: List<Entry>, decisions: [Text]) -> List<Entry> {
+  var text = ""
+  for decision in decisions {
+    words = decision.words().list()
+    text.add("{words[0]}: Why\n")
+    for word in words[1..] {
+      text.add("{entry_line(entries[word.to_int() else panic("it's a position")])}\n")
+    }
+
+    text.add("\n".repeat(10 - words.size))
+  }
+
+  attach(edit entries, read_decisions(text))
+  entries
 }

@@ -4,6 +4,7 @@ import ./births
 import ./evidence { Evidence }
 import ./links { relative_shows }
 import ./returns { Entry }
+import ./rulings { has_ruling }
 
 spec fn have_different_suffixes(a: Entry, b: Entry) -> Bool {
   a.name.suffix is not none and b.name.suffix is not none and a.name.suffix != b.name.suffix
@@ -138,6 +139,8 @@ pub spec fn may_be_one(
 
   0 <= first < second < entries.size
     and look_alike(entries[first], entries[second])
+    and not has_ruling(entries[first], :void)
+    and not has_ruling(entries[second], :void)
     and not (any a in group {
       any b in other { are_shown_apart(entries, a, b) }
     })
