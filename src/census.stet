@@ -1,6 +1,6 @@
 // Reconciles every address.
 import ./double_counts { are_namesakes, is_counted_twice, review_double_counts }
-import ./household { Household, Person, follows_rules, is_flawed, outcome_for }
+import ./household { Household, Person, follows_clerk, is_flawed, outcome_for }
 import ./returns { Entry }
 import ./rulebook { Rule }
 import ./telling_apart { may_be_confused }
@@ -107,7 +107,7 @@ spec fn is_claimed_elsewhere(
 // No flaw or possible duplicate kept the rules from deciding this person.
 spec fn was_put_to_rules(households: [Household], at: Int, person: Person, rules: [Rule]) -> Bool {
   0 <= at < households.size
-    and (follows_rules(households[at].entries, person, rules)
+    and (follows_clerk(households[at].entries, person, rules)
       or is_claimed_elsewhere(households, at, person, rules))
 }
 
@@ -119,7 +119,7 @@ pub fn reconcile(take entries: List<Entry>, rules: [Rule]) -> List<Household> {
   // Nobody is counted or excluded unless the clerk's rules or decisions say so.
   claim every household in result {
     every person in household.people {
-      person.decision.outcome == :review or follows_rules(household.entries, person, rules)
+      person.decision.outcome == :review or follows_clerk(household.entries, person, rules)
     }
   }
 
@@ -148,7 +148,7 @@ pub fn reconcile(take entries: List<Entry>, rules: [Rule]) -> List<Household> {
   review_double_counts(edit households)
   prove every at, household in before {
     every number, person in household.people {
-      if follows_rules(household.entries, person, rules) {
+      if follows_clerk(household.entries, person, rules) {
         was_put_to_rules(households, at, households[at].people[number], rules)
       }
     }

@@ -78,7 +78,7 @@ pub spec fn outcome_for(entries: [Entry], group: [Size], rules: [Rule]) -> Outco
   outcome_by_rulings(own) else outcome_by_rules(rules, own)
 }
 
-pub spec fn follows_rules(entries: [Entry], person: Person, rules: [Rule]) -> Bool {
+pub spec fn follows_clerk(entries: [Entry], person: Person, rules: [Rule]) -> Bool {
   outcome_for(entries, person.entries, rules) == person.decision.outcome
 }
 
@@ -257,10 +257,10 @@ spec fn is_decided_fairly(
   person: Person,
   rules: [Rule],
 ) -> Bool {
-  follows_rules(entries, person, rules)
+  follows_clerk(entries, person, rules)
     or (person.decision.outcome == :review
       and (is_flawed(entries, person.entries) or any doubt in doubts {
-        doubt.person < people.size and follows_rules(entries, people[doubt.person], rules)
+        doubt.person < people.size and follows_clerk(entries, people[doubt.person], rules)
       }))
 }
 
@@ -296,11 +296,11 @@ fn decide_all(
 // another who may be the same. So a father and son can only lose their places to a third person.
 pub spec fn Household.is_decided_by(self, rules: [Rule]) -> Bool {
   every person in @people {
-    follows_rules(@entries, person, rules)
+    follows_clerk(@entries, person, rules)
       or (person.decision.outcome == :review
         and (is_flawed(@entries, person.entries) or any other in @people {
           other.entries != person.entries
-            and follows_rules(@entries, other, rules)
+            and follows_clerk(@entries, other, rules)
             and may_be_confused(@entries, person.entries, other.entries)
         }))
   }
@@ -343,7 +343,7 @@ pub proof fn father_and_son_both_survive(father: Entry, son: Entry, rules: [Rule
 
   claim if Household([father, son], rules) returns household {
     every person in household.people {
-      person.entries.size == 1 and follows_rules(household.entries, person, rules)
+      person.entries.size == 1 and follows_clerk(household.entries, person, rules)
     }
   }
 

@@ -231,3 +231,16 @@ test "voiding a row does to everyone else what deleting it would" (drawn: List<M
     .filter(person => person.0 != [voided.line])
   expect others == Household(kept, []).summary()
 }
+
+test "a decision replaces the rules for the whole person, with the first reason in the file" {
+  rows: List<Text> = ["A,Al,Lee,,40,,,visitor", "B,Al,Lee,,40,,,{each("", "visitor", "usual")}"]
+  (word, outcome) = each(("resident", Outcome.resident), ("exclude", Outcome.excluded))
+  expect household_of(rows, ["{word} 1", "{word} 0"]).people.map(person => person.decision)
+    == [Decision { outcome, reason: "Why (decision on line 1)" }]
+}
+
+test "a decision on an outcome doesn't settle who is who" {
+  rows: List<Text> = ["A,Al,Lee", "B,Al,Lee,,40"]
+  expect outcomes(rows, [each("resident 0", "exclude 0")]) == "review resident"
+  expect outcomes(rows, ["exclude 1", "resident 0"]) == "review excluded"
+}

@@ -3,7 +3,9 @@ import cli
 import io
 import system
 import ./census
-import ./decisions_file { attach, read_decisions }
+import ./decisions_file { InvalidDecision, attach, read_decisions }
+import ./household { Household }
+import ./obedience { check_obedience }
 import ./report
 import ./returns { Entry, is_standard_column, read_sheet }
 import ./rulebook { Rulebook, read_rulebook }
@@ -91,10 +93,20 @@ fn read_entries(options: Options, book: Rulebook) -> List<Entry> {
   entries
 }
 
+fn at_fault(file: cli.File, decision: InvalidDecision) -> UnusableFile {
+  unusable(file, "line {decision.line}: {decision.why}")
+}
+
 fn attach_decisions(edit entries: [Entry], file: cli.File) {
   text = read_text(file)
-  attach(edit entries, read_decisions(text)) catch e {
-    fail unusable(file, "line {e.line}: {e.why}")
+  attach(edit entries, read_decisions(text)) catch e { fail at_fault(file, e) }
+}
+
+fn refuse_or_warn_of_decisions(households: [Household], file: cli.File) {
+  unheeded = check_obedience(households) catch e { fail at_fault(file, e) }
+  for decision in unheeded {
+    warning = "line {decision.line}: {decision.source} is still reviewed: {decision.reason}"
+    io.print_error(report.printable("roster: warning: {file.text()}: {warning}"))
   }
 }
 
@@ -105,6 +117,7 @@ fn run(options: Options) -> Text {
   if options.decisions is some(file) { attach_decisions(edit entries, file) }
   warn_of_unmatched_words(options, book, entries)
   households = census.reconcile(entries, book.rules)
+  if options.decisions is some(file) { refuse_or_warn_of_decisions(households, file) }
   match options.show {
     :report => report.full_report(households)
     :residents => sheets.people_sheet(households, :resident)

@@ -661,3 +661,126 @@ test "a row that was keyed twice, or names nobody, can be voided" with scenarios
     }
   })
 }
+
+test "excluding a child at one home frees them at the other" with scenarios {
+  with_tool(() => {
+    rules = """
+      exclude when situation is visitor: Visiting
+      resident otherwise: Lives here
+      """
+    rows = """
+      return,address,given_name,family_name,birth_date,age,sex,relationship,situation
+      A,1 Oak St,Bob,Lee,2020-05-05,,M,son,
+      B,2 Elm St,Robert,Lee,2020-05-05,,M,son,
+      C,3 Ash St,Ruth,Baker,,84,F,mother,visitor
+      D,3 Ash St,Ruth,Baker,,84,F,mother,usual
+      """
+    decisions = """
+      exclude: Weekends only
+      - a.csv:3, return B: Robert Lee, 2020-05-05, M, son
+      resident: Moved in last year
+      - a.csv:5, return D: Ruth Baker, 84, F, mother
+      """
+    expect run_deciding(rules, rows, decisions) == CommandResult {
+      stdout: """
+        1 Oak St
+          Residents: 1
+            Person 1: Bob Lee, age 9, born 2020-05-05
+              Lives here (rule on line 3)
+              - a.csv:2, return A: Bob Lee, 2020-05-05, M, son
+
+        2 Elm St
+          Residents: 0
+          Excluded: 1
+            Person 1: Robert Lee, age 9, born 2020-05-05
+              Weekends only (decision on line 1)
+              - a.csv:3, return B: Robert Lee, 2020-05-05, M, son
+
+        3 Ash St
+          Residents: 1
+            Person 1: Ruth Baker, age 84
+              Moved in last year (decision on line 3)
+              - a.csv:4, return C: Ruth Baker, 84, F, mother
+              - a.csv:5, return D: Ruth Baker, 84, F, mother
+              Merged a.csv:4 and a.csv:5 (same name; same age)
+
+        4 entries at 3 addresses: 2 residents, 1 excluded, 0 to review
+
+        """,
+    }
+  })
+}
+
+test "a child who's decided to live at one home is reviewed while the other claims them"
+    with scenarios {
+  with_tool(() => {
+    rules = "resident otherwise: Lives here"
+    rows = """
+      return,address,given_name,family_name,birth_date,age,sex,relationship
+      A,1 Oak St,Bob,Lee,2020-05-05,,M,son
+      B,2 Elm St,Bob,Lee,2020-05-05,,M,son
+      """
+    decisions = """
+      # The other home hasn't answered the phone.
+
+      resident: His mother says so
+      - a.csv:2, return A: Bob Lee, 2020-05-05, M, son
+      """
+    expect run_deciding(rules, rows, decisions) == CommandResult {
+      stdout: """
+        1 Oak St
+          Residents: 0
+          To review: 1
+            Person 1: Bob Lee, age 9, born 2020-05-05
+              Someone with this name and birth date would also be a resident at 2 Elm St (a.csv:3)
+              - a.csv:2, return A: Bob Lee, 2020-05-05, M, son
+
+        2 Elm St
+          Residents: 0
+          To review: 1
+            Person 1: Bob Lee, age 9, born 2020-05-05
+              Someone with this name and birth date would also be a resident at 1 Oak St (a.csv:2)
+              - a.csv:3, return B: Bob Lee, 2020-05-05, M, son
+
+        2 entries at 2 addresses: 0 residents, 0 excluded, 2 to review
+
+        """,
+      stderr: "roster: warning: decisions.txt: line 3: a.csv:2 is still reviewed: Someone with this name and birth date would also be a resident at 2 Elm St (a.csv:3)\n",
+    }
+  })
+}
+
+test "a decision about a row that has moved is refused" with scenarios {
+  with_tool(() => {
+    rules = "resident otherwise: Lives here"
+    rows = """
+      return,address,given_name,family_name,birth_date,age,sex,relationship
+      W,12 Oak St,John,Smith,1999-11-02,,M,son
+      W,12 Oak St,John,Smith,1968-03-12,,M,self
+      """
+    decisions = """
+      # Pasted before the rows were sorted.
+      exclude: Moved out in March
+      - a.csv:3, return W: John Smith, 1999-11-02, M, son
+      """
+    expect run_deciding(rules, rows, decisions) == refused(
+      "decisions.txt: line 2: no entry in this run has the line '- a.csv:3, return W: John Smith, 1999-11-02, M, son'"
+    )
+  })
+}
+
+test "a decision can make someone a resident at a second address, who's reviewed at both"
+    with scenarios {
+  with_tool(() => {
+    rules = "exclude when situation is visitor: Visiting\nresident otherwise: Lives here"
+    rows = """
+      return,address,given_name,family_name,birth_date,situation
+      A,1 Oak St,Bob,Lee,2020-05-05,visitor
+      B,2 Elm St\u{1b}[31m,Bob,Lee,2020-05-05,
+      """
+    result = run_deciding(rules, rows, "resident: Why\n- a.csv:2, return A: Bob Lee, 2020-05-05")
+    expect result.stdout.ends_with("0 residents, 0 excluded, 2 to review\n")
+    expect result.stderr.starts_with("roster: warning: decisions.txt: line 1: a.csv:2 is still")
+    expect not result.stderr.contains("\u{1b}")
+  })
+}

@@ -3,8 +3,10 @@ import ./residence { Decision }
 import ./returns { Entry }
 import ./rulebook { Outcome }
 
-pub table Word | entry_count: Int {
-  void         | 1
+pub table Word | entry_count: Int | outcome: Outcome? {
+  void         | 1                | :excluded
+  resident     | 1                | :resident
+  exclude      | 1                | :excluded
 }
 
 // The decision's line identifies it.
@@ -40,7 +42,13 @@ pub spec fn is_ruled(entries: [Entry], word: Word) -> Bool {
 
 // The outcome that the clerk gave the person who has these entries, if any.
 pub spec fn outcome_by_rulings(entries: [Entry]) -> Outcome? {
-  if is_ruled(entries, :void) { :excluded } else { none }
+  if is_ruled(entries, :void) { return :excluded }
+  match (is_ruled(entries, :resident), is_ruled(entries, :exclude)) {
+    (false, false) => none
+    (true, false) => :resident
+    (false, true) => :excluded
+    (true, true) => :review
+  }
 }
 
 fn Ruling.giving(self, outcome: Outcome) -> Decision {
@@ -50,5 +58,12 @@ fn Ruling.giving(self, outcome: Outcome) -> Decision {
 pub fn decide_by_rulings(entries: [Entry]) -> Decision? {
   claim result?.outcome == outcome_by_rulings(entries)
 
-  first_ruling(entries, :void).map(ruling => ruling.giving(:excluded))
+  if first_ruling(entries, :void) is some(ruling) { return ruling.giving(:excluded) }
+  match (first_ruling(entries, :resident), first_ruling(entries, :exclude)) {
+    (none, none) => none
+    (some(ruling), none) => ruling.giving(:resident)
+    (none, some(ruling)) => ruling.giving(:excluded)
+    // Nobody sees this, since `check_obedience` refuses the run.
+    (some(_), some(_)) => Decision { outcome: :review, reason: "The decisions disagree" }
+  }
 }

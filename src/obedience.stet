@@ -1,0 +1,77 @@
+// Once the rosters are made, finds the clerk's decisions that they can't or don't obey.
+import ./decisions_file { InvalidDecision }
+import ./household { Household, Person }
+import ./returns { Entry }
+import ./rulings { Ruling, first_ruling }
+
+// A decision whose person is reviewed all the same, and why.
+pub data Unheeded { line: Int, source: Text, reason: Text }
+
+fn refusal(ruling: Ruling, why: Str) -> InvalidDecision {
+  InvalidDecision { line: ruling.line, why }
+}
+
+fn check_row(entry: Entry) {
+  rulings = entry.rulings.values()
+  ruling = rulings.first_where(ruling => ruling.word != :void) else return
+  if entry.flaw is some(flaw) {
+    fail refusal(ruling, "{entry.source()} can only be voided, since {flaw}")
+  }
+
+  if rulings.first_where(other => other.word == :void) is some(voiding) {
+    fail refusal(ruling, "{entry.source()} is voided on line {voiding.line}")
+  }
+}
+
+fn check_outcomes(entries: [Entry]) {
+  counting = first_ruling(entries, :resident) else return
+  excluding = first_ruling(entries, :exclude) else return
+  fail InvalidDecision {
+    line: max(counting.line, excluding.line),
+    why: "one person gets 'resident' on line {counting.line} and 'exclude' on line {excluding.line}",
+  }
+}
+
+// The person has each outcome that the clerk gave them, or else that decision is listed.
+spec fn is_obeyed_or_listed(household: Household, person: Person, listed: [Unheeded]) -> Bool {
+  every at in person.entries {
+    at < household.entries.size and every _, ruling in household.entries[at].rulings {
+      ruling.word.outcome is none
+        or ruling.word.outcome == person.decision.outcome
+        or any unheeded in listed { unheeded.line == ruling.line }
+    }
+  }
+}
+
+fn unheeded_for(entries: [Entry], person: Person) -> List<Unheeded> {
+  entries.flat_map(entry => entry.rulings.values().filter_map(ruling => {
+    if (try ruling.word.outcome) == person.decision.outcome { return none }
+    Unheeded { line: ruling.line, source: entry.source(), reason: person.decision.reason }
+  }))
+}
+
+// Refuses a decision that's at fault. Returns those that must wait for a review, in the file's
+// order.
+pub fn check_obedience(households: [Household]) -> List<Unheeded> {
+  claim if succeeds {
+    every household in households {
+      every person in household.people { is_obeyed_or_listed(household, person, result) }
+    }
+  }
+
+  for household in households {
+    for entry in household.entries { check_row(entry) }
+  }
+
+  var unheeded = List<Unheeded>()
+  for household in households {
+    for person in household.people {
+      if person.entries.all(at => household.entries[at].rulings.is_empty()) { continue }
+      own = person.entries.map(at => household.entries[at])
+      check_outcomes(own)
+      unheeded.append(unheeded_for(own, person))
+    }
+  }
+
+  unheeded.sorted_by(decision => decision.line)
+}
