@@ -1,12 +1,14 @@
 import ./returns { read_sheet }
 import ./rulebook { read_rulebook }
+import ./samples { with_decisions }
 
 // Each row is a return id, an address, a name, a birth date and the nights spent there.
-fn decisions(rows: [Text]) -> List<Text> {
+fn decisions(rows: [Text], rulings: [Text] = []) -> List<Text> {
   book =
     read_rulebook("census day 2030-04-01\nresident when nights > 182: In\nexclude otherwise: Out")
   text = "return,address,given_name,family_name,birth_date,nights\n{rows.join("\n")}"
-  households = reconcile(read_sheet("in", text, book.census_day).entries, book.rules)
+  entries = with_decisions(read_sheet("in", text, book.census_day).entries, rulings)
+  households = reconcile(entries, book.rules)
   households
     .flat_map(household => household.people)
     .map(person => "{person.decision.outcome.name}: {person.decision.reason}")
@@ -104,4 +106,21 @@ test "the reason names the very same name if there is one" {
   rows = List.filled_by(5, at => "R,{at} Oak St,{names[at]},Lee,2020-01-02,200")
   expect decisions(rows).map(line => "{line.cut('(').1 else ""}")
     == ["in:3)", "in:5)", "in:2)", "in:3)", "rule on line 2)"]
+}
+
+test "namesakes who are called different are both counted, whichever entries were named" {
+  rows: List<Text> = [
+    "A,1 Oak St,Robert,Lee,2020-01-02,200",
+    "B,1 Oak St,Bob,Lee,2020-01-02,200",
+    "C,2 Elm St,Bob,Lee,2020-01-02,200",
+  ]
+  expect decisions(rows, [each("different 0 2", "different 2 1")]) == [counted, counted]
+}
+
+test "two who are called different are still reviewed for a third namesake" {
+  rows = List.filled_by(3, at => "R,{at} Oak St,Al,Lee,2020-01-02,200")
+  expect decisions(rows, ["different 0 1"]).map(line => "{line.cut('(').1 else ""}")
+    == ["in:4)", "in:4)", "in:2)"]
+  expect decisions(rows, ["different 0 1", "different 0 2"]).map(line => "{line.cut(':').0}")
+    == ["resident", "review", "review"]
 }

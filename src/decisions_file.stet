@@ -30,6 +30,10 @@ fn check_form(decision: WrittenDecision) {
     needed = decision.word.entry_count.with_noun("entry", "entries")
     fail decision.mistake("'{decision.word.name}' takes {needed}, but has {decision.pasted.size}")
   }
+
+  if decision.pasted is [first, second] and first == second {
+    fail decision.mistake("it has one entry twice")
+  }
 }
 
 pub fn read_decisions(text: Str) -> List<WrittenDecision> {
@@ -100,10 +104,13 @@ pub fn attach(edit entries: [Entry], decisions: [WrittenDecision]) {
   located = locate(entries, decisions)
   for number, decision in decisions {
     for at in located[number] {
+      partner =
+        located[number].first_where(other => other != at).map(other => entries[other].source())
       entries[at].rulings[decision.line] = Ruling {
         line: decision.line,
         word: decision.word,
         reason: decision.reason,
+        partner,
       }
     }
   }

@@ -20,6 +20,8 @@ test "a badly formed decision is refused, with its line" {
     == "2: a decision's word is followed by a colon and its reason"
   expect refusal("void: Why\nvoid: Why\n- a") == "1: 'void' takes 1 entry, but has 0"
   expect refusal("void: Why\n- a\n\n- b") == "1: 'void' takes 1 entry, but has 2"
+  expect refusal("different: Why\n- a") == "1: 'different' takes 2 entries, but has 1"
+  expect refusal("different: Why\n- a\n  - a") == "1: it has one entry twice"
   expect refusal("void: Why\nin:2, return A: Al Lee")
     == "1: expected an entry's line, starting with '- ', on line 2"
 }

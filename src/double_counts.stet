@@ -1,9 +1,10 @@
 // A person has one usual residence, but both parents may claim a child in shared custody. It may
-// also be two people, so they're reviewed and not merged.
+// also be two people, so they're reviewed and not merged, until the clerk calls them different.
 import time { Date }
 import ./household { Household, Person }
 import ./names { Name, have_one_first_name }
 import ./returns { Entry }
+import ./rulings { are_called_different, are_people_parted }
 
 data Sighting { household: Size, person: Size, entry: Size }
 
@@ -31,13 +32,16 @@ pub spec fn are_namesakes(
   other_household: Household,
   other: Person,
 ) -> Bool {
-  any a in person.entries {
-    any b in other.entries {
-      household.entries.get(a) is some(first)
-        and other_household.entries.get(b) is some(second)
-        and is_same_identity(first, second)
+  not are_called_different(
+    household.entries, person.entries, other_household.entries, other.entries,
+  )
+    and any a in person.entries {
+      any b in other.entries {
+        household.entries.get(a) is some(first)
+          and other_household.entries.get(b) is some(second)
+          and is_same_identity(first, second)
+      }
     }
-  }
 }
 
 // This person is a resident, and so is a namesake at another address.
@@ -118,12 +122,28 @@ fn Sighting.name(self, households: [Household]) -> read Name {
   households[@household].entries[@entry].name
 }
 
-// They're at two addresses, and have one first name.
+fn Sighting.is_parted_from(self, other: Sighting, households: [Household]) -> Bool {
+  here = households[@household]
+  there = households[other.household]
+  are_people_parted(
+    here.entries,
+    here.people[@person].entries,
+    there.entries,
+    there.people[other.person].entries,
+  )
+}
+
+// They're at two addresses and have one first name, and the clerk doesn't call them different.
 spec fn do_clash(households: [Household], here: Sighting, there: Sighting) -> Bool {
   here.household != there.household
-    and households.get(here.household)?.entries.get(here.entry) is some(a)
-    and households.get(there.household)?.entries.get(there.entry) is some(b)
+    and households.get(here.household) is some(home)
+    and households.get(there.household) is some(other_home)
+    and home.entries.get(here.entry) is some(a)
+    and other_home.entries.get(there.entry) is some(b)
     and have_one_first_name(a.name, b.name)
+    and home.people.get(here.person) is some(person)
+    and other_home.people.get(there.person) is some(other)
+    and not are_called_different(home.entries, person.entries, other_home.entries, other.entries)
 }
 
 fn first_clash(households: [Household], here: Sighting, others: [Sighting]) -> Sighting? {
@@ -134,7 +154,9 @@ fn first_clash(households: [Household], here: Sighting, others: [Sighting]) -> S
 
   name = here.name(households)
   others.first_where(there => {
-    there.household != here.household and have_one_first_name(name, there.name(households))
+    there.household != here.household
+      and have_one_first_name(name, there.name(households))
+      and not here.is_parted_from(there, households)
   })
 }
 
@@ -219,7 +241,10 @@ fn find_clashes(households: [Household]) -> List<Clash> {
               if at != other_at
                   and person.decision.outcome == :resident
                   and other.decision.outcome == :resident
-                  and is_same_identity(household.entries[a], there.entries[b]) {
+                  and is_same_identity(household.entries[a], there.entries[b])
+                  and not are_called_different(
+                    household.entries, person.entries, there.entries, other.entries,
+                  ) {
                 is_among(clashes, at, number)
               }
             }

@@ -5,7 +5,7 @@ import ./births
 import ./evidence { suffixes_differ }
 import ./links { Link, are_joined, is_match, is_true_link }
 import ./returns { Entry }
-import ./rulings { has_ruling, may_compare }
+import ./rulings { are_named_by, has_ruling, may_compare }
 
 // What's true of any two entries of one person.
 pub spec fn is_safe_pair(a: Entry, b: Entry) -> Bool {
@@ -14,6 +14,7 @@ pub spec fn is_safe_pair(a: Entry, b: Entry) -> Bool {
     and b.flaw is none
     and not has_ruling(a, :void)
     and not has_ruling(b, :void)
+    and not are_named_by(:different, a, b)
     and (if a.birth is some(first) and b.birth is some(second) {
       -3 <= first.age - second.age <= 3
     })

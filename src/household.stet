@@ -18,8 +18,8 @@ pub type Household {
   pub readonly merges: List<Link>,
   pub readonly doubts: List<List<Doubt>>,  // For each person.
 }
-  // Nobody is made of two entries from one return, or of a parent's and a child's. A flawed or
-  // voided entry is never merged.
+  // Nobody is made of two entries from one return, of a parent's and a child's, or of two that the
+  // clerk calls different. A flawed or voided entry is never merged.
   claim every person in @people { is_safe_group(@entries, person.entries) }
   claim every person in @people { not person.entries.is_empty() }
   // Every entry leads to exactly one person, and so to one decision and its reason.
@@ -51,7 +51,8 @@ pub type Household {
       }
     }
   }
-  // A father and son are never in doubt with each other, and nor are people with nothing in common.
+  // A father and son are never in doubt with each other, and nor are people with nothing in common
+  // or those whom the clerk calls different.
   claim every at, person in @people {
     every doubt in @doubts[at] {
       may_be_confused(@entries, person.entries, @people[doubt.person].entries)

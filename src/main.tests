@@ -784,3 +784,57 @@ test "a decision can make someone a resident at a second address, who's reviewed
     expect not result.stderr.contains("\u{1b}")
   })
 }
+
+test "twins on separate returns, and namesakes at two addresses, can be called different"
+    with scenarios {
+  with_tool(() => {
+    rules = "resident otherwise: Lives here"
+    rows = """
+      return,address,given_name,family_name,birth_date,age,sex,relationship
+      A,1 Oak St,Jean,Lee,2020-05-05,,F,daughter
+      B,1 Oak St,Joan,Lee,2020-05-05,,F,daughter
+      C,2 Elm St,Maria,Garcia,1990-01-15,,F,self
+      D,3 Ash St,Maria,Garcia,1990-01-15,,F,self
+      """
+    decisions = """
+      different: Twins
+      - a.csv:2, return A: Jean Lee, 2020-05-05, F, daughter
+      - a.csv:3, return B: Joan Lee, 2020-05-05, F, daughter
+
+      different: Met both
+      - a.csv:5, return D: Maria Garcia, 1990-01-15, F, self
+      - a.csv:4, return C: Maria Garcia, 1990-01-15, F, self
+      """
+    expect run_deciding(rules, rows, decisions) == CommandResult {
+      stdout: """
+        1 Oak St
+          Residents: 2
+            Person 1: Jean Lee, age 9, born 2020-05-05
+              Lives here (rule on line 2)
+              - a.csv:2, return A: Jean Lee, 2020-05-05, F, daughter
+              Not a.csv:3 (Twins; decision on line 1)
+            Person 2: Joan Lee, age 9, born 2020-05-05
+              Lives here (rule on line 2)
+              - a.csv:3, return B: Joan Lee, 2020-05-05, F, daughter
+              Not a.csv:2 (Twins; decision on line 1)
+
+        2 Elm St
+          Residents: 1
+            Person 1: Maria Garcia, age 40, born 1990-01-15
+              Lives here (rule on line 2)
+              - a.csv:4, return C: Maria Garcia, 1990-01-15, F, self
+              Not a.csv:5 (Met both; decision on line 5)
+
+        3 Ash St
+          Residents: 1
+            Person 1: Maria Garcia, age 40, born 1990-01-15
+              Lives here (rule on line 2)
+              - a.csv:5, return D: Maria Garcia, 1990-01-15, F, self
+              Not a.csv:4 (Met both; decision on line 5)
+
+        4 entries at 3 addresses: 4 residents, 0 excluded, 0 to review
+
+        """,
+    }
+  })
+}

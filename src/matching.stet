@@ -6,7 +6,7 @@ import ./links {
   Link, are_joined, has_link, have_close_ages, is_match, is_true_link, relative_shows,
 }
 import ./returns { Entry }
-import ./rulings { may_compare }
+import ./rulings { are_people_parted, may_compare }
 import ./telling_apart {
   are_a_generation_apart, are_on_one_return, are_shown_apart, are_two_generations, may_be_confused,
   may_be_one, resemble,
@@ -204,6 +204,11 @@ fn share_a_return(grouping: Grouping, first: Size, second: Size) -> Bool {
     .any(a => grouping.group_with(second).any(b => entries[a].return_id == entries[b].return_id))
 }
 
+fn are_parted_by_clerk(grouping: Grouping, first: Size, second: Size) -> Bool {
+  entries = grouping.entries
+  are_people_parted(entries, grouping.group_with(first), entries, grouping.group_with(second))
+}
+
 fn are_told_apart(
   grouping: Grouping,
   resemblances: Resemblances,
@@ -242,7 +247,9 @@ fn are_known_apart(
 ) -> Bool {
   proved require resemblances.are_true_of(grouping.entries)
 
-  share_a_return(grouping, first, second) or are_told_apart(grouping, resemblances, first, second)
+  share_a_return(grouping, first, second)
+    or are_parted_by_clerk(grouping, first, second)
+    or are_told_apart(grouping, resemblances, first, second)
 }
 
 // Whether `entry` might just as well be someone whom `partner` can't be, such as their twin.
@@ -338,6 +345,7 @@ fn is_doubt(grouping: Grouping, resemblances: Resemblances, link: Link) -> Bool 
   if link.evidence.verdict() == :two_people { return false }
   if link.is_within_return(grouping.entries) {
     return is_repeat(grouping.entries, link)
+      and not are_parted_by_clerk(grouping, link.first, link.second)
       and not are_told_apart(grouping, resemblances, link.first, link.second)
   }
 

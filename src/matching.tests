@@ -1,8 +1,8 @@
-import ./samples { entries_of }
+import ./samples { entries_of, with_decisions }
 
 // Shows who was merged, as 0+2, and then each doubtful pair, as 1?3.
-fn outcome(rows: [Text]) -> Text {
-  matches = match_entries(entries_of(rows))
+fn outcome(rows: [Text], decisions: [Text] = []) -> Text {
+  matches = match_entries(with_decisions(entries_of(rows), decisions))
   groups = matches.groups.map(group => group.sorted().map(at => "{at}").join("+"))
   (groups + matches.doubts.map(link => "{link.first}?{link.second}")).join(" ")
 }
@@ -94,4 +94,34 @@ test "a son and a daughter, or a father and a mother, aren't merged for want of 
   )
   expect outcome(["A,Ann,Lee,,40,self", "A,{man}", "B,Ann,Lee,,40,self", "B,{woman}"])
     == "0+2 1 3 1?3"
+}
+
+test "two who are called different are parted, and a third joins just the one that it fits better" {
+  twins: List<Text> = ["A,Jean,Roy,,9", "B,Joan,Roy,,9"]
+  decision = each("different 0 1", "different 1 0")
+  expect outcome(twins) == "0+1"
+  expect outcome(twins, [decision]) == "0 1"
+  expect outcome(twins + ["C,Jan,Roy,,9"], [decision]) == "0 1 2 0?2 1?2"
+  expect outcome(twins + ["C,Joan,Roy,,9"], [decision]) == "0 1+2"
+}
+
+test "two who are called different aren't in doubt, whichever of their entries were named" {
+  expect outcome(["A,Al,Lee,,40", "B,Al,Lee,,40", "C,Al,Lee"], ["different 1 2"]) == "0+1 2"
+  expect outcome(["A,Al,Lee,,40", "A,Al,Lee,,40"], ["different 0 1"]) == "0 1"
+
+  repeated: List<Text> = ["A,Al,Lee,1990-01-02", "A,Al,Lee,,40", "B,Al,Lee,1990-01-02"]
+  expect outcome(repeated) == "0+2 1 0?1"
+  expect outcome(repeated, ["different 1 2"]) == "0+2 1"
+}
+
+const namesakes: List<Text> = [
+  "Jean,Roy,,9", "Joan,Roy,,9", "Jan,Roy,,10", "Jean,Roy", "Joan,Roy,,40",
+]
+
+test "two who are called different are matched just as two on one return are" {
+  (a, b, c, d) = (each(namesakes), each(namesakes), each(namesakes), each(namesakes))
+  others: List<Text> = ["C,{c}", "{each("C", "D")},{d}"]
+  parted = outcome(others + ["A,{a}", "B,{b}"], ["different 2 3"])
+  on_one_return = outcome(others + ["A,{a}", "A,{b}"])
+  expect parted == on_one_return.replace(" 2?3", "")
 }

@@ -10,7 +10,7 @@ fn response(rows: [Text], decisions: [Text]) -> Text {
 }
 
 test "a flawed or voided row takes no other decision" {
-  decision = each("resident 0", "exclude 0")
+  decision = each("resident 0", "exclude 0", "different 0 1", "different 1 0")
   rows: List<Text> = ["A,Al,Lee,,40", "B,Al,Lee,,40"]
   expect response(rows, ["void 0", decision]) == "11: in:2 is voided on line 1"
   expect response(rows, [decision, "void 0"]) == "1: in:2 is voided on line 11"

@@ -4,6 +4,7 @@ import ./births { Birth }
 import ./household { Household, Person }
 import ./returns { Entry }
 import ./rulebook { Outcome }
+import ./rulings { Ruling }
 
 table heading(outcome: Outcome) -> Str {
   :resident => "Residents"
@@ -44,7 +45,27 @@ pub fn birth_of(household: Household, person: Person) -> Birth? {
   )
 }
 
-// Says why each of a person's entries was merged, and who else the person may be.
+fn note_of(ruling: Ruling) -> Text? {
+  grounds = "{ruling.reason}; decision on line {ruling.line}"
+  match ruling.word {
+    :different => "Not {try ruling.partner} ({grounds})"
+    :void | :resident | :exclude => none
+  }
+}
+
+// They're in the order of the file of decisions.
+fn ruling_notes(household: Household, person: Person) -> List<Text> {
+  var notes = List<(Int, Text)>()
+  for at in person.entries {
+    for line, ruling in household.entries[at].rulings {
+      if note_of(ruling) is some(note) { notes.push((line, note)) }
+    }
+  }
+
+  notes.sorted().map(((_, note)) => copy note)
+}
+
+// Says why each of a person's entries was merged, and who else the person is not or may be.
 pub fn matching_notes(household: Household, person: Size) -> List<Text> {
   var notes = List<Text>()
   for link in household.merges {
@@ -54,6 +75,7 @@ pub fn matching_notes(household: Household, person: Size) -> List<Text> {
     notes.push("Merged {first} and {second} ({link.evidence.describe()})")
   }
 
+  notes.append(ruling_notes(household, household.people[person]))
   for doubt in household.doubts[person] {
     repeat = if doubt.link.is_within_return(household.entries) { "; same return id" } else { "" }
     notes.push("May be person {doubt.person + 1} ({doubt.link.evidence.describe()}{repeat})")

@@ -4,7 +4,7 @@ import ./births
 import ./evidence { Evidence }
 import ./links { relative_shows }
 import ./returns { Entry }
-import ./rulings { has_ruling }
+import ./rulings { are_called_different, has_ruling }
 
 spec fn have_different_suffixes(a: Entry, b: Entry) -> Bool {
   a.name.suffix is not none and b.name.suffix is not none and a.name.suffix != b.name.suffix
@@ -67,6 +67,7 @@ pub spec fn may_be_repeated(a: Entry, b: Entry) -> Bool {
 pub spec fn may_be_confused(entries: [Entry], group: [Size], other: [Size]) -> Bool {
   opaque
 
+  if are_called_different(entries, group, entries, other) { return false }
   not are_two_generations(entries, group, other) and any a in group {
     any b in other {
       a < entries.size
@@ -141,6 +142,7 @@ pub spec fn may_be_one(
     and look_alike(entries[first], entries[second])
     and not has_ruling(entries[first], :void)
     and not has_ruling(entries[second], :void)
+    and not are_called_different(entries, group, entries, other)
     and not (any a in group {
       any b in other { are_shown_apart(entries, a, b) }
     })
