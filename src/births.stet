@@ -5,7 +5,7 @@ import time { Date }
 const max_age = 125
 
 // A relative's guess at an age may be out by this many years.
-const max_guess_error = 3
+pub const max_guess_error = 3
 
 // A parent is at least this many years older than their child.
 const min_generation_gap = 12

@@ -103,7 +103,7 @@ fn locate(entries: [Entry], decisions: [WrittenDecision]) -> List<List<Size>> {
 pub fn attach(edit entries: [Entry], decisions: [WrittenDecision]) {
   located = locate(entries, decisions)
   for number, decision in decisions {
-    for at in located[number] {
+    for place, at in located[number] {
       partner =
         located[number].first_where(other => other != at).map(other => entries[other].source())
       entries[at].rulings[decision.line] = Ruling {
@@ -111,6 +111,7 @@ pub fn attach(edit entries: [Entry], decisions: [WrittenDecision]) {
         word: decision.word,
         reason: decision.reason,
         partner,
+        is_pasted_first: place == 0,
       }
     }
   }

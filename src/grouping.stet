@@ -1,11 +1,11 @@
 // Keeps track of which entries have been merged. Matching proposes merges, but they're all made
 // here, so however it weighs evidence it can't lose an entry, merge two that must stay apart or
-// merge two without a match.
+// merge two without a match or the clerk's word.
 import ./births
 import ./evidence { suffixes_differ }
-import ./links { Link, are_joined, is_match, is_true_link }
+import ./links { Link, are_joined, is_called_same, is_match, is_true_link }
 import ./returns { Entry }
-import ./rulings { are_named_by, has_ruling, may_compare }
+import ./rulings { are_named_by, are_parted, has_ruling }
 
 // What's true of any two entries of one person.
 pub spec fn is_safe_pair(a: Entry, b: Entry) -> Bool {
@@ -41,8 +41,8 @@ pub type Grouping {
   claim every at, group in @groups {
     every entry in group { @group_of[entry] == at }
   }
-  // Matches, and nothing else, put entries together.
-  claim every link in @merges { is_match(@entries, link) }
+  // Matches and the clerk, and nothing else, put entries together.
+  claim every link in @merges { is_match(@entries, link) or is_called_same(@entries, link) }
   claim every a in 0..@group_of.size {
     every b in 0..@group_of.size { (@group_of[a] == @group_of[b]) == are_joined(@merges, a, b) }
   }
@@ -82,28 +82,56 @@ pub fn Grouping.people(self) -> List<List<Size>> {
   @groups.filter(group => not group.is_empty())
 }
 
-fn may_merge(a: Entry, b: Entry) -> Bool {
+// What keeps even the clerk from merging two entries.
+pub table Obstacle | phrase: Str {
+  unusable_row     | "include a flawed or voided row"
+  one_return       | "are on one return"
+  ages             | "have ages more than three years apart"
+  suffixes         | "have different suffixes"
+  parted           | "are parted by a 'different'"
+}
+
+pub fn obstacle(a: Entry, b: Entry) -> Obstacle? {
+  claim (result is none) == is_safe_pair(a, b) and (result is none) == is_safe_pair(b, a)
+
+  if a.flaw is not none or b.flaw is not none or has_ruling(a, :void) or has_ruling(b, :void) {
+    return :unusable_row
+  }
+
+  if a.return_id == b.return_id { return :one_return }
+  if a.birth is some(first)
+      and b.birth is some(second)
+      and (first.age - second.age).abs() > births.max_guess_error {
+    return :ages
+  }
+
+  if suffixes_differ(a, b) { return :suffixes }
+  if are_parted(a, b) { :parted } else { none }
+}
+
+fn may_merge(a: Entry, b: Entry, is_by_clerk: Bool) -> Bool {
   claim if result { is_safe_pair(a, b) and is_safe_pair(b, a) }
 
   birth = births.compare(a.birth, b.birth)
-  a.return_id != b.return_id
-    and a.flaw is none
-    and b.flaw is none
-    and may_compare(a, b)
-    and (birth.is_support or birth == :unknown)
-    and not suffixes_differ(a, b)
+  obstacle(a, b) is none and (is_by_clerk or birth.is_support or birth == :unknown)
 }
 
-// Merges the groups of two entries that match, unless any of their entries must stay apart.
+// Merges the groups of two entries that match or that the clerk calls the same, unless any of their
+// entries must stay apart.
 pub fn Grouping.try_merge(edit self, link: Link) -> Bool {
-  proved require is_true_link(@entries, link)
+  proved require is_true_link(@entries, link) or is_called_same(@entries, link)
   claim identical(@entries, old @entries)
   claim @merges == if result { old @merges + [link] } else { old @merges }
 
   into = min(@group_of[link.first], @group_of[link.second])
   from = max(@group_of[link.first], @group_of[link.second])
-  if into == from or link.evidence.verdict() != :one_person { return false }
-  if not @groups[into].all(a => @groups[from].all(b => may_merge(@entries[a], @entries[b]))) {
+  if into == from or not (link.is_by_clerk or link.evidence.verdict() == :one_person) {
+    return false
+  }
+
+  if not @groups[into].all(
+    a => @groups[from].all(b => may_merge(@entries[a], @entries[b], link.is_by_clerk))
+  ) {
     return false
   }
 
@@ -112,4 +140,11 @@ pub fn Grouping.try_merge(edit self, link: Link) -> Bool {
   @groups[into].extend(moved)
   @merges.push(link)
   true
+}
+
+// Lists each group's entries by the groups that they had `earlier`.
+pub fn Grouping.sort_entries(edit self, earlier: [Size]) {
+  claim identical(@entries, old @entries) and @merges == old @merges
+
+  for edit group in @groups { group.sort_by(entry => earlier[entry]) }
 }

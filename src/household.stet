@@ -1,6 +1,6 @@
 // Reconciles one address: finds its people, and decides what becomes of each.
 import ./grouping { is_safe_group }
-import ./links { Link, are_joined, has_more_than_a_name, is_match }
+import ./links { Link, are_joined, has_more_than_a_name, is_called_same, is_match }
 import ./matching { match_entries }
 import ./residence { Decision, Reason, decide }
 import ./returns { Entry }
@@ -24,15 +24,17 @@ pub type Household {
   claim every person in @people { not person.entries.is_empty() }
   // Every entry leads to exactly one person, and so to one decision and its reason.
   claim every entry in 0..@entries.size { @people.count(person => person.entries.has(entry)) == 1 }
-  // Two entries are one person just when a chain of matches joins them.
-  claim every link in @merges { is_match(@entries, link) }
+  // Two entries are one person just when a chain of matches and `same` decisions joins them.
+  claim every link in @merges { is_match(@entries, link) or is_called_same(@entries, link) }
   claim every person in @people {
     every a in person.entries {
       every b in 0..@entries.size { person.entries.has(b) == are_joined(@merges, a, b) }
     }
   }
   // No step in that chain rests on a name alone.
-  claim every link in @merges { has_more_than_a_name(@entries, link) }
+  claim every link in @merges {
+    has_more_than_a_name(@entries, link) or is_called_same(@entries, link)
+  }
   // A flawed entry is never counted or excluded, unless it's voided.
   claim every person in @people {
     if is_flawed(@entries, person.entries) { person.decision.outcome == :review }

@@ -3,9 +3,15 @@
 import ./evidence { Evidence }
 import ./kinship { Kinship, Placing }
 import ./returns { Entry }
+import ./rulings { are_named_by }
 
 // Two entries, by position, and how they resemble each other.
-pub data Link { first: Size, second: Size, evidence: Evidence }
+pub data Link {
+  first: Size,
+  second: Size,
+  evidence: Evidence,
+  is_by_clerk: Bool = false,  // It comes from a `same`, so the evidence doesn't matter.
+}
 
 pub fn Link.is_within_return(self, entries: [Entry]) -> Bool {
   entries[@first].return_id == entries[@second].return_id
@@ -35,10 +41,11 @@ pub spec fn relative_shows(found: Kinship, entries: [Entry], first: Int, second:
   }
 }
 
-// The link's evidence really is that of its two entries.
+// Matching found the link, and its evidence really is that of its two entries.
 pub spec fn is_true_link(entries: [Entry], link: Link) -> Bool {
   found = link.evidence.kinship
   link.first < link.second < entries.size
+    and not link.is_by_clerk
     and Evidence.of(entries[link.first], entries[link.second]) returns _
     and Evidence { ..link.evidence, kinship: :unknown }
       == Evidence.of(entries[link.first], entries[link.second])
@@ -51,6 +58,12 @@ pub spec fn has_link(links: [Link], first: Int, second: Int) -> Bool {
 
 pub spec fn is_match(entries: [Entry], link: Link) -> Bool {
   is_true_link(entries, link) and link.evidence.verdict() == :one_person
+}
+
+pub spec fn is_called_same(entries: [Entry], link: Link) -> Bool {
+  link.is_by_clerk
+    and link.first < link.second < entries.size
+    and are_named_by(:same, entries[link.first], entries[link.second])
 }
 
 // This doesn't depend on how evidence is weighed.

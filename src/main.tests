@@ -838,3 +838,107 @@ test "twins on separate returns, and namesakes at two addresses, can be called d
     }
   })
 }
+
+test "a possible duplicate is settled by calling two entries the same" with scenarios {
+  with_tool(() => {
+    rules = "resident otherwise: Lives here"
+    rows = """
+      return,address,given_name,family_name,birth_date,age,sex,relationship
+      D,12 Oak St,John,Smith,,,M,self
+      """
+    more_rows = """
+      return,address,given_name,family_name,birth_date,age,sex,relationship
+      W,12 Oak St,John,Smith,1968-03-12,,M,self
+      W,12 Oak St,John,Smith,1999-11-02,,M,son
+      """
+    write_file("b.csv", more_rows)
+    decisions = """
+      # Settled by phone
+      same: Phoned the house
+            - a.csv:2, return D: John Smith, M, self
+            - b.csv:2, return W: John Smith, 1968-03-12, M, self
+      """
+    expect run_deciding(rules, rows, decisions, "b.csv") == CommandResult {
+      stdout: """
+        12 Oak St
+          Residents: 2
+            Person 1: John Smith, age 62, born 1968-03-12
+              Lives here (rule on line 2)
+              - a.csv:2, return D: John Smith, M, self
+              - b.csv:2, return W: John Smith, 1968-03-12, M, self
+              Merged a.csv:2 and b.csv:2 (Phoned the house; decision on line 2)
+            Person 2: John Smith, age 30, born 1999-11-02
+              Lives here (rule on line 2)
+              - b.csv:3, return W: John Smith, 1999-11-02, M, son
+
+        3 entries at 1 address: 2 residents, 0 excluded, 0 to review
+
+        """,
+    }
+  })
+}
+
+test "a 'same' joins whole people, whom the rules then decide" with scenarios {
+  with_tool(() => {
+    rules = """
+      exclude when situation is visitor: Visiting
+      resident otherwise: Lives here
+      """
+    rows = """
+      return,address,given_name,family_name,birth_date,age,sex,relationship,situation
+      A,1 Oak St,Ann,Lee,,40,F,aunt,
+      B,1 Oak St,Ann,Lee,,40,F,sister,
+      C,1 Oak St,Sunny,Novak,,41,F,aunt,visitor
+      """
+    decisions = """
+      same: She goes by both
+      - a.csv:4, return C: Sunny Novak, 41, F, aunt
+      - a.csv:3, return B: Ann Lee, 40, F, sister
+      """
+    expect run_deciding(rules, rows, decisions) == CommandResult {
+      stdout: """
+        1 Oak St
+          Residents: 0
+          Excluded: 1
+            Person 1: Ann Lee, age 40
+              Visiting (rule on line 2)
+              - a.csv:2, return A: Ann Lee, 40, F, aunt
+              - a.csv:3, return B: Ann Lee, 40, F, sister
+              - a.csv:4, return C: Sunny Novak, 41, F, aunt
+              Merged a.csv:2 and a.csv:3 (same name; same age)
+              Merged a.csv:4 and a.csv:3 (She goes by both; decision on line 1)
+
+        3 entries at 1 address: 0 residents, 1 excluded, 0 to review
+
+        """,
+    }
+  })
+}
+
+test "a 'same' that would join two on one return is refused" with scenarios {
+  with_tool(() => {
+    rules = "resident otherwise: Lives here"
+    rows = """
+      return,address,given_name,family_name,birth_date,age,sex,relationship
+      A,1 Oak St,Tom,Lee,2020-05-05,,M,son
+      B,1 Oak St,Tom,Lee,2020-05-05,,M,son
+      B,1 Oak St,Eli,Novak,,8,M,stepson
+      """
+    decisions = """
+      same: Sounded alike
+      - a.csv:2, return A: Tom Lee, 2020-05-05, M, son
+      - a.csv:4, return B: Eli Novak, 8, M, stepson
+      """
+    expect run_deciding(rules, rows, decisions) == refused(
+      "decisions.txt: line 1: one person would have a.csv:3 and a.csv:4, which are on one return"
+    )
+  })
+}
+
+test "a 'same' across two addresses is refused" with scenarios {
+  with_tool(() => {
+    write_file("d", "same: Why\n- b:4, return C: John Lee, 40\n- a:2, return A: John Lee, 40")
+    expect run_command("--rules rules --decisions d a b")
+      == refused("d: line 1: one person would have entries from two addresses")
+  })
+}

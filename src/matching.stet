@@ -3,7 +3,8 @@ import ./evidence { Evidence }
 import ./grouping { Grouping, is_safe_group }
 import ./kinship { Kinship, Placing }
 import ./links {
-  Link, are_joined, has_link, have_close_ages, is_match, is_true_link, relative_shows,
+  Link, are_joined, has_link, have_close_ages, is_called_same, is_match, is_true_link,
+  relative_shows,
 }
 import ./returns { Entry }
 import ./rulings { are_people_parted, may_compare }
@@ -293,6 +294,37 @@ fn merge_matches(entries: [Entry], links: [Link]) -> Grouping {
   }
 }
 
+// A link for each `same` that has both of its entries here, in the file's order.
+fn links_by_clerk(entries: [Entry]) -> List<Link> {
+  claim every link in result { is_called_same(entries, link) }
+
+  var first_by_line = Map<Int, Size>(), links = List<(Int, Link)>()
+  for second, entry in entries {
+    for line, ruling in entry.rulings {
+      if ruling.word != :same { continue }
+      first = first_by_line.get_or_insert(line, second)
+      if first == second { continue }
+      evidence = Evidence.of(entries[first], entry)
+      links.push((line, Link { first, second, evidence, is_by_clerk: true }))
+    }
+  }
+
+  links.sorted_by(((line, _)) => line).map(((_, link)) => link)
+}
+
+// A `same` that can't be obeyed is passed over here, and `check_obedience` then refuses the run.
+fn merge_by_clerk(edit grouping: Grouping) {
+  claim identical(grouping.entries, old grouping.entries)
+
+  links = links_by_clerk(grouping.entries)
+  if links.is_empty() { return }
+  matched = copy grouping.group_of
+  for link in links { _ = grouping.try_merge(link) }
+
+  // The entries' order settles ties, such as which name is shown. The decisions' order mustn't.
+  grouping.sort_entries(matched)
+}
+
 // Whether a return seems to list one person twice. It may also be in two files, or two returns may
 // have been given one id.
 fn is_repeat(entries: [Entry], link: Link) -> Bool {
@@ -379,7 +411,7 @@ fn find_doubts(grouping: Grouping, within_returns: [Link], across_returns: [Link
 pub fn match_entries(entries: [Entry]) -> Matches {
   claim every group in result.groups { not group.is_empty() and is_safe_group(entries, group) }
   claim every entry in 0..entries.size { result.groups.count(group => group.has(entry)) == 1 }
-  claim every link in result.merges { is_match(entries, link) }
+  claim every link in result.merges { is_match(entries, link) or is_called_same(entries, link) }
   claim every group in result.groups {
     every a in group {
       every b in 0..entries.size { group.has(b) == are_joined(result.merges, a, b) }
@@ -419,7 +451,8 @@ pub fn match_entries(entries: [Entry]) -> Matches {
   anchors = merge_matches(entries, links)
   add_kinship(edit links, anchors)
 
-  grouping = merge_matches(entries, links)
+  var grouping = merge_matches(entries, links)
+  merge_by_clerk(edit grouping)
   within_returns = all_links.filter(link => link.is_within_return(entries))
   doubts = find_doubts(grouping, within_returns, links)
   prove every second in 0..entries.size {

@@ -125,3 +125,23 @@ test "two who are called different are matched just as two on one return are" {
   on_one_return = outcome(others + ["A,{a}", "A,{b}"])
   expect parted == on_one_return.replace(" 2?3", "")
 }
+
+test "a 'same' merges whatever the names, sexes and birth dates, up to three years apart" {
+  other = each("B,Al,Lee", "B,Bo,Day,,43,,f", "B,Al,Lee,1992-07-09", "B,Al,Lee,1990-01-02")
+  expect outcome(["A,Al,Lee,1990-01-02,,,m", other], [each("same 0 1", "same 1 0")]) == "0+1"
+}
+
+test "after a 'same', doubts go by the whole person" {
+  rows: List<Text> = ["A,John,Smith", "B,John,Smith,,60", "C,John,Smith,,30", "D,John,Smith"]
+  expect outcome(rows, ["same 0 1"]) == "0+1 2 3 0?3 1?3 2?3"
+  expect outcome(["A,Al,Lee", "B,Bo,Day", "B,Al,Lee"], ["same 0 1"]) == "0+1 2"
+  expect outcome(["A,Al,Lee", "B,Bo,Day", "C,Al,Lee"], ["same 0 1", "different 1 2"]) == "0+1 2"
+}
+
+test "the order of a person's entries doesn't depend on that of the decisions" {
+  entries = entries_of(["A,Al,Lee,,40", "B,Bo,Day", "C,Cy,Fox", "D,Al,Lee,,40"])
+  decisions: List<Text> = ["same 2 3", each("same 1 2", "same 1 0")]
+  for listed in [decisions, decisions.reversed()] {
+    expect match_entries(with_decisions(entries, listed)).groups == [[0, 3, 1, 2]]
+  }
+}

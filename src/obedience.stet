@@ -1,5 +1,6 @@
 // Once the rosters are made, finds the clerk's decisions that they can't or don't obey.
 import ./decisions_file { InvalidDecision }
+import ./grouping { obstacle }
 import ./household { Household, Person }
 import ./returns { Entry }
 import ./rulings { Ruling, first_ruling }
@@ -20,6 +21,50 @@ fn check_row(entry: Entry) {
 
   if rulings.first_where(other => other.word == :void) is some(voiding) {
     fail refusal(ruling, "{entry.source()} is voided on line {voiding.line}")
+  }
+}
+
+// Why the `same` on this line couldn't join this person to the one who has its other entry.
+fn why_apart(household: Household, person: Person, line: Int) -> Text {
+  entries = household.entries
+  other = household.people.first_where(other => {
+    other.entries != person.entries and other.entries.any(at => entries[at].rulings.has(line))
+  }) else return "one person would have entries from two addresses"
+
+  for a in person.entries {
+    for b in other.entries {
+      found = obstacle(entries[a], entries[b]) else continue
+      return "one person would have {entries[a].source()} and {entries[b].source()}, which {found.phrase}"
+    }
+  }
+
+  panic("only an obstacle stops a `same` at one address")
+}
+
+// The person has both entries of each `same` that names one of theirs.
+spec fn obeys_each_same(household: Household, person: Person) -> Bool {
+  every at in person.entries {
+    at < household.entries.size and every line, ruling in household.entries[at].rulings {
+      ruling.word != :same or any other in person.entries {
+        other != at
+          and other < household.entries.size
+          and household.entries[other].rulings.has(line)
+      }
+    }
+  }
+}
+
+fn check_merges(household: Household, person: Person) {
+  claim if succeeds { obeys_each_same(household, person) }
+
+  entries = household.entries
+  for at in person.entries {
+    for line, ruling in entries[at].rulings {
+      if ruling.word != :same { continue }
+      if not person.entries.any(other => other != at and entries[other].rulings.has(line)) {
+        fail refusal(ruling, why_apart(household, person, line))
+      }
+    }
   }
 }
 
@@ -55,7 +100,9 @@ fn unheeded_for(entries: [Entry], person: Person) -> List<Unheeded> {
 pub fn check_obedience(households: [Household]) -> List<Unheeded> {
   claim if succeeds {
     every household in households {
-      every person in household.people { is_obeyed_or_listed(household, person, result) }
+      every person in household.people {
+        obeys_each_same(household, person) and is_obeyed_or_listed(household, person, result)
+      }
     }
   }
 
@@ -67,6 +114,7 @@ pub fn check_obedience(households: [Household]) -> List<Unheeded> {
   for household in households {
     for person in household.people {
       if person.entries.all(at => household.entries[at].rulings.is_empty()) { continue }
+      check_merges(household, person)
       own = person.entries.map(at => household.entries[at])
       check_outcomes(own)
       unheeded.append(unheeded_for(own, person))

@@ -45,11 +45,13 @@ pub fn birth_of(household: Household, person: Person) -> Birth? {
   )
 }
 
-fn note_of(ruling: Ruling) -> Text? {
+fn note_of(entry: Entry, ruling: Ruling) -> Text? {
   grounds = "{ruling.reason}; decision on line {ruling.line}"
   match ruling.word {
+    :same if ruling.is_pasted_first =>
+      "Merged {entry.source()} and {try ruling.partner} ({grounds})"
     :different => "Not {try ruling.partner} ({grounds})"
-    :void | :resident | :exclude => none
+    :same | :void | :resident | :exclude => none
   }
 }
 
@@ -57,8 +59,9 @@ fn note_of(ruling: Ruling) -> Text? {
 fn ruling_notes(household: Household, person: Person) -> List<Text> {
   var notes = List<(Int, Text)>()
   for at in person.entries {
-    for line, ruling in household.entries[at].rulings {
-      if note_of(ruling) is some(note) { notes.push((line, note)) }
+    entry = household.entries[at]
+    for line, ruling in entry.rulings {
+      if note_of(entry, ruling) is some(note) { notes.push((line, note)) }
     }
   }
 
@@ -69,7 +72,7 @@ fn ruling_notes(household: Household, person: Person) -> List<Text> {
 pub fn matching_notes(household: Household, person: Size) -> List<Text> {
   var notes = List<Text>()
   for link in household.merges {
-    if not household.people[person].entries.has(link.first) { continue }
+    if link.is_by_clerk or not household.people[person].entries.has(link.first) { continue }
     first = household.entries[link.first].source()
     second = household.entries[link.second].source()
     notes.push("Merged {first} and {second} ({link.evidence.describe()})")

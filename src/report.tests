@@ -1,6 +1,6 @@
 import ./returns { read_sheet }
 import ./rulebook { read_rulebook }
-import ./samples { census_day, entries_of }
+import ./samples { census_day, entries_of, with_decisions }
 
 fn household_of(rows: [Text]) -> Household {
   book = read_rulebook("census day 2030-04-01\nresident otherwise: Lives here")
@@ -51,4 +51,21 @@ test "rows that give no address are never shown under one" {
     census_day,
   ).entries
   expect address_of(Household(entries, [])) == "(no address)"
+}
+
+test "notes of decisions are in the file's order, between matching's, even if they change nothing" {
+  entries = entries_of(["A,Al,Lee,,40", "B,Al,Lee,,40", "C,Bo,Day", "D,Cy,Fox", "E,Al,Lee"])
+  decisions: List<Text> = ["same 2 1", "different 3 2", "same 0 1", "same 0 1", "different 0 3"]
+  household = Household(with_decisions(entries, decisions), [])
+  expect matching_notes(household, 0) == [
+    "Merged in:2 and in:3 (same name; same age)",
+    "Merged in:4 and in:3 (Why; decision on line 1)",
+    "Not in:5 (Why; decision on line 11)",
+    "Merged in:2 and in:3 (Why; decision on line 21)",
+    "Merged in:2 and in:3 (Why; decision on line 31)",
+    "Not in:5 (Why; decision on line 41)",
+    "May be person 3 (same name; no birth date or age to compare)",
+  ]
+  expect matching_notes(household, 1)
+    == ["Not in:4 (Why; decision on line 11)", "Not in:2 (Why; decision on line 41)"]
 }

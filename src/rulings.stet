@@ -6,6 +6,7 @@ import ./rulebook { Outcome }
 pub table Word | entry_count: Int | outcome: Outcome? {
   void         | 1                | :excluded
   different    | 2                | none
+  same         | 2                | none
   resident     | 1                | :resident
   exclude      | 1                | :excluded
 }
@@ -16,6 +17,7 @@ pub data Ruling {
   word: Word,
   reason: Text,
   partner: Text?,  // The source of the decision's other entry, if it has two.
+  is_pasted_first: Bool,
 }
 
 pub fn has_ruling(entry: Entry, word: Word) -> Bool {
