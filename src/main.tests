@@ -942,3 +942,29 @@ test "a 'same' across two addresses is refused" with scenarios {
       == refused("d: line 1: one person would have entries from two addresses")
   })
 }
+
+test "decisions are shown in CSV too" with scenarios {
+  with_tool(() => {
+    write_file(
+      "d",
+      """
+        same: Phoned
+        - b:3, return B: Bo Day
+        - a:3, return A: Bo Day, 70
+        resident: Moved in
+        - b:3, return B: Bo Day
+        different: Met both
+        - b:4, return C: John Lee, 40
+        - b:3, return B: Bo Day
+        """,
+    )
+    notes =
+      "Merged b:3 and a:3 (Phoned; decision on line 1). Not b:4 (Met both; decision on line 6)"
+    reason = "Moved in (decision on line 4)"
+    expect csv.rows(printed("residents", "a b --decisions d"), ',')[2]
+      == ["1 Oak Street", "2", "Bo Day", "", "70", reason, "a:3; b:3", notes]
+    expect csv.rows(printed("trace", "b a --decisions d"), ',')[4]
+      == ["b", "3", "B", "Bo Day", "1 Oak Street", "2", "resident", reason, notes]
+    expect csv.rows(printed("reviews", "a b --decisions d"), ',').size == 1
+  })
+}

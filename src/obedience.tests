@@ -1,5 +1,10 @@
+import random
+import ./census { reconcile }
+import ./report { matching_notes }
+import ./returns { read_sheet }
 import ./rulebook { read_rulebook }
-import ./samples { entries_of, with_decisions }
+import ./rulings { Word }
+import ./samples { census_day, entries_of, with_decisions }
 
 // The refusal, or else the lines of the decisions that get a warning.
 fn response(rows: [Text], decisions: [Text]) -> Text {
@@ -56,4 +61,183 @@ test "a 'same' can't join two whom a 'different' parts, wherever that is in the 
 test "a 'same' can't give one person both outcomes" {
   expect response(["A,Al,Lee", "B,Cy,Fox"], ["resident 0", "exclude 1", "same 0 1"])
     == "11: one person gets 'resident' on line 1 and 'exclude' on line 11"
+}
+
+// A few returns from two homes, whose rows are easy to confuse.
+table Given | text: Str {
+  robert    | "Robert"
+  bob       | "Bob"
+  senior    | "Bob Sr"
+  junior    | "Bob Jr"
+  sunny     | "Sunny"
+}
+
+table Born | cells: Str    | age: Int? {
+  dated    | "1990-01-02," | 40
+  forty    | ",40"         | 40
+  older    | ",43"         | 43
+  younger  | ",39"         | 39
+  unknown  | ","           | none
+  flawed   | ",old"        | none
+}
+
+type Form = a | b | c | d | next_door
+data Row { form: Form, given: Given, born: Born, is_visitor: Bool }
+type Rows = List<Row> where 2 <= it.size <= 7
+
+fn Row.text(self) -> Text {
+  address = if @form == :next_door { "2 Oak St" } else { "1 Oak St" }
+  "{@form.name},{address},{@given.text},Lee,{@born.cells},{if @is_visitor { "visitor" } else { "" }}"
+}
+
+// A decision, and the rows that it names.
+data Choice { word: Word, rows: List<Size> }
+type Draws = List<(Word, u8, u8)> where it.size <= 10
+
+fn households_after(rows: [Row], choices: [Choice]) -> List<Household> {
+  book = read_rulebook("""
+    census day 2030-04-01
+    exclude when situation is visitor: Visitor
+    resident otherwise: Lives here
+    """)
+  header = "return,address,given_name,family_name,birth_date,age,situation"
+  sheet = read_sheet("in", header + rows.map(row => "\n{row.text()}").join(""), census_day)
+  decisions = choices.map(choice => choice.word.name + choice.rows.map(at => " {at}").join(""))
+  reconcile(with_decisions(sheet.entries, decisions), book.rules)
+}
+
+// What becomes of the person who has a row.
+data Fate { rows: List<Int>, outcome: Text, reason: Text, notes: List<Text> }
+
+fn fates_in(households: [Household]) -> List<Fate> {
+  households.flat_map(household => List.filled_by(household.people.size, at => {
+    person = household.people[at]
+    Fate {
+      rows: person.entries.map(entry => household.entries[entry].line - 2),
+      outcome: person.decision.outcome.name,
+      reason: person.decision.reason,
+      notes: matching_notes(household, at),
+    }
+  }))
+}
+
+// A plain model of the ticket. It numbers each row's person, as matching and then each `same` say.
+fn model_people(rows: [Row], choices: [Choice]) -> List<Int> {
+  matched = fates_in(households_after(rows, choices.filter(choice => choice.word != :same)))
+  var people: List<Int> = List.filled_by(rows.size, at => {
+    matched.find_where(fate => fate.rows.has(at)) else panic("no row is lost")
+  })
+
+  for choice in choices {
+    if choice.word != :same { continue }
+    (kept, dropped) = (people[choice.rows[0]], people[choice.rows[1]])
+    people = people.map(person => if person == dropped { kept } else { person })
+  }
+
+  people
+}
+
+fn model_refuses(rows: [Row], choices: [Choice]) -> Bool {
+  people = model_people(rows, choices)
+  for choice in choices {
+    for at in choice.rows {
+      is_voided = choices.has(Choice { word: :void, rows: [at] })
+      if choice.word != :void and (is_voided or rows[at].born == :flawed) { return true }
+    }
+  }
+
+  for at, a in rows {
+    for other, b in rows {
+      if people[at] != people[other] { continue }
+      if choices.has(Choice { word: :resident, rows: [at] })
+          and choices.has(Choice { word: :exclude, rows: [other] }) {
+        return true
+      }
+
+      if at == other { continue }
+      if a.form == b.form
+          or a.form == :next_door
+          or (a.born.age is some(age) and b.born.age is some(other_age) and age > other_age + 3)
+          or (a.given == :senior and b.given == :junior)
+          or choices.has(Choice { word: :different, rows: [at, other] }) {
+        return true
+      }
+    }
+  }
+
+  false
+}
+
+fn is_refused(rows: [Row], choices: [Choice]) -> Bool {
+  _ = check_obedience(households_after(rows, choices)) catch _ { return true }
+  false
+}
+
+// Adds the drawn decisions one at a time, as a clerk would, and takes back each that's refused.
+fn accepted_choices(rows: [Row], draws: Draws) -> List<Choice> {
+  var accepted = List<Choice>()
+  for (word, first, step) in draws {
+    at = first % rows.size
+    pair: List<Size> = [at, (at + 1 + step % (rows.size - 1)) % rows.size]
+    tried = accepted + [Choice { word, rows: pair[..word.entry_count] }]
+    refused = model_refuses(rows, tried)
+    expect is_refused(rows, tried) == refused and is_refused(rows, tried.reversed()) == refused
+    if not refused { accepted = tried }
+  }
+
+  accepted
+}
+
+test "decisions are refused just for cause, and the rest are obeyed and shown, or warned of" (
+  rows: Rows,
+  draws: Draws,
+) {
+  choices = accepted_choices(rows, draws)
+  households = households_after(rows, choices)
+  warned = check_obedience(households).map(decision => decision.line)
+  fates = fates_in(households)
+  people = model_people(rows, choices)
+  for fate in fates {
+    for at, person in people { expect fate.rows.has(at) == (person == people[fate.rows[0]]) }
+  }
+
+  for number, choice in choices {
+    line = number * 10 + 1
+    own = choice.rows.map(at => fates.first_where(fate => fate.rows.has(at)) else panic("lost"))
+    sources = choice.rows.map(at => "in:{at + 2}")
+    grounds = "(Why; decision on line {line})"
+    is_held = own[0].outcome == "review"
+    expect warned.has(line) == (is_held and choice.word is :resident | :exclude)
+    match choice.word {
+      :same => expect own[0].notes.has("Merged {sources[0]} and {sources[1]} {grounds}")
+      :different => {
+        expect own[0].notes.has("Not {sources[1]} {grounds}")
+        expect own[1].notes.has("Not {sources[0]} {grounds}")
+      }
+      :resident | :exclude if is_held => {
+        expect own[0].reason.starts_with("Possible duplicate")
+          or own[0].reason.starts_with("Someone with")
+      }
+      :void | :resident | :exclude => {
+        first = choices.find_where(other => {
+          other.word == choice.word and own[0].rows.has(other.rows[0])
+        }) else panic("this is one")
+
+        expect own[0].reason == "Why (decision on line {first * 10 + 1})"
+        expect own[0].outcome == if choice.word == :resident { "resident" } else { "excluded" }
+      }
+    }
+  }
+}
+
+test "the order of the decisions never changes who is merged or counted" (
+  rows: Rows,
+  draws: Draws,
+  seed: u32,
+) {
+  choices = accepted_choices(rows, draws)
+  var shuffled = copy choices, rng = random.new(seed)
+  rng.shuffle(edit shuffled)
+  expect fates_in(households_after(rows, shuffled)).map(fate => (fate.rows, fate.outcome))
+    == fates_in(households_after(rows, choices)).map(fate => (fate.rows, fate.outcome))
 }
