@@ -75,3 +75,33 @@ print(f"{len(truth)} entries, {len(counted)} of {4 * HOUSEHOLDS} people counted,
       f"{len(people) - len(counted)} to review")
 assert len(counted) >= 0.99 * 4 * HOUSEHOLDS, "too few people were counted"
 assert len(people) - len(counted) <= 0.03 * len(truth), "too many review cases"
+
+# The clerk phones every household, and pastes what they learn from the report.
+report = subprocess.check_output(command[:3] + ["town.csv"], text=True)
+pasted = defaultdict(list)
+for line in report.splitlines():
+    if line.startswith("      - "):
+        pasted[truth[int(line.split(":")[1].split(",")[0]) - 2]].append(line)
+
+decisions = []
+for (number, member), own in pasted.items():
+    decisions += [f"same: Phoned\n{own[0]}\n{line}\n" for line in own[1:]]
+    decisions += [f"different: Phoned\n{own[0]}\n{pasted[number, other][0]}\n" for other in range(member)]
+    if member == 2:
+        decisions.append(f"exclude: Away at college\n{own[-1]}\n")
+
+rng.shuffle(decisions)
+with open("decisions.txt", "w") as file:
+    file.writelines(decisions)
+
+settled = subprocess.run(command + ["--decisions", "decisions.txt"], text=True, capture_output=True)
+assert (settled.returncode, settled.stderr) == (0, ""), settled.stderr[:500]
+fates = defaultdict(set)
+for row in csv.DictReader(settled.stdout.splitlines()):
+    fates[truth[int(row["line"]) - 2]].add((row["address"], row["person"], row["outcome"]))
+assert len(set.union(*fates.values())) == len(fates) == 4 * HOUSEHOLDS, "people were split or merged"
+for (number, member), own in fates.items():
+    outcomes = [fate[2] for fate in own]
+    assert outcomes == ["excluded" if member == 2 else "resident"], (number, member, own)
+
+print(f"{len(decisions)} decisions settled every case")
