@@ -105,7 +105,7 @@ fn find_links(entries: [Entry]) -> List<Link> {
 
 // No relationship helped to find these people, so each merge rests on ages.
 spec fn is_merged_by_age(anchors: Grouping) -> Bool {
-  every link in anchors.merges { link.evidence.kinship == :unknown }
+  every link in anchors.merges { not link.is_by_clerk and link.evidence.kinship == :unknown }
 }
 
 // Lets each of `relatives` vote, if `anchors` has found them on the link's second return too.
@@ -301,6 +301,11 @@ fn links_by_clerk(entries: [Entry]) -> List<Link> {
   var first_by_line = Map<Int, Size>(), links = List<(Int, Link)>()
   for second, entry in entries {
     for line, ruling in entry.rulings {
+      invariant every pair in links { is_called_same(entries, pair.1) }
+      invariant every key, at in first_by_line {
+        at <= second and entries[at].rulings.get(key)?.word == :same
+      }
+
       if ruling.word != :same { continue }
       first = first_by_line.get_or_insert(line, second)
       if first == second { continue }

@@ -88,7 +88,21 @@ spec fn is_obeyed_or_listed(household: Household, person: Person, listed: [Unhee
   }
 }
 
+spec fn is_heeded(household: Household, people: [Person], listed: [Unheeded]) -> Bool {
+  every person in people {
+    obeys_each_same(household, person) and is_obeyed_or_listed(household, person, listed)
+  }
+}
+
 fn unheeded_for(entries: [Entry], person: Person) -> List<Unheeded> {
+  claim every entry in entries {
+    every _, ruling in entry.rulings {
+      ruling.word.outcome is none
+        or ruling.word.outcome == person.decision.outcome
+        or any unheeded in result { unheeded.line == ruling.line }
+    }
+  }
+
   entries.flat_map(entry => entry.rulings.values().filter_map(ruling => {
     if (try ruling.word.outcome) == person.decision.outcome { return none }
     Unheeded { line: ruling.line, source: entry.source(), reason: person.decision.reason }
@@ -99,11 +113,7 @@ fn unheeded_for(entries: [Entry], person: Person) -> List<Unheeded> {
 // order.
 pub fn check_obedience(households: [Household]) -> List<Unheeded> {
   claim if succeeds {
-    every household in households {
-      every person in household.people {
-        obeys_each_same(household, person) and is_obeyed_or_listed(household, person, result)
-      }
-    }
+    every household in households { is_heeded(household, household.people, result) }
   }
 
   for household in households {
@@ -111,8 +121,13 @@ pub fn check_obedience(households: [Household]) -> List<Unheeded> {
   }
 
   var unheeded = List<Unheeded>()
-  for household in households {
-    for person in household.people {
+  for done, household in households {
+    invariant every earlier in households[..done] { is_heeded(earlier, earlier.people, unheeded) }
+
+    for number, person in household.people {
+      invariant every earlier in households[..done] { is_heeded(earlier, earlier.people, unheeded) }
+      invariant is_heeded(household, household.people[..number], unheeded)
+
       if person.entries.all(at => household.entries[at].rulings.is_empty()) { continue }
       check_merges(household, person)
       own = person.entries.map(at => household.entries[at])
