@@ -3,6 +3,7 @@ import ./double_counts { are_namesakes, is_counted_twice, review_double_counts }
 import ./household { Household, Person, follows_clerk, is_flawed, outcome_for }
 import ./returns { Entry }
 import ./rulebook { Rule }
+import ./rulings { Word }
 import ./telling_apart { may_be_confused }
 
 fn by_address(take entries: List<Entry>) -> Map<Text, List<Entry>> {
@@ -111,6 +112,16 @@ spec fn was_put_to_rules(households: [Household], at: Int, person: Person, rules
       or is_claimed_elsewhere(households, at, person, rules))
 }
 
+// Whether this person's fate goes against a decision about their entry at `at`.
+spec fn is_defied(word: Word, person: Person, at: Size) -> Bool {
+  outcome = person.decision.outcome
+  match word {
+    :void => outcome != :excluded or any other in person.entries { other != at }
+    :exclude => outcome == :resident
+    :resident | :same | :different => false
+  }
+}
+
 pub fn reconcile(take entries: List<Entry>, rules: [Rule]) -> List<Household> {
   // No entry is lost, repeated or changed on its way to a household.
   claim every entry: Entry { times_listed(result, entry) == (old entries).count_of(entry) }
@@ -120,6 +131,15 @@ pub fn reconcile(take entries: List<Entry>, rules: [Rule]) -> List<Household> {
   claim every household in result {
     every person in household.people {
       person.decision.outcome == :review or follows_clerk(household.entries, person, rules)
+    }
+  }
+
+  // A voided row is always excluded by itself, and nobody whom the clerk excludes is on a roster.
+  claim every household in result {
+    every person in household.people {
+      every at in person.entries {
+        every _, ruling in household.entries[at].rulings { not is_defied(ruling.word, person, at) }
+      }
     }
   }
 
@@ -145,6 +165,14 @@ pub fn reconcile(take entries: List<Entry>, rules: [Rule]) -> List<Household> {
 
   var households = households_of(entries, rules)
   spec before = households
+  prove every household in before {
+    every person in household.people {
+      every at in person.entries {
+        every _, ruling in household.entries[at].rulings { not is_defied(ruling.word, person, at) }
+      }
+    }
+  }
+
   review_double_counts(edit households)
   prove every at, household in before {
     every number, person in household.people {

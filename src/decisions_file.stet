@@ -59,10 +59,14 @@ pub fn read_decisions(text: Str) -> List<WrittenDecision> {
   decisions
 }
 
+spec fn is_printed_as(entry: Entry, line: Str) -> Bool {
+  entry_line(entry) returns _ and entry_line(entry) == line
+}
+
 // For each pasted line, the positions of the entries that the report prints that way.
 fn entries_by_line(entries: [Entry], decisions: [WrittenDecision]) -> Map<Text, List<Size>> {
   claim every pasted, found in result {
-    every at in found { at < entries.size and entry_line(entries[at]) == pasted }
+    every at in found { at < entries.size and is_printed_as(entries[at], pasted) }
   }
 
   var by_line = Map<Text, List<Size>>()
@@ -84,7 +88,7 @@ fn locate(entries: [Entry], decisions: [WrittenDecision]) -> List<List<Size>> {
   claim if succeeds {
     result.size == decisions.size and every number, decision in decisions {
       result[number].size == decision.pasted.size and every place, at in result[number] {
-        at < entries.size and entry_line(entries[at]) == decision.pasted[place]
+        at < entries.size and is_printed_as(entries[at], decision.pasted[place])
       }
     }
   }
@@ -99,11 +103,40 @@ fn locate(entries: [Entry], decisions: [WrittenDecision]) -> List<List<Size>> {
   }))
 }
 
+// The entry is as it was, but for rulings from decisions in which its very line was pasted.
+spec fn is_rightly_marked(entry: Entry, before: Entry, decisions: [WrittenDecision]) -> Bool {
+  identical(entry, Entry { ..before, rulings: entry.rulings })
+    and every line, ruling in entry.rulings {
+      before.rulings.get(line) == ruling or any decision in decisions {
+        decision.line == line
+          and (ruling.line, ruling.word, ruling.reason) == (line, decision.word, decision.reason)
+          and any pasted in decision.pasted { is_printed_as(before, pasted) }
+      }
+    }
+}
+
 // Records each decision on the entries that it names.
 pub fn attach(edit entries: [Entry], decisions: [WrittenDecision]) {
+  claim every at, before in old entries { is_rightly_marked(entries[at], before, decisions) }
+
+  // No decision is dropped.
+  claim if succeeds {
+    every decision in decisions {
+      every pasted in decision.pasted {
+        any at, before in old entries {
+          is_printed_as(before, pasted) and entries[at].rulings.has(decision.line)
+        }
+      }
+    }
+  }
+
   located = locate(entries, decisions)
   for number, decision in decisions {
     for place, at in located[number] {
+      invariant every position, before in old entries {
+        is_rightly_marked(entries[position], before, decisions)
+      }
+
       partner =
         located[number].first_where(other => other != at).map(other => entries[other].source())
       entries[at].rulings[decision.line] = Ruling {

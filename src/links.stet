@@ -3,7 +3,7 @@
 import ./evidence { Evidence }
 import ./kinship { Kinship, Placing }
 import ./returns { Entry }
-import ./rulings { are_named_by }
+import ./rulings { are_named_by, may_compare }
 
 // Two entries, by position, and how they resemble each other.
 pub data Link {
@@ -46,6 +46,7 @@ pub spec fn is_true_link(entries: [Entry], link: Link) -> Bool {
   found = link.evidence.kinship
   link.first < link.second < entries.size
     and not link.is_by_clerk
+    and may_compare(entries[link.first], entries[link.second])
     and Evidence.of(entries[link.first], entries[link.second]) returns _
     and Evidence { ..link.evidence, kinship: :unknown }
       == Evidence.of(entries[link.first], entries[link.second])

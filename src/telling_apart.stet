@@ -73,6 +73,8 @@ pub spec fn may_be_confused(entries: [Entry], group: [Size], other: [Size]) -> B
       a < entries.size
         and b < entries.size
         and resemble(entries[min(a, b)], entries[max(a, b)])
+        and not has_ruling(entries[a], :void)
+        and not has_ruling(entries[b], :void)
         and (may_be_repeated(entries[a], entries[b])
           or not are_on_one_return(entries, group, other))
     }
