@@ -6,9 +6,9 @@ Merges duplicate census returns into one roster of usual residents for each addr
     tmp/roster --rules examples/rules.txt examples/*.csv
     tmp/roster --rules examples/rules.txt examples/*.csv --show trace > tmp/trace.csv
 
-It prints a report like [this one](test/example-report.txt). `--show residents` and `--show reviews` print CSV with a row for each person, and `--show trace` with a row for each entry. To settle a review case, correct or complete its rows, and run it again.
+It prints a report like [this one](test/example-report.txt). `--show residents` and `--show reviews` print CSV with a row for each person, and `--show trace` with a row for each entry. To settle a review case, [record a decision](#decisions) or correct its rows, and run it again.
 
-It only reads the files that you name. It exits with 0 even if there are cases to review. If an option or a file is unusable, it prints no rosters and exits with 2.
+It only reads the files that you name. It exits with 0 even if there are cases to review. If an option, a file or a decision is unusable, it prints no rosters and exits with 2.
 
 ## Returns
 A file is UTF-8 CSV with a header, and a row for each person on each return.
@@ -51,31 +51,86 @@ A rule is `resident`, `exclude` or `review`, its conditions, a colon and its rea
 
 A place in the family is measured from another person who has been matched on both returns, so it doesn't matter who filled them in. An entry that fits two people equally well joins neither. Of two people who may be one, one is decided by the rules and the other is reviewed, and each names the other. Someone whose name and birth date would be on two addresses' rosters is reviewed at both, even if the first names differ by a nickname or a typo. The full table is `weigh`, in [src/evidence.stet](src/evidence.stet).
 
+## Decisions
+`--decisions FILE` records what a clerk has found out, without altering what was submitted. It works with every view, and the file is only read. Here is a case from start to end.
+
+    cd examples
+    ../tmp/roster --rules rules.txt *.csv
+
+The report can't tell whether the John Smith who came to the door is the father or the son:
+
+      To review: 1
+        Person 1: John Smith
+          Possible duplicate, neither merged nor counted
+          - door.csv:2, return D1: John Smith, M, self
+          May be person 4 (same name; no birth date or age to compare)
+          May be person 3 (same name; no birth date or age to compare)
+
+The clerk phones, and learns that it was the father, person 3. In [decisions.txt](examples/decisions.txt) they write a word, a colon and a reason, and paste an entry's line for each of the two:
+
+    same: Phoned the house
+    - door.csv:2, return D1: John Smith, M, self
+    - online.csv:2, return W1: John Smith, 1968-03-12, M, self
+
+Then they run it again:
+
+    ../tmp/roster --rules rules.txt --decisions decisions.txt *.csv
+
+The case is gone from [the new report](test/settled-report.txt), and the father has all three entries:
+
+        Person 1: John Smith, age 62, born 1968-03-12
+          Lives here (rule on line 17)
+          - door.csv:2, return D1: John Smith, M, self
+          - paper.csv:3, return P1: Jhon Smith, 1968-12-03, M, husband
+          - online.csv:2, return W1: John Smith, 1968-03-12, M, self
+          Merged paper.csv:3 and online.csv:2 (name differs by a typo, nickname or order; birth date differs by a typo; same place in the family)
+          Merged door.csv:2 and online.csv:2 (Phoned the house; decision on line 2)
+
+| Word | Entries | Means |
+|-|-|-|
+| `void` | 1 | The row is a mistake. It's excluded by itself, even if it's flawed, and plays no part in matching. |
+| `different` | 2 | They're two people, and are kept apart as two on one return are. Neither is reviewed because of the other, even at another address. |
+| `same` | 2 | The two people whom matching found become one, whatever their names or sexes. Doubts and the rules then go by that whole person. |
+| `resident`, `exclude` | 1 | This is that person's outcome, in place of the rules'. A possible duplicate is still held, and someone who'd be a resident at two addresses is still reviewed at both, with a warning on standard error. Excluding a child at one home frees them at the other. |
+
+Blank lines, lines that begin with # and spaces around a line are ignored. The order of the decisions never changes who is merged or counted. The run is refused, with the decision's line, if:
+- a decision has an unknown word, no reason, the wrong number of entries or one entry twice, or a line belongs to no decision;
+- a pasted line isn't exactly an entry's line in this run. So name the files the same way each time, and paste again if rows move or change;
+- a flawed or voided row has any decision but `void`;
+- `same`, alone or in a chain, would give one person entries from two addresses, from one return, with ages more than three years apart, with different suffixes, or that a `different` parts;
+- one person gets both `resident` and `exclude`.
+
 ## Limits
 None of these gets a warning.
 - Someone with only an age can be counted at two addresses.
 - An address with a typo, or with its words in another order, is another address. Whoever has no birth date is then counted at both.
-- Twins whose names are one typo apart, such as Jean and Joan or Alexander and Alexandra, can be merged, if no return lists both and nothing gives them different sexes.
+- Twins whose names are one typo apart, such as Jean and Joan or Alexander and Alexandra, can be merged, if no return lists both and nothing gives them different sexes. A `different` parts them.
 - A relationship that's given backwards, such as "mother" for her son, can make two people of one who has no age or birth date.
+- An entry's line doesn't show its address, or the columns that aren't standard. A decision still applies if only those have changed.
 - Dormitories, shelters and prisons are out of scope. Strangers there with one family name (or none) and one age are held as possible duplicates, and many returns for one name, such as John Doe, are slow and mostly merged.
 
 ## What's proved and what's tested
-The proofs start from the entries and rules as they've been read, and end at the rosters that [`reconcile`](src/census.stet) returns, and the words that [`unmatched_words`](src/unmatched_words.stet) does. They cover any run that finishes, and don't say that every run does.
+The proofs start from the entries, rules and decisions as they've been read, and end at the rosters that [`reconcile`](src/census.stet) returns, and the warnings that [`unmatched_words`](src/unmatched_words.stet) and [`check_obedience`](src/obedience.stet) pick. They cover any run that finishes, and don't say that every run does.
 
 | Proved | Where the proof stops |
 |-|-|
 | **No entry is lost or repeated.** Each is in the one household for its address, and belongs to exactly one person, who has one outcome. | Which spellings are one address is only tested, which includes keeping flats apart. So is what a reason says, and its type keeps it from being empty, by a check at run time if need be. |
-| **A name alone never merges.** Two entries are one person only if a chain of matches joins them. Each match has ages within three years, or else places in the family that agree, measured from another entry on each return. Those two have ages within three years. | That those two are one relative is only tested, as are comparing names and the table of relatives. |
-| **Two entries with one return id are never one person,** even by way of a third. | |
-| **A father and son are never merged.** No person has ages more than three years apart, or two different suffixes. | Telling them apart with no ages or suffixes, by their places in the family, is only tested. |
+| **A name alone never merges.** Two entries are one person only if a chain of matches and `same` decisions joins them. Each match has ages within three years, or else places in the family that agree, measured from another entry on each return. Those two have ages within three years. | That those two are one relative is only tested, as are comparing names and the table of relatives. |
+| **Two entries with one return id are never one person,** even by way of a third, or by a decision. | |
+| **A father and son are never merged.** No person has ages more than three years apart, or two different suffixes, whatever the decisions say. | Telling them apart with no ages or suffixes, by their places in the family, is only tested. |
 | **Neither is held for review because of the other,** if their ages are 12 or more years apart or their suffixes differ. | It leaves out ages that come from birth dates with the same day and month, and suffixes with the very same birth date. Either man can still be held for a third person who resembles him. |
-| **Nobody is counted or excluded unless the rules say so.** The first rule that isn't ruled out decides, and sends the person to review unless it's sure to apply. That covers blanks, unreadable answers, returns that disagree and the edge of each comparison, as [src/rule_meaning.stet](src/rule_meaning.stet) states them. | Reading the rules file is only tested, as is which spellings are one answer, beyond F being female and M male. |
+| **Nobody is counted or excluded unless the rules or a decision say so.** Where the person has no `void`, `resident` or `exclude`, the first rule that isn't ruled out decides, and sends the person to review unless it's sure to apply. That covers blanks, unreadable answers, returns that disagree and the edge of each comparison, as [src/rule_meaning.stet](src/rule_meaning.stet) states them. | Reading the rules file is only tested, as is which spellings are one answer, beyond F being female and M male. |
 | **A word in a rule is picked for a warning just when it's no entry's answer** in its column. | Printing the warning is only tested, and again so is which spellings are one answer. |
-| **Everyone gets the outcome that the rules give,** or is reviewed for one of three causes: a flawed row, someone who resembles them and who was put to the rules, or a namesake whom the rules would count at another address. | Which of two such people is held is only tested. |
-| **A flawed row is never merged, counted or excluded.** A row is flawed just when it has the wrong number of cells, or no return id, address, given name or possible birth. | What counts as a placeholder, a given name or a possible birth is only tested. |
-| **Of two people who may be one, at least one is reviewed.** That's any two at an address with entries that look alike, unless one return lists both, or their ages, suffixes, sexes or generations show them apart. Ages do that from 12 years apart, or from two if both come from birth dates. It includes a return that lists the same name and birth date twice, with no other difference, or the same name and age where either row has no birth date. It also includes part of a name with the same birth date or age, unless two written sexes differ. [src/telling_apart.stet](src/telling_apart.stet) has the exact terms. | A name is proved to be like itself. Other likenesses are only tested, as is reading a sex. So is that plain duplicates are merged, and don't merely go to review. |
-| **No name and birth date is on the rosters of two addresses.** That's the same family name, with the same first name or any nickname or typo of it that one address would allow for. | Finding those in a name is only tested, as is what counts as a nickname or a typo. So is that Mario and Maria are both counted. |
+| **Everyone gets the outcome that their decisions give, or else the rules,** or is reviewed for one of three causes: a flawed row, someone who resembles them and who wasn't held, or a namesake who would be counted at another address. | Which of two such people is held is only tested. |
+| **A flawed row is never merged or counted, and is only excluded if it's voided.** A row is flawed just when it has the wrong number of cells, or no return id, address, given name or possible birth. | What counts as a placeholder, a given name or a possible birth is only tested. |
+| **Of two people who may be one, at least one is reviewed.** That's any two at an address with entries that look alike, unless one is voided, a `different` parts them, one return lists both, or their ages, suffixes, sexes or generations show them apart. Ages do that from 12 years apart, or from two if both come from birth dates. It includes a return that lists the same name and birth date twice, with no other difference, or the same name and age where either row has no birth date. It also includes part of a name with the same birth date or age, unless two written sexes differ. [src/telling_apart.stet](src/telling_apart.stet) has the exact terms. | A name is proved to be like itself. Other likenesses are only tested, as is reading a sex. So is that plain duplicates are merged, and don't merely go to review. |
+| **No name and birth date is on the rosters of two addresses,** unless a `different` parts the two. That's the same family name, with the same first name or any nickname or typo of it that one address would allow for. | Finding those in a name is only tested, as is what counts as a nickname or a typo. So is that Mario and Maria are both counted. |
+| **A decision lands only on rows that read just as the lines pasted,** and each pasted line gets a row, or the run is refused. | That the report prints those same lines is only tested, as is reading the file of decisions. |
+| **A voided row is excluded by itself,** and nobody is held for it. Nobody who has an `exclude` is on a roster. | That the others are matched as if the row weren't there is only tested. |
+| **Two whom a `different` parts are never one person,** and neither is the cause of the other's review. | That a third entry is matched as if the two were on one return is only tested. |
+
+It's checked on every run that each `same` was obeyed, or else the run is refused, and that each `resident` and `exclude` was obeyed, or else is picked for a warning. That check is proved to miss none. That a run is refused for just the causes listed, that each decision is shown, and that their order doesn't matter, are only tested, on generated decisions.
 
 The rest is tested: reading the files, and all that's printed. The tests include generated families whose true members are known, and generated files on which the report, the sheets and the trace have to agree. The weights haven't been tried on real census returns, and the nicknames are English and Spanish.
 
-A million entries take about 6 seconds and 2 GB. Time grows with the square of the entries at one address, and 10,000 there take about 5 seconds. It grows much faster if they share a name: 1,000 returns for one name, with all sorts of ages, take 10 seconds, and 2,000 take 4 minutes. It also grows with the square of the residents who have one family name and birth date but different first names, and 10,000 of those take about 4 seconds.
+A million entries take about 6 seconds and 2 GB, and 50,000 decisions add less than a tenth to that. Time grows with the square of the entries at one address, and 10,000 there take about 5 seconds. It grows much faster if they share a name: 1,000 returns for one name, with all sorts of ages, take 10 seconds, and 2,000 take 4 minutes. It also grows with the square of the residents who have one family name and birth date but different first names, and 10,000 of those take about 4 seconds.

@@ -5,6 +5,8 @@ set -eu
 cp "$(dirname "$0")"/../examples/* .
 "$PROGRAM" --rules rules.txt online.csv paper.csv door.csv > report
 diff "$(dirname "$0")/example-report.txt" report
+"$PROGRAM" --rules rules.txt --decisions decisions.txt online.csv paper.csv door.csv > report
+diff "$(dirname "$0")/settled-report.txt" report
 
 code=0
 "$PROGRAM" --rules rules.txt missing.csv 2> err || code=$?
