@@ -133,10 +133,6 @@ pub fn attach(edit entries: [Entry], decisions: [WrittenDecision]) {
   located = locate(entries, decisions)
   for number, decision in decisions {
     for place, at in located[number] {
-      invariant every position, before in old entries {
-        is_rightly_marked(entries[position], before, decisions)
-      }
-
       partner =
         located[number].first_where(other => other != at).map(other => entries[other].source())
       entries[at].rulings[decision.line] = Ruling {

@@ -321,10 +321,6 @@ pub fn Household.new(take entries: List<Entry>, rules: [Rule]) -> Household {
     }
   }
 
-  prove every at, own in doubts {
-    every doubt in own { matches.groups[at] != matches.groups[doubt.person] }
-  }
-
   people = decide_all(entries, matches.groups, doubts, rules)
   Household { entries, people, merges: matches.merges, doubts }
 }

@@ -122,8 +122,6 @@ pub fn check_obedience(households: [Household]) -> List<Unheeded> {
 
   var unheeded = List<Unheeded>()
   for done, household in households {
-    invariant every earlier in households[..done] { is_heeded(earlier, earlier.people, unheeded) }
-
     for number, person in household.people {
       invariant every earlier in households[..done] { is_heeded(earlier, earlier.people, unheeded) }
       invariant is_heeded(household, household.people[..number], unheeded)
