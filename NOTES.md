@@ -42,7 +42,7 @@ None.
 - Two entries are two people, with no review, if their full birth dates differ in both day and year and the ages by two years, or if they have names like Marie and Maria and ages two years apart.
 - Different sexes keep matching from merging two entries, even if a relationship only implies them. With part of a name, implied ones mean review just when the birth dates are the same, or the ages are and either has no date. Sr and Jr of one age are still two people.
 - A merged person is shown with the name and birth date from a form that they filled in themselves, or else the commonest. A birth date is preferred to an age.
-- The order in which files are named doesn't change the output. People's numbers start again at each address, and may change when the returns do.
+- The order in which files are named doesn't change the output. People's numbers start again at each address, and may change when the returns or decisions do.
 - Case doesn't matter in a decision's word.
 - A pasted line is refused if two entries have it, as they can in files whose names print alike.
 - Only one faulty decision is named in a run. In a chain of `same`s, it's one that can't be added to those above it.
