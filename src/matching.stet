@@ -409,8 +409,12 @@ fn find_doubts(grouping: Grouping, within_returns: [Link], across_returns: [Link
   }
 
   resemblances = Resemblances(grouping.entries, across_returns)
-  within_returns.filter(link => is_doubt(grouping, resemblances, link))
-    + across_returns.filter(link => is_doubt(grouping, resemblances, link))
+  repeats = within_returns.filter(link => is_doubt(grouping, resemblances, link))
+  prove every link in within_returns {
+    if needs_doubt(grouping, link.first, link.second) { repeats.has(link) }
+  }
+
+  repeats + across_returns.filter(link => is_doubt(grouping, resemblances, link))
 }
 
 pub fn match_entries(entries: [Entry]) -> Matches {
