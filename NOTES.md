@@ -1,7 +1,8 @@
 # Notes
 
 ## Open questions
-None.
+- Are five digits a ZIP code when they're a flat's or a box's number? By the ticket's words they are, but that would merge Apt 10001 with Apt 10002, against rule 7, and part PO Box 12345 from PO Box 12345, 62704, against rule 13. So they aren't, unless a comma comes first. The price is that 12 Oak St Rear Apt 62704, with no comma, isn't 12 Oak St Rear Apt.
+- Does the district have five-digit flats that are written with no Apt or #, or five-digit county roads? 12 Oak St 10001 and 12 County Road 33010 can't be told from addresses that end in a ZIP code, so they're read as those.
 
 ## Rules that must always hold
 1. A matching name alone never merges two people.
@@ -16,6 +17,7 @@ None.
 10. Every decision is obeyed and shown, or the clerk is told why not. It never lands on a row that reads differently from the one pasted.
 11. No decision merges two people on one return, or a father and son whose ages or suffixes differ.
 12. The order of decisions never changes who is merged or counted.
+13. A household is never split, and nobody is counted twice, just because its returns differ in a ZIP code.
 
 ## Other rules
 - A row goes to review unless it's voided, and is never merged, if it lacks a return id, an address or a given name, has the wrong number of cells, or has an impossible birth date or age. "?", "N/A", "Unknown", "Not known" and the like are none of those three, and "Baby", "Infant" and the like aren't given names.
@@ -30,7 +32,9 @@ None.
 - In an address, a letter may be joined to a number or not, so 12N Oak St is 12 N Oak St. Longer words aren't joined, so Oak-wood isn't Oakwood.
 - There's no official list of addresses, so an unknown one gets its own roster.
 - A # isn't a flat's before the street, or after a word that has a number of its own, as in PO Box #7, Suite #200, Highway #9 and Apt 2 #B.
-- A number straight after St, Rd or the like needs no #, so 12 Oak St 2 is 12 Oak St Apt 2. A letter does need one, since it may be a direction or an initial.
+- A number straight after St, Rd or the like needs no #, so 12 Oak St 2 is 12 Oak St Apt 2, unless it's a ZIP code. A letter does need one, since it may be a direction or an initial.
+- Only one ZIP code is ignored, so 12 Oak St 10001, 62704 is at flat 10001. Any dash will do for its hyphen, and any white space for the space before it.
+- A placeholder with a ZIP code, such as "Unknown, 62704", is no address.
 - Case doesn't matter in a return id or a column's name.
 - The run is refused if a file's quotes are broken or swallow a row, a file has a second header, a file is named twice (under any name), or a rule asks about a column that isn't standard and that no file has. A column that only some files have is blank in the others.
 - A cell with a line break is taken to have swallowed a row if its row has the wrong number of cells, it has as many commas as a row, or it begins and ends with a comma or a line break.
