@@ -33,7 +33,7 @@
 - There's no official list of addresses, so an unknown one gets its own roster.
 - A # isn't a flat's before the street, or after a word that has a number of its own, as in PO Box #7, Suite #200, Highway #9 and Apt 2 #B.
 - A number straight after St, Rd or the like needs no #, so 12 Oak St 2 is 12 Oak St Apt 2, unless it's a ZIP code. A letter does need one, since it may be a direction or an initial.
-- Only one ZIP code is ignored, so 12 Oak St 10001, 62704 is at flat 10001. Any dash will do for its hyphen, and any white space for the space before it.
+- Only one ZIP code is ignored, so 12 Oak St 10001, 62704 is at flat 10001, even if both numbers are the same. Any dash will do for its hyphen, and any white space for the space before it.
 - A placeholder with a ZIP code, such as "Unknown, 62704", is no address.
 - Case doesn't matter in a return id or a column's name.
 - The run is refused if a file's quotes are broken or swallow a row, a file has a second header, a file is named twice (under any name), or a rule asks about a column that isn't standard and that no file has. A column that only some files have is blank in the others.

@@ -1,7 +1,8 @@
 // Decides which spellings are one address. Typos aren't allowed for, because a neighbor's address
 // looks just like a typo.
 import text_search
-import ./words { is_non_answer, plain_words }
+import unicode
+import ./words { is_non_answer, is_separator, is_silent, plain_words }
 
 table abbreviation(word: Str) -> Str? {
   "street"                        => "st"
@@ -48,10 +49,13 @@ const street_kinds: List<Text> = [
   "cres", "way",
 ]
 
-// A # after one of these gives its number, as in PO Box #7.
-const numbered_things: List<Text> = [
-  "apt", "box", "pmb", "route", "rte", "rt", "rr", "cr", "sr", "fm", "interstate", "suite", "ste",
-  "room", "rm", "building", "bldg", "block", "lot", "space", "spc", "trailer", "no", "number",
+// A # after one of these gives its number, as in Route #9.
+const numbered_roads: List<Text> = ["route", "rte", "rt", "rr", "cr", "sr", "fm", "interstate"]
+
+// So does one after these, as in PO Box #7. Five digits there aren't a ZIP code.
+const numbered_homes: List<Text> = [
+  "apt", "box", "pmb", "suite", "ste", "room", "rm", "building", "bldg", "block", "lot", "space",
+  "spc", "trailer", "no", "number",
 ]
 
 fn is_number(word: Str) -> Bool { word.bytes.all(byte => byte.is_digit()) }
@@ -64,7 +68,7 @@ fn awaits_number(words: [Text]) -> Bool {
     [.., "apt", flat] => not street_kinds.has(flat)  // Oak Flat Road is a street.
     ["hwy"] => true
     [house, "hwy"] => is_number(house)
-    [.., last] => numbered_things.has(last)
+    [.., last] => numbered_roads.has(last) or numbered_homes.has(last)
     [] => false
   }
 }
@@ -92,9 +96,9 @@ fn is_apt_implied(words: [Text], at: Size, has_hash: Bool) -> Bool {
 }
 
 // In their short forms, and with "apt" before a flat's number.
-fn address_words(address: Str) -> List<Text> {
+fn address_words(folded: Str) -> List<Text> {
   var words = List<Text>(), after_hashes = List<Size>()
-  for piece in with_numbers_apart(text_search.fold(address)).split('#') {
+  for piece in with_numbers_apart(folded).split('#') {
     after_hashes.push(words.size)
     for written in plain_words(piece) { words.push(abbreviation(written) else written) }
   }
@@ -106,11 +110,53 @@ fn address_words(address: Str) -> List<Text> {
   words
 }
 
+fn trim_end_where(text: Str, is_trimmed: fn(Char) -> Bool) -> Str {
+  var rest = text
+  loop {
+    kept = rest
+    last = rest.next_back() else return kept
+    if not is_trimmed(last) { return kept }
+  }
+}
+
+// What's left of a text that ends in a number of just this length.
+fn strip_digits(text: Str, count: Size) -> Str? {
+  rest = trim_end_where(text, c => c.is_digit())
+  if text.size - rest.size == count { rest } else { none }
+}
+
+// Whether a number that comes next says which home this is, as in Apt 10001, PO Box 12345 and
+// 12 CR 33010. It never does after a comma, as in Rear Apt, 62704.
+fn lacks_its_number(before: Str) -> Bool {
+  phrase = before.cut_last(',').1 else before
+  gap = phrase[trim_end_where(phrase, c => is_separator(c) or is_silent(c)).size..]
+  if gap.has('#') or gap.contains("№") { return true }
+  words = address_words(phrase)
+  last = words.last() else return false
+  is_unnamed_road = awaits_number(words) and words[..words.size - 1].all(word => is_number(word))
+  numbered_homes.has(last) or is_unnamed_road
+}
+
+// What comes before the ZIP code, if the address ends in one.
+fn strip_zip_code(folded: Str) -> Str? {
+  var rest = trim_end_where(folded, c => is_separator(c) or is_silent(c))
+  if strip_digits(rest, 4) is some(through_hyphen) {
+    rest = through_hyphen
+    if unicode.category(try rest.next_back()) != :dash_punctuation { return none }
+  }
+
+  before = trim_end_where(try strip_digits(rest, 5), is_silent)
+  is_apart = before.is_empty() or trim_end_where(before, c => c.is_space() or c == ',') != before
+  if is_apart and not lacks_its_number(before) { before } else { none }
+}
+
 // A word this short may be initials, so it's spelled out to make JFK the same as J.F.K.
 const max_initials = 3
 
-// The key is empty if the text holds no address.
-pub fn address_key(address: Str) -> Text {
+// The key leaves out a ZIP code, and is empty if the text holds no address.
+pub fn address_key(written: Str) -> Text {
+  folded = text_search.fold(written)
+  address = strip_zip_code(folded) else folded
   if is_non_answer(address) { return "" }
   var parts = List<Text>()
   for word in address_words(address) {

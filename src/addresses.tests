@@ -131,3 +131,100 @@ test "a town after the flat isn't taken for the street" {
   (street, town) = (each("12 Broadway", "Rose House, 12 Oak St"), each("St Paul", "Hartford CT"))
   expect address_key("{street} #B, {town}") == address_key("{street} Apt B, {town}")
 }
+
+test "a ZIP code at the end of any address is ignored" {
+  zip_code = each(" 62704", ", 62740", ",00501", " 62704-1234", ", 62704-0000.")
+  town = each("", ", Springfield, IL", " Miami FL", ", Hartford CT")
+  for street in streets.flat_map(spellings) {
+    for flat in flats.flat_map(spellings) {
+      address = "12 {street}{flat}{town}"
+      expect (address, address_key(address + zip_code)) == (address, address_key(address))
+    }
+  }
+}
+
+test "however the ZIP code was typed, and whatever punctuation is after it" {
+  before = each(" ", ",", " , ", ". ", " - ", "\t", "\r\n", "\u{a0}", "，", " \u{200e}")
+  zip_code = each("62704", "62704-1234", "62704–1234", "６２７０４")
+  after = each("", " ", ".", ",", " - ", "-", ").", " #", "’", "\u{200b}")
+  expect address_key("12 Oak St{before}{zip_code}{after}") == address_key("12 Oak St")
+}
+
+test "after a comma, a ZIP code never changes an address" (text: Text) {
+  address = text + each("x", " Apt", " Box", " 2", "x #")
+  expect address_key("12 {address}, 62704") == address_key("12 {address}")
+}
+
+test "unless the address had one already, since only the last is ignored" {
+  expect address_key("12 62704 #, 62704") == "12 62704"
+  expect address_key("12 62704 #") == "12"
+}
+
+test "other numbers at the end still count" {
+  end = each(
+    " 6270",
+    " 627041",
+    " 627041234",
+    " 62704-123",
+    " 62704-12345",
+    " 162704-1234",
+    " 6270-1234",
+    " 1234-62704",
+    " 62704 1234",
+    " 62704/1234",
+    " 62704A",
+    " 62704 USA",
+    " IL62704",
+    "-62704",
+    " (62704)",
+  )
+  address = "12 Oak St, Salem{end}"
+  expect address_key(address) != address_key(address.replace("6", "7"))
+}
+
+test "so do five digits that aren't at the end, and the town" {
+  expect address_key("10250 Oak St 62704") != address_key("10252 Oak St 62704")
+  expect address_key("12 Oak St 10001, 62704") == address_key("12 Oak St Apt 10001")
+  expect address_key("12 Oak St, Salem 62704") != address_key("12 Oak St 62704")
+}
+
+test "a flat's or a box's number isn't a ZIP code, though one may follow it" {
+  home = each(
+    "12 Oak St Apt ",
+    "12 Oak St, Apartment ",
+    "12 Oak St Apt. ",
+    "12 Oak St Apt No. ",
+    "12 Oak St Apt B-",
+    "12 Broadway Flat ",
+    "12 Oak St UNIT: ",
+    "12 Oak St #",
+    "12 Oak St, # ",
+    "12 Oak St № ",
+    "12 Oak St Suite ",
+    "12 Oak St Room ",
+    "12 Oak St Lot ",
+    "P.O. Box ",
+    "RR 2, Box ",
+    "12 CR ",
+    "12 Highway ",
+    "Route ",
+  )
+  key = address_key("{home}10001")
+  expect key != address_key("{home}10002") and key != address_key(home)
+  expect key == address_key("{home}10001{each(" 62704", ", 62704-1234")}")
+}
+
+test "a five-digit flat is one flat, however it's marked" {
+  expect address_key("12 Oak St {each("#", "# ", "Unit ")}10001")
+    == address_key("12 Oak St Apt 10001")
+}
+
+test "a word that could have a number doesn't always take the ZIP code" {
+  (address, gap) = each(("12 Oak St Rear Apt", ", "), ("12 Oak Cr", " "), ("12 Star Route", " "))
+  expect address_key("{address}{gap}62704") == address_key(address)
+}
+
+test "a ZIP code is no address, alone or with a placeholder" {
+  expect address_key(each("", " ", ", ", "? ", "N/A ", "Unknown, ") + each("62704", "62704-1234."))
+    == ""
+}

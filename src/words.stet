@@ -3,9 +3,11 @@ import text_search
 import unicode
 
 // An apostrophe, or something that can't be seen, such as a zero-width space.
-fn is_silent(c: Char) -> Bool {
+pub fn is_silent(c: Char) -> Bool {
   c is '\'' | '’' | '`' | '´' or (c > '~' and unicode.category(c) == :format)
 }
+
+pub fn is_separator(c: Char) -> Bool { c.is_space() or unicode.is_punctuation_or_symbol(c) }
 
 // Splits text into lower-case words with no accents or punctuation. O'Brien is one word.
 pub fn plain_words(text: Str) -> List<Text> {
@@ -15,10 +17,7 @@ pub fn plain_words(text: Str) -> List<Text> {
   }
 
   var words = List<Text>()
-  for word in unicode.split_where(
-    folded,
-    c => c.is_space() or unicode.is_punctuation_or_symbol(c),
-  ) {
+  for word in unicode.split_where(folded, is_separator) {
     if not word.is_empty() { words.push(word) }
   }
 
