@@ -327,10 +327,10 @@ test "a header further down isn't counted as a resident" with scenarios {
 }
 
 // The rules start on line 2.
-fn run_on(rules: Str, rows: Str) -> CommandResult {
+fn run_on(rules: Str, rows: Str, more_arguments: Str = "") -> CommandResult {
   write_file("rules.txt", "census day 2030-04-01\n{rules}\n")
   write_file("a.csv", "{rows}\n")
-  run_command("--rules rules.txt a.csv")
+  run_command("--rules rules.txt a.csv {more_arguments}")
 }
 
 test "a flat has one roster, however it's written" with scenarios {
@@ -967,4 +967,209 @@ test "decisions are shown in CSV too" with scenarios {
       == ["b", "3", "B", "Bo Day", "1 Oak Street", "2", "resident", reason, notes]
     expect csv.rows(printed("reviews", "a b --decisions d"), ',').size == 1
   })
+}
+
+const count_everyone = "resident otherwise: Lives here"
+
+test "a ZIP code doesn't split a household" with scenarios {
+  with_tool(() => {
+    rows = """
+      return,address,given_name,family_name,birth_date,age,sex,relationship
+      A,"12 Oak St, 62704",Ann,Lee,,40,F,self
+      B,12 Oak St,Ann,Lee,,40,F,self
+      """
+    expect run_on(count_everyone, rows) == CommandResult {
+      stdout: """
+        12 Oak St, 62704
+          Residents: 1
+            Person 1: Ann Lee, age 40
+              Lives here (rule on line 2)
+              - a.csv:2, return A: Ann Lee, 40, F, self
+              - a.csv:3, return B: Ann Lee, 40, F, self
+              Merged a.csv:2 and a.csv:3 (same name; same age)
+
+        2 entries at 1 address: 1 resident, 0 excluded, 0 to review
+
+        """,
+    }
+  })
+}
+
+test "an address is shown in its commonest spelling, with or without a ZIP code" with scenarios {
+  with_tool(() => {
+    rows = """
+      return,address,given_name,family_name,birth_date,age,sex,relationship
+      A,12 Oak St,Ann,Lee,1990-01-15,,F,self
+      B,"12 Oak Street, 62704-1234",Ann,Lee,1990-01-15,,F,self
+      C,12 Oak St,Bo,Kim,,25,M,self
+      D,12 Oak St 62704.,Cy,Diaz,,70,M,self
+      """
+    expect run_on(count_everyone, rows, "--show residents") == CommandResult {
+      stdout: """
+        address,person,name,birth_date,age,reason,entries,matching
+        "12 Oak St","1","Ann Lee","1990-01-15","40","Lives here (rule on line 2)","a.csv:2; a.csv:3","Merged a.csv:2 and a.csv:3 (same name; same birth date)"
+        12 Oak St,2,Bo Kim,,25,Lives here (rule on line 2),a.csv:4,
+        12 Oak St,3,Cy Diaz,,70,Lives here (rule on line 2),a.csv:5,
+
+        """,
+    }
+  })
+}
+
+test "two ZIP codes make one address, but two towns don't" with scenarios {
+  with_tool(() => {
+    rows = """
+      return,address,given_name,family_name,birth_date,age,sex,relationship
+      A,"12 Oak St, Springfield, IL 62704-1234",Ann,Lee,,40,F,self
+      B,12 Oak St Springfield IL 62740,Ann,Lee,,40,F,self
+      C,"12 Oak St, Chatham, IL 62704",Bo,Kim,,25,M,self
+      """
+    expect run_on(count_everyone, rows, "--show residents") == CommandResult {
+      stdout: """
+        address,person,name,birth_date,age,reason,entries,matching
+        "12 Oak St, Chatham, IL 62704",1,Bo Kim,,25,Lives here (rule on line 2),a.csv:4,
+        "12 Oak St, Springfield, IL 62704-1234","1","Ann Lee","","40","Lives here (rule on line 2)","a.csv:2; a.csv:3","Merged a.csv:2 and a.csv:3 (same name; same age)"
+
+        """,
+    }
+  })
+}
+
+test "a number that isn't a ZIP code still tells addresses apart" with scenarios {
+  with_tool(() => {
+    rows = """
+      return,address,given_name,family_name,birth_date,age,sex,relationship
+      A,10250 Oak St 62704,Ann,Lee,,40,F,self
+      B,10250 Oak St,Ann,Lee,,40,F,self
+      C,10252 Oak St 62704,Bo,Kim,,25,M,self
+      D,"10252 Oak St, Salem 627041",Cy,Diaz,,70,M,self
+      E,"10252 Oak St, Salem",Di,Fox,,33,F,self
+      """
+    expect run_on(count_everyone, rows, "--show residents") == CommandResult {
+      stdout: """
+        address,person,name,birth_date,age,reason,entries,matching
+        "10250 Oak St 62704","1","Ann Lee","","40","Lives here (rule on line 2)","a.csv:2; a.csv:3","Merged a.csv:2 and a.csv:3 (same name; same age)"
+        10252 Oak St 62704,1,Bo Kim,,25,Lives here (rule on line 2),a.csv:4,
+        "10252 Oak St, Salem",1,Di Fox,,33,Lives here (rule on line 2),a.csv:6,
+        "10252 Oak St, Salem 627041",1,Cy Diaz,,70,Lives here (rule on line 2),a.csv:5,
+
+        """,
+    }
+  })
+}
+
+test "a ZIP code alone is no address" with scenarios {
+  with_tool(() => {
+    rows = """
+      return,address,given_name,family_name,birth_date,age,sex,relationship
+      A,62704,Ann,Lee,,40,F,self
+      B,62704-1234,Bo,Kim,,25,M,self
+      """
+    expect run_on(count_everyone, rows) == CommandResult {
+      stdout: """
+        (no address)
+          Residents: 0
+          To review: 2
+            Person 1: Ann Lee, age 40
+              The entry needs correcting: there's no address
+              - a.csv:2, return A: Ann Lee, 40, F, self
+            Person 2: Bo Kim, age 25
+              The entry needs correcting: there's no address
+              - a.csv:3, return B: Bo Kim, 25, M, self
+
+        2 entries at 1 address: 0 residents, 0 excluded, 2 to review
+
+        """,
+    }
+  })
+}
+
+test "a decision finds its rows whatever their ZIP codes" with scenarios {
+  with_tool(() => {
+    rows = """
+      return,address,given_name,family_name,birth_date,age,sex,relationship
+      A,"12 Oak St,62704",John,Smith,1968-03-12,,M,self
+      B,12 Oak St,John,Smith,,,M,self
+      """
+    decisions = """
+      same: Phoned the house
+      - a.csv:2, return A: John Smith, 1968-03-12, M, self
+      - a.csv:3, return B: John Smith, M, self
+      """
+    expect run_deciding(count_everyone, rows, decisions) == CommandResult {
+      stdout: """
+        12 Oak St,62704
+          Residents: 1
+            Person 1: John Smith, age 62, born 1968-03-12
+              Lives here (rule on line 2)
+              - a.csv:2, return A: John Smith, 1968-03-12, M, self
+              - a.csv:3, return B: John Smith, M, self
+              Merged a.csv:2 and a.csv:3 (Phoned the house; decision on line 1)
+
+        2 entries at 1 address: 1 resident, 0 excluded, 0 to review
+
+        """,
+    }
+  })
+}
+
+test "a rule sees an address's ZIP code" with scenarios {
+  with_tool(() => {
+    rules = "exclude when address is 12_oak_st_62704: Demolished\n{count_everyone}"
+    rows = """
+      return,address,given_name,family_name,age
+      A,12 Oak St 62704,Ann,Lee,40
+      B,12 Oak St,Bo,Kim,25
+      """
+    expect run_on(rules, rows, "--show trace") == CommandResult {
+      stdout: """
+        file,line,return,name,address,person,outcome,reason,matching
+        a.csv,2,A,Ann Lee,12 Oak St 62704,1,excluded,Demolished (rule on line 2),
+        a.csv,3,B,Bo Kim,12 Oak St 62704,2,resident,Lives here (rule on line 3),
+
+        """,
+    }
+  })
+}
+
+test "people at five-digit flats are never merged" with scenarios {
+  with_tool(() => {
+    rows = """
+      return,address,given_name,family_name,age
+      A,12 Oak St Apt 10001,Ann,Lee,40
+      B,12 Oak St #10001 62704,Ann,Lee,40
+      C,12 Oak St Apt 10002,Ann,Lee,40
+      D,12 Oak St 62704,Ann,Lee,40
+      """
+    expect csv.rows(run_on(count_everyone, rows, "--show residents").stdout, ',')[1..]
+        .map(row => "{row[0]}: {row[6]}")
+      == [
+        "12 Oak St 62704: a.csv:5",
+        "12 Oak St #10001 62704: a.csv:2; a.csv:3",
+        "12 Oak St Apt 10002: a.csv:4",
+      ]
+  })
+}
+
+// The trace, with each address in its plainest spelling.
+fn trace_of(rows: [Text]) -> List<List<Text>> {
+  write_file("a", header + rows.join("\n"))
+  var traced = csv.rows(printed("trace", "a"), ',')
+  for edit row in traced { row[4] = row[4].first_bytes(8).lower_ascii() }
+  traced
+}
+
+test "ZIP codes on any of the rows change nobody's fate" (drawn: Submission) with scenarios {
+  zip_codes: List<Text> = ["", " 62704", ", 62740", ",62704-1234."]
+  var plain = List<Text>(), zipped = List<Text>()
+  for picks in drawn {
+    row = messy_row([picks[0], picks[1], picks[2], picks[3], picks[4]])
+    if row.replace(",", "").is_empty() { continue }
+    var cells = row.split(',').map(cell => "{cell}")
+    cells[1] = "\"{cells[1]}{zip_codes[picks[5] % zip_codes.size]}\""
+    plain.push(row)
+    zipped.push(cells.join(","))
+  }
+
+  with_tool(() => { expect trace_of(zipped) == trace_of(plain) })
 }
