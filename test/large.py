@@ -11,6 +11,7 @@ HOUSEHOLDS = int(sys.argv[1]) if len(sys.argv) > 1 else 20_000
 MEN = "John James Robert David Carlos Ahmed Daniel Mario Peter Thomas".split()
 WOMEN = "Mary Joan Linda Susan Maria Fatima Daniela Emily Ruth Sofia".split()
 FAMILIES = "Smith Garcia Nguyen Patel Jones Okafor Rossi Murphy".split()
+ZIP_CODES = ["", " 62704", ", 62704", ", 62740", " 62704-1234"]
 
 # What the father, mother, son and daughter are to each of the first three.
 RELATIONSHIPS = [
@@ -37,11 +38,12 @@ def household_rows(number):
     ages = [rng.randint(45, 70), rng.randint(45, 70), rng.randint(16, 25), rng.randint(0, 25)]
     dates = [f"{2029 - age}-{rng.randint(5, 12):02}-{rng.randint(1, 28):02}" for age in ages]
     for form in range(rng.randint(1, 3)):
+        address = f"{number} High St{ZIP_CODES[(number + form) % len(ZIP_CODES)]}"
         for member, relationship in enumerate(rng.choice(RELATIONSHIPS)):
             birth = rng.choices([(dates[member], ""), ("", ages[member]), ("", "")], [7, 2, 1])[0]
             # The number keeps namesakes in other households from sharing a birth date by chance.
             name = perhaps_mistyped(names[member]), f"{perhaps_mistyped(family)}{number}"
-            row = [f"R{number}-{form}", f"{number} High St", *name, *birth, relationship]
+            row = [f"R{number}-{form}", address, *name, *birth, relationship]
             yield row, (number, member)
 
 
@@ -61,6 +63,7 @@ command = [os.environ["PROGRAM"], "--rules", "rules.txt", "--show", "trace", "to
 trace = list(csv.DictReader(subprocess.check_output(command, text=True).splitlines()))
 lines = sorted(int(row["line"]) for row in trace)
 assert lines == list(range(2, len(truth) + 2)), "an entry was lost or repeated"
+assert len({row["address"] for row in trace}) == HOUSEHOLDS, "households were split or merged"
 
 people = defaultdict(set)
 for row in trace:
