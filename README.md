@@ -15,7 +15,7 @@ A file is UTF-8 CSV with a header, and a row for each person on each return.
 
 | Column | Holds |
 |-|-|
-| `return`, `address` (required) | The return's id, and its address. In an address, case, punctuation and [some short forms](src/addresses.stet) such as St don't matter. After the street, "#2" is "Apt 2". Typos and the order of the words do. |
+| `return`, `address` (required) | The return's id, and its address. In an address, case, punctuation, a ZIP code at the end and [some short forms](src/addresses.stet) such as St don't matter. After the street, "#2" is "Apt 2". Typos, the order of the words and any town or state do. |
 | `given_name`, `family_name` (required) | Middle names follow the given name. Either may end in Sr, Jr, II, III or IV. |
 | `birth_date`, `age` | YYYY-MM-DD, and whole years. |
 | `sex` | F, M, female or male. Without one, it's taken from a relationship such as son or wife. |
@@ -23,6 +23,8 @@ A file is UTF-8 CSV with a header, and a row for each person on each return.
 | any other | Whatever your rules ask about. |
 
 A row with a mistake, such as an impossible date, becomes a review case.
+
+A ZIP code is `62704` or `62704-1234`, after a space or a comma, with only spaces and punctuation after it. So `12 Oak St`, `12 Oak St 62704` and `12 Oak Street, 62704-1234` are one address, and a ZIP code alone is no address. Five digits aren't a ZIP code straight after a # or a word such as Apt, Suite or Box, or as the number of a road with no other name, as in `12 CR 33010`, unless a comma comes between. Every view shows an address in its commonest spelling, and rules see it as each row wrote it, with any ZIP code.
 
 ## Residence rules
     census day 2030-04-01
@@ -104,6 +106,10 @@ Blank lines, lines that begin with # and spaces around a line are ignored. The o
 None of these gets a warning.
 - Someone with only an age can be counted at two addresses.
 - An address with a typo, or with its words in another order, is another address. Whoever has no birth date is then counted at both.
+- Addresses that differ only in their ZIP codes are one address, since ZIP codes get mistyped. So a run should cover one district.
+- A five-digit flat or road can be taken for a ZIP code, as in `12 Oak St 10001` and `12 County Road 33010`, and is then one address with its neighbors. A ZIP code can be taken for a flat, as in `12 Oak St Rear Apt 62704`, which is then another address. A ZIP code at the very end, after a comma, settles both.
+- Only the last of two ZIP codes is ignored, so `12 Oak St 62704, 62704` isn't `12 Oak St`.
+- An `exclude` covers the whole person. Remove any that was written to undo a double count between an address with a ZIP code and without, or that person isn't counted at all.
 - Twins whose names are one typo apart, such as Jean and Joan or Alexander and Alexandra, can be merged, if no return lists both and nothing gives them different sexes. A `different` parts them.
 - A relationship that's given backwards, such as "mother" for her son, can make two people of one who has no age or birth date.
 - An entry's line doesn't show its address, or the columns that aren't standard. A decision still applies if only those have changed.
@@ -114,7 +120,7 @@ The proofs start from the entries, rules and decisions as they've been read, and
 
 | Proved | Where the proof stops |
 |-|-|
-| **No entry is lost or repeated.** Each is in the one household for its address, and belongs to exactly one person, who has one outcome. | Which spellings are one address is only tested, which includes keeping flats apart. So is what a reason says, and its type keeps it from being empty, by a check at run time if need be. |
+| **No entry is lost or repeated.** Each is in the one household for its address, and belongs to exactly one person, who has one outcome. | Which spellings are one address is only tested, which includes ignoring ZIP codes and keeping flats apart. So is what a reason says, and its type keeps it from being empty, by a check at run time if need be. |
 | **A name alone never merges.** Two entries are one person only if a chain of matches and `same` decisions joins them. Each match has ages within three years, or else places in the family that agree, measured from another entry on each return. Those two have ages within three years. | That those two are one relative is only tested, as are comparing names and the table of relatives. |
 | **Two entries with one return id are never one person,** even by way of a third, or by a decision. | |
 | **A father and son are never merged.** No person has ages more than three years apart, or two different suffixes, whatever the decisions say. | Telling them apart with no ages or suffixes, by their places in the family, is only tested. |
