@@ -116,27 +116,34 @@ None of these gets a warning.
 - Dormitories, shelters and prisons are out of scope. Strangers there with one family name (or none) and one age are held as possible duplicates, and many returns for one name, such as John Doe, are slow and mostly merged.
 
 ## What's proved and what's tested
-The proofs start from the entries, rules and decisions as they've been read, and end at the rosters that [`reconcile`](src/census.stet) returns, and the warnings that [`unmatched_words`](src/unmatched_words.stet) and [`check_obedience`](src/obedience.stet) pick. They cover any run that finishes, and don't say that every run does.
+The proofs cover what happens between reading the files and printing the results, in any run that finishes. They're in [`reconcile`](src/census.stet), [`unmatched_words`](src/unmatched_words.stet) and [`check_obedience`](src/obedience.stet), and the modules that those use.
+
+The rules below rely on these jobs, which are only tested. A mistake in one can miscount people with no warning.
+- Reading the returns, rules and decisions, and printing the results and warnings. Reading includes finding a name's parts and suffix, working out an age and a sex, and recognizing a placeholder such as "N/A".
+- Deciding which spellings are one address, which includes ignoring ZIP codes and keeping flats apart.
+- Deciding which spellings are one answer to a rule, beyond F being female and M male.
+- Deciding which names are alike, as by a typo, a nickname or their order.
 
 | Proved | Where the proof stops |
 |-|-|
-| **No entry is lost or repeated.** Each is in the one household for its address, and belongs to exactly one person, who has one outcome. | Which spellings are one address is only tested, which includes ignoring ZIP codes and keeping flats apart. So is what a reason says, and its type keeps it from being empty, by a check at run time if need be. |
-| **A name alone never merges.** Two entries are one person only if a chain of matches and `same` decisions joins them. Each match has ages within three years, or else places in the family that agree, measured from another entry on each return. Those two have ages within three years. | That those two are one relative is only tested, as are comparing names and the table of relatives. |
+| **No entry is lost or repeated.** Each is in the one household for its address, and belongs to exactly one person, who has one outcome. | What the outcome's reason says is only tested. That it isn't empty is checked at run time, where it isn't proved. |
+| **A name alone never merges.** Two entries are one person only if a chain of matches and `same` decisions joins them. Each match needs ages within three years, or the same place in the family, measured from a relative on both returns. | Recognizing that relative is only tested, except that their two ages are within three years. So is telling places apart within a generation, such as a wife from a sister. |
 | **Two entries with one return id are never one person,** even by way of a third, or by a decision. | |
-| **A father and son are never merged.** No person has ages more than three years apart, or two different suffixes, whatever the decisions say. | Telling them apart with no ages or suffixes, by their places in the family, is only tested. |
+| **A father and son are never merged if their ages or suffixes tell them apart.** No person has ages more than three years apart, or two different suffixes, whatever the decisions say. | Both men need an age, or both a suffix, so Jr on just one isn't enough. Otherwise it's left to their places in the family, which is only tested. |
 | **Neither is held for review because of the other,** if their ages are 12 or more years apart or their suffixes differ. | It leaves out ages that come from birth dates with the same day and month, and suffixes with the very same birth date. Either man can still be held for a third person who resembles him. |
-| **Nobody is counted or excluded unless the rules or a decision say so.** Where the person has no `void`, `resident` or `exclude`, the first rule that isn't ruled out decides, and sends the person to review unless it's sure to apply. That covers blanks, unreadable answers, returns that disagree and the edge of each comparison, as [src/rule_meaning.stet](src/rule_meaning.stet) states them. | Reading the rules file is only tested, as is which spellings are one answer, beyond F being female and M male. |
-| **A word in a rule is picked for a warning just when it's no entry's answer** in its column. | Printing the warning is only tested, and again so is which spellings are one answer. |
-| **Everyone gets the outcome that their decisions give, or else the rules,** or is reviewed for one of three causes: a flawed row, someone who resembles them and who wasn't held, or a namesake who would be counted at another address. | Which of two such people is held is only tested. |
-| **A flawed row is never merged or counted, and is only excluded if it's voided.** A row is flawed just when it has the wrong number of cells, or no return id, address, given name or possible birth. | What counts as a placeholder, a given name or a possible birth is only tested. |
-| **Of two people who may be one, at least one is reviewed.** That's any two at an address with entries that look alike, unless one is voided, a `different` parts them, one return lists both, or their ages, suffixes, sexes or generations show them apart. Ages do that from 12 years apart, or from two if both come from birth dates. It includes a return that lists the same name and birth date twice, with no other difference, or the same name and age where either row has no birth date. It also includes part of a name with the same birth date or age, unless two written sexes differ. [src/telling_apart.stet](src/telling_apart.stet) has the exact terms. | A name is proved to be like itself. Other likenesses are only tested, as is reading a sex. So is that plain duplicates are merged, and don't merely go to review. |
-| **No name and birth date is on the rosters of two addresses,** unless a `different` parts the two. That's the same family name, with the same first name or any nickname or typo of it that one address would allow for. | Finding those in a name is only tested, as is what counts as a nickname or a typo. So is that Mario and Maria are both counted. |
-| **A decision lands only on rows that read just as the lines pasted,** and each pasted line gets a row, or the run is refused. | That the report prints those same lines is only tested, as is reading the file of decisions. |
+| **Nobody is counted or excluded unless the rules or a decision say so.** Without a `void`, `resident` or `exclude`, the first rule that might apply decides. If it isn't sure to apply, as when returns disagree, the person is reviewed. [src/rule_meaning.stet](src/rule_meaning.stet) has the exact terms. | Each address is decided by itself, so a child can be excluded at both homes. |
+| **A word in a rule gets a warning just when it's no entry's answer** in its column. | |
+| **Everyone gets the outcome that their decisions give, or else the rules,** or is reviewed for one of three causes: a flawed row, a possible duplicate who was kept in their place, or a namesake who would be counted at another address. | Which of two possible duplicates is kept is only tested. So is that plain duplicates are merged, and don't merely go to review. |
+| **A flawed row is never merged or counted, and is only excluded if it's voided.** A row is flawed just when it has the wrong number of cells, an impossible birth date or age, or no return id, address or given name. | |
+| **Of two people at one address whose names are alike, at least one is reviewed,** unless something tells them apart: a `different`, a return that lists both, or their ages, suffixes, sexes or generations. Ages need to be 12 years apart for that, or two if both come from birth dates. Voided rows are left out. [src/telling_apart.stet](src/telling_apart.stet) has the exact terms. | If only part of the name matches, it's proved just for the same birth date or age, and not where two written sexes differ. A name that begins with an initial matches even itself only in part, so J. Robert Lee can be counted twice if his birth year is mistyped. |
+| **If a return lists someone twice, at least one of the two is reviewed.** That's the same name and birth date, or the same name and age where either row has no birth date. Different sexes, other returns or a decision can still tell them apart. | A repeated row with no age or birth date is counted twice. |
+| **No name and birth date is on the rosters of two addresses,** unless a `different` parts the two. The first names may differ by any nickname or typo that one address would allow for. | Both need the same family name and the same full birth date, so a typo in either gets past it. That Mario and Maria are both counted is only tested. |
+| **A decision lands only on rows that read just as the lines pasted,** and each pasted line gets a row, or the run is refused. | That the report prints those same lines is only tested. |
 | **A voided row is excluded by itself,** and nobody is held for it. Nobody who has an `exclude` is on a roster. | That the others are matched as if the row weren't there is only tested. |
 | **Two whom a `different` parts are never one person,** and neither is the cause of the other's review. | That a third entry is matched as if the two were on one return is only tested. |
 
-It's checked on every run that each `same` was obeyed, or else the run is refused, and that each `resident` and `exclude` was obeyed, or else is picked for a warning. That check is proved to miss none. That a run is refused for just the causes listed, that each decision is shown, and that their order doesn't matter, are only tested, on generated decisions.
+The other decisions are checked on every run, by a check that's proved to miss none. If a `same` wasn't obeyed, the run is refused. If a `resident` or an `exclude` wasn't, it gets a warning. Three things are only tested, on generated decisions: that a run is refused for just the causes listed, that each decision is shown, and that their order doesn't matter.
 
-The rest is tested: reading the files, and all that's printed. The tests include generated families whose true members are known, and generated files on which the report, the sheets and the trace have to agree. The weights haven't been tried on real census returns, and the nicknames are English and Spanish.
+The tests include generated families whose true members are known, and generated files on which the report, the sheets and the trace have to agree. The weights haven't been tried on real census returns, and the nicknames are English and Spanish.
 
 A million entries take about 6 seconds and 2 GB, and 50,000 decisions add less than a tenth to that. Time grows with the square of the entries at one address, and 10,000 there take about 5 seconds. It grows much faster if they share a name: 1,000 returns for one name, with all sorts of ages, take 10 seconds, and 2,000 take 4 minutes. It also grows with the square of the residents who have one family name and birth date but different first names, and 10,000 of those take about 4 seconds.
