@@ -83,3 +83,62 @@ An answer is missed:
 - A `resident` applies to its row whatever that row's address and situation now are.
 - A file that's cut short in its last cell is accepted, so 220 nights can be read as 22.
 - Answers in a column with a blank name are ignored, without the warning that other unused columns get.
+
+## 2027-01-06, a second review, at 5c1e9da
+I looked where the review above didn't, and don't repeat its findings. I ran the built program on about 150 hand-made cases: repeated options, middle and married names, three returns for one person, punctuation in addresses, odd answers to rules, control characters, encodings, links, pipes and a full disk. In 40,000 generated households whose true members are known, each with a father and son of one name, no two people were merged, and shuffling the rows changed no roster's size. 20,000 files of one row each took under a second. Nothing panicked.
+
+### Bugs, worst first
+The header and rules are those of the review above. Every run exits with 0, with no warning and no review case.
+
+**1. If `--decisions` is given twice, the first file is ignored.**
+
+    A,12 Oak St,Ann,Lee,,40,F,self
+    A,12 Oak St,Tom,Lee,,9,M,son
+
+That's a.csv. Then:
+
+    printf 'exclude: Moved\n- a.csv:2, return A: Ann Lee, 40, F, self\n' > mon.txt
+    printf 'exclude: Moved\n- a.csv:3, return A: Tom Lee, 9, M, son\n' > tue.txt
+    roster --rules rules.txt --decisions mon.txt --decisions tue.txt a.csv
+
+- Right: both are excluded, or the run is refused. By rule 10 in NOTES.md, every decision is obeyed or the clerk is told why not.
+- Got: Ann is a resident, and there's no word of mon.txt.
+- The first of two `--rules` is ignored too. With either option, the run succeeds even if the first file doesn't exist.
+
+**2. A woman is counted twice if her maiden name has become her middle name.**
+
+    A,12 Oak St,Mary Ann,Jones,1968-03-12,,F,self
+    B,12 Oak St,Mary Jones,Smith,1968-03-12,,F,self
+
+- Right: 1 resident and 1 to review. They have one address, first name, birth date, sex and relationship. README.md's table reviews part of a name with the same birth date, and also "two with different middle names, and the same age". The program does review them if only the middle name or only the family name differs.
+- Got: 2 residents, even when both returns list the same husband. So do `Mary Elizabeth,Jones` with `Mary Beth,Smith`, and `Mary Ann,Smith` with a given name of `Mary Smith` and a blank family name.
+
+**3. Periods in a short form such as C.R. merge neighbors, and split a household.**
+
+    A,12 C.R. 33010,Ann,Lee,,40,F,self
+    B,"12 C.R. 33010, 62704",Ann,Lee,,40,F,self
+
+- Right: 1 address and 1 resident, as with `CR`, by rule 13. README.md says that punctuation in an address doesn't matter, and that the number in `12 CR 33010` isn't a ZIP code.
+- Got: 2 addresses and 2 residents. So do `12 C.R. 33010` with `12 CR 33010`, and `12 Old S.R. #37` with `12 Old SR #37`.
+- `12 C.R. 33010` and `12 C.R. 33020` should be two addresses, as they are with `CR`. They're one, and the two Ann Lees are merged. So are `12 Oak St P.M.B. 10001` and `10002`.
+
+### For the owner to decide
+These are known gaps, or may be deliberate. I saw each one, and none gets a warning, or a review case unless one is mentioned.
+
+Someone is counted twice:
+- A roster with an open case can be too long, though NOTES.md only says that it can be short. Of Mary Smith, M. Smith and Mary Jones, on three returns with one birth date, the first is reviewed and both of the others are counted. If the clerk voids the reviewed row as a duplicate, two residents remain, and no case.
+- If one return has a nickname and another a typo: Peggy Lee, 60 or with no age, and Margret Lee, 61. At two homes, both are counted even with the same birth date.
+- If a title isn't one that's known: Rev. Mary Smith, 61, and Mary Smith, 60. With Dr. they're merged.
+- If `Smith, Mary` is all in the given name's cell, even beside Mary Smith with the same birth date.
+- If two true relationships are of different generations: Ann Lee's grandson Tim, 9, is her "adopted son" Tim, with no age, on her other return.
+- At one home that's spelled in two ways: `12 Old State Road #2` and `Apt 2`, `12 Oak St Trlr #5` and `Trlr 5`, `Apt No. 2` and `Apt 2`, or `12 Oak St 62704 - 1234` and `12 Oak St`.
+
+Someone isn't counted:
+- `exclude when situation is not usual` excludes everyone who is only in a file that lacks that column, if another file has it.
+- examples/rules.txt excludes a visitor whose `other_home` is `N`, `None` or blank, as "counted at their own home". There's no warning if anyone else answered `no`.
+- A sex that's written as 1 and 2, or Boy and Girl, is ignored, and "Biological son" implies none. So twins John, Boy, and Joan, Girl, each a "child" of 9, are merged if no return lists both.
+- Neighbors become one household, and their namesakes are merged: `Apt -1` and `Apt 1`, `Apt B 10001` and `Apt B 10002`, or `POB 12345` and `POB 12346`.
+
+Other things:
+- The CSV views print a form's control characters as they are, such as an escape sequence that clears the terminal.
+- 2,000 identical returns for one person took 84 s and made a trace of 238 MB. README.md gives the slowness as a limit, but not the size.
