@@ -1173,3 +1173,31 @@ test "ZIP codes on any of the rows change nobody's fate" (drawn: Submission) wit
 
   with_tool(() => { expect trace_of(zipped) == trace_of(plain) })
 }
+
+test "a second file of decisions or rules is refused" with scenarios {
+  with_tool(() => {
+    rows = """
+      return,address,given_name,family_name,birth_date,age,sex,relationship
+      A,12 Oak St,Ann,Lee,,40,F,self
+      A,12 Oak St,Tom,Lee,,9,M,son
+      """
+    write_file("mon.txt", "exclude: Moved\n- a.csv:2, return A: Ann Lee, 40, F, self\n")
+    write_file("tue.txt", "exclude: Moved\n- a.csv:3, return A: Tom Lee, 9, M, son\n")
+    write_file("more.txt", "census day 2030-04-01\nexclude otherwise: Moved\n")
+    (option, more_arguments) = each(
+      ("--decisions", "--decisions mon.txt --decisions tue.txt"),
+      ("--decisions", "--decisions=mon.txt --show trace --show report --decisions=mon.txt"),
+      ("--rules", "--rules more.txt"),
+      ("--rules", "--rules=rules.txt"),
+    )
+    result = run_on(count_everyone, rows, more_arguments)
+    expect result.exit_code == 2 and result.stdout == ""
+    expect result.stderr.contains("{option} was given twice")
+  })
+}
+
+test "of several views, the last is shown" with scenarios {
+  with_tool(() => {
+    expect printed("reviews", "a b --show trace") == printed("trace")
+  })
+}
