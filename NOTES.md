@@ -18,6 +18,7 @@
 11. No decision merges two people on one return, or a father and son whose ages or suffixes differ.
 12. The order of decisions never changes who is merged or counted.
 13. A household is never split, and nobody is counted twice, just because its returns differ in a ZIP code.
+14. No file that the clerk names, and no decision in one, is passed over in silence.
 
 ## Other rules
 - A row goes to review unless it's voided, and is never merged, if it lacks a return id, an address or a given name, has the wrong number of cells, or has an impossible birth date or age. "?", "N/A", "Unknown", "Not known" and the like are none of those three, and "Baby", "Infant" and the like aren't given names.

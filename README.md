@@ -8,7 +8,7 @@ Merges duplicate census returns into one roster of usual residents for each addr
 
 It prints a report like [this one](test/example-report.txt). `--show residents` and `--show reviews` print CSV with a row for each person, and `--show trace` with a row for each entry. To settle a review case, [record a decision](#decisions) or correct its rows, and run it again.
 
-It only reads the files that you name. It exits with 0 even if there are cases to review. If an option, a file or a decision is unusable, it prints no rosters and exits with 2.
+It only reads the files that you name. It exits with 0 even if there are cases to review. If an option, a file or a decision is unusable, it prints no rosters and exits with 2. So it does if `--rules` or `--decisions` is given more than once.
 
 ## Returns
 A file is UTF-8 CSV with a header, and a row for each person on each return.

@@ -16,7 +16,7 @@ import ./unmatched_words { unmatched_words }
 data Options {
   rules: cli.File,       // the residence rules, and census day
   decisions: cli.File?,  // what the clerk has decided about particular entries
-  show: View = :report,  // what to print, which is CSV except for the report
+  show: List<View>,      // what to print: the report by default, or else CSV
   returns: ReturnFiles,  // CSV files, with a row for each person on each return
 }
 
@@ -118,7 +118,7 @@ fn run(options: Options) -> Text {
   warn_of_unmatched_words(options, book, entries)
   households = census.reconcile(entries, book.rules)
   if options.decisions is some(file) { refuse_or_warn_of_decisions(households, file) }
-  match options.show {
+  match options.show.last() else :report {
     :report => report.full_report(households)
     :residents => sheets.people_sheet(households, :resident)
     :reviews => sheets.people_sheet(households, :review)
@@ -127,7 +127,8 @@ fn run(options: Options) -> Text {
 }
 
 fn main() -> u8 {
-  options = cli.read<Options>("roster") catch e { return cli.report(e) }
+  // Otherwise a second --rules or --decisions would replace the first. Only a List may be repeated.
+  options = cli.read<Options>("roster", reject_repeats: true) catch e { return cli.report(e) }
   output = run(options) catch e {
     return io.report(2, "roster: {system.unquoted_line(e.message)}")
   }
