@@ -1201,3 +1201,11 @@ test "of several views, the last is shown" with scenarios {
     expect printed("reviews", "a b --show trace") == printed("trace")
   })
 }
+
+test "a file of decisions whose lines end in a bare CR isn't taken for one comment" with scenarios {
+  with_tool(() => {
+    write_file("d", "# Monday\rexclude: Moved\r- a:2, return A: John Lee, 40\r")
+    expect run_command("--rules rules --decisions d a")
+      == refused("d: line 1: lines have to end in LF or CR LF")
+  })
+}
