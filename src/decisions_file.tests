@@ -1,4 +1,4 @@
-import ./samples { entries_of }
+import ./samples { entries_of, with_any_endings }
 
 fn refusal(text: Str) -> Text {
   _ = read_decisions(text) catch e { return "{e.line}: {e.why}" }
@@ -59,4 +59,13 @@ test "a line is pasted as it's printed, and refused if two entries print that wa
 
   entries[1].line = 2
   expect attach(edit entries, decisions) fails InvalidDecision { line: 1, .. }
+}
+
+test "however its lines end, every decision is read or the file is refused" {
+  var lines: List<Text> = ["void: Why", "- a", "exclude: Why", "- b"]
+  lines.insert(each(0..=4), "# Monday")
+  for text in with_any_endings(lines) {
+    if text.count("\n") < lines.size and refusal(text) != "accepted" { continue }
+    expect (text, read_decisions(text).map(decision => decision.word)) == (text, [:void, :exclude])
+  }
 }

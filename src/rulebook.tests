@@ -1,3 +1,5 @@
+import ./samples { with_any_endings }
+
 fn refusal(text: Str) -> Text {
   _ = read_rulebook(text) catch e { return e.message }
   "accepted"
@@ -68,4 +70,18 @@ test "a comma is refused wherever it falls among a condition's words" {
   expect refusal("census day 2030-04-01\n{start} {words}: Yes, away") == "accepted"
   expect refusal("census day 2030-04-01\n{start} {words[..at]}{comma}{words[at..]}: Yes, away")
     == "line 2: after 'is', put single words with 'or' between them"
+}
+
+test "however its lines end, every rule is read or the file is refused" {
+  var lines: List<Text> = [
+    "census day 2030-04-01",
+    "exclude when age < 1: Why",
+    "resident otherwise: Why",
+  ]
+  lines.insert(each(0..=3), "# Monday")
+  for text in with_any_endings(lines) {
+    if text.count("\n") < lines.size and refusal(text) != "accepted" { continue }
+    expect (text, read_rulebook(text).rules.map(rule => rule.outcome))
+      == (text, [:excluded, :resident])
+  }
 }

@@ -32,3 +32,24 @@ pub fn with_decisions(take entries: List<Entry>, decisions: [Text]) -> List<Entr
   attach(edit entries, read_decisions(text))
   entries
 }
+
+// The lines with each mixture of the endings that an editor may show as a new line.
+pub fn with_any_endings(lines: [Text]) -> List<Text> {
+  endings: List<Text> = [
+    "\n",
+    "\r\n",
+    "\r\r\n",
+    "\r",
+    "\u{b}",
+    "\u{c}",
+    "\u{85}",
+    "\u{2028}",
+    "\u{2029}",
+  ]
+  var texts: List<Text> = [""]
+  for line in lines {
+    texts = texts.flat_map(text => endings.map(end => "{text}{line}{end}"))
+  }
+
+  texts
+}
