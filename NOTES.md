@@ -38,6 +38,8 @@
 - A placeholder with a ZIP code, such as "Unknown, 62704", is no address.
 - Case doesn't matter in a return id or a column's name.
 - The run is refused if a file's quotes are broken or swallow a row, a file has a second header, a file is named twice (under any name), or a rule asks about a column that isn't standard and that no file has. A column that only some files have is blank in the others.
+- The run is refused if a line of rules or decisions has another kind of line break inside it, such as a bare CR, even in a comment.
+- If `--show` is given more than once, the last one wins.
 - A cell with a line break is taken to have swallowed a row if its row has the wrong number of cells, it has as many commas as a row, or it begins and ends with a comma or a line break.
 - A column that isn't standard and that no rule uses gets a warning.
 - A word that's twice in one rule, for one column, gets one warning. A flawed or voided row's answer counts as a match.

@@ -4,6 +4,7 @@ import unicode
 import ./report { entry_line }
 import ./returns { Entry }
 import ./rulings { Ruling, Word }
+import ./words { hides_a_line }
 
 pub data WrittenDecision { line: Int, word: Word, reason: Text, pasted: List<Text> = [] }
 pub data InvalidDecision { line: Int, why: Text }
@@ -40,6 +41,10 @@ pub fn read_decisions(text: Str) -> List<WrittenDecision> {
   var decisions = List<WrittenDecision>()
   for index, written in text.trim_prefix("\u{feff}").lines() {
     line = index + 1
+    if hides_a_line(written) {
+      fail InvalidDecision { line, why: "lines have to end in LF or CR LF" }
+    }
+
     trimmed = unicode.trim(written)
     if trimmed.is_empty() or trimmed.starts_with("#") { continue }
 

@@ -2,7 +2,7 @@
 import text_search
 import time { Date }
 import unicode
-import ./words { plain_words }
+import ./words { hides_a_line, plain_words }
 
 pub type Outcome = resident | excluded | review
 
@@ -131,6 +131,7 @@ pub fn read_rulebook(text: Str) -> Rulebook {
   var census_day: Date? = none, rules = List<Rule>()
   for index, written in text.trim_prefix("\u{feff}").lines() {
     line = index + 1
+    if hides_a_line(written) { fail mistake(line, "lines have to end in LF or CR LF") }
     if written.is_blank() or written.trim().starts_with("#") { continue }
 
     (head, reason) = written.cut(':')
