@@ -1209,3 +1209,74 @@ test "a file of decisions whose lines end in a bare CR isn't taken for one comme
       == refused("d: line 1: lines have to end in LF or CR LF")
   })
 }
+
+test "nobody is counted or merged at NA or NULL" with scenarios {
+  with_tool(() => {
+    rows = """
+      return,address,given_name,family_name,birth_date,age,sex,relationship
+      A,12 Oak St,Ann,Lee,,30,F,self
+      B,NA,Ann,Lee,,30,F,self
+      C,null,John,Smith,,40,M,self
+      D,NA,John,Smith,,41,M,self
+      """
+    expect run_on(count_everyone, rows) == CommandResult {
+      stdout: """
+        (no address)
+          Residents: 0
+          To review: 3
+            Person 1: Ann Lee, age 30
+              The entry needs correcting: there's no address
+              - a.csv:3, return B: Ann Lee, 30, F, self
+            Person 2: John Smith, age 40
+              The entry needs correcting: there's no address
+              - a.csv:4, return C: John Smith, 40, M, self
+            Person 3: John Smith, age 41
+              The entry needs correcting: there's no address
+              - a.csv:5, return D: John Smith, 41, M, self
+
+        12 Oak St
+          Residents: 1
+            Person 1: Ann Lee, age 30
+              Lives here (rule on line 2)
+              - a.csv:2, return A: Ann Lee, 30, F, self
+
+        4 entries at 2 addresses: 1 resident, 0 excluded, 3 to review
+
+        """,
+    }
+  })
+}
+
+test "NA is no given name, but Na is one, and Null is a family name" with scenarios {
+  with_tool(() => {
+    rows = """
+      return,address,given_name,family_name,birth_date,age,sex,relationship
+      A,12 Oak St,Na,Li,,40,F,self
+      A,12 Oak St,Chris,Null,,42,M,husband
+      A,12 Oak St,NA,Li,,9,M,son
+      A,12 Oak St,Name unknown,Day,,70,F,mother
+      """
+    expect run_on(count_everyone, rows) == CommandResult {
+      stdout: """
+        12 Oak St
+          Residents: 2
+            Person 1: Na Li, age 40
+              Lives here (rule on line 2)
+              - a.csv:2, return A: Na Li, 40, F, self
+            Person 2: Chris Null, age 42
+              Lives here (rule on line 2)
+              - a.csv:3, return A: Chris Null, 42, M, husband
+          To review: 2
+            Person 3: NA Li, age 9
+              The entry needs correcting: there's no given name
+              - a.csv:4, return A: NA Li, 9, M, son
+            Person 4: Name unknown Day, age 70
+              The entry needs correcting: there's no given name
+              - a.csv:5, return A: Name unknown Day, 70, F, mother
+
+        4 entries at 1 address: 2 residents, 0 excluded, 2 to review
+
+        """,
+    }
+  })
+}
