@@ -137,6 +137,31 @@ test "however a cell says that there's no answer, its row has the flaw of a blan
   expect flaw is not none and flaw == entries_in(header + row.replace("_", ""))[0].flaw
 }
 
+test "so it is with an export's word for a blank, in any case, except for the given name Na" {
+  word =
+    each("Na", "Null", "Not applicable", "No address", "Address unknown", "No name", "Name unknown")
+  cell = each("{word}", word.lower_ascii(), word.upper_ascii())
+  (row, is_given_name) = each(
+    ("_,x,Ann,Lee,", false),
+    ("A,_,Ann,Lee,", false),
+    ("A,_ 62704,Ann,Lee,", false),
+    ("A,x,_,Lee,", true),
+    ("A,x,<_>,Lee,", true),
+    ("A,x,Ms _,Lee,", true),
+    ("A,x,MS _,LEE,", true),
+  )
+  blank = entries_in(header + row.replace("_", "N/A"))[0].flaw
+  expect blank is not none
+  expect entries_in(header + row.replace("_", cell))[0].flaw
+    == if is_given_name and cell is "Na" | "na" { none } else { blank }
+}
+
+test "such a word is real in a family name, or as part of an answer" {
+  word = each("NA", "NULL", "No name")
+  entry = entries_in(header + "{word} 7,1 {word} Rd,{word} YOUNG,{word},")[0]
+  expect entry.flaw is none and not entry.name.family_key().is_empty()
+}
+
 test "a real answer may look like a missing one" {
   expect entries_in(header + "NA-17,1 Unknown Soldier Rd,Na,Li,")[0].flaw is none
 }
