@@ -21,7 +21,7 @@
 14. No file that the clerk names, and no decision in one, is passed over in silence.
 
 ## Other rules
-- A row goes to review unless it's voided, and is never merged, if it lacks a return id, an address or a given name, has the wrong number of cells, or has an impossible birth date or age. "?", "N/A", "Unknown", "Not known" and the like are none of those three, and "Baby", "Infant" and the like aren't given names.
+- A row goes to review unless it's voided, and is never merged, if it lacks a return id, an address or a given name, has the wrong number of cells, or has an impossible birth date or age. "?", "N/A", "NA", "NULL", "Unknown", "Not applicable", "No address", "Name unknown" and the like are none of those three, and "Baby", "Infant" and the like aren't given names. Case doesn't matter, except that Na is a given name unless it's in capitals.
 - An age is impossible if it's over 125 or more than a year from the birth date's. So is a birth date a year or more after census day.
 - Nobody is held for review as a possible duplicate of such a row.
 - A roster leaves out a possible duplicate, so it can be short until its cases are settled.

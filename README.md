@@ -104,6 +104,7 @@ Blank lines, lines that begin with # and spaces around a line are ignored. The o
 
 ## Limits
 None of these gets a warning.
+- Someone whose given name is really Na is reviewed if it's written in capitals, since `NA` is taken for a blank, as `N/A` and `NULL` are.
 - Someone with only an age can be counted at two addresses.
 - An address with a typo, or with its words in another order, is another address. Whoever has no birth date is then counted at both.
 - Addresses that differ only in their ZIP codes are one address, since ZIP codes get mistyped. So a run should cover one district.

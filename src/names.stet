@@ -46,7 +46,8 @@ fn remove_suffix(edit words: List<Text>) -> Suffix? {
   suffix
 }
 
-fn is_placeholder(given: [Text]) -> Bool {
+fn is_placeholder(given: [Text], written: Str) -> Bool {
+  if given is ["na"] { return written.contains("NA") }  // Na is a real name.
   is_non_answer(given.join(" "))
     or given is ["unknown" | "refused" | "anonymous" | "person" | "occupant", ..]
     or given is ["child" | "baby" | "infant" | "newborn", ..]
@@ -55,7 +56,7 @@ fn is_placeholder(given: [Text]) -> Bool {
 pub fn Name.new(given_names: Str, family_name: Str) -> Name {
   var given = plain_words(given_names), family = plain_words(family_name)
   if given is ["mr" | "mrs" | "ms" | "miss" | "dr", ..] { _ = given.remove(0) }
-  if is_placeholder(given) { given.clear() }
+  if is_placeholder(given, given_names) { given.clear() }
   given_suffix = remove_suffix(edit given)
   family_suffix = remove_suffix(edit family)
   Name {

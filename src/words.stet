@@ -26,6 +26,7 @@ pub fn plain_words(text: Str) -> List<Text> {
 
 const non_answers: List<Text> = [
   "", "n a", "none", "unknown", "not known", "dont know", "not given", "not stated", "refused",
+  "na", "null", "not applicable", "no address", "address unknown", "no name", "name unknown",
 ]
 
 // Whether the text is blank, or only says that there's no answer.
