@@ -1280,3 +1280,35 @@ test "NA is no given name, but Na is one, and Null is a family name" with scenar
     }
   })
 }
+
+test "a man whose names are in the wrong columns is reviewed" with scenarios {
+  with_tool(() => {
+    rows = """
+      return,address,given_name,family_name,birth_date,age,sex,relationship
+      A,12 Oak St,John Paul,Smith,1968-03-12,,M,self
+      B,12 Oak St,Smith,John,1968-03-12,,M,self
+      C,12 Oak St,Paul,Novak,,30,M,self
+      """
+    expect run_on(count_everyone, rows) == CommandResult {
+      stdout: """
+        12 Oak St
+          Residents: 2
+            Person 1: John Paul Smith, age 62, born 1968-03-12
+              Lives here (rule on line 2)
+              - a.csv:2, return A: John Paul Smith, 1968-03-12, M, self
+              May be person 2 (the names share a word; same birth date)
+            Person 3: Paul Novak, age 30
+              Lives here (rule on line 2)
+              - a.csv:4, return C: Paul Novak, 30, M, self
+          To review: 1
+            Person 2: Smith John, age 62, born 1968-03-12
+              Possible duplicate, neither merged nor counted
+              - a.csv:3, return B: Smith John, 1968-03-12, M, self
+              May be person 1 (the names share a word; same birth date)
+
+        3 entries at 1 address: 2 residents, 0 excluded, 1 to review
+
+        """,
+    }
+  })
+}
