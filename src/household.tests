@@ -244,3 +244,28 @@ test "a decision on an outcome doesn't settle who is who" {
   expect outcomes(rows, [each("resident 0", "exclude 0")]) == "review resident"
   expect outcomes(rows, ["exclude 1", "resident 0"]) == "review excluded"
 }
+
+test "two of one birth are both counted just if their names share no word, in whichever columns" {
+  var words: List<Text> = ["Xavier", "Quentin", "Okafor", "Bridget", "Hilda", "Murphy"]
+  (word, spelling, is_shared) = each(
+    ("Núñez", "NUNEZ", true),
+    ("Li", "Li", true),
+    ("Иван", "ИВАН", true),
+    ("Z.", "Z", false),
+    ("77", "77", false),
+  )
+  (at, other_at) = (each(0..3), each(3..6))
+  if not is_shared and other_at == at + 3 { return }  // In one place, even these are a likeness.
+  words[at] = word
+  words[other_at] = spelling
+  birth = each("1968-03-12", ",62")
+  found = outcomes([
+    "A,{words[0]} {words[1]},{words[2]},1968-03-12",
+    "B,{words[3]} {words[4]},{words[5]},{birth}",
+  ])
+  expect found == if is_shared { "resident review" } else { "resident resident" }
+}
+
+test "a title or a suffix isn't a shared word" {
+  expect outcomes(["A,Dr John Jr,Smith,,40", "B,Dr Raj,Patel Jr,,40"]) == "resident resident"
+}

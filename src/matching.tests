@@ -145,3 +145,12 @@ test "the order of a person's entries doesn't depend on that of the decisions" {
     expect match_entries(with_decisions(entries, listed)).groups == [[0, 3, 1, 2]]
   }
 }
+
+test "a name that only shares a word is matched just as one that only shares the family name" {
+  man = "John Paul,Smith,{each("1968-03-12,", ",62")},self,m"
+  others: List<Text> = ["A,{man}", "B,{man}", "A,Ruth,Day,,58,wife", "C,Ruth,Day,,58,wife"]
+  id = each("A", "C")
+  birth = each("1968-03-12,", "1968-12-03,", ",62", ",61", ",")
+  rest = "{birth},{each("self,m", "self,f", "son,", "sister,")}"
+  expect outcome(others + ["{id},Smith,Bob,{rest}"]) == outcome(others + ["{id},Bob,Smith,{rest}"])
+}

@@ -167,6 +167,9 @@ fn compare_family_names(a: Name, b: Name) -> FamilyLikeness {
   if is_variant { :variant } else { :different }
 }
 
+// It's more than an initial or a number.
+fn is_whole_word(word: [Char]) -> Bool { word.count(c => unicode.is_letter(c)) >= 2 }
+
 table combine(given: GivenLikeness, family: FamilyLikeness) -> NameLikeness {
   :same             | :same      => :same
   :same or :variant | :different => :partial
@@ -181,6 +184,11 @@ pub fn compare(a: Name, b: Name) -> NameLikeness {
   // A name always matches itself, though only in part if it begins with a bare initial.
   claim if a == b and a.given.first() is some(first) and first.size > 1 { result == :same }
   claim if a == b and a.has_given_name() { result is :same | :partial }
+
+  // Names that have a word in common are never wholly different, whichever columns it's in.
+  claim every word in a.given + a.family {
+    if is_whole_word(word) and (b.given + b.family).has(word) { result != :different }
+  }
 
   likeness = combine(compare_given_names(a, b), compare_family_names(a, b))
   are_swapped = a.has_given_name()
