@@ -1,6 +1,7 @@
 # Notes
 
 ## Open questions
+- Should "the names share a word" replace "only the family name matches" everywhere? It's said only of names that would otherwise be wholly different. Mario Rossi and Luca Rosi share no word, so the other reason is kept wherever the family names match.
 - Are five digits a ZIP code when they're a flat's or a box's number? By the ticket's words they are, but that would merge Apt 10001 with Apt 10002, against rule 7, and part PO Box 12345 from PO Box 12345, 62704, against rule 13. So they aren't, unless a comma comes first. The price is that 12 Oak St Rear Apt 62704, with no comma, isn't 12 Oak St Rear Apt.
 - Does the district have five-digit flats that are written with no Apt or #, or five-digit county roads? 12 Oak St 10001 and 12 County Road 33010 can't be told from addresses that end in a ZIP code, so they're read as those.
 
@@ -47,6 +48,7 @@
 - Matching never merges birth dates that differ by a slip in the year, since a father and son can share a birthday. A slip is one of the last two digits, those two swapped, the century, or anything under 12 years.
 - Residents of two addresses are compared by first name, family name and birth date alone, and not by middle names, suffixes or sexes. So true namesakes are reviewed too, until a `different` parts them. Mary Ann is Maryann there, but R isn't Robert, and a typo in the family name or the date makes two residents.
 - Two entries are two people, with no review, if their full birth dates differ in both day and year and the ages by two years, or if they have names like Marie and Maria and ages two years apart.
+- Names that are otherwise wholly different, but share a word, are treated as if only the family name matched. A number isn't a word, and nor is a placeholder for a given name. A title or a suffix is one only where it isn't set aside, as with Junior alone in its cell.
 - Different sexes keep matching from merging two entries, even if a relationship only implies them. With part of a name, implied ones mean review just when the birth dates are the same, or the ages are and either has no date. Sr and Jr of one age are still two people.
 - A merged person is shown with the name and birth date from a form that they filled in themselves, or else the commonest. A birth date is preferred to an age.
 - The order in which files are named doesn't change the output. People's numbers start again at each address, and may change when the returns or decisions do.

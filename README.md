@@ -50,6 +50,7 @@ A rule is `resident`, `exclude` or `review`, its conditions, a colon and its rea
 | Part of a name and the same birth date or age, but different sexes | two people if both sexes were written, and otherwise reviewed, since a relationship may be given backwards |
 | The same name, but ages a generation apart, Sr and Jr, or (lacking ages) different generations of the family | two people, but reviewed if the birth dates differ only by a slip in the year |
 | Names that twins might have, such as Mario and Maria or two with different middle names, and the same age | reviewed, unless their sexes differ |
+| Only the family name in common, or only a word of two or more letters in either column, as with `John Paul,Smith` and `Smith,John`, and the same birth date or age | reviewed, unless their sexes differ |
 
 A place in the family is measured from another person who has been matched on both returns, so it doesn't matter who filled them in. An entry that fits two people equally well joins neither. Of two people who may be one, one is decided by the rules and the other is reviewed, and each names the other. Someone whose name and birth date would be on two addresses' rosters is reviewed at both, even if the first names differ by a nickname or a typo. The full table is `weigh`, in [src/evidence.stet](src/evidence.stet).
 

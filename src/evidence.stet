@@ -40,23 +40,23 @@ pub fn suffixes_differ(a: Entry, b: Entry) -> Bool {
 }
 
 table weigh(name: NameLikeness, birth: BirthLikeness, kinship: Kinship) -> Verdict {
-  :different      | _                           | _          => :two_people
-  _               | :different                  | _          => :two_people
+  :different                   | _                           | _          => :two_people
+  _                            | :different                  | _          => :two_people
   // These are twins, or one person who goes by two names.
-  :family_only    | :same_date or :same_age     | _          => :doubtful
-  :family_only    | _                           | _          => :two_people
-  :confusable     | :rough_age or :unclear      | _          => :two_people
-  :partial        | :unclear                    | _          => :two_people
+  :family_only or :shared_word | :same_date or :same_age     | _          => :doubtful
+  :family_only or :shared_word | _                           | _          => :two_people
+  :confusable                  | :rough_age or :unclear      | _          => :two_people
+  :partial                     | :unclear                    | _          => :two_people
   // Relationships are often given backwards, so a conflict doesn't outweigh a full birth date.
-  :same or :close | :same_date                  | _          => :one_person
-  _               | :unknown or :unclear        | :conflicts => :two_people
-  _               | _                           | :conflicts => :doubtful
-  :same or :close | :mistyped_date or :same_age | _          => :one_person
-  :same           | :next_age                   | _          => :one_person
-  :same           | :rough_age or :unknown      | :agrees    => :one_person
-  :close          | :next_age                   | :agrees    => :one_person
-  :partial        | :same_date or :same_age     | :agrees    => :one_person
-  _               | _                           | _          => :doubtful
+  :same or :close              | :same_date                  | _          => :one_person
+  _                            | :unknown or :unclear        | :conflicts => :two_people
+  _                            | _                           | :conflicts => :doubtful
+  :same or :close              | :mistyped_date or :same_age | _          => :one_person
+  :same                        | :next_age                   | _          => :one_person
+  :same                        | :rough_age or :unknown      | :agrees    => :one_person
+  :close                       | :next_age                   | :agrees    => :one_person
+  :partial                     | :same_date or :same_age     | :agrees    => :one_person
+  _                            | _                           | _          => :doubtful
 }
 
 // Whether different sexes show two people, and aren't just cause for doubt.

@@ -259,7 +259,7 @@ fn has_rival(grouping: Grouping, resemblances: Resemblances, entry: Size, partne
 
   proposed = resemblances.of[entry].get(partner) else panic("only linked entries are merged")
   resemblances.of[entry].any((rival, evidence) => {
-    evidence.name != :family_only
+    evidence.name is not :family_only | :shared_word
       and evidence.verdict() != :two_people
       and not proposed.beats(evidence)
       and not grouping.are_merged(rival, entry)

@@ -24,6 +24,7 @@ pub table NameLikeness | phrase: Str {
   partial              | "part of the name matches"
   confusable           | "names are alike, as relatives' can be"
   family_only          | "only the family name matches"
+  shared_word          | "the names share a word"
   different            | "different names"
 }
 
@@ -170,6 +171,14 @@ fn compare_family_names(a: Name, b: Name) -> FamilyLikeness {
 // It's more than an initial or a number.
 fn is_whole_word(word: [Char]) -> Bool { word.count(c => unicode.is_letter(c)) >= 2 }
 
+fn share_a_word(a: Name, b: Name) -> Bool {
+  a.given.any(word => b.has_whole_word(word)) or a.family.any(word => b.has_whole_word(word))
+}
+
+fn Name.has_whole_word(self, word: Word) -> Bool {
+  (@given.has(word) or @family.has(word)) and is_whole_word(word)
+}
+
 table combine(given: GivenLikeness, family: FamilyLikeness) -> NameLikeness {
   :same             | :same      => :same
   :same or :variant | :different => :partial
@@ -191,9 +200,10 @@ pub fn compare(a: Name, b: Name) -> NameLikeness {
   }
 
   likeness = combine(compare_given_names(a, b), compare_family_names(a, b))
+  if likeness != :different { return likeness }
   are_swapped = a.has_given_name()
     and b.has_given_name()
     and is_typo(a.whole_given, b.whole_family)
     and is_typo(a.whole_family, b.whole_given)
-  if are_swapped and likeness == :different { :close } else { likeness }
+  if are_swapped { :close } else if share_a_word(a, b) { :shared_word } else { :different }
 }
