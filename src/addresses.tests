@@ -228,3 +228,7 @@ test "a ZIP code is no address, alone or with a placeholder" {
   expect address_key(each("", " ", ", ", "? ", "N/A ", "Unknown, ") + each("62704", "62704-1234."))
     == ""
 }
+
+test "R.R. is RR" {
+  expect address_key("12 Oak Rd, R.R. #2") == address_key("12 Oak Rd, RR #2")
+}

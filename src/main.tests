@@ -1312,3 +1312,38 @@ test "a man whose names are in the wrong columns is reviewed" with scenarios {
     }
   })
 }
+
+test "periods in C.R. neither split a household nor merge it with a neighbor" with scenarios {
+  with_tool(() => {
+    rows = """
+      return,address,given_name,family_name,birth_date,age,sex,relationship
+      A,12 C.R. 33010,Ann,Lee,,40,F,self
+      A,12 C.R. 33010,Tom,Lee,,9,M,son
+      B,"12 CR 33010, 62704",Ann,Lee,,40,F,self
+      C,12 C.R. 33020,Ann,Lee,,40,F,self
+      """
+    expect run_on(count_everyone, rows) == CommandResult {
+      stdout: """
+        12 C.R. 33010
+          Residents: 2
+            Person 1: Ann Lee, age 40
+              Lives here (rule on line 2)
+              - a.csv:2, return A: Ann Lee, 40, F, self
+              - a.csv:4, return B: Ann Lee, 40, F, self
+              Merged a.csv:2 and a.csv:4 (same name; same age)
+            Person 2: Tom Lee, age 9
+              Lives here (rule on line 2)
+              - a.csv:3, return A: Tom Lee, 9, M, son
+
+        12 C.R. 33020
+          Residents: 1
+            Person 1: Ann Lee, age 40
+              Lives here (rule on line 2)
+              - a.csv:5, return C: Ann Lee, 40, F, self
+
+        4 entries at 2 addresses: 3 residents, 0 excluded, 0 to review
+
+        """,
+    }
+  })
+}
