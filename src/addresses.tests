@@ -232,3 +232,109 @@ test "a ZIP code is no address, alone or with a placeholder" {
 test "R.R. is RR" {
   expect address_key("12 Oak Rd, R.R. #2") == address_key("12 Oak Rd, RR #2")
 }
+
+// Each bit of `spaces` puts a space after one period.
+fn with_periods(letters: Str, spaces: Int) -> Text {
+  var written = ""
+  for at, letter in letters.char_list() {
+    written.add(if ((spaces >> at) & 1) == 1 { "{letter}. " } else { "{letter}." })
+  }
+
+  written
+}
+
+// A short form with and without its periods. One of over three letters is spaced evenly, since
+// U.S. F.S. is two short forms, as N.Y. N.Y. is.
+fn punctuations(letters: Str) -> List<Text> {
+  var written: List<Text> = [letters]
+  for spaces in 0..8 {
+    if letters.char_count() > 3 and spaces is not 0 | 7 { continue }
+    dotted = with_periods(letters, spaces)
+    written.push_unique(dotted.trim())
+    written.push_unique(dotted.trim().trim_suffix("."))
+  }
+
+  written
+}
+
+// The words in capitals are short forms.
+const with_short_forms: List<Text> = [
+  "12 CR",
+  "RR",
+  "12 SR",
+  "12 FM",
+  "12 RT",
+  "12 Old SR",
+  "12 Oak Rd, RR",
+  "12a CR",
+  "12 N CR",
+  "12 S RR",
+  "12 SW CR",
+  "12 NCR",
+  "12 CR M",
+  "12 CR NW",
+  "12 US",
+  "12 US Hwy",
+  "12 SR T",
+  "12 Oak St PMB",
+  "12 Oak St NW PMB",
+  "12 Oak St Apt B PMB",
+  "12 Oak St Apt NW",
+  "12 Oak St STE",
+  "12 Oak St APT",
+  "12 Oak ST",
+  "12 Oak AV",
+  "12 Oak BLVD",
+  "PO Box",
+  "POB",
+  "12 Oak St NW PO Box",
+  "12 JFK",
+  "12a JFK Blvd",
+  "12 N MLK Blvd",
+  "12 NE MLK Blvd",
+  "12 MLK NE",
+  "12 N B",
+  "12 USFS Rd",
+  "12a USFS Rd",
+  "12 N USMC Rd",
+  "12 Oak St NW, DC",
+  "12 Oak St, NY, NY",
+  "12 Oak St, NY, USA",
+  "12 Oak St, Hartford CT",
+  "12 Oak St, США",
+]
+
+test "periods in its short forms never change an address, whatever comes after them" {
+  address = each(with_short_forms)
+  var written: List<Text> = [""]
+  for word in address.replace(",", " ,").words() {
+    is_short_form = word.char_list().all(c => unicode.is_upper(c))
+    ways: List<Text> = if is_short_form { punctuations(word) } else { [word] }
+    written = written.flat_map(start => ways.map(way => "{start} {way}"))
+  }
+
+  for end in ["", " 5", " #2", " #B", " Apt 2", " 33010", " #33010", ", 62704", " 33010, 62704"] {
+    for start in written {
+      expect (start + end, address_key(start + end)) == (start + end, address_key(address + end))
+    }
+  }
+}
+
+type Initials = List<u8> where 1 <= it.size <= 5
+
+test "any two short forms read just as they do without their periods" (
+  first: Initials,
+  second: Initials,
+) {
+  forms =
+    [first, second].map(picks => picks.map(pick => "{Char("CRSPMBNWOA"[pick % 10])}").join(""))
+  (start, end) = (each("12", "12 Oak St"), each(" Rd", " #2", " 33010"))
+  expect address_key("{start} {with_periods(forms[0], 0)} {with_periods(forms[1], 0)}{end}")
+    == address_key("{start} {forms[0]} {forms[1]}{end}")
+}
+
+test "nor do periods matter between initials that are spaced" {
+  address =
+    each("12 C. R. 33010", "12 Oak Rd, R. R. #2", "12 J. F. K. #2", "1 Oak St P. M. B. 10001")
+  expect address_key(address) == address_key(address.replace(".", ""))
+}
