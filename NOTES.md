@@ -2,6 +2,7 @@
 
 ## Open questions
 - Should "the names share a word" replace "only the family name matches" everywhere? It's said only of names that would otherwise be wholly different. Mario Rossi and Luca Rosi share no word, so the other reason is kept wherever the family names match.
+- Where does one short form end and the next begin, if every letter has a period and a space? N. A. S. H. can't be both Nash and N Ash, which are two streets, so rule 15 can't hold for both readings. A direction, a house's letter, C. R., R. R., S. R., F. M., P. O. and P. M. B. are picked out, and the letters that are left are one word. So N. M. L. K. is N MLK, but N. Y. U. S. A. needs a comma to be NY USA.
 - Are five digits a ZIP code when they're a flat's or a box's number? By the ticket's words they are, but that would merge Apt 10001 with Apt 10002, against rule 7, and part PO Box 12345 from PO Box 12345, 62704, against rule 13. So they aren't, unless a comma comes first. The price is that 12 Oak St Rear Apt 62704, with no comma, isn't 12 Oak St Rear Apt.
 - Does the district have five-digit flats that are written with no Apt or #, or five-digit county roads? 12 Oak St 10001 and 12 County Road 33010 can't be told from addresses that end in a ZIP code, so they're read as those.
 
@@ -20,6 +21,7 @@
 12. The order of decisions never changes who is merged or counted.
 13. A household is never split, and nobody is counted twice, just because its returns differ in a ZIP code.
 14. No file that the clerk names, and no decision in one, is passed over in silence.
+15. Periods in a short form never decide whether two returns are at one address.
 
 ## Other rules
 - A row goes to review unless it's voided, and is never merged, if it lacks a return id, an address or a given name, has the wrong number of cells, or has an impossible birth date or age. "?", "N/A", "NA", "NULL", "Unknown", "Not applicable", "No address", "Name unknown" and the like are none of those three, and "Baby", "Infant" and the like aren't given names. Case doesn't matter, except that Na is a given name unless it's in capitals.
@@ -32,6 +34,7 @@
 - A row whose cells are all blank isn't an entry.
 - A sex or a relationship that isn't recognized is no evidence either way.
 - In an address, a letter may be joined to a number or not, so 12N Oak St is 12 N Oak St. Longer words aren't joined, so Oak-wood isn't Oakwood.
+- Up to three letters that stand alone are read as one word, whatever is between them but a #, so 12 C R 33010 is 12 CR 33010. NCR is N CR, since N.C.R. may be either.
 - There's no official list of addresses, so an unknown one gets its own roster.
 - A # isn't a flat's before the street, or after a word that has a number of its own, as in PO Box #7, Suite #200, Highway #9 and Apt 2 #B.
 - A number straight after St, Rd or the like needs no #, so 12 Oak St 2 is 12 Oak St Apt 2, unless it's a ZIP code. A letter does need one, since it may be a direction or an initial.

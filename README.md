@@ -15,7 +15,7 @@ A file is UTF-8 CSV with a header, and a row for each person on each return.
 
 | Column | Holds |
 |-|-|
-| `return`, `address` (required) | The return's id, and its address. In an address, case, punctuation, a ZIP code at the end and [some short forms](src/addresses.stet) such as St don't matter. After the street, "#2" is "Apt 2". Typos, the order of the words and any town or state do. |
+| `return`, `address` (required) | The return's id, and its address. In an address, case, punctuation, a ZIP code at the end and [some short forms](src/addresses.stet) such as St don't matter. C.R. and C. R. are CR. After the street, "#2" is "Apt 2". Typos, the order of the words and any town or state do. |
 | `given_name`, `family_name` (required) | Middle names follow the given name. Either may end in Sr, Jr, II, III or IV. |
 | `birth_date`, `age` | YYYY-MM-DD, and whole years. |
 | `sex` | F, M, female or male. Without one, it's taken from a relationship such as son or wife. |
@@ -110,6 +110,7 @@ None of these gets a warning.
 - An address with a typo, or with its words in another order, is another address. Whoever has no birth date is then counted at both.
 - Addresses that differ only in their ZIP codes are one address, since ZIP codes get mistyped. So a run should cover one district.
 - A five-digit flat or road can be taken for a ZIP code, as in `12 Oak St 10001` and `12 County Road 33010`, and is then one address with its neighbors. A ZIP code can be taken for a flat, as in `12 Oak St Rear Apt 62704`, which is then another address. A ZIP code at the very end, after a comma, settles both.
+- Two short forms in a row can be taken for one if every letter has a period and a space, so `N. Y. U. S. A.` isn't `NY USA`. `N.Y. U.S.A.` is, and common pairs such as `N. C. R.` are told apart.
 - Only the last of two ZIP codes is ignored, so `12 Oak St 62704, 62704` isn't `12 Oak St`.
 - An `exclude` covers the whole person. Remove any that was written to undo a double count between an address with a ZIP code and without, or that person isn't counted at all.
 - Twins whose names are one typo apart, such as Jean and Joan or Alexander and Alexandra, can be merged, if no return lists both and nothing gives them different sexes. A `different` parts them.

@@ -2,7 +2,8 @@
 // looks just like a typo.
 import text_search
 import unicode
-import ./words { is_non_answer, is_separator, is_silent, plain_words }
+import ./initials { may_be_initials, words_with_initials_joined }
+import ./words { is_non_answer, is_separator, is_silent }
 
 table abbreviation(word: Str) -> Str? {
   "street"                        => "st"
@@ -58,6 +59,8 @@ const numbered_homes: List<Text> = [
   "spc", "trailer", "no", "number",
 ]
 
+const keywords = street_kinds + numbered_roads + numbered_homes
+
 fn is_number(word: Str) -> Bool { word.bytes.all(byte => byte.is_digit()) }
 fn has_street_kind(words: [Text]) -> Bool { words.any(word => street_kinds.has(word)) }
 
@@ -100,7 +103,9 @@ fn address_words(folded: Str) -> List<Text> {
   var words = List<Text>(), after_hashes = List<Size>()
   for piece in with_numbers_apart(folded).split('#') {
     after_hashes.push(words.size)
-    for written in plain_words(piece) { words.push(abbreviation(written) else written) }
+    for written in words_with_initials_joined(piece, keywords) {
+      words.push(abbreviation(written) else written)
+    }
   }
 
   for at in reverse 0..words.size {
@@ -150,9 +155,6 @@ fn strip_zip_code(folded: Str) -> Str? {
   if is_apart and not lacks_its_number(before) { before } else { none }
 }
 
-// A word this short may be initials, so it's spelled out to make JFK the same as J.F.K.
-const max_initials = 3
-
 // The key leaves out a ZIP code, and is empty if the text holds no address.
 pub fn address_key(written: Str) -> Text {
   folded = text_search.fold(written)
@@ -160,10 +162,10 @@ pub fn address_key(written: Str) -> Text {
   if is_non_answer(address) { return "" }
   var parts = List<Text>()
   for word in address_words(address) {
-    if word.size > max_initials or not word.bytes.all(byte => byte.is_letter()) {
-      parts.push(word)
-    } else {
+    if may_be_initials(word) {
       for letter in word.chars { parts.push("{letter}") }
+    } else {
+      parts.push(word)
     }
   }
 

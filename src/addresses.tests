@@ -293,6 +293,10 @@ const with_short_forms: List<Text> = [
   "12 N MLK Blvd",
   "12 NE MLK Blvd",
   "12 MLK NE",
+  "12 MLK S",
+  "12 E MLK Blvd",
+  "12 A JFK Blvd",
+  "12 NASA Pkwy",
   "12 N B",
   "12 USFS Rd",
   "12a USFS Rd",
@@ -328,9 +332,10 @@ test "any two short forms read just as they do without their periods" (
 ) {
   forms =
     [first, second].map(picks => picks.map(pick => "{Char("CRSPMBNWOA"[pick % 10])}").join(""))
+  gap = if forms.join("") == "SPC" { "" } else { " " }  // S. P.C. is one short form, for Space.
   (start, end) = (each("12", "12 Oak St"), each(" Rd", " #2", " 33010"))
   expect address_key("{start} {with_periods(forms[0], 0)} {with_periods(forms[1], 0)}{end}")
-    == address_key("{start} {forms[0]} {forms[1]}{end}")
+    == address_key("{start} {forms[0]}{gap}{forms[1]}{end}")
 }
 
 test "nor do periods matter between initials that are spaced" {
