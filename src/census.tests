@@ -88,6 +88,30 @@ test "two homes are reviewed for just the names that one home would merge" {
   expect at_two_homes.count(line => line == counted) == if is_one_child { 0 } else { 2 }
 }
 
+const family_names: List<Text> = [
+  "Garcia", "García-López", "Lopez Garcia", "Lopez", "Garcia Ruiz", "Gracia", "Novak", "Novack",
+  "Ovak", "Lee", "Lea", "Leee", "De Luca", "Deluca", "Luca", "Kowalczyk", "Cowalczik", "Okwalczyks",
+  "",
+]
+
+test "and for just the family names that one home would merge" {
+  (family, other) = (each(family_names), each(family_names))
+  row = "A,1 Oak St,Tom,{family},2020-01-02,200"
+  child = "{each("Tom", "Thomas", "Tim")},{other},2020-01-02,200"
+  is_one_child = decisions([row, "B,1 Oak St,{child}"]).size == 1
+  rows: List<Text> = [row, "B,2 Elm St,{child}"]
+  prefix = "review: Someone with this name and birth date would also be a resident at"
+  expected: List<Text> = if is_one_child {
+    ["{prefix} 2 Elm St (in:3)", "{prefix} 1 Oak St (in:2)"]
+  } else {
+    [counted, counted]
+  }
+
+  expect decisions(rows) == expected
+  expect decisions(rows, ["different 0 1"]) == [counted, counted]
+  expect decisions(rows, ["exclude 1"])[0] == counted
+}
+
 test "a nickname is caught whatever the middle names are" {
   (name, other) = each(("Bob J.", "Robert"), ("Bob James", "Robert Paul"), ("J", "J"))
   expect decisions([

@@ -301,9 +301,9 @@ pub fn review_double_counts(edit households: [Household]) {
   }
 }
 
-// Whatever one address would allow for in a given name, two addresses do too.
+// Whatever one address would allow for in a given or a family name, two addresses do too.
 pub proof fn spelling_hides_no_namesake(a: Entry, b: Entry) {
-  require a.name.family_key() == b.name.family_key()
+  require a.name.family_key() == b.name.family_key() or not names.are_swapped(a.name, b.name)
   require a.birth?.date is not none and a.birth?.date == b.birth?.date
 
   claim if names.compare(a.name, b.name) is :same | :close { is_same_identity(a, b) }

@@ -168,6 +168,13 @@ fn compare_family_names(a: Name, b: Name) -> FamilyLikeness {
   if is_variant { :variant } else { :different }
 }
 
+pub fn are_swapped(a: Name, b: Name) -> Bool {
+  a.has_given_name()
+    and b.has_given_name()
+    and is_typo(a.whole_given, b.whole_family)
+    and is_typo(a.whole_family, b.whole_given)
+}
+
 // It's more than an initial or a number.
 fn is_whole_word(word: [Char]) -> Bool { word.count(c => unicode.is_letter(c)) >= 2 }
 
@@ -201,9 +208,5 @@ pub fn compare(a: Name, b: Name) -> NameLikeness {
 
   likeness = combine(compare_given_names(a, b), compare_family_names(a, b))
   if likeness != :different { return likeness }
-  are_swapped = a.has_given_name()
-    and b.has_given_name()
-    and is_typo(a.whole_given, b.whole_family)
-    and is_typo(a.whole_family, b.whole_given)
-  if are_swapped { :close } else if share_a_word(a, b) { :shared_word } else { :different }
+  if are_swapped(a, b) { :close } else if share_a_word(a, b) { :shared_word } else { :different }
 }
