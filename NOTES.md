@@ -15,7 +15,7 @@
 6. Somebody who is plainly the same person on several returns is counted once, unless the clerk decides that they're different.
 7. People at different flats are never merged, nor are those at a flat and at the house with no flat.
 8. A rule's word that matches nobody never passes in silence.
-9. Nobody with one birth date and family name is on two rosters just because of a nickname or typo that one address would allow for.
+9. Nobody with one birth date is on two rosters just because of a nickname, typo or shortened family name that one address would allow for.
 10. Every decision is obeyed and shown, or the clerk is told why not. It never lands on a row that reads differently from the one pasted.
 11. No decision merges two people on one return, or a father and son whose ages or suffixes differ.
 12. The order of decisions never changes who is merged or counted.
@@ -49,7 +49,7 @@
 - A word that's twice in one rule, for one column, gets one warning. A flawed or voided row's answer counts as a match.
 - F is female, and M male, only in the column named `sex`.
 - Matching never merges birth dates that differ by a slip in the year, since a father and son can share a birthday. A slip is one of the last two digits, those two swapped, the century, or anything under 12 years.
-- Residents of two addresses are compared by first name, family name and birth date alone, and not by middle names, suffixes or sexes. So true namesakes are reviewed too, until a `different` parts them. Mary Ann is Maryann there, but R isn't Robert, and a typo in the family name or the date makes two residents.
+- Residents of two addresses are compared by first name, family name and birth date alone, and not by middle names, suffixes or sexes. So true namesakes are reviewed too, until a `different` parts them. Mary Ann is Maryann there, but R isn't Robert. Of several namesakes, the reason names one with the very same family name if it can, and of those, one with the very same first name.
 - Two entries are two people, with no review, if their full birth dates differ in both day and year and the ages by two years, or if they have names like Marie and Maria and ages two years apart.
 - Names that are otherwise wholly different, but share a word, are treated as if only the family name matched. A number isn't a word, and nor is a placeholder for a given name. A title or a suffix is one only where it isn't set aside, as with Junior alone in its cell.
 - Different sexes keep matching from merging two entries, even if a relationship only implies them. With part of a name, implied ones mean review just when the birth dates are the same, or the ages are and either has no date. Sr and Jr of one age are still two people.

@@ -52,7 +52,7 @@ A rule is `resident`, `exclude` or `review`, its conditions, a colon and its rea
 | Names that twins might have, such as Mario and Maria or two with different middle names, and the same age | reviewed, unless their sexes differ |
 | Only the family name in common, or only a word of two or more letters in either column, as with `John Paul,Smith` and `Smith,John`, and the same birth date or age | reviewed, unless their sexes differ |
 
-A place in the family is measured from another person who has been matched on both returns, so it doesn't matter who filled them in. An entry that fits two people equally well joins neither. Of two people who may be one, one is decided by the rules and the other is reviewed, and each names the other. Someone whose name and birth date would be on two addresses' rosters is reviewed at both, even if the first names differ by a nickname or a typo. The full table is `weigh`, in [src/evidence.stet](src/evidence.stet).
+A place in the family is measured from another person who has been matched on both returns, so it doesn't matter who filled them in. An entry that fits two people equally well joins neither. Of two people who may be one, one is decided by the rules and the other is reviewed, and each names the other. Someone whose name and birth date would be on two addresses' rosters is reviewed at both, even if the first names differ by a nickname or a typo, and the family names by a typo or a part that's left out. The full table is `weigh`, in [src/evidence.stet](src/evidence.stet).
 
 ## Decisions
 `--decisions FILE` records what a clerk has found out, without altering what was submitted. It works with every view, and the file is only read. Here is a case from start to end.
@@ -107,6 +107,7 @@ Blank lines, lines that begin with # and spaces around a line are ignored. The o
 None of these gets a warning.
 - Someone whose given name is really Na is reviewed if it's written in capitals, since `NA` is taken for a blank, as `N/A` and `NULL` are.
 - Someone with only an age can be counted at two addresses.
+- A child is counted at two homes if the birth date is mistyped, or the family names differ by more than a typo or a part that's left out, as Garcia Lopez and Garcia Ruiz do. So they are if one home has the names in the wrong columns.
 - An address with a typo, or with its words in another order, is another address. Whoever has no birth date is then counted at both.
 - Addresses that differ only in their ZIP codes are one address, since ZIP codes get mistyped. So a run should cover one district.
 - A five-digit flat or road can be taken for a ZIP code, as in `12 Oak St 10001` and `12 County Road 33010`, and is then one address with its neighbors. A ZIP code can be taken for a flat, as in `12 Oak St Rear Apt 62704`, which is then another address. A ZIP code at the very end, after a comma, settles both.

@@ -157,8 +157,8 @@ pub fn reconcile(take entries: List<Entry>, rules: [Rule]) -> List<Household> {
     }
   }
 
-  // No name and birth date is on the rosters of two addresses, even with a nickname or a typo in
-  // the first name, unless the clerk calls the two different.
+  // No name and birth date is on the rosters of two addresses, even with a nickname, a typo or a
+  // shortened family name, unless the clerk calls the two different.
   claim every at, household in result {
     every person in household.people { not is_counted_twice(result, at, person) }
   }

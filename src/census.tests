@@ -132,6 +132,26 @@ test "the reason names the very same name if there is one" {
     == ["in:3)", "in:5)", "in:2)", "in:3)", "rule on line 2)"]
 }
 
+test "and otherwise the very same family name, from any of a merged person's entries" {
+  expect decisions([
+    "A,1 Oak St,Tom,Novak,2020-01-02,200",
+    "B,1 Oak St,Tom,Novack,2020-01-02,200",
+    "C,2 Oak St,Tom,Novacks,2020-01-02,200",
+    "D,3 Oak St,Thomas,Novak,2020-01-02,200",
+  ])[0].ends_with("at 3 Oak St (in:5)")
+}
+
+test "a short family name is reviewed with each of two longer ones" {
+  rows: List<Text> = [
+    "A,1 Oak St,Ana,Garcia Lopez,2020-01-02,200",
+    "B,2 Oak St,Ana,Garcia Ruiz,2020-01-02,200",
+    "C,3 Oak St,Ana,Garcia,2020-01-02,200",
+  ]
+  expect decisions(rows).map(line => "{line.cut('(').1 else ""}") == ["in:4)", "in:4)", "in:2)"]
+  expect decisions(rows, ["different 0 2"]).map(line => "{line.cut(':').0}")
+    == ["resident", "review", "review"]
+}
+
 test "namesakes who are called different are both counted, whichever entries were named" {
   rows: List<Text> = [
     "A,1 Oak St,Robert,Lee,2020-01-02,200",

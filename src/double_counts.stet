@@ -2,28 +2,21 @@
 // also be two people, so they're reviewed and not merged, until the clerk calls them different.
 import time { Date }
 import ./household { Household, Person }
-import ./names { Name, have_one_first_name }
+import ./names { Name, have_one_family_name, have_one_first_name }
 import ./returns { Entry }
 import ./rulings { are_called_different, are_people_parted }
 
 data Sighting { household: Size, person: Size, entry: Size }
 
-// Those who have one family name and birth date.
-type Cohort = (List<Char>, Date)
+// Those who have one birth date.
+type Cohort = Date
 
-fn cohort_of(entry: Entry) -> Cohort? {
-  claim (result is none) == (entry.birth?.date is none)
-  claim if result is some(cohort) {
-    cohort.0 == entry.name.family_key() and cohort.1 == entry.birth?.date
-  }
-
-  date = try entry.birth?.date
-  (entry.name.family_key(), date)
-}
-
-// The same family name and birth date, and the same first name but for a nickname or a typo.
+// The same birth date, and the same name but for a nickname, a typo or a shortened family name.
 spec fn is_same_identity(a: Entry, b: Entry) -> Bool {
-  cohort_of(a) is not none and cohort_of(a) == cohort_of(b) and have_one_first_name(a.name, b.name)
+  a.birth?.date is not none
+    and a.birth?.date == b.birth?.date
+    and have_one_family_name(a.name, b.name)
+    and have_one_first_name(a.name, b.name)
 }
 
 pub spec fn are_namesakes(
@@ -61,7 +54,7 @@ spec fn is_sighting_of(cohort: Cohort, households: [Household], sighting: Sighti
     and person.decision.outcome == :resident
     and person.entries.has(sighting.entry)
     and household.entries.get(sighting.entry) is some(entry)
-    and cohort_of(entry) == cohort
+    and entry.birth?.date == cohort
 }
 
 // `found` has the sightings of everyone before person `number` of household `at`, and those of that
@@ -101,7 +94,7 @@ fn residents_by_cohort(households: [Household]) -> Map<Cohort, List<Sighting>> {
       for done, position in person.entries {
         invariant are_found_up_to(sightings, households, at, number, person.entries[..done])
 
-        cohort = cohort_of(household.entries[position]) else continue
+        cohort = household.entries[position].birth?.date else continue
         sighting = Sighting { household: at, person: number, entry: position }
         sightings.get_or_insert(cohort, []).push(sighting)
       }
@@ -133,13 +126,14 @@ fn Sighting.is_parted_from(self, other: Sighting, households: [Household]) -> Bo
   )
 }
 
-// They're at two addresses and have one first name, and the clerk doesn't call them different.
+// They're at two addresses and have one name, and the clerk doesn't call them different.
 spec fn do_clash(households: [Household], here: Sighting, there: Sighting) -> Bool {
   here.household != there.household
     and households.get(here.household) is some(home)
     and households.get(there.household) is some(other_home)
     and home.entries.get(here.entry) is some(a)
     and other_home.entries.get(there.entry) is some(b)
+    and have_one_family_name(a.name, b.name)
     and have_one_first_name(a.name, b.name)
     and home.people.get(here.person) is some(person)
     and other_home.people.get(there.person) is some(other)
@@ -155,48 +149,88 @@ fn first_clash(households: [Household], here: Sighting, others: [Sighting]) -> S
   name = here.name(households)
   others.first_where(there => {
     there.household != here.household
+      and have_one_family_name(name, there.name(households))
       and have_one_first_name(name, there.name(households))
       and not here.is_parted_from(there, households)
   })
 }
 
-// The sightings are of one cohort.
-fn clashes_among(households: [Household], sightings: [Sighting]) -> List<Clash> {
-  claim every clash in result {
+// Each clash is between two of these sightings.
+spec fn are_between(clashes: [Clash], households: [Household], sightings: [Sighting]) -> Bool {
+  every clash in clashes {
     sightings.has(clash.here)
       and sightings.has(clash.there)
       and do_clash(households, clash.here, clash.there)
   }
+}
 
-  claim every here in sightings {
-    every there in sightings {
-      if do_clash(households, here, there) { is_among(result, here.household, here.person) }
+// Each of `these` who clashes with one of `others` is listed.
+spec fn cover(
+  clashes: [Clash],
+  households: [Household],
+  these: [Sighting],
+  others: [Sighting],
+) -> Bool {
+  every here in these {
+    every there in others {
+      if do_clash(households, here, there) { is_among(clashes, here.household, here.person) }
     }
   }
+}
 
-  if sightings.all(other => other.household == sightings[0].household) { return [] }
+// `family` has those of a cohort who spell their family name in one way.
+fn clashes_of_family(
+  households: [Household],
+  family: [Sighting],
+  others: [Sighting],
+) -> List<Clash> {
+  claim every clash in result {
+    family.has(clash.here)
+      and (family.has(clash.there) or others.has(clash.there))
+      and do_clash(households, clash.here, clash.there)
+  }
 
-  // The very same name makes the best reason, and saves a search of the whole cohort.
-  spellings = sightings.group_by(sighting => copy sighting.name(households).first_key()).values()
-  prove every here in sightings {
+  claim cover(result, households, family, others)
+
+  // The very same name makes the best reason, and saves a search of the others.
+  spellings = family.group_by(sighting => copy sighting.name(households).first_key()).values()
+  prove every here in family {
     any spelled_alike in spellings { spelled_alike.has(here) }
   }
 
   var clashes = List<Clash>()
   for done, spelled_alike in spellings {
-    invariant every earlier in spellings[..done] {
-      every here in earlier {
-        every there in sightings {
-          if do_clash(households, here, there) { is_among(clashes, here.household, here.person) }
-        }
-      }
-    }
+    invariant every earlier in spellings[..done] { cover(clashes, households, earlier, others) }
 
     clashes.append(spelled_alike.filter_map(here => {
-      there =
-        first_clash(households, here, spelled_alike) else first_clash(households, here, sightings)
+      there = first_clash(households, here, spelled_alike)
+        else first_clash(households, here, family)
+        else first_clash(households, here, others)
       Clash { here, there: try there }
     }))
+  }
+
+  clashes
+}
+
+// The sightings are of one cohort.
+fn clashes_among(households: [Household], sightings: [Sighting]) -> List<Clash> {
+  claim are_between(result, households, sightings)
+  claim cover(result, households, sightings, sightings)
+
+  if sightings.all(other => other.household == sightings[0].household) { return [] }
+
+  families = sightings.group_by(sighting => copy sighting.name(households).family_key()).values()
+  prove every here in sightings {
+    any family in families { family.has(here) }
+  }
+
+  var clashes = List<Clash>()
+  for done, family in families {
+    invariant are_between(clashes, households, sightings)
+    invariant every earlier in families[..done] { cover(clashes, households, earlier, sightings) }
+
+    clashes.append(clashes_of_family(households, family, sightings))
   }
 
   clashes
@@ -253,7 +287,7 @@ fn find_clashes(households: [Household]) -> List<Clash> {
       }
     }
   } by {
-    if cohort_of(household.entries[a]) is some(cohort) {
+    if household.entries[a].birth?.date is some(cohort) {
       prove is_sighting_of(cohort, households, Sighting { household: at, person: number, entry: a })
 
       prove is_sighting_of(cohort, households, Sighting {
@@ -286,7 +320,11 @@ pub fn review_double_counts(edit households: [Household]) {
     }
   }
 
-  clashes = find_clashes(households)
+  // A person's last clash gives the reason, so those with the very same family name come last.
+  clashes = find_clashes(households).sorted_by(clash => {
+    clash.here.name(households).family_key() == clash.there.name(households).family_key()
+  })
+
   for done, clash in clashes {
     invariant every at, before in old households {
       has_same_people(households[at], before) and every number, person in before.people {

@@ -168,6 +168,13 @@ fn compare_family_names(a: Name, b: Name) -> FamilyLikeness {
   if is_variant { :variant } else { :different }
 }
 
+// The family names are the same, but for a typo or a part that's left out.
+pub fn have_one_family_name(a: Name, b: Name) -> Bool {
+  claim if a.family_key() == b.family_key() { result }
+
+  compare_family_names(a, b) != :different
+}
+
 pub fn are_swapped(a: Name, b: Name) -> Bool {
   a.has_given_name()
     and b.has_given_name()

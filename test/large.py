@@ -1,6 +1,7 @@
 #!/usr/bin/env python3
 """Runs the built program on a made-up town, and compares its trace with who really lives there."""
 import csv
+import hashlib
 import os
 import random
 import subprocess
@@ -33,6 +34,8 @@ def perhaps_mistyped(name):
 def household_rows(number):
     """Yields each row of one household's returns, and who it really is."""
     family = rng.choice(FAMILIES)
+    # Strangers may share a birth date, so this keeps their family names more than a typo apart.
+    tag = hashlib.sha256(str(number).encode()).hexdigest()[:10]
     father = rng.choice(MEN)
     names = [father, rng.choice(WOMEN), father, rng.choice(WOMEN)]
     ages = [rng.randint(45, 70), rng.randint(45, 70), rng.randint(16, 25), rng.randint(0, 25)]
@@ -41,8 +44,7 @@ def household_rows(number):
         address = f"{number} High St{ZIP_CODES[(number + form) % len(ZIP_CODES)]}"
         for member, relationship in enumerate(rng.choice(RELATIONSHIPS)):
             birth = rng.choices([(dates[member], ""), ("", ages[member]), ("", "")], [7, 2, 1])[0]
-            # The number keeps namesakes in other households from sharing a birth date by chance.
-            name = perhaps_mistyped(names[member]), f"{perhaps_mistyped(family)}{number}"
+            name = perhaps_mistyped(names[member]), f"{perhaps_mistyped(family)}{tag}"
             row = [f"R{number}-{form}", address, *name, *birth, relationship]
             yield row, (number, member)
 
