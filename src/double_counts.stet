@@ -2,9 +2,10 @@
 // also be two people, so they're reviewed and not merged, until the clerk calls them different.
 import time { Date }
 import ./household { Household, Person }
-import ./names { Name, have_one_family_name, have_one_first_name }
+import ./names { Name, have_one_family_name, have_one_first_name, one_family_name_shares_a_stem }
 import ./returns { Entry }
 import ./rulings { are_called_different, are_people_parted }
+import ./stems { StemIndex }
 
 data Sighting { household: Size, person: Size, entry: Size }
 
@@ -15,6 +16,7 @@ type Cohort = Date
 spec fn is_same_identity(a: Entry, b: Entry) -> Bool {
   a.birth?.date is not none
     and a.birth?.date == b.birth?.date
+    and have_one_family_name(a.name, b.name) returns _
     and have_one_family_name(a.name, b.name)
     and have_one_first_name(a.name, b.name)
 }
@@ -133,6 +135,7 @@ spec fn do_clash(households: [Household], here: Sighting, there: Sighting) -> Bo
     and households.get(there.household) is some(other_home)
     and home.entries.get(here.entry) is some(a)
     and other_home.entries.get(there.entry) is some(b)
+    and have_one_family_name(a.name, b.name) returns _
     and have_one_family_name(a.name, b.name)
     and have_one_first_name(a.name, b.name)
     and home.people.get(here.person) is some(person)
@@ -149,8 +152,8 @@ fn first_clash(households: [Household], here: Sighting, others: [Sighting]) -> S
   name = here.name(households)
   others.first_where(there => {
     there.household != here.household
-      and have_one_family_name(name, there.name(households))
       and have_one_first_name(name, there.name(households))
+      and have_one_family_name(name, there.name(households))
       and not here.is_parted_from(there, households)
   })
 }
@@ -190,7 +193,7 @@ fn clashes_of_family(
       and do_clash(households, clash.here, clash.there)
   }
 
-  claim cover(result, households, family, others)
+  claim cover(result, households, family, family) and cover(result, households, family, others)
 
   // The very same name makes the best reason, and saves a search of the others.
   spellings = family.group_by(sighting => copy sighting.name(households).first_key()).values()
@@ -200,7 +203,9 @@ fn clashes_of_family(
 
   var clashes = List<Clash>()
   for done, spelled_alike in spellings {
-    invariant every earlier in spellings[..done] { cover(clashes, households, earlier, others) }
+    invariant every earlier in spellings[..done] {
+      cover(clashes, households, earlier, family) and cover(clashes, households, earlier, others)
+    }
 
     clashes.append(spelled_alike.filter_map(here => {
       there = first_clash(households, here, spelled_alike)
@@ -211,6 +216,84 @@ fn clashes_of_family(
   }
 
   clashes
+}
+
+spec fn Sighting.has_stem(self, households: [Household], stem: Int, length: Int) -> Bool {
+  households.get(@household) is some(household)
+    and household.entries.get(@entry) is some(entry)
+    and entry.name.has_family_stem(stem, length)
+}
+
+fn stems_of(households: [Household], family: [Sighting], length: Size) -> List<Int> {
+  claim every here in family {
+    every stem: Int {
+      if here.has_stem(households, stem, length) { result.has(stem) }
+    }
+  }
+
+  var found = family.flat_map(here => here.name(households).family_stems(length)).sorted()
+  found.dedup()
+  found
+}
+
+// Thousands may have one birth date, such as an export's default, so not every pair is compared.
+fn index_families(households: [Household], families: [List<Sighting>]) -> StemIndex {
+  claim result.lists.size == families.size
+  claim every at, family in families {
+    every other_at, other in families {
+      every here in family {
+        every there in other {
+          if at != other_at and do_clash(households, here, there) {
+            result.are_neighbors(at, other_at)
+          }
+        }
+      }
+    }
+  } by {
+    one_family_name_shares_a_stem(
+      here.name(households),
+      there.name(households),
+      stem_length(families.size),
+    )
+  }
+
+  length = stem_length(families.size)
+  var lists = List<List<Int>>()
+  for done, family in families {
+    invariant lists.size == done and every at, list in lists {
+      every here in families[at] {
+        every stem: Int {
+          if here.has_stem(households, stem, length) { list.has(stem) }
+        }
+      }
+    }
+
+    lists.push(stems_of(households, family, length))
+  }
+
+  StemIndex(lists)
+}
+
+// Longer stems take longer to list, but fewer names share one by chance.
+fn stem_length(family_count: Size) -> Size {
+  if family_count < 1000 { 3 } else { 12 }
+}
+
+// Those whose family name may be another spelling of family `at`'s, in order of address.
+fn near_family(families: [List<Sighting>], index: StemIndex, at: Size) -> List<Sighting> {
+  claim every there in result {
+    any family in families { family.has(there) }
+  }
+
+  claim every other_at, family in families {
+    if index.are_neighbors(at, other_at) {
+      every there in family { result.has(there) }
+    }
+  }
+
+  index.neighbors_of(at)
+    .flat_map(other_at => families[other_at])
+    .sorted_by(there => (there.household, there.person, there.entry))
 }
 
 // The sightings are of one cohort.
@@ -225,12 +308,34 @@ fn clashes_among(households: [Household], sightings: [Sighting]) -> List<Clash> 
     any family in families { family.has(here) }
   }
 
+  prove every family in families {
+    every here in family { sightings.has(here) }
+  }
+
+  index = index_families(households, families)
   var clashes = List<Clash>()
   for done, family in families {
     invariant are_between(clashes, households, sightings)
     invariant every earlier in families[..done] { cover(clashes, households, earlier, sightings) }
 
-    clashes.append(clashes_of_family(households, family, sightings))
+    others = near_family(families, index, done)
+    prove every here in family {
+      every other_at, other in families {
+        every there in other {
+          if other_at != done and do_clash(households, here, there) { others.has(there) }
+        }
+      }
+    } by {
+      prove index.are_neighbors(done, other_at)
+    }
+
+    prove every here in family {
+      every there in sightings {
+        if do_clash(households, here, there) { family.has(there) or others.has(there) }
+      }
+    }
+
+    clashes.append(clashes_of_family(households, family, others))
   }
 
   clashes

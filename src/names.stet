@@ -1,6 +1,7 @@
 // How alike two names are. A likeness is only evidence, and decides nothing by itself.
 import unicode
 import ./nicknames
+import ./stems { add_stems, is_stem, typos_share_a_stem }
 import ./words { is_non_answer, is_within_edits, plain_words }
 
 type Word = List<Char>
@@ -76,9 +77,18 @@ pub fn Name.has_given_name(self) -> Bool { not @given.is_empty() }
 pub fn Name.first_key(self) -> [Char] { @given.first() else [] }
 pub fn Name.family_key(self) -> [Char] { @whole_family }
 
+const long_name_size = 8
+
 // In a short name one letter makes another name, as with Tim and Tom, so that's no typo.
 fn is_typo(a: [Char], b: [Char]) -> Bool {
-  edits = if min(a.size, b.size) >= 8 { 2 } else if max(a.size, b.size) >= 4 { 1 } else { 0 }
+  edits = if min(a.size, b.size) >= long_name_size {
+    2
+  } else if max(a.size, b.size) >= 4 {
+    1
+  } else {
+    0
+  }
+
   is_within_edits(a, b, edits)
 }
 
@@ -173,6 +183,49 @@ pub fn have_one_family_name(a: Name, b: Name) -> Bool {
   claim if a.family_key() == b.family_key() { result }
 
   compare_family_names(a, b) != :different
+}
+
+fn max_edits(word: [Char]) -> Size {
+  if word.size >= long_name_size { 2 } else { 1 }
+}
+
+pub spec fn Name.has_family_stem(self, stem: Int, length: Int) -> Bool {
+  is_stem(stem, @whole_family, max_edits(@whole_family), length, 0)
+    or any word in @family { is_stem(stem, word, 0, length, 0) }
+}
+
+pub fn Name.family_stems(self, length: Size) -> List<Int> {
+  claim every stem: Int { result.has(stem) == @has_family_stem(stem, length) }
+
+  var found = List<Int>()
+  add_stems(edit found, @whole_family, max_edits(@whole_family), length)
+  for word in @family { add_stems(edit found, word, 0, length) }
+  found
+}
+
+pub proof fn one_family_name_shares_a_stem(a: Name, b: Name, length: Int) {
+  claim if have_one_family_name(a, b) {
+    any stem: Int {
+      a.has_family_stem(stem, length) and b.has_family_stem(stem, length)
+    }
+  }
+
+  (family, other) = (a.whole_family, b.whole_family)
+  prove every edits in 0..=min(max_edits(family), max_edits(other)) {
+    if words.are_within_edits(family, other, edits) {
+      any stem: Int {
+        a.has_family_stem(stem, length) and b.has_family_stem(stem, length)
+      }
+    }
+  } by {
+    typos_share_a_stem(family, other, edits, max_edits(family), max_edits(other), length, 0)
+  }
+
+  prove every word in a.family {
+    any stem: Int { is_stem(stem, word, 0, length, 0) }
+  } by {
+    typos_share_a_stem(word, word, 0, 0, 0, length, 0)
+  }
 }
 
 pub fn are_swapped(a: Name, b: Name) -> Bool {

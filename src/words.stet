@@ -43,12 +43,31 @@ pub fn hides_a_line(line: Str) -> Bool {
 }
 
 // An edit adds, drops or changes one letter, or swaps two that are next to each other.
+pub spec fn are_within_edits(a: [Char], b: [Char], edits: Int) -> Bool {
+  decreases a.size + b.size
+  claim if a == b and edits >= 0 { result }
+
+  if edits < 0 { return false }
+  if a.is_empty() or b.is_empty() { return a.size + b.size <= edits }
+  (a[0] == b[0] and are_within_edits(a[1..], b[1..], edits))
+    or are_within_edits(a[1..], b[1..], edits - 1)
+    or are_within_edits(a[1..], b, edits - 1)
+    or are_within_edits(a, b[1..], edits - 1)
+    or (a.get(1) == b[0] and b.get(1) == a[0] and are_within_edits(a[2..], b[2..], edits - 1))
+}
+
 pub fn is_within_edits(a: [Char], b: [Char], edits: Int) -> Bool {
   claim if a == b and edits >= 0 { result }
+  claim if result { are_within_edits(a, b, edits) }
 
   if (a.size - b.size).abs() > edits { return false }
   var at = 0
-  while at < a.size and at < b.size and a[at] == b[at] { at += 1 }
+  while at < a.size and at < b.size and a[at] == b[at] {
+    invariant if are_within_edits(a[at..], b[at..], edits) { are_within_edits(a, b, edits) }
+
+    at += 1
+  }
+
   if at == a.size or at == b.size { return true }
   if edits == 0 { return false }
 

@@ -4,6 +4,7 @@ import csv
 import hashlib
 import os
 import random
+import string
 import subprocess
 import sys
 from collections import Counter, defaultdict
@@ -110,3 +111,18 @@ for (number, member), own in fates.items():
     assert outcomes == ["excluded" if member == 2 else "resident"], (number, member, own)
 
 print(f"{len(decisions)} decisions settled every case")
+
+# An export gave everyone one birth date. Comparing every pair of them would take minutes.
+with open("crowd.csv", "w") as file:
+    file.write("return,address,given_name,family_name,birth_date\n")
+    for number in range(100_000):
+        family = "".join(rng.choices(string.ascii_lowercase, k=13))
+        spellings = [family]
+        if number % 100 == 0:
+            spellings.append(rng.choice([family[1:], f"x{family}x", f"Lopez {family}"]))
+        for home, spelling in enumerate(spellings):
+            file.write(f"{number},{number} High St #{home},Ana,{spelling},1970-01-01\n")
+
+crowd = subprocess.check_output(command[:-1] + ["crowd.csv"], text=True, timeout=60)
+outcomes = Counter((int(row["return"]) % 100 == 0, row["outcome"]) for row in csv.DictReader(crowd.splitlines()))
+assert outcomes == {(False, "resident"): 99_000, (True, "review"): 2_000}, outcomes
