@@ -54,10 +54,6 @@ pub proof fn typos_share_a_stem(
     // Two letters are swapped, so both words keep one of them and drop the other.
     kept = mix(start, b[0])
     typos_share_a_stem(a[2..], b[2..], edits - 1, drops - 1, other_drops - 1, length - 1, kept)
-    prove any stem: Int {
-      is_stem(stem, a[1..], drops - 1, length, start)
-        and is_stem(stem, b[1..], other_drops, length - 1, kept)
-    }
   }
 }
 
