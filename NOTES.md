@@ -3,8 +3,6 @@
 ## Open questions
 - Should "the names share a word" replace "only the family name matches" everywhere? It's said only of names that would otherwise be wholly different. Mario Rossi and Luca Rosi share no word, so the other reason is kept wherever the family names match.
 - Where does one short form end and the next begin, if every letter has a period and a space? N. A. S. H. can't be both Nash and N Ash, which are two streets, so rule 15 can't hold for both readings. A direction, a house's letter, C. R., R. R., S. R., F. M., P. O. and P. M. B. are picked out, and the letters that are left are one word. So N. M. L. K. is N MLK, but N. Y. U. S. A. needs a comma to be NY USA.
-- Are five digits a ZIP code when they're a flat's or a box's number? By the ticket's words they are, but that would merge Apt 10001 with Apt 10002, against rule 7, and part PO Box 12345 from PO Box 12345, 62704, against rule 13. So they aren't, unless a comma comes first. The price is that 12 Oak St Rear Apt 62704, with no comma, isn't 12 Oak St Rear Apt.
-- Does the district have five-digit flats that are written with no Apt or #, or five-digit county roads? 12 Oak St 10001 and 12 County Road 33010 can't be told from addresses that end in a ZIP code, so they're read as those.
 
 ## Rules that must always hold
 1. A matching name alone never merges two people.
@@ -38,6 +36,8 @@
 - There's no official list of addresses, so an unknown one gets its own roster.
 - A # isn't a flat's before the street, or after a word that has a number of its own, as in PO Box #7, Suite #200, Highway #9 and Apt 2 #B.
 - A number straight after St, Rd or the like needs no #, so 12 Oak St 2 is 12 Oak St Apt 2, unless it's a ZIP code. A letter does need one, since it may be a direction or an initial.
+- Five digits that are a flat's or a box's number aren't a ZIP code, unless a comma comes first. So 12 Oak St Rear Apt 62704, with no comma, isn't 12 Oak St Rear Apt.
+- Five digits at the end with no Apt or # are a ZIP code, even in 12 Oak St 10001 and 12 County Road 33010.
 - Only one ZIP code is ignored, so 12 Oak St 10001, 62704 is at flat 10001, even if both numbers are the same. Any dash will do for its hyphen, and any white space for the space before it.
 - A placeholder with a ZIP code, such as "Unknown, 62704", is no address.
 - Case doesn't matter in a return id or a column's name.
