@@ -110,23 +110,23 @@ None of these gets a warning.
 - A child is counted at two homes if the birth date is mistyped, or the family names differ by more than a typo or a part that's left out, as Garcia Lopez and Garcia Ruiz do. So they are if one home has the names in the wrong columns.
 - An address with a typo, or with its words in another order, is another address. Whoever has no birth date is then counted at both.
 - Addresses that differ only in their ZIP codes are one address, since ZIP codes get mistyped. So a run should cover one district.
-- A five-digit flat or road can be taken for a ZIP code, as in `12 Oak St 10001` and `12 County Road 33010`, and is then one address with its neighbors. A ZIP code can be taken for a flat, as in `12 Oak St Rear Apt 62704`, which is then another address. A ZIP code at the very end, after a comma, settles both.
+- A five-digit flat or road can be taken for a ZIP code, as in `12 Oak St 10001` and `12 County Road 33010`, and is then one address with its neighbors. A ZIP code can be taken for a flat, as in `12 Oak St Rear Apt 62704` or `12 Oak St N.O. 70112`, which is then another address. A ZIP code at the very end, after a comma, settles both.
 - Two short forms in a row can be taken for one if every letter has a period and a space, so `N. Y. U. S. A.` isn't `NY USA`. `N.Y. U.S.A.` is, and common pairs such as `N. C. R.` are told apart.
 - Only the last of two ZIP codes is ignored, so `12 Oak St 62704, 62704` isn't `12 Oak St`.
 - An `exclude` covers the whole person. Remove any that was written to undo a double count between an address with a ZIP code and without, or that person isn't counted at all.
 - Twins whose names are one typo apart, such as Jean and Joan or Alexander and Alexandra, can be merged, if no return lists both and nothing gives them different sexes. A `different` parts them.
 - A relationship that's given backwards, such as "mother" for her son, can make two people of one who has no age or birth date.
 - An entry's line doesn't show its address, or the columns that aren't standard. A decision still applies if only those have changed.
-- Dormitories, shelters and prisons are out of scope. Strangers there with one family name (or none) and one age are held as possible duplicates, and many returns for one name, such as John Doe, are slow and mostly merged.
+- Dormitories, shelters and prisons are out of scope. Strangers there with one age, and one family name (or none) or a word of their names in common, are held as possible duplicates, and many returns for one name, such as John Doe, are slow and mostly merged.
 
 ## What's proved and what's tested
 The proofs cover what happens between reading the files and printing the results, in any run that finishes. They're in [`reconcile`](src/census.stet), [`unmatched_words`](src/unmatched_words.stet) and [`check_obedience`](src/obedience.stet), and the modules that those use.
 
 The rules below rely on these jobs, which are only tested. A mistake in one can miscount people with no warning.
-- Reading the returns, rules and decisions, and printing the results and warnings. Reading includes finding a name's parts and suffix, working out an age and a sex, and recognizing a placeholder such as "N/A".
-- Deciding which spellings are one address, which includes ignoring ZIP codes and keeping flats apart.
+- Reading the options, returns, rules and decisions, and printing the results and warnings. Reading includes finding a name's parts and suffix, working out an age and a sex, and recognizing a placeholder such as "N/A".
+- Deciding which spellings are one address, which includes ignoring ZIP codes and periods, and keeping flats apart.
 - Deciding which spellings are one answer to a rule, beyond F being female and M male.
-- Deciding which names are alike, as by a typo, a nickname or their order.
+- Deciding which names are alike, as by a typo, a nickname, a part that's left out or their order.
 
 | Proved | Where the proof stops |
 |-|-|
@@ -139,9 +139,9 @@ The rules below rely on these jobs, which are only tested. A mistake in one can 
 | **A word in a rule gets a warning just when it's no entry's answer** in its column. | |
 | **Everyone gets the outcome that their decisions give, or else the rules,** or is reviewed for one of three causes: a flawed row, a possible duplicate who was kept in their place, or a namesake who would be counted at another address. | Which of two possible duplicates is kept is only tested. So is that plain duplicates are merged, and don't merely go to review. |
 | **A flawed row is never merged or counted, and is only excluded if it's voided.** A row is flawed just when it has the wrong number of cells, an impossible birth date or age, or no return id, address or given name. | |
-| **Of two people at one address whose names are alike, at least one is reviewed,** unless something tells them apart: a `different`, a return that lists both, or their ages, suffixes, sexes or generations. Ages need to be 12 years apart for that, or two if both come from birth dates. Voided rows are left out. [src/telling_apart.stet](src/telling_apart.stet) has the exact terms. | If only part of the name matches, it's proved just for the same birth date or age, and not where two written sexes differ. A name that begins with an initial matches even itself only in part, so J. Robert Lee can be counted twice if his birth year is mistyped. |
+| **Of two people at one address whose names are alike, at least one is reviewed,** unless something tells them apart: a `different`, a return that lists both, or their ages, suffixes, sexes or generations. Ages need to be 12 years apart for that, or two if both come from birth dates. Voided rows are left out. [src/telling_apart.stet](src/telling_apart.stet) has the exact terms. | If only part of the name matches, it's proved just for the same birth date or age, and not where two written sexes differ. A name that begins with an initial matches even itself only in part, so J. Robert Lee can be counted twice if his birth year is mistyped. Names that share a word are proved never to be taken as wholly different, but that one of the two is then reviewed is only tested. |
 | **If a return lists someone twice, at least one of the two is reviewed.** That's the same name and birth date, or the same name and age where either row has no birth date. Different sexes, other returns or a decision can still tell them apart. | A repeated row with no age or birth date is counted twice. |
-| **No name and birth date is on the rosters of two addresses,** unless a `different` parts the two. The first names may differ by any nickname or typo that one address would allow for. | Both need the same family name and the same full birth date, so a typo in either gets past it. That Mario and Maria are both counted is only tested. |
+| **No name and birth date is on the rosters of two addresses,** unless a `different` parts the two. The names may differ by any nickname, typo or shortened family name that one address would allow for. | Both need the same full birth date, so a typo there gets past it, as do names in the wrong columns. That Mario and Maria, or Garcia Lopez and Garcia Ruiz, are both counted is only tested. |
 | **A decision lands only on rows that read just as the lines pasted,** and each pasted line gets a row, or the run is refused. | That the report prints those same lines is only tested. |
 | **A voided row is excluded by itself,** and nobody is held for it. Nobody who has an `exclude` is on a roster. | That the others are matched as if the row weren't there is only tested. |
 | **Two whom a `different` parts are never one person,** and neither is the cause of the other's review. | That a third entry is matched as if the two were on one return is only tested. |
@@ -150,4 +150,4 @@ The other decisions are checked on every run, by a check that's proved to miss n
 
 The tests include generated families whose true members are known, and generated files on which the report, the sheets and the trace have to agree. The weights haven't been tried on real census returns, and the nicknames are English and Spanish.
 
-A million entries take about 6 seconds and 2 GB, and 50,000 decisions add less than a tenth to that. Time grows with the square of the entries at one address, and 10,000 there take about 5 seconds. It grows much faster if they share a name: 1,000 returns for one name, with all sorts of ages, take 10 seconds, and 2,000 take 4 minutes. It also grows with the square of the residents who have one family name and birth date but different first names, and 10,000 of those take about 4 seconds.
+A million entries take about 9 seconds and 2 GB, and 50,000 decisions add less than a tenth to that. Time grows with the square of the entries at one address, and 10,000 there take about 5 seconds. It grows much faster if they share a name: 1,000 returns for one name, with all sorts of ages, take 10 seconds, and 2,000 take 4 minutes. It also grows with the square of the residents who have one birth date and aren't namesakes, but whose family names are alike or share a word. 10,000 of those take 5 to 10 seconds.
