@@ -6,7 +6,7 @@ Merges duplicate census returns into one roster of usual residents for each addr
     tmp/roster --rules examples/rules.txt examples/*.csv
     tmp/roster --rules examples/rules.txt examples/*.csv --show trace > tmp/trace.csv
 
-It prints a report like [this one](test/example-report.txt). `--show residents` and `--show reviews` print CSV with a row for each person, and `--show trace` with a row for each entry. To settle a review case, [record a decision](#decisions) or correct its rows, and run it again.
+It prints a report like [this one](test/example-report.txt). `--show residents` and `--show reviews` print CSV with a row for each person, and `--show trace` with a row for each entry. Of several `--show`s, the last one wins. To settle a review case, [record a decision](#decisions) or correct its rows, and run it again.
 
 It only reads the files that you name. It exits with 0 even if there are cases to review. If an option, a file or a decision is unusable, it prints no rosters and exits with 2. So it does if `--rules` or `--decisions` is given more than once.
 
