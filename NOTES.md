@@ -6,16 +6,16 @@
 3. Two people listed separately on one return stay separate, even when a third record resembles both.
 4. Every submitted entry leads to exactly one resident, exclusion or review case, with the reason given.
 5. Nobody is counted or excluded unless one of the clerk's rules or decisions says so. Doubt goes to review.
-6. Somebody who is plainly the same person on several returns is counted once, unless the clerk decides that they're different.
-7. People at different flats are never merged, nor are those at a flat and at the house with no flat.
+6. Somebody who is plainly the same person on several returns is counted once, unless the clerk decides that they're different. Its known limits are under [Someone is counted twice](README.md#someone-is-counted-twice) and [One home is split](README.md#one-home-is-split).
+7. People at different flats are never merged, nor are those at a flat and at the house with no flat. Its known limits are under [Neighbors are joined](README.md#neighbors-are-joined).
 8. A rule's word that matches nobody never passes in silence.
 9. Nobody with one birth date is on two rosters just because of a nickname, typo or shortened family name that one address would allow for.
 10. Every decision is obeyed and shown, or the clerk is told why not. It never lands on a row that reads differently from the one pasted.
 11. No decision merges two people on one return, or a father and son whose ages or suffixes differ.
 12. The order of decisions never changes who is merged or counted.
-13. A household is never split, and nobody is counted twice, just because its returns differ in a ZIP code.
+13. A household is never split, and nobody is counted twice, just because its returns differ in a ZIP code. Its known limits are the ZIP codes that aren't recognized, under [One home is split](README.md#one-home-is-split).
 14. No file that the clerk names, and no decision in one, is passed over in silence.
-15. Periods in a short form never decide whether two returns are at one address.
+15. Periods in a short form never decide whether two returns are at one address. Its known limits are the letters that are joined wrongly, under [One home is split](README.md#one-home-is-split).
 
 ## Other rules
 

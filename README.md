@@ -104,20 +104,52 @@ Blank lines, lines that begin with # and spaces around a line are ignored. The o
 - one person gets both `resident` and `exclude`.
 
 ## Limits
-None of these gets a warning.
-- Someone whose given name is really Na is reviewed if it's written in capitals, since `NA` is taken for a blank, as `N/A` and `NULL` are.
-- Someone with only an age can be counted at two addresses.
-- A child is counted at two homes if the birth date is mistyped, or the family names differ by more than a typo or a part that's left out, as Garcia Lopez and Garcia Ruiz do. So they are if one home has the names in the wrong columns.
-- An address with a typo, or with its words in another order, is another address. Whoever has no birth date is then counted at both.
-- Addresses that differ only in their ZIP codes are one address, since ZIP codes get mistyped. So a run should cover one district.
-- A five-digit flat or road can be taken for a ZIP code, as in `12 Oak St 10001` and `12 County Road 33010`, and is then one address with its neighbors. A ZIP code can be taken for a flat, as in `12 Oak St Rear Apt 62704` or `12 Oak St N.O. 70112`, which is then another address. A ZIP code at the very end, after a comma, settles both.
-- Two short forms in a row can be taken for one if every letter has a period and a space, so `N. Y. U. S. A.` isn't `NY USA`. `N.Y. U.S.A.` is, and common pairs such as `N. C. R.` are told apart.
-- Only the last of two ZIP codes is ignored, so `12 Oak St 62704, 62704` isn't `12 Oak St`.
-- An `exclude` covers the whole person. Remove any that was written to undo a double count between an address with a ZIP code and without, or that person isn't counted at all.
-- Twins whose names are one typo apart, such as Jean and Joan or Alexander and Alexandra, can be merged, if no return lists both and nothing gives them different sexes. A `different` parts them.
-- A relationship that's given backwards, such as "mother" for her son, can make two people of one who has no age or birth date.
-- An entry's line doesn't show its address, or the columns that aren't standard. A decision still applies if only those have changed.
-- Dormitories, shelters and prisons are out of scope. Strangers there with one age, and one family name (or none) or a word of their names in common, are held as possible duplicates, and many returns for one name, such as John Doe, are slow and mostly merged.
+These are the known ways in which a roster can be wrong. None gets a warning, and none gets a review case unless it says so. In each group, those that are likely to be commonest come first.
+
+### Someone is counted twice
+At two homes:
+- **A birth date is missing or mistyped.** Ana Lee, 9, is counted at both parents' homes if either gives only her age, or swaps the day and the month.
+- **The names differ by more than is allowed for.** Ana Garcia Lopez and Ana Garcia Ruiz are both counted, even with one birth date. So is a child whose names are in the wrong columns at one home.
+
+At one home, where a `same` joins two entries from different returns:
+- **One return has a nickname and another has a typo.** Peggy Lee, 60, and Margret Lee, 61, are both counted. At two homes they are even with one birth date.
+- **Both the name and the birth are a little out.** James Robert Smith, 62, isn't matched with Robert Smith, 61, nor is Carl with Karl if their birth years differ. The same goes for `Smith, Mary`, all in the given name's cell, and Mary Smith, if their ages are a year apart.
+- **A title isn't known.** Only Mr, Mrs, Ms, Miss and Dr are, so Rev. Mary Smith, 61, and Mary Smith, 60, are both counted.
+- **A name begins with an initial.** It matches even itself only in part, so J. Robert Lee is counted twice if one return has 1968 for his birth year and another has 1969. With the very same birth date, one of the two is reviewed instead of being merged.
+- **Two relationships disagree, and an age is missing or a birth year is mistyped.** Tim is counted twice if one return calls him "son" and another gives it backwards, as "mother", or if he's both a grandson and an adopted son.
+- **A return repeats a row that has no age or birth date.** Both rows are counted, even if both say `self`, until one is voided.
+- **Two people each resemble a third, who is reviewed.** Of Mary Smith, M. Smith and Mary Jones, with one birth date, the first is reviewed and both of the others are counted. Voiding her row closes the case, but leaves two residents.
+
+### Someone isn't counted
+- **A visitor's `other_home` is blank.** [The example rules](examples/rules.txt) count a visitor only if it's `no`, so they exclude one who left it blank, or wrote `N` or `None`.
+- **A child is excluded at both homes.** Each address is decided by itself, so the example rules count a child nowhere if the parents answer 170 and 175 nights.
+- **Two relatives' names are a typo apart, and no return lists both.** Twins Jean and Joan, or Alexander and Alexandra, can be merged if nothing gives them different sexes. So can brothers a year apart, such as Jayden, 5, and Jaylen, 6, if both returns list their mother. A `different` parts them.
+- **A sex isn't recognized.** Boy and Girl, or 1 and 2, are ignored, and neither Mr, Mrs nor "Biological son" implies a sex. So twins John, Boy, and Joan, Girl, can be merged.
+- **A rule says `is not` of a column that a file lacks.** The column is blank there, so `exclude when situation is not usual` excludes everyone who is only in that file.
+- **An `exclude` covers the whole person.** If one was written to undo a double count, as between an address with a ZIP code and without, and the two entries are now merged, that person isn't counted at all. Remove it.
+- **A real name looks like a blank.** Someone whose given name is Na is reviewed if it's written in capitals, since `NA` is taken for a blank, as `N/A` and `NULL` are.
+
+### One home is split
+It gets two rosters, and whoever is on both is counted twice, unless both give the birth date.
+- **The address has a typo, another order of words, or a town on only one return.** `12 Oak St Apt 2` isn't `Apt 2, 12 Oak St`, and `12 Oak St` isn't `12 Oak St, Salem`.
+- **A number is written in two ways.** `Apt 02` and `Apt No. 2` aren't `Apt 2`, and `12½` isn't `12 1/2`.
+- **A flat isn't recognized, or is seen where there's none.** `12 Oak St Trlr #5` isn't `12 Oak St Trlr 5`, and `12 Broadway 2` isn't `12 Broadway #2`. `12 Flat Creek #2` isn't `12 Flat Creek Apt 2`, and the same goes for Old State Road.
+- **A ZIP code isn't recognized.** It's kept as a part of the address in `62704 1234` and `62704 - 1234`, and taken for a flat in `12 Oak St Rear Apt 62704` and `12 Oak St N.O. 70112`, unless a comma comes before it. Only the last of two is ignored, so `12 Oak St 62704, 62704` isn't `12 Oak St`.
+- **Letters that stand alone are joined wrongly.** `12 E K #2`, with no St, isn't `12 East K #2`. Two short forms in a row can be taken for one if every letter has a period and a space, so `N. Y. U. S. A.` needs a comma to be `NY USA`. `N.Y. U.S.A.` doesn't, and common pairs such as `N. C. R.` are told apart.
+
+### Neighbors are joined
+They get one roster, on which two people with one name and age are merged.
+- **The addresses differ only in their ZIP codes.** `12 Oak St 62704` is `12 Oak St 62740`, since ZIP codes get mistyped. So a run should cover one district.
+- **Five digits at the end are taken for a ZIP code.** `POB 12345` is `POB 12346`, though `PO Box` keeps its number. The same goes for `12 Oak St 10001`, `12 Oak St Apt B 10001` and `12 County Road 33010`. A real ZIP code after the number settles it.
+- **A street's name is a letter that also stands for a direction.** `100 S St` is `100 South St`.
+- **Only a sign tells two flats apart.** `Apt -1` is `Apt 1`.
+- **Many strangers share an address.** Dormitories, shelters and prisons are out of scope. Strangers there with one age, and one family name (or none) or a word of their names in common, are held as possible duplicates. Many returns for one name, such as John Doe, are mostly merged, which is slow and makes a very large trace.
+
+### An answer is missed
+- **A column has no name.** Its answers, such as `visitor`, are ignored without the warning that other unused columns get.
+- **A row changes after a decision.** An entry's line doesn't show its address, or the columns that aren't standard, so a `resident` still applies after its row's situation becomes `visitor`.
+- **A file is cut short in its last cell.** It's accepted, so 220 nights can be read as 22.
+- **A cell holds control characters.** The report replaces them, but the CSV views print them as they are, so an escape sequence in a name can clear the terminal and hide the rows above it. Send those views to a file.
 
 ## What's proved and what's tested
 The proofs cover what happens between reading the files and printing the results, in any run that finishes. They're in [`reconcile`](src/census.stet), [`unmatched_words`](src/unmatched_words.stet) and [`check_obedience`](src/obedience.stet), and the modules that those use.
