@@ -2,7 +2,11 @@
 import csv
 import server/scenarios { CommandResult, run_command, start_command, write_file }
 
-const header = "return,address,given_name,family_name,age,situation\n"
+const short_header = "return,address,given_name,family_name,age,situation\n"
+const standard_header = "return,address,given_name,family_name,birth_date,age,sex,relationship"
+const with_situation = "{standard_header},situation"
+
+const count_everyone = "resident otherwise: Lives here"
 
 fn with_tool(scene: fn()) {
   scenarios.run(main, autostart: false, () => {
@@ -14,13 +18,35 @@ fn with_tool(scene: fn()) {
         resident otherwise: Lives here
         """,
     )
-    write_file("a", header + "A,1 Oak Street,John,Lee,40,\nA,1 Oak Street,Bo,Day,70,visitor\n")
+    write_file(
+      "a",
+      short_header + "A,1 Oak Street,John,Lee,40,\nA,1 Oak Street,Bo,Day,70,visitor\n",
+    )
     write_file(
       "b",
-      header + "B,1 oak st,Jon,Lee,40,\nB,1 oak st,Bo,Day,,\nC,2 Oak St,John,Lee,40,\n",
+      short_header + "B,1 oak st,Jon,Lee,40,\nB,1 oak st,Bo,Day,,\nC,2 Oak St,John,Lee,40,\n",
     )
     scene()
   })
+}
+
+// Runs on a.csv, which has these rows. They start on line 2, and so do the rules.
+fn run_on(
+  rows: Str,
+  header: Str = standard_header,
+  rules: Str = count_everyone,
+  decisions: Str? = none,
+  arguments: Str = "",
+) -> CommandResult {
+  write_file("rules.txt", "census day 2030-04-01\n{rules}\n")
+  write_file("a.csv", "{header}\n{rows}\n")
+  var options = "--rules rules.txt"
+  if decisions is some(text) {
+    write_file("decisions.txt", "{text}\n")
+    options.add(" --decisions decisions.txt")
+  }
+
+  run_command("{options} a.csv {arguments}")
 }
 
 const no_visitors = "roster: warning: rules: line 2: no entry's situation is 'visitor'\n"
@@ -66,7 +92,7 @@ test "the report has a roster for each address, whatever the order of the files"
 
 test "a file with no rows has no rosters" with scenarios {
   with_tool(() => {
-    write_file("a", header)
+    write_file("a", short_header)
     expect run_command("--rules rules a") == CommandResult {
       stdout: "0 entries at 0 addresses: 0 residents, 0 excluded, 0 to review\n",
       stderr: no_visitors,
@@ -93,7 +119,7 @@ test "an unusable file stops the run before anything is reported" with scenarios
 
 test "a column that nothing uses gets a warning" with scenarios {
   with_tool(() => {
-    write_file("a", "dob," + header)
+    write_file("a", "dob," + short_header)
     result = run_command("--rules rules a")
     expect result.exit_code == 0
     expect result.stderr
@@ -103,7 +129,7 @@ test "a column that nothing uses gets a warning" with scenarios {
 
 test "an entry with no address is reported, and can't control the terminal" with scenarios {
   with_tool(() => {
-    write_file("a", header + "A,,Al\u{1b}[2J,Lee,,\n")
+    write_file("a", short_header + "A,,Al\u{1b}[2J,Lee,,\n")
     output = run_command("--rules rules a").stdout
     expect output.starts_with("(no address)\n  Residents: 0\n  To review: 1\n")
     expect not output.contains("\u{1b}")
@@ -129,7 +155,7 @@ test "residents and review cases can be printed as CSV" with scenarios {
 
 test "a name can't run as a spreadsheet formula" with scenarios {
   with_tool(() => {
-    write_file("a", header + "A,x,=SUM(A1),Lee,,\n")
+    write_file("a", short_header + "A,x,=SUM(A1),Lee,,\n")
     expect run_command("--rules rules a --show {each("residents", "trace")}").stdout
       .contains("'=SUM(A1) Lee")
   })
@@ -156,7 +182,7 @@ test "the trace has every entry once, with an outcome and a reason" (drawn: List
     with scenarios {
   rows = drawn.map(messy_row)
   with_tool(() => {
-    write_file("a", header + rows.join("\n"))
+    write_file("a", short_header + rows.join("\n"))
     result = run_command("--rules rules a --show trace")
     expect result.exit_code == 0
     traced = csv.rows(result.stdout, ',')
@@ -195,7 +221,7 @@ fn submit(drawn: Submission) -> Map<Text, Text> {
       .filter(picks => picks[5] % 2 == at)
       .map(picks => messy_row([picks[0], picks[1], picks[2], picks[3], picks[4]]))
       .filter(row => not row.replace(",", "").is_empty())
-    write_file("{file}", header + rows.join("\n"))
+    write_file("{file}", short_header + rows.join("\n"))
     for line, row in rows { submitted["{file}:{line + 2}"] = row }
   }
 
@@ -312,7 +338,7 @@ test "the order of the files never matters" (drawn: Submission) with scenarios {
 
 test "a birth date is printed in CSV" with scenarios {
   with_tool(() => {
-    write_file("a", "birth_date,{header}1980-01-02,A,x,Al,Lee,,\n")
+    write_file("a", "birth_date,{short_header}1980-01-02,A,x,Al,Lee,,\n")
     expect printed("residents", "a")
       .ends_with("\nx,1,Al Lee,1980-01-02,50,Lives here (rule on line 3),a:2,\n")
   })
@@ -326,23 +352,14 @@ test "a header further down isn't counted as a resident" with scenarios {
   })
 }
 
-// The rules start on line 2.
-fn run_on(rules: Str, rows: Str, more_arguments: Str = "") -> CommandResult {
-  write_file("rules.txt", "census day 2030-04-01\n{rules}\n")
-  write_file("a.csv", "{rows}\n")
-  run_command("--rules rules.txt a.csv {more_arguments}")
-}
-
 test "a flat has one roster, however it's written" with scenarios {
   with_tool(() => {
-    rules = "resident otherwise: Lives here"
     rows = """
-      return,address,given_name,family_name,birth_date,age,sex,relationship
       A,12 Oak Terrace Apt 2,Ann,Lee,,40,F,self
       B,12 Oak Ter #2,Ann,Lee,,40,F,self
       C,12 Oak Ter #3,Raj,Patel,,33,M,self
       """
-    expect run_on(rules, rows) == CommandResult {
+    expect run_on(rows) == CommandResult {
       stdout: """
         12 Oak Terrace Apt 2
           Residents: 1
@@ -372,12 +389,11 @@ test "a rule for a sex takes its initial too" with scenarios {
       resident when sex is male: A man who lives here
       """
     rows = """
-      return,address,given_name,family_name,birth_date,age,sex,relationship
       A,12 Oak St,Ann,Lee,,40,F,self
       A,12 Oak St,Tom,Lee,,9,M,son
       B,12 Oak St,Ann,Lee,,40,female,self
       """
-    expect run_on(rules, rows) == CommandResult {
+    expect run_on(rows, rules: rules) == CommandResult {
       stdout: """
         12 Oak St
           Residents: 2
@@ -404,11 +420,10 @@ test "a rule with a comma between its words is refused" with scenarios {
       resident otherwise: Lives here
       """
     rows = """
-      return,address,given_name,family_name,birth_date,age,sex,relationship,situation
       A,12 Oak St,Ann,Lee,,40,F,self,
       A,12 Oak St,Ruth,Day,,70,F,mother,visitor
       """
-    expect run_on(rules, rows)
+    expect run_on(rows, header: with_situation, rules: rules)
       == refused("rules.txt: line 2: after 'is', put single words with 'or' between them")
   })
 }
@@ -420,11 +435,10 @@ test "a misspelled word in a rule gets a warning, and changes nothing else" with
       resident otherwise: Lives here
       """
     rows = """
-      return,address,given_name,family_name,birth_date,age,sex,relationship,situation
       A,12 Oak St,Ann,Lee,,40,F,self,
       A,12 Oak St,Ruth,Day,,70,F,mother,visitor
       """
-    expect run_on(rules, rows) == CommandResult {
+    expect run_on(rows, header: with_situation, rules: rules) == CommandResult {
       stdout: """
         12 Oak St
           Residents: 2
@@ -483,9 +497,9 @@ test "each word in the rules gets a warning just if it's no entry's answer" (
 
   with_tool(() => {
     result = run_on(
-      rules + "resident when situation is blank: Lives here",
-      "return,address,given_name,family_name,birth_date,age,sex,relationship,situation"
-        + rows.map(row => "\nA,1 Oak St,Al,Lee,{row}").join(""),
+      rows.map(row => "A,1 Oak St,Al,Lee,{row}").join("\n"),
+      header: with_situation,
+      rules: rules + "resident when situation is blank: Lives here",
     )
     expect result.exit_code == 0
     expect result.stderr == expected
@@ -494,14 +508,12 @@ test "each word in the rules gets a warning just if it's no entry's answer" (
 
 test "a child who has a nickname at one home is reviewed at both" with scenarios {
   with_tool(() => {
-    rules = "resident otherwise: Lives here"
     rows = """
-      return,address,given_name,family_name,birth_date,age,sex,relationship
       A,12 Oak St,Bob,Lee,2020-05-05,,M,son
       B,7 Elm St,Robert,Lee,2020-05-05,,M,son
       B,7 Elm St,Alice,Lee,2020-05-05,,F,daughter
       """
-    expect run_on(rules, rows) == CommandResult {
+    expect run_on(rows) == CommandResult {
       stdout: """
         12 Oak St
           Residents: 0
@@ -529,14 +541,12 @@ test "a child who has a nickname at one home is reviewed at both" with scenarios
 
 test "a repeated row that gives only an age is reviewed" with scenarios {
   with_tool(() => {
-    rules = "resident otherwise: Lives here"
     rows = """
-      return,address,given_name,family_name,birth_date,age,sex,relationship
       A,12 Oak St,Tom,Lee,,40,M,self
       A,12 Oak St,Tom,Lee,,9,M,son
       A,12 Oak St,Tom,Lee,,9,M,son
       """
-    expect run_on(rules, rows) == CommandResult {
+    expect run_on(rows) == CommandResult {
       stdout: """
         12 Oak St
           Residents: 2
@@ -562,15 +572,13 @@ test "a repeated row that gives only an age is reviewed" with scenarios {
 
 test "a child whose relationship is given backwards is reviewed" with scenarios {
   with_tool(() => {
-    rules = "resident otherwise: Lives here"
     rows = """
-      return,address,given_name,family_name,birth_date,age,sex,relationship
       A,12 Oak St,Ann,Lee,,40,,self
       A,12 Oak St,Tom,Lee,2020-05-05,,,son
       B,12 Oak St,Ann,Lee,,40,,self
       B,12 Oak St,Tom,Novak,2020-05-05,,,mother
       """
-    expect run_on(rules, rows) == CommandResult {
+    expect run_on(rows) == CommandResult {
       stdout: """
         12 Oak St
           Residents: 2
@@ -596,13 +604,6 @@ test "a child whose relationship is given backwards is reviewed" with scenarios 
   })
 }
 
-fn run_deciding(rules: Str, rows: Str, decisions: Str, more_arguments: Str = "") -> CommandResult {
-  write_file("rules.txt", "census day 2030-04-01\n{rules}\n")
-  write_file("a.csv", "{rows}\n")
-  write_file("decisions.txt", "{decisions}\n")
-  run_command("--rules rules.txt --decisions decisions.txt a.csv {more_arguments}")
-}
-
 test "a file with no decisions changes nothing" with scenarios {
   with_tool(() => {
     write_file("decisions", each("", "# Nothing yet\n\n"))
@@ -624,9 +625,7 @@ test "an unusable file of decisions stops the run" with scenarios {
 
 test "a row that was keyed twice, or names nobody, can be voided" with scenarios {
   with_tool(() => {
-    rules = "resident otherwise: Lives here"
     rows = """
-      return,address,given_name,family_name,birth_date,age,sex,relationship
       A,1 Oak St,Tom,Lee,,9,M,son
       A,1 Oak St,Tom,Lee,,9,M,son
       A,1 Oak St,Unknown,Lee,,,,
@@ -638,7 +637,7 @@ test "a row that was keyed twice, or names nobody, can be voided" with scenarios
       void: Nobody else lives here
       - a.csv:4, return A: Unknown Lee
       """
-    expect run_deciding(rules, rows, decisions) == CommandResult {
+    expect run_on(rows, decisions: decisions) == CommandResult {
       stdout: """
         1 Oak St
           Residents: 1
@@ -669,7 +668,6 @@ test "excluding a child at one home frees them at the other" with scenarios {
       resident otherwise: Lives here
       """
     rows = """
-      return,address,given_name,family_name,birth_date,age,sex,relationship,situation
       A,1 Oak St,Bob,Lee,2020-05-05,,M,son,
       B,2 Elm St,Robert,Lee,2020-05-05,,M,son,
       C,3 Ash St,Ruth,Baker,,84,F,mother,visitor
@@ -681,42 +679,41 @@ test "excluding a child at one home frees them at the other" with scenarios {
       resident: Moved in last year
       - a.csv:5, return D: Ruth Baker, 84, F, mother
       """
-    expect run_deciding(rules, rows, decisions) == CommandResult {
-      stdout: """
-        1 Oak St
-          Residents: 1
-            Person 1: Bob Lee, age 9, born 2020-05-05
-              Lives here (rule on line 3)
-              - a.csv:2, return A: Bob Lee, 2020-05-05, M, son
+    expect run_on(rows, header: with_situation, rules: rules, decisions: decisions)
+      == CommandResult {
+        stdout: """
+          1 Oak St
+            Residents: 1
+              Person 1: Bob Lee, age 9, born 2020-05-05
+                Lives here (rule on line 3)
+                - a.csv:2, return A: Bob Lee, 2020-05-05, M, son
 
-        2 Elm St
-          Residents: 0
-          Excluded: 1
-            Person 1: Robert Lee, age 9, born 2020-05-05
-              Weekends only (decision on line 1)
-              - a.csv:3, return B: Robert Lee, 2020-05-05, M, son
+          2 Elm St
+            Residents: 0
+            Excluded: 1
+              Person 1: Robert Lee, age 9, born 2020-05-05
+                Weekends only (decision on line 1)
+                - a.csv:3, return B: Robert Lee, 2020-05-05, M, son
 
-        3 Ash St
-          Residents: 1
-            Person 1: Ruth Baker, age 84
-              Moved in last year (decision on line 3)
-              - a.csv:4, return C: Ruth Baker, 84, F, mother
-              - a.csv:5, return D: Ruth Baker, 84, F, mother
-              Merged a.csv:4 and a.csv:5 (same name; same age)
+          3 Ash St
+            Residents: 1
+              Person 1: Ruth Baker, age 84
+                Moved in last year (decision on line 3)
+                - a.csv:4, return C: Ruth Baker, 84, F, mother
+                - a.csv:5, return D: Ruth Baker, 84, F, mother
+                Merged a.csv:4 and a.csv:5 (same name; same age)
 
-        4 entries at 3 addresses: 2 residents, 1 excluded, 0 to review
+          4 entries at 3 addresses: 2 residents, 1 excluded, 0 to review
 
-        """,
-    }
+          """,
+      }
   })
 }
 
 test "a child who's decided to live at one home is reviewed while the other claims them"
     with scenarios {
   with_tool(() => {
-    rules = "resident otherwise: Lives here"
     rows = """
-      return,address,given_name,family_name,birth_date,age,sex,relationship
       A,1 Oak St,Bob,Lee,2020-05-05,,M,son
       B,2 Elm St,Bob,Lee,2020-05-05,,M,son
       """
@@ -726,7 +723,7 @@ test "a child who's decided to live at one home is reviewed while the other clai
       resident: His mother says so
       - a.csv:2, return A: Bob Lee, 2020-05-05, M, son
       """
-    expect run_deciding(rules, rows, decisions) == CommandResult {
+    expect run_on(rows, decisions: decisions) == CommandResult {
       stdout: """
         1 Oak St
           Residents: 0
@@ -752,9 +749,7 @@ test "a child who's decided to live at one home is reviewed while the other clai
 
 test "a decision about a row that has moved is refused" with scenarios {
   with_tool(() => {
-    rules = "resident otherwise: Lives here"
     rows = """
-      return,address,given_name,family_name,birth_date,age,sex,relationship
       W,12 Oak St,John,Smith,1999-11-02,,M,son
       W,12 Oak St,John,Smith,1968-03-12,,M,self
       """
@@ -763,7 +758,7 @@ test "a decision about a row that has moved is refused" with scenarios {
       exclude: Moved out in March
       - a.csv:3, return W: John Smith, 1999-11-02, M, son
       """
-    expect run_deciding(rules, rows, decisions) == refused(
+    expect run_on(rows, decisions: decisions) == refused(
       "decisions.txt: line 2: no entry in this run has the line '- a.csv:3, return W: John Smith, 1999-11-02, M, son'"
     )
   })
@@ -773,12 +768,17 @@ test "a decision can make someone a resident at a second address, who's reviewed
     with scenarios {
   with_tool(() => {
     rules = "exclude when situation is visitor: Visiting\nresident otherwise: Lives here"
+    header = "return,address,given_name,family_name,birth_date,situation"
     rows = """
-      return,address,given_name,family_name,birth_date,situation
       A,1 Oak St,Bob,Lee,2020-05-05,visitor
       B,2 Elm St\u{1b}[31m,Bob,Lee,2020-05-05,
       """
-    result = run_deciding(rules, rows, "resident: Why\n- a.csv:2, return A: Bob Lee, 2020-05-05")
+    result = run_on(
+      rows,
+      header,
+      rules,
+      decisions: "resident: Why\n- a.csv:2, return A: Bob Lee, 2020-05-05",
+    )
     expect result.stdout.ends_with("0 residents, 0 excluded, 2 to review\n")
     expect result.stderr.starts_with("roster: warning: decisions.txt: line 1: a.csv:2 is still")
     expect not result.stderr.contains("\u{1b}")
@@ -788,9 +788,7 @@ test "a decision can make someone a resident at a second address, who's reviewed
 test "twins on separate returns, and namesakes at two addresses, can be called different"
     with scenarios {
   with_tool(() => {
-    rules = "resident otherwise: Lives here"
     rows = """
-      return,address,given_name,family_name,birth_date,age,sex,relationship
       A,1 Oak St,Jean,Lee,2020-05-05,,F,daughter
       B,1 Oak St,Joan,Lee,2020-05-05,,F,daughter
       C,2 Elm St,Maria,Garcia,1990-01-15,,F,self
@@ -805,7 +803,7 @@ test "twins on separate returns, and namesakes at two addresses, can be called d
       - a.csv:5, return D: Maria Garcia, 1990-01-15, F, self
       - a.csv:4, return C: Maria Garcia, 1990-01-15, F, self
       """
-    expect run_deciding(rules, rows, decisions) == CommandResult {
+    expect run_on(rows, decisions: decisions) == CommandResult {
       stdout: """
         1 Oak St
           Residents: 2
@@ -841,13 +839,9 @@ test "twins on separate returns, and namesakes at two addresses, can be called d
 
 test "a possible duplicate is settled by calling two entries the same" with scenarios {
   with_tool(() => {
-    rules = "resident otherwise: Lives here"
-    rows = """
-      return,address,given_name,family_name,birth_date,age,sex,relationship
-      D,12 Oak St,John,Smith,,,M,self
-      """
+    rows = "D,12 Oak St,John,Smith,,,M,self"
     more_rows = """
-      return,address,given_name,family_name,birth_date,age,sex,relationship
+      {standard_header}
       W,12 Oak St,John,Smith,1968-03-12,,M,self
       W,12 Oak St,John,Smith,1999-11-02,,M,son
       """
@@ -858,7 +852,7 @@ test "a possible duplicate is settled by calling two entries the same" with scen
             - a.csv:2, return D: John Smith, M, self
             - b.csv:2, return W: John Smith, 1968-03-12, M, self
       """
-    expect run_deciding(rules, rows, decisions, "b.csv") == CommandResult {
+    expect run_on(rows, decisions: decisions, arguments: "b.csv") == CommandResult {
       stdout: """
         12 Oak St
           Residents: 2
@@ -885,7 +879,6 @@ test "a 'same' joins whole people, whom the rules then decide" with scenarios {
       resident otherwise: Lives here
       """
     rows = """
-      return,address,given_name,family_name,birth_date,age,sex,relationship,situation
       A,1 Oak St,Ann,Lee,,40,F,aunt,
       B,1 Oak St,Ann,Lee,,40,F,sister,
       C,1 Oak St,Sunny,Novak,,41,F,aunt,visitor
@@ -895,31 +888,30 @@ test "a 'same' joins whole people, whom the rules then decide" with scenarios {
       - a.csv:4, return C: Sunny Novak, 41, F, aunt
       - a.csv:3, return B: Ann Lee, 40, F, sister
       """
-    expect run_deciding(rules, rows, decisions) == CommandResult {
-      stdout: """
-        1 Oak St
-          Residents: 0
-          Excluded: 1
-            Person 1: Ann Lee, age 40
-              Visiting (rule on line 2)
-              - a.csv:2, return A: Ann Lee, 40, F, aunt
-              - a.csv:3, return B: Ann Lee, 40, F, sister
-              - a.csv:4, return C: Sunny Novak, 41, F, aunt
-              Merged a.csv:2 and a.csv:3 (same name; same age)
-              Merged a.csv:4 and a.csv:3 (She goes by both; decision on line 1)
+    expect run_on(rows, header: with_situation, rules: rules, decisions: decisions)
+      == CommandResult {
+        stdout: """
+          1 Oak St
+            Residents: 0
+            Excluded: 1
+              Person 1: Ann Lee, age 40
+                Visiting (rule on line 2)
+                - a.csv:2, return A: Ann Lee, 40, F, aunt
+                - a.csv:3, return B: Ann Lee, 40, F, sister
+                - a.csv:4, return C: Sunny Novak, 41, F, aunt
+                Merged a.csv:2 and a.csv:3 (same name; same age)
+                Merged a.csv:4 and a.csv:3 (She goes by both; decision on line 1)
 
-        3 entries at 1 address: 0 residents, 1 excluded, 0 to review
+          3 entries at 1 address: 0 residents, 1 excluded, 0 to review
 
-        """,
-    }
+          """,
+      }
   })
 }
 
 test "a 'same' that would join two on one return is refused" with scenarios {
   with_tool(() => {
-    rules = "resident otherwise: Lives here"
     rows = """
-      return,address,given_name,family_name,birth_date,age,sex,relationship
       A,1 Oak St,Tom,Lee,2020-05-05,,M,son
       B,1 Oak St,Tom,Lee,2020-05-05,,M,son
       B,1 Oak St,Eli,Novak,,8,M,stepson
@@ -929,7 +921,7 @@ test "a 'same' that would join two on one return is refused" with scenarios {
       - a.csv:2, return A: Tom Lee, 2020-05-05, M, son
       - a.csv:4, return B: Eli Novak, 8, M, stepson
       """
-    expect run_deciding(rules, rows, decisions) == refused(
+    expect run_on(rows, decisions: decisions) == refused(
       "decisions.txt: line 1: one person would have a.csv:3 and a.csv:4, which are on one return"
     )
   })
@@ -969,16 +961,13 @@ test "decisions are shown in CSV too" with scenarios {
   })
 }
 
-const count_everyone = "resident otherwise: Lives here"
-
 test "a ZIP code doesn't split a household" with scenarios {
   with_tool(() => {
     rows = """
-      return,address,given_name,family_name,birth_date,age,sex,relationship
       A,"12 Oak St, 62704",Ann,Lee,,40,F,self
       B,12 Oak St,Ann,Lee,,40,F,self
       """
-    expect run_on(count_everyone, rows) == CommandResult {
+    expect run_on(rows) == CommandResult {
       stdout: """
         12 Oak St, 62704
           Residents: 1
@@ -998,13 +987,12 @@ test "a ZIP code doesn't split a household" with scenarios {
 test "an address is shown in its commonest spelling, with or without a ZIP code" with scenarios {
   with_tool(() => {
     rows = """
-      return,address,given_name,family_name,birth_date,age,sex,relationship
       A,12 Oak St,Ann,Lee,1990-01-15,,F,self
       B,"12 Oak Street, 62704-1234",Ann,Lee,1990-01-15,,F,self
       C,12 Oak St,Bo,Kim,,25,M,self
       D,12 Oak St 62704.,Cy,Diaz,,70,M,self
       """
-    expect run_on(count_everyone, rows, "--show residents") == CommandResult {
+    expect run_on(rows, arguments: "--show residents") == CommandResult {
       stdout: """
         address,person,name,birth_date,age,reason,entries,matching
         "12 Oak St","1","Ann Lee","1990-01-15","40","Lives here (rule on line 2)","a.csv:2; a.csv:3","Merged a.csv:2 and a.csv:3 (same name; same birth date)"
@@ -1019,12 +1007,11 @@ test "an address is shown in its commonest spelling, with or without a ZIP code"
 test "two ZIP codes make one address, but two towns don't" with scenarios {
   with_tool(() => {
     rows = """
-      return,address,given_name,family_name,birth_date,age,sex,relationship
       A,"12 Oak St, Springfield, IL 62704-1234",Ann,Lee,,40,F,self
       B,12 Oak St Springfield IL 62740,Ann,Lee,,40,F,self
       C,"12 Oak St, Chatham, IL 62704",Bo,Kim,,25,M,self
       """
-    expect run_on(count_everyone, rows, "--show residents") == CommandResult {
+    expect run_on(rows, arguments: "--show residents") == CommandResult {
       stdout: """
         address,person,name,birth_date,age,reason,entries,matching
         "12 Oak St, Chatham, IL 62704",1,Bo Kim,,25,Lives here (rule on line 2),a.csv:4,
@@ -1038,14 +1025,13 @@ test "two ZIP codes make one address, but two towns don't" with scenarios {
 test "a number that isn't a ZIP code still tells addresses apart" with scenarios {
   with_tool(() => {
     rows = """
-      return,address,given_name,family_name,birth_date,age,sex,relationship
       A,10250 Oak St 62704,Ann,Lee,,40,F,self
       B,10250 Oak St,Ann,Lee,,40,F,self
       C,10252 Oak St 62704,Bo,Kim,,25,M,self
       D,"10252 Oak St, Salem 627041",Cy,Diaz,,70,M,self
       E,"10252 Oak St, Salem",Di,Fox,,33,F,self
       """
-    expect run_on(count_everyone, rows, "--show residents") == CommandResult {
+    expect run_on(rows, arguments: "--show residents") == CommandResult {
       stdout: """
         address,person,name,birth_date,age,reason,entries,matching
         "10250 Oak St 62704","1","Ann Lee","","40","Lives here (rule on line 2)","a.csv:2; a.csv:3","Merged a.csv:2 and a.csv:3 (same name; same age)"
@@ -1061,11 +1047,10 @@ test "a number that isn't a ZIP code still tells addresses apart" with scenarios
 test "a ZIP code alone is no address" with scenarios {
   with_tool(() => {
     rows = """
-      return,address,given_name,family_name,birth_date,age,sex,relationship
       A,62704,Ann,Lee,,40,F,self
       B,62704-1234,Bo,Kim,,25,M,self
       """
-    expect run_on(count_everyone, rows) == CommandResult {
+    expect run_on(rows) == CommandResult {
       stdout: """
         (no address)
           Residents: 0
@@ -1087,7 +1072,6 @@ test "a ZIP code alone is no address" with scenarios {
 test "a decision finds its rows whatever their ZIP codes" with scenarios {
   with_tool(() => {
     rows = """
-      return,address,given_name,family_name,birth_date,age,sex,relationship
       A,"12 Oak St,62704",John,Smith,1968-03-12,,M,self
       B,12 Oak St,John,Smith,,,M,self
       """
@@ -1096,7 +1080,7 @@ test "a decision finds its rows whatever their ZIP codes" with scenarios {
       - a.csv:2, return A: John Smith, 1968-03-12, M, self
       - a.csv:3, return B: John Smith, M, self
       """
-    expect run_deciding(count_everyone, rows, decisions) == CommandResult {
+    expect run_on(rows, decisions: decisions) == CommandResult {
       stdout: """
         12 Oak St,62704
           Residents: 1
@@ -1116,12 +1100,12 @@ test "a decision finds its rows whatever their ZIP codes" with scenarios {
 test "a rule sees an address's ZIP code" with scenarios {
   with_tool(() => {
     rules = "exclude when address is 12_oak_st_62704: Demolished\n{count_everyone}"
+    header = "return,address,given_name,family_name,age"
     rows = """
-      return,address,given_name,family_name,age
       A,12 Oak St 62704,Ann,Lee,40
       B,12 Oak St,Bo,Kim,25
       """
-    expect run_on(rules, rows, "--show trace") == CommandResult {
+    expect run_on(rows, header, rules, arguments: "--show trace") == CommandResult {
       stdout: """
         file,line,return,name,address,person,outcome,reason,matching
         a.csv,2,A,Ann Lee,12 Oak St 62704,1,excluded,Demolished (rule on line 2),
@@ -1134,14 +1118,14 @@ test "a rule sees an address's ZIP code" with scenarios {
 
 test "people at five-digit flats are never merged" with scenarios {
   with_tool(() => {
+    header = "return,address,given_name,family_name,age"
     rows = """
-      return,address,given_name,family_name,age
       A,12 Oak St Apt 10001,Ann,Lee,40
       B,12 Oak St #10001 62704,Ann,Lee,40
       C,12 Oak St Apt 10002,Ann,Lee,40
       D,12 Oak St 62704,Ann,Lee,40
       """
-    expect csv.rows(run_on(count_everyone, rows, "--show residents").stdout, ',')[1..]
+    expect csv.rows(run_on(rows, header, arguments: "--show residents").stdout, ',')[1..]
         .map(row => "{row[0]}: {row[6]}")
       == [
         "12 Oak St 62704: a.csv:5",
@@ -1153,7 +1137,7 @@ test "people at five-digit flats are never merged" with scenarios {
 
 // The trace, with each address in its plainest spelling.
 fn trace_of(rows: [Text]) -> List<List<Text>> {
-  write_file("a", header + rows.join("\n"))
+  write_file("a", short_header + rows.join("\n"))
   var traced = csv.rows(printed("trace", "a"), ',')
   for edit row in traced { row[4] = row[4].first_bytes(8).lower_ascii() }
   traced
@@ -1177,20 +1161,19 @@ test "ZIP codes on any of the rows change nobody's fate" (drawn: Submission) wit
 test "a second file of decisions or rules is refused" with scenarios {
   with_tool(() => {
     rows = """
-      return,address,given_name,family_name,birth_date,age,sex,relationship
       A,12 Oak St,Ann,Lee,,40,F,self
       A,12 Oak St,Tom,Lee,,9,M,son
       """
     write_file("mon.txt", "exclude: Moved\n- a.csv:2, return A: Ann Lee, 40, F, self\n")
     write_file("tue.txt", "exclude: Moved\n- a.csv:3, return A: Tom Lee, 9, M, son\n")
     write_file("more.txt", "census day 2030-04-01\nexclude otherwise: Moved\n")
-    (option, more_arguments) = each(
+    (option, arguments) = each(
       ("--decisions", "--decisions mon.txt --decisions tue.txt"),
       ("--decisions", "--decisions=mon.txt --show trace --show report --decisions=mon.txt"),
       ("--rules", "--rules more.txt"),
       ("--rules", "--rules=rules.txt"),
     )
-    result = run_on(count_everyone, rows, more_arguments)
+    result = run_on(rows, arguments: arguments)
     expect result.exit_code == 2 and result.stdout == ""
     expect result.stderr.contains("{option} was given twice")
   })
@@ -1213,13 +1196,12 @@ test "a file of decisions whose lines end in a bare CR isn't taken for one comme
 test "nobody is counted or merged at NA or NULL" with scenarios {
   with_tool(() => {
     rows = """
-      return,address,given_name,family_name,birth_date,age,sex,relationship
       A,12 Oak St,Ann,Lee,,30,F,self
       B,NA,Ann,Lee,,30,F,self
       C,null,John,Smith,,40,M,self
       D,NA,John,Smith,,41,M,self
       """
-    expect run_on(count_everyone, rows) == CommandResult {
+    expect run_on(rows) == CommandResult {
       stdout: """
         (no address)
           Residents: 0
@@ -1250,13 +1232,12 @@ test "nobody is counted or merged at NA or NULL" with scenarios {
 test "NA is no given name, but Na is one, and Null is a family name" with scenarios {
   with_tool(() => {
     rows = """
-      return,address,given_name,family_name,birth_date,age,sex,relationship
       A,12 Oak St,Na,Li,,40,F,self
       A,12 Oak St,Chris,Null,,42,M,husband
       A,12 Oak St,NA,Li,,9,M,son
       A,12 Oak St,Name unknown,Day,,70,F,mother
       """
-    expect run_on(count_everyone, rows) == CommandResult {
+    expect run_on(rows) == CommandResult {
       stdout: """
         12 Oak St
           Residents: 2
@@ -1284,12 +1265,11 @@ test "NA is no given name, but Na is one, and Null is a family name" with scenar
 test "a man whose names are in the wrong columns is reviewed" with scenarios {
   with_tool(() => {
     rows = """
-      return,address,given_name,family_name,birth_date,age,sex,relationship
       A,12 Oak St,John Paul,Smith,1968-03-12,,M,self
       B,12 Oak St,Smith,John,1968-03-12,,M,self
       C,12 Oak St,Paul,Novak,,30,M,self
       """
-    expect run_on(count_everyone, rows) == CommandResult {
+    expect run_on(rows) == CommandResult {
       stdout: """
         12 Oak St
           Residents: 2
@@ -1316,13 +1296,12 @@ test "a man whose names are in the wrong columns is reviewed" with scenarios {
 test "periods in C.R. neither split a household nor merge it with a neighbor" with scenarios {
   with_tool(() => {
     rows = """
-      return,address,given_name,family_name,birth_date,age,sex,relationship
       A,12 C.R. 33010,Ann,Lee,,40,F,self
       A,12 C.R. 33010,Tom,Lee,,9,M,son
       B,"12 CR 33010, 62704",Ann,Lee,,40,F,self
       C,12 C.R. 33020,Ann,Lee,,40,F,self
       """
-    expect run_on(count_everyone, rows) == CommandResult {
+    expect run_on(rows) == CommandResult {
       stdout: """
         12 C.R. 33010
           Residents: 2
@@ -1351,11 +1330,10 @@ test "periods in C.R. neither split a household nor merge it with a neighbor" wi
 test "a child whose family name is cut short at one home is reviewed at both" with scenarios {
   with_tool(() => {
     rows = """
-      return,address,given_name,family_name,birth_date,age,sex,relationship
       A,12 Oak St,Ana,Garcia Lopez,2020-05-06,,F,daughter
       B,7 Elm St,Ana,Garcia,2020-05-06,,F,daughter
       """
-    expect run_on(count_everyone, rows) == CommandResult {
+    expect run_on(rows) == CommandResult {
       stdout: """
         12 Oak St
           Residents: 0
@@ -1381,13 +1359,12 @@ test "a child whose family name is cut short at one home is reviewed at both" wi
 test "so is one whose family name has a typo, but not one with another family name" with scenarios {
   with_tool(() => {
     rows = """
-      return,address,given_name,family_name,birth_date,age,sex,relationship
       A,12 Oak St,Bob,Novak,2018-01-09,,M,son
       A,12 Oak St,Ana,Garcia Lopez,2020-05-06,,F,daughter
       B,7 Elm St,Robert,Novack,2018-01-09,,M,son
       B,7 Elm St,Ana,Garcia Ruiz,2020-05-06,,F,daughter
       """
-    expect run_on(count_everyone, rows) == CommandResult {
+    expect run_on(rows) == CommandResult {
       stdout: """
         12 Oak St
           Residents: 1
