@@ -1,14 +1,4 @@
-import ./rulebook { read_rulebook }
-import ./samples { entries_of, with_decisions }
-
-fn household_of(rows: [Text], decisions: [Text] = []) -> Household {
-  book = read_rulebook("""
-    census day 2030-04-01
-    exclude when situation is visitor: Visitor
-    resident otherwise: Lives here
-    """)
-  Household(with_decisions(entries_of(rows), decisions), book.rules)
-}
+import ./samples { entries_of, household_of, with_decisions }
 
 fn outcomes(rows: [Text], decisions: [Text] = []) -> Text {
   household_of(rows, decisions).people.map(person => person.decision.outcome.name).join(" ")

@@ -1,23 +1,15 @@
 // These tests run the real main on a simulated machine.
 import csv
 import server/scenarios { CommandResult, run_command, start_command, write_file }
+import ./samples { count_everyone, exclude_visitors, rules_file }
 
 const short_header = "return,address,given_name,family_name,age,situation\n"
 const standard_header = "return,address,given_name,family_name,birth_date,age,sex,relationship"
 const with_situation = "{standard_header},situation"
 
-const count_everyone = "resident otherwise: Lives here"
-
 fn with_tool(scene: fn()) {
   scenarios.run(main, autostart: false, () => {
-    write_file(
-      "rules",
-      """
-        census day 2030-04-01
-        exclude when situation is visitor: Visitor
-        resident otherwise: Lives here
-        """,
-    )
+    write_file("rules", rules_file(exclude_visitors))
     write_file(
       "a",
       short_header + "A,1 Oak Street,John,Lee,40,\nA,1 Oak Street,Bo,Day,70,visitor\n",
@@ -38,7 +30,7 @@ fn run_on(
   decisions: Str? = none,
   arguments: Str = "",
 ) -> CommandResult {
-  write_file("rules.txt", "census day 2030-04-01\n{rules}\n")
+  write_file("rules.txt", rules_file(rules))
   write_file("a.csv", "{header}\n{rows}\n")
   var options = "--rules rules.txt"
   if decisions is some(text) {
@@ -423,7 +415,7 @@ test "a rule with a comma between its words is refused" with scenarios {
       A,12 Oak St,Ann,Lee,,40,F,self,
       A,12 Oak St,Ruth,Day,,70,F,mother,visitor
       """
-    expect run_on(rows, header: with_situation, rules: rules)
+    expect run_on(rows, with_situation, rules)
       == refused("rules.txt: line 2: after 'is', put single words with 'or' between them")
   })
 }
@@ -438,7 +430,7 @@ test "a misspelled word in a rule gets a warning, and changes nothing else" with
       A,12 Oak St,Ann,Lee,,40,F,self,
       A,12 Oak St,Ruth,Day,,70,F,mother,visitor
       """
-    expect run_on(rows, header: with_situation, rules: rules) == CommandResult {
+    expect run_on(rows, with_situation, rules) == CommandResult {
       stdout: """
         12 Oak St
           Residents: 2
@@ -663,10 +655,6 @@ test "a row that was keyed twice, or names nobody, can be voided" with scenarios
 
 test "excluding a child at one home frees them at the other" with scenarios {
   with_tool(() => {
-    rules = """
-      exclude when situation is visitor: Visiting
-      resident otherwise: Lives here
-      """
     rows = """
       A,1 Oak St,Bob,Lee,2020-05-05,,M,son,
       B,2 Elm St,Robert,Lee,2020-05-05,,M,son,
@@ -679,34 +667,33 @@ test "excluding a child at one home frees them at the other" with scenarios {
       resident: Moved in last year
       - a.csv:5, return D: Ruth Baker, 84, F, mother
       """
-    expect run_on(rows, header: with_situation, rules: rules, decisions: decisions)
-      == CommandResult {
-        stdout: """
-          1 Oak St
-            Residents: 1
-              Person 1: Bob Lee, age 9, born 2020-05-05
-                Lives here (rule on line 3)
-                - a.csv:2, return A: Bob Lee, 2020-05-05, M, son
+    expect run_on(rows, with_situation, exclude_visitors, decisions) == CommandResult {
+      stdout: """
+        1 Oak St
+          Residents: 1
+            Person 1: Bob Lee, age 9, born 2020-05-05
+              Lives here (rule on line 3)
+              - a.csv:2, return A: Bob Lee, 2020-05-05, M, son
 
-          2 Elm St
-            Residents: 0
-            Excluded: 1
-              Person 1: Robert Lee, age 9, born 2020-05-05
-                Weekends only (decision on line 1)
-                - a.csv:3, return B: Robert Lee, 2020-05-05, M, son
+        2 Elm St
+          Residents: 0
+          Excluded: 1
+            Person 1: Robert Lee, age 9, born 2020-05-05
+              Weekends only (decision on line 1)
+              - a.csv:3, return B: Robert Lee, 2020-05-05, M, son
 
-          3 Ash St
-            Residents: 1
-              Person 1: Ruth Baker, age 84
-                Moved in last year (decision on line 3)
-                - a.csv:4, return C: Ruth Baker, 84, F, mother
-                - a.csv:5, return D: Ruth Baker, 84, F, mother
-                Merged a.csv:4 and a.csv:5 (same name; same age)
+        3 Ash St
+          Residents: 1
+            Person 1: Ruth Baker, age 84
+              Moved in last year (decision on line 3)
+              - a.csv:4, return C: Ruth Baker, 84, F, mother
+              - a.csv:5, return D: Ruth Baker, 84, F, mother
+              Merged a.csv:4 and a.csv:5 (same name; same age)
 
-          4 entries at 3 addresses: 2 residents, 1 excluded, 0 to review
+        4 entries at 3 addresses: 2 residents, 1 excluded, 0 to review
 
-          """,
-      }
+        """,
+    }
   })
 }
 
@@ -767,7 +754,6 @@ test "a decision about a row that has moved is refused" with scenarios {
 test "a decision can make someone a resident at a second address, who's reviewed at both"
     with scenarios {
   with_tool(() => {
-    rules = "exclude when situation is visitor: Visiting\nresident otherwise: Lives here"
     header = "return,address,given_name,family_name,birth_date,situation"
     rows = """
       A,1 Oak St,Bob,Lee,2020-05-05,visitor
@@ -776,8 +762,8 @@ test "a decision can make someone a resident at a second address, who's reviewed
     result = run_on(
       rows,
       header,
-      rules,
-      decisions: "resident: Why\n- a.csv:2, return A: Bob Lee, 2020-05-05",
+      exclude_visitors,
+      "resident: Why\n- a.csv:2, return A: Bob Lee, 2020-05-05",
     )
     expect result.stdout.ends_with("0 residents, 0 excluded, 2 to review\n")
     expect result.stderr.starts_with("roster: warning: decisions.txt: line 1: a.csv:2 is still")
@@ -874,10 +860,6 @@ test "a possible duplicate is settled by calling two entries the same" with scen
 
 test "a 'same' joins whole people, whom the rules then decide" with scenarios {
   with_tool(() => {
-    rules = """
-      exclude when situation is visitor: Visiting
-      resident otherwise: Lives here
-      """
     rows = """
       A,1 Oak St,Ann,Lee,,40,F,aunt,
       B,1 Oak St,Ann,Lee,,40,F,sister,
@@ -888,24 +870,23 @@ test "a 'same' joins whole people, whom the rules then decide" with scenarios {
       - a.csv:4, return C: Sunny Novak, 41, F, aunt
       - a.csv:3, return B: Ann Lee, 40, F, sister
       """
-    expect run_on(rows, header: with_situation, rules: rules, decisions: decisions)
-      == CommandResult {
-        stdout: """
-          1 Oak St
-            Residents: 0
-            Excluded: 1
-              Person 1: Ann Lee, age 40
-                Visiting (rule on line 2)
-                - a.csv:2, return A: Ann Lee, 40, F, aunt
-                - a.csv:3, return B: Ann Lee, 40, F, sister
-                - a.csv:4, return C: Sunny Novak, 41, F, aunt
-                Merged a.csv:2 and a.csv:3 (same name; same age)
-                Merged a.csv:4 and a.csv:3 (She goes by both; decision on line 1)
+    expect run_on(rows, with_situation, exclude_visitors, decisions) == CommandResult {
+      stdout: """
+        1 Oak St
+          Residents: 0
+          Excluded: 1
+            Person 1: Ann Lee, age 40
+              Visitor (rule on line 2)
+              - a.csv:2, return A: Ann Lee, 40, F, aunt
+              - a.csv:3, return B: Ann Lee, 40, F, sister
+              - a.csv:4, return C: Sunny Novak, 41, F, aunt
+              Merged a.csv:2 and a.csv:3 (same name; same age)
+              Merged a.csv:4 and a.csv:3 (She goes by both; decision on line 1)
 
-          3 entries at 1 address: 0 residents, 1 excluded, 0 to review
+        3 entries at 1 address: 0 residents, 1 excluded, 0 to review
 
-          """,
-      }
+        """,
+    }
   })
 }
 
@@ -1166,7 +1147,7 @@ test "a second file of decisions or rules is refused" with scenarios {
       """
     write_file("mon.txt", "exclude: Moved\n- a.csv:2, return A: Ann Lee, 40, F, self\n")
     write_file("tue.txt", "exclude: Moved\n- a.csv:3, return A: Tom Lee, 9, M, son\n")
-    write_file("more.txt", "census day 2030-04-01\nexclude otherwise: Moved\n")
+    write_file("more.txt", rules_file("exclude otherwise: Moved"))
     (option, arguments) = each(
       ("--decisions", "--decisions mon.txt --decisions tue.txt"),
       ("--decisions", "--decisions=mon.txt --show trace --show report --decisions=mon.txt"),

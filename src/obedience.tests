@@ -1,15 +1,11 @@
 import random
-import ./census { reconcile }
 import ./report { matching_notes }
-import ./returns { read_sheet }
-import ./rulebook { read_rulebook }
 import ./rulings { Word }
-import ./samples { census_day, entries_of, with_decisions }
+import ./samples { exclude_visitors, household_of, households_under }
 
 // The refusal, or else the lines of the decisions that get a warning.
 fn response(rows: [Text], decisions: [Text]) -> Text {
-  book = read_rulebook("census day 2030-04-01\nresident otherwise: Lives here")
-  household = Household(with_decisions(entries_of(rows), decisions), book.rules)
+  household = household_of(rows, decisions)
   unheeded = check_obedience([household]) catch e { return "{e.line}: {e.why}" }
   "{unheeded.map(decision => decision.line)}"
 }
@@ -95,15 +91,9 @@ data Choice { word: Word, rows: List<Size> }
 type Draws = List<(Word, u8, u8)> where it.size <= 10
 
 fn households_after(rows: [Row], choices: [Choice]) -> List<Household> {
-  book = read_rulebook("""
-    census day 2030-04-01
-    exclude when situation is visitor: Visitor
-    resident otherwise: Lives here
-    """)
   header = "return,address,given_name,family_name,birth_date,age,situation"
-  sheet = read_sheet("in", header + rows.map(row => "\n{row.text()}").join(""), census_day)
   decisions = choices.map(choice => choice.word.name + choice.rows.map(at => " {at}").join(""))
-  reconcile(with_decisions(sheet.entries, decisions), book.rules)
+  households_under(header, rows.map(row => row.text()), exclude_visitors, decisions)
 }
 
 // What becomes of the person who has a row.
@@ -121,7 +111,7 @@ fn fates_in(households: [Household]) -> List<Fate> {
   }))
 }
 
-// A plain model of the ticket. It numbers each row's person, as matching and then each `same` say.
+// A plain model of `same`. It numbers each row's person, as matching and then each `same` say.
 fn model_people(rows: [Row], choices: [Choice]) -> List<Int> {
   matched = fates_in(households_after(rows, choices.filter(choice => choice.word != :same)))
   var people: List<Int> = List.filled_by(rows.size, at => {

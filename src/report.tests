@@ -1,11 +1,4 @@
-import ./returns { read_sheet }
-import ./rulebook { read_rulebook }
-import ./samples { census_day, entries_of, with_decisions }
-
-fn household_of(rows: [Text]) -> Household {
-  book = read_rulebook("census day 2030-04-01\nresident otherwise: Lives here")
-  Household(entries_of(rows), book.rules)
-}
+import ./samples { entries_under, household_of }
 
 // The rows have to be merged into one person.
 fn title(rows: [Text]) -> Text {
@@ -45,18 +38,15 @@ test "a doubt says what speaks against it" {
 }
 
 test "rows that give no address are never shown under one" {
-  entries = read_sheet(
-    "in",
-    "return,address,given_name,family_name\nA,{each("", "-", "Unknown")},Al,Lee",
-    census_day,
-  ).entries
+  address = each("", "-", "Unknown")
+  entries = entries_under("return,address,given_name,family_name", ["A,{address},Al,Lee"])
   expect address_of(Household(entries, [])) == "(no address)"
 }
 
 test "notes of decisions are in the file's order, between matching's, even if they change nothing" {
-  entries = entries_of(["A,Al,Lee,,40", "B,Al,Lee,,40", "C,Bo,Day", "D,Cy,Fox", "E,Al,Lee"])
+  rows: List<Text> = ["A,Al,Lee,,40", "B,Al,Lee,,40", "C,Bo,Day", "D,Cy,Fox", "E,Al,Lee"]
   decisions: List<Text> = ["same 2 1", "different 3 2", "same 0 1", "same 0 1", "different 0 3"]
-  household = Household(with_decisions(entries, decisions), [])
+  household = household_of(rows, decisions)
   expect matching_notes(household, 0) == [
     "Merged in:2 and in:3 (same name; same age)",
     "Merged in:4 and in:3 (Why; decision on line 1)",
