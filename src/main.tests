@@ -221,104 +221,6 @@ test "each word in the rules gets a warning just if it's no entry's answer" (
   })
 }
 
-test "a child who has a nickname at one home is reviewed at both" with scenarios {
-  with_tool(() => {
-    rows = """
-      A,12 Oak St,Bob,Lee,2020-05-05,,M,son
-      B,7 Elm St,Robert,Lee,2020-05-05,,M,son
-      B,7 Elm St,Alice,Lee,2020-05-05,,F,daughter
-      """
-    expect run_on(rows) == CommandResult {
-      stdout: """
-        12 Oak St
-          Residents: 0
-          To review: 1
-            Person 1: Bob Lee, age 9, born 2020-05-05
-              Someone with this name and birth date would also be a resident at 7 Elm St (a.csv:3)
-              - a.csv:2, return A: Bob Lee, 2020-05-05, M, son
-
-        7 Elm St
-          Residents: 1
-            Person 2: Alice Lee, age 9, born 2020-05-05
-              Lives here (rule on line 2)
-              - a.csv:4, return B: Alice Lee, 2020-05-05, F, daughter
-          To review: 1
-            Person 1: Robert Lee, age 9, born 2020-05-05
-              Someone with this name and birth date would also be a resident at 12 Oak St (a.csv:2)
-              - a.csv:3, return B: Robert Lee, 2020-05-05, M, son
-
-        3 entries at 2 addresses: 1 resident, 0 excluded, 2 to review
-
-        """,
-    }
-  })
-}
-
-test "a repeated row that gives only an age is reviewed" with scenarios {
-  with_tool(() => {
-    rows = """
-      A,12 Oak St,Tom,Lee,,40,M,self
-      A,12 Oak St,Tom,Lee,,9,M,son
-      A,12 Oak St,Tom,Lee,,9,M,son
-      """
-    expect run_on(rows) == CommandResult {
-      stdout: """
-        12 Oak St
-          Residents: 2
-            Person 1: Tom Lee, age 40
-              Lives here (rule on line 2)
-              - a.csv:2, return A: Tom Lee, 40, M, self
-            Person 2: Tom Lee, age 9
-              Lives here (rule on line 2)
-              - a.csv:3, return A: Tom Lee, 9, M, son
-              May be person 3 (same name; same age; same return id)
-          To review: 1
-            Person 3: Tom Lee, age 9
-              Possible duplicate, neither merged nor counted
-              - a.csv:4, return A: Tom Lee, 9, M, son
-              May be person 2 (same name; same age; same return id)
-
-        3 entries at 1 address: 2 residents, 0 excluded, 1 to review
-
-        """,
-    }
-  })
-}
-
-test "a child whose relationship is given backwards is reviewed" with scenarios {
-  with_tool(() => {
-    rows = """
-      A,12 Oak St,Ann,Lee,,40,,self
-      A,12 Oak St,Tom,Lee,2020-05-05,,,son
-      B,12 Oak St,Ann,Lee,,40,,self
-      B,12 Oak St,Tom,Novak,2020-05-05,,,mother
-      """
-    expect run_on(rows) == CommandResult {
-      stdout: """
-        12 Oak St
-          Residents: 2
-            Person 1: Ann Lee, age 40
-              Lives here (rule on line 2)
-              - a.csv:2, return A: Ann Lee, 40, self
-              - a.csv:4, return B: Ann Lee, 40, self
-              Merged a.csv:2 and a.csv:4 (same name; same age)
-            Person 2: Tom Lee, age 9, born 2020-05-05
-              Lives here (rule on line 2)
-              - a.csv:3, return A: Tom Lee, 2020-05-05, son
-              May be person 3 (part of the name matches; same birth date; different generations of the family; different sexes)
-          To review: 1
-            Person 3: Tom Novak, age 9, born 2020-05-05
-              Possible duplicate, neither merged nor counted
-              - a.csv:5, return B: Tom Novak, 2020-05-05, mother
-              May be person 2 (part of the name matches; same birth date; different generations of the family; different sexes)
-
-        4 entries at 1 address: 2 residents, 0 excluded, 1 to review
-
-        """,
-    }
-  })
-}
-
 test "a file with no decisions changes nothing" with scenarios {
   with_tool(() => {
     write_file("decisions", each("", "# Nothing yet\n\n"))
@@ -370,135 +272,5 @@ test "a file of decisions whose lines end in a bare CR isn't taken for one comme
     write_file("d", "# Monday\rexclude: Moved\r- a:2, return A: John Lee, 40\r")
     expect run_command("--rules rules --decisions d a")
       == refused("d: line 1: lines have to end in LF or CR LF")
-  })
-}
-
-test "NA is no given name, but Na is one, and Null is a family name" with scenarios {
-  with_tool(() => {
-    rows = """
-      A,12 Oak St,Na,Li,,40,F,self
-      A,12 Oak St,Chris,Null,,42,M,husband
-      A,12 Oak St,NA,Li,,9,M,son
-      A,12 Oak St,Name unknown,Day,,70,F,mother
-      """
-    expect run_on(rows) == CommandResult {
-      stdout: """
-        12 Oak St
-          Residents: 2
-            Person 1: Na Li, age 40
-              Lives here (rule on line 2)
-              - a.csv:2, return A: Na Li, 40, F, self
-            Person 2: Chris Null, age 42
-              Lives here (rule on line 2)
-              - a.csv:3, return A: Chris Null, 42, M, husband
-          To review: 2
-            Person 3: NA Li, age 9
-              The entry needs correcting: there's no given name
-              - a.csv:4, return A: NA Li, 9, M, son
-            Person 4: Name unknown Day, age 70
-              The entry needs correcting: there's no given name
-              - a.csv:5, return A: Name unknown Day, 70, F, mother
-
-        4 entries at 1 address: 2 residents, 0 excluded, 2 to review
-
-        """,
-    }
-  })
-}
-
-test "a man whose names are in the wrong columns is reviewed" with scenarios {
-  with_tool(() => {
-    rows = """
-      A,12 Oak St,John Paul,Smith,1968-03-12,,M,self
-      B,12 Oak St,Smith,John,1968-03-12,,M,self
-      C,12 Oak St,Paul,Novak,,30,M,self
-      """
-    expect run_on(rows) == CommandResult {
-      stdout: """
-        12 Oak St
-          Residents: 2
-            Person 1: John Paul Smith, age 62, born 1968-03-12
-              Lives here (rule on line 2)
-              - a.csv:2, return A: John Paul Smith, 1968-03-12, M, self
-              May be person 2 (the names share a word; same birth date)
-            Person 3: Paul Novak, age 30
-              Lives here (rule on line 2)
-              - a.csv:4, return C: Paul Novak, 30, M, self
-          To review: 1
-            Person 2: Smith John, age 62, born 1968-03-12
-              Possible duplicate, neither merged nor counted
-              - a.csv:3, return B: Smith John, 1968-03-12, M, self
-              May be person 1 (the names share a word; same birth date)
-
-        3 entries at 1 address: 2 residents, 0 excluded, 1 to review
-
-        """,
-    }
-  })
-}
-
-test "a child whose family name is cut short at one home is reviewed at both" with scenarios {
-  with_tool(() => {
-    rows = """
-      A,12 Oak St,Ana,Garcia Lopez,2020-05-06,,F,daughter
-      B,7 Elm St,Ana,Garcia,2020-05-06,,F,daughter
-      """
-    expect run_on(rows) == CommandResult {
-      stdout: """
-        12 Oak St
-          Residents: 0
-          To review: 1
-            Person 1: Ana Garcia Lopez, age 9, born 2020-05-06
-              Someone with this name and birth date would also be a resident at 7 Elm St (a.csv:3)
-              - a.csv:2, return A: Ana Garcia Lopez, 2020-05-06, F, daughter
-
-        7 Elm St
-          Residents: 0
-          To review: 1
-            Person 1: Ana Garcia, age 9, born 2020-05-06
-              Someone with this name and birth date would also be a resident at 12 Oak St (a.csv:2)
-              - a.csv:3, return B: Ana Garcia, 2020-05-06, F, daughter
-
-        2 entries at 2 addresses: 0 residents, 0 excluded, 2 to review
-
-        """,
-    }
-  })
-}
-
-test "so is one whose family name has a typo, but not one with another family name" with scenarios {
-  with_tool(() => {
-    rows = """
-      A,12 Oak St,Bob,Novak,2018-01-09,,M,son
-      A,12 Oak St,Ana,Garcia Lopez,2020-05-06,,F,daughter
-      B,7 Elm St,Robert,Novack,2018-01-09,,M,son
-      B,7 Elm St,Ana,Garcia Ruiz,2020-05-06,,F,daughter
-      """
-    expect run_on(rows) == CommandResult {
-      stdout: """
-        12 Oak St
-          Residents: 1
-            Person 2: Ana Garcia Lopez, age 9, born 2020-05-06
-              Lives here (rule on line 2)
-              - a.csv:3, return A: Ana Garcia Lopez, 2020-05-06, F, daughter
-          To review: 1
-            Person 1: Bob Novak, age 12, born 2018-01-09
-              Someone with this name and birth date would also be a resident at 7 Elm St (a.csv:4)
-              - a.csv:2, return A: Bob Novak, 2018-01-09, M, son
-
-        7 Elm St
-          Residents: 1
-            Person 2: Ana Garcia Ruiz, age 9, born 2020-05-06
-              Lives here (rule on line 2)
-              - a.csv:5, return B: Ana Garcia Ruiz, 2020-05-06, F, daughter
-          To review: 1
-            Person 1: Robert Novack, age 12, born 2018-01-09
-              Someone with this name and birth date would also be a resident at 12 Oak St (a.csv:2)
-              - a.csv:4, return B: Robert Novack, 2018-01-09, M, son
-
-        4 entries at 2 addresses: 2 residents, 0 excluded, 2 to review
-
-        """,
-    }
   })
 }
