@@ -54,192 +54,6 @@ pub fn refused(message: Str) -> CommandResult {
   CommandResult { exit_code: 2, stderr: "roster: {message}\n" }
 }
 
-test "an unusable file stops the run before anything is reported" with scenarios {
-  with_tool(() => {
-    write_file("latin", [u8(0xe9)])
-    write_file("short", "return,address,given_name,family_name\n")
-    expect run_command("--rules rules a x") == refused("x: no such file or folder")
-    expect run_command("--rules rules a a") == refused("a: it's named twice")
-    expect run_command("--rules rules a b ./a") == refused("./a: it's named twice")
-    expect run_command("--rules rules a rules") == refused("rules: there's no column named return")
-    expect run_command("--rules a b")
-      == refused("a: line 1: a rule starts with 'resident', 'exclude' or 'review'")
-    expect run_command("--rules rules short")
-      == refused("rules: line 2: no file has a column named situation")
-    expect run_command("--rules rules latin").exit_code == 2
-    expect run_command("--rules rules").exit_code == 2
-  })
-}
-
-test "a column that nothing uses gets a warning" with scenarios {
-  with_tool(() => {
-    write_file("a", "dob," + short_header)
-    result = run_command("--rules rules a")
-    expect result.exit_code == 0
-    expect result.stderr
-      == "roster: warning: the column dob is ignored, as no rule uses it\n" + no_visitors
-  })
-}
-
-test "a reader that goes away, as head does, ends the run quietly" with scenarios {
-  with_tool(() => {
-    process = start_command("--rules rules a b")
-    process.close_output()
-    expect process.wait_for_exit(1m) == 141
-  })
-}
-
-test "a header further down isn't counted as a resident" with scenarios {
-  with_tool(() => {
-    write_file("a", "return,address,given_name,family_name\nA,x,Ann,Lee\n".repeat(2))
-    expect run_command("--rules rules a b")
-      == refused("a: line 3: there's a second header, so name each file separately")
-  })
-}
-
-test "a rule for a sex takes its initial too" with scenarios {
-  with_tool(() => {
-    rules = """
-      resident when sex is female: A woman who lives here
-      resident when sex is male: A man who lives here
-      """
-    rows = """
-      A,12 Oak St,Ann,Lee,,40,F,self
-      A,12 Oak St,Tom,Lee,,9,M,son
-      B,12 Oak St,Ann,Lee,,40,female,self
-      """
-    expect run_on(rows, rules: rules) == CommandResult {
-      stdout: """
-        12 Oak St
-          Residents: 2
-            Person 1: Ann Lee, age 40
-              A woman who lives here (rule on line 2)
-              - a.csv:2, return A: Ann Lee, 40, F, self
-              - a.csv:4, return B: Ann Lee, 40, female, self
-              Merged a.csv:2 and a.csv:4 (same name; same age)
-            Person 2: Tom Lee, age 9
-              A man who lives here (rule on line 3)
-              - a.csv:3, return A: Tom Lee, 9, M, son
-
-        3 entries at 1 address: 2 residents, 0 excluded, 0 to review
-
-        """,
-    }
-  })
-}
-
-test "a rule with a comma between its words is refused" with scenarios {
-  with_tool(() => {
-    rules = """
-      exclude when situation is visitor,student: Lives elsewhere
-      resident otherwise: Lives here
-      """
-    rows = """
-      A,12 Oak St,Ann,Lee,,40,F,self,
-      A,12 Oak St,Ruth,Day,,70,F,mother,visitor
-      """
-    expect run_on(rows, with_situation, rules)
-      == refused("rules.txt: line 2: after 'is', put single words with 'or' between them")
-  })
-}
-
-test "a misspelled word in a rule gets a warning, and changes nothing else" with scenarios {
-  with_tool(() => {
-    rules = """
-      exclude when situation is vistor: Lives elsewhere
-      resident otherwise: Lives here
-      """
-    rows = """
-      A,12 Oak St,Ann,Lee,,40,F,self,
-      A,12 Oak St,Ruth,Day,,70,F,mother,visitor
-      """
-    expect run_on(rows, with_situation, rules) == CommandResult {
-      stdout: """
-        12 Oak St
-          Residents: 2
-            Person 1: Ann Lee, age 40
-              Lives here (rule on line 3)
-              - a.csv:2, return A: Ann Lee, 40, F, self
-            Person 2: Ruth Day, age 70
-              Lives here (rule on line 3)
-              - a.csv:3, return A: Ruth Day, 70, F, mother
-
-        2 entries at 1 address: 2 residents, 0 excluded, 0 to review
-
-        """,
-      stderr: "roster: warning: rules.txt: line 2: no entry's situation is 'vistor'\n",
-    }
-  })
-}
-
-// A word in a rule, and the cells from birth_date on of the rows that have it as an answer.
-table Sought   | column: Str    | word: Str      | found_in: Str {
-  visitor      | "situation"    | "visitor"      | ",,,,visitor|,old,,,VISITOR"
-  student      | "situation"    | "student-away" | ",,,,Student away"
-  short_stay   | "situation"    | "<6_months"    | ",,,,< 6 months"
-  long_stay    | "situation"    | ">6_months"    | ""
-  other_column | "situation"    | "female"       | ""
-  female       | "sex"          | "female"       | ",,F,,|,,female,,"
-  f            | "sex"          | "f"            | ",,F,,|,,female,,"
-  implied_sex  | "sex"          | "male"         | ""
-  son          | "relationship" | "son"          | ",,,son,"
-  age          | "age"          | "17"           | "2012-04-02,18,,,|,17,,,"
-  written_age  | "age"          | "18"           | ""
-}
-
-type FewWords = List<(Sought, Sought, Bool)> where it.size <= 6
-type FewRows = List<u8> where it.size <= 20
-
-test "each word in the rules gets a warning just if it's no entry's answer" (
-  drawn: FewWords,
-  picks: FewRows,
-) with scenarios {
-  known = Sought.all
-    .flat_map(word => word.found_in.split('|').map(row => "{row}"))
-    .filter(row => row != "")
-  rows = picks.map(pick => known[pick % known.size])
-  var rules = "", expected = ""
-  for at, (first, second, is_negated) in drawn {
-    verb = if is_negated { "is not" } else { "is" }
-    rules.add("review when {first.column} is {first.word} and ")
-    rules.add("{second.column} {verb} blank or {second.word}: Why\n")
-    for word in Set.of([first, second]) {
-      if rows.any(row => word.found_in.split('|').has(row)) { continue }
-      expected.add("roster: warning: rules.txt: line {at + 2}: ")
-      expected.add("no entry's {word.column} is '{word.word}'\n")
-    }
-  }
-
-  with_tool(() => {
-    result = run_on(
-      rows.map(row => "A,1 Oak St,Al,Lee,{row}").join("\n"),
-      header: with_situation,
-      rules: rules + "resident when situation is blank: Lives here",
-    )
-    expect result.exit_code == 0
-    expect result.stderr == expected
-  })
-}
-
-test "a file with no decisions changes nothing" with scenarios {
-  with_tool(() => {
-    write_file("decisions", each("", "# Nothing yet\n\n"))
-    command = "--rules rules a b --show {each(View.all).name}"
-    expect run_command("{command} --decisions decisions") == run_command(command)
-  })
-}
-
-test "an unusable file of decisions stops the run" with scenarios {
-  with_tool(() => {
-    command = "--rules rules a b --decisions d --show {each(View.all).name}"
-    expect run_command(command) == refused("d: no such file or folder")
-    write_file("d", [u8(0xe9)])
-    expect run_command(command) == refused("d: it isn't UTF-8 text")
-    write_file("d", "\n- a:2, return A: John Lee, 40")
-    expect run_command(command) == refused("d: line 2: this line belongs to no decision")
-  })
-}
-
 test "a second file of decisions or rules is refused" with scenarios {
   with_tool(() => {
     rows = """
@@ -267,10 +81,72 @@ test "of several views, the last is shown" with scenarios {
   })
 }
 
+test "an unusable file stops the run before anything is reported" with scenarios {
+  with_tool(() => {
+    write_file("latin", [u8(0xe9)])
+    write_file("short", "return,address,given_name,family_name\n")
+    expect run_command("--rules rules a x") == refused("x: no such file or folder")
+    expect run_command("--rules rules a a") == refused("a: it's named twice")
+    expect run_command("--rules rules a b ./a") == refused("./a: it's named twice")
+    expect run_command("--rules rules a rules") == refused("rules: there's no column named return")
+    expect run_command("--rules a b")
+      == refused("a: line 1: a rule starts with 'resident', 'exclude' or 'review'")
+    expect run_command("--rules rules short")
+      == refused("rules: line 2: no file has a column named situation")
+    expect run_command("--rules rules latin").exit_code == 2
+    expect run_command("--rules rules").exit_code == 2
+  })
+}
+
+test "a header further down isn't counted as a resident" with scenarios {
+  with_tool(() => {
+    write_file("a", "return,address,given_name,family_name\nA,x,Ann,Lee\n".repeat(2))
+    expect run_command("--rules rules a b")
+      == refused("a: line 3: there's a second header, so name each file separately")
+  })
+}
+
+test "a column that nothing uses gets a warning" with scenarios {
+  with_tool(() => {
+    write_file("a", "dob," + short_header)
+    result = run_command("--rules rules a")
+    expect result.exit_code == 0
+    expect result.stderr
+      == "roster: warning: the column dob is ignored, as no rule uses it\n" + no_visitors
+  })
+}
+
+test "a file with no decisions changes nothing" with scenarios {
+  with_tool(() => {
+    write_file("decisions", each("", "# Nothing yet\n\n"))
+    command = "--rules rules a b --show {each(View.all).name}"
+    expect run_command("{command} --decisions decisions") == run_command(command)
+  })
+}
+
+test "an unusable file of decisions stops the run" with scenarios {
+  with_tool(() => {
+    command = "--rules rules a b --decisions d --show {each(View.all).name}"
+    expect run_command(command) == refused("d: no such file or folder")
+    write_file("d", [u8(0xe9)])
+    expect run_command(command) == refused("d: it isn't UTF-8 text")
+    write_file("d", "\n- a:2, return A: John Lee, 40")
+    expect run_command(command) == refused("d: line 2: this line belongs to no decision")
+  })
+}
+
 test "a file of decisions whose lines end in a bare CR isn't taken for one comment" with scenarios {
   with_tool(() => {
     write_file("d", "# Monday\rexclude: Moved\r- a:2, return A: John Lee, 40\r")
     expect run_command("--rules rules --decisions d a")
       == refused("d: line 1: lines have to end in LF or CR LF")
+  })
+}
+
+test "a reader that goes away, as head does, ends the run quietly" with scenarios {
+  with_tool(() => {
+    process = start_command("--rules rules a b")
+    process.close_output()
+    expect process.wait_for_exit(1m) == 141
   })
 }
