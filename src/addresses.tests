@@ -5,7 +5,7 @@ test "a number and the letters beside it may be joined in any way" {
   expect address_key("1 Oak St Apt B{gap}2") == address_key("1 Oak St Apt B2")
 }
 
-test "so may initials" {
+test "initials may be joined in any way" {
   gap = each(".", ". ", " ", "-")
   expect address_key("P{gap}O{gap}Box 7") == address_key("PO Box 7")
   expect address_key("12A J{gap}F{gap}K Blvd N{gap}W") == address_key("12A JFK Blvd NW")
@@ -143,7 +143,7 @@ test "a ZIP code at the end of any address is ignored" {
   }
 }
 
-test "however the ZIP code was typed, and whatever punctuation is after it" {
+test "a ZIP code is ignored however it was typed, and whatever punctuation is after it" {
   before = each(" ", ",", " , ", ". ", " - ", "\t", "\r\n", "\u{a0}", "，", " \u{200e}")
   zip_code = each("62704", "62704-1234", "62704–1234", "６２７０４")
   after = each("", " ", ".", ",", " - ", "-", ").", " #", "’", "\u{200b}")
@@ -155,12 +155,12 @@ test "after a comma, a ZIP code never changes an address" (text: Text) {
   expect address_key("12 {address}, 62704") == address_key("12 {address}")
 }
 
-test "unless the address had one already, since only the last is ignored" {
+test "only the last of two ZIP codes is ignored" {
   expect address_key("12 62704 #, 62704") == "12 62704"
   expect address_key("12 62704 #") == "12"
 }
 
-test "other numbers at the end still count" {
+test "a number at the end that isn't shaped like a ZIP code tells addresses apart" {
   end = each(
     " 6270",
     " 627041",
@@ -182,7 +182,7 @@ test "other numbers at the end still count" {
   expect address_key(address) != address_key(address.replace("6", "7"))
 }
 
-test "so do five digits that aren't at the end, and the town" {
+test "five digits that aren't at the end tell addresses apart, and so does a town" {
   expect address_key("10250 Oak St 62704") != address_key("10252 Oak St 62704")
   expect address_key("12 Oak St 10001, 62704") == address_key("12 Oak St Apt 10001")
   expect address_key("12 Oak St, Salem 62704") != address_key("12 Oak St 62704")
@@ -338,7 +338,7 @@ test "any two short forms read just as they do without their periods" (
     == address_key("{start} {forms[0]}{gap}{forms[1]}{end}")
 }
 
-test "nor do periods matter between initials that are spaced" {
+test "periods don't matter between initials that are spaced" {
   address =
     each("12 C. R. 33010", "12 Oak Rd, R. R. #2", "12 J. F. K. #2", "1 Oak St P. M. B. 10001")
   expect address_key(address) == address_key(address.replace(".", ""))

@@ -90,7 +90,7 @@ const family_names: List<Text> = [
   "",
 ]
 
-test "and for just the family names that one home would merge" {
+test "two homes are reviewed for just the family names that one home would merge" {
   (family, other) = (each(family_names), each(family_names))
   row = "A,1 Oak St,Tom,{family},2020-01-02,200"
   child = "{each("Tom", "Thomas", "Tim")},{other},2020-01-02,200"
@@ -119,14 +119,14 @@ test "a nickname isn't enough without the family name, the birth date and a seco
   expect fates(["A,1 Oak St,Bob,Lee,2020-01-02,200", "B,2 Elm St,{other}"])[0] == counted
 }
 
-test "the reason names the very same name if there is one" {
+test "a review at two homes names a namesake with the very same name, if there is one" {
   names: List<Text> = ["Sam", "Samuel", "Samantha", "Samuel", "Alice"]
   rows = List.filled_by(5, at => "R,{at} Oak St,{names[at]},Lee,2020-01-02,200")
   expect fates(rows).map(line => "{line.cut('(').1 else ""}")
     == ["in:3)", "in:5)", "in:2)", "in:3)", "rule on line 2)"]
 }
 
-test "and otherwise the very same family name, from any of a merged person's entries" {
+test "a review at two homes prefers the very same family name, from any of a person's entries" {
   expect fates([
     "A,1 Oak St,Tom,Novak,2020-01-02,200",
     "B,1 Oak St,Tom,Novack,2020-01-02,200",

@@ -12,7 +12,7 @@ test "a person is shown as they described themselves" {
     == "Person 1: Bob Lee, age 50, born 1980-02-01"
 }
 
-test "or else as most returns describe them" {
+test "a person who filled in no form is shown as most returns describe them" {
   expect title(["A,Robert,Lee,1980-01-02", "B,Bob,Lee,1980-02-01", "C,Bob,Lee,1980-02-01"])
     == "Person 1: Bob Lee, age 50, born 1980-02-01"
 }

@@ -114,7 +114,7 @@ test "answers that differ in a sign are different answers" {
   expect applies("situation is {sign}{rest}", "{other}{rest.replace("_", " ")}") == (sign == other)
 }
 
-test "so are answers that are nothing but marks" {
+test "answers that are nothing but marks are told apart by their marks" {
   marks: List<Text> = ["✓", "✗", "?", "-", "+", "*", "..."]
   (mark, other) = (each(marks), each(marks))
   expect applies("situation is {mark}", other) == (mark == other)

@@ -111,7 +111,7 @@ test "wherever ditto marks are, each row is an entry or the file is refused" (ro
   expect is_refused_or_traced(rows.map(row => row.cells("\"").first_items(row.last + 1).join(",")))
 }
 
-test "so it is with a quote that's opened on one full row and closed on another" (
+test "a quote that's opened on one full row and closed on another never hides a row" (
   opening: TypedRow,
   closing: TypedRow,
 ) {
@@ -137,7 +137,7 @@ test "however a cell says that there's no answer, its row has the flaw of a blan
   expect flaw is not none and flaw == entries_in(header + row.replace("_", ""))[0].flaw
 }
 
-test "so it is with an export's word for a blank, in any case, except for the given name Na" {
+test "an export's word for a blank is a blank in any case, except for the given name Na" {
   word =
     each("Na", "Null", "Not applicable", "No address", "Address unknown", "No name", "Name unknown")
   cell = each("{word}", word.lower_ascii(), word.upper_ascii())
@@ -156,7 +156,7 @@ test "so it is with an export's word for a blank, in any case, except for the gi
     == if is_given_name and cell is "Na" | "na" { none } else { blank }
 }
 
-test "such a word is real in a family name, or as part of an answer" {
+test "an export's word for a blank is real in a family name, or as part of an answer" {
   word = each("NA", "NULL", "No name")
   entry = entries_in(header + "{word} 7,1 {word} Rd,{word} YOUNG,{word},")[0]
   expect entry.flaw is none and not entry.name.family_key().is_empty()
@@ -176,7 +176,7 @@ test "two files that were joined are refused, however each was written" {
   expect refusal(first + second + "B,x,Bo,Lee,9\n").contains("there's a second header")
 }
 
-test "so are two whose headers are quoted" {
+test "two files that were joined are refused if their headers are quoted" {
   quoted = "\u{feff}\"return\",\"address\",\"given_name\",\"family_name\"\n"
   expect refusal(quoted) == "accepted" and refusal(quoted + quoted) != "accepted"
 }

@@ -64,7 +64,8 @@ test "a child whose family name is cut short at one home is reviewed at both" wi
   })
 }
 
-test "so is one whose family name has a typo, but not one with another family name" with scenarios {
+test "a child is reviewed at two homes despite a typo in the family name, but not another name"
+    with scenarios {
   with_tool(() => {
     rows = """
       A,12 Oak St,Bob,Novak,2018-01-09,,M,son
