@@ -143,6 +143,34 @@ test "a file of decisions whose lines end in a bare CR isn't taken for one comme
   })
 }
 
+test "rules and decisions may have a byte-order mark, CR LF, blank lines and comments"
+    with scenarios {
+  with_tool(() => {
+    write_file(
+      "rules.txt",
+      "\u{feff}# District 4\r\ncensus day 2030-04-01\r\n\r\n  # Everyone\r\n{count_everyone}\r\n",
+    )
+    write_file(
+      "a.csv",
+      "{standard_header}\nA,12 Oak St,Ann,Lee,,40,F,self\nA,12 Oak St,Tom,Lee,,9,M,son\n",
+    )
+    write_file(
+      "decisions.txt",
+      "\u{feff}# Monday\r\n\u{a0}\r\n  EXCLUDE: Phoned at 10:30\r\n\u{a0}# From the report\r\n"
+        + "\u{a0} - a.csv:3, return A: Tom Lee, 9, M, son\r\n",
+    )
+    result = run_command("--rules rules.txt --decisions decisions.txt --show trace a.csv")
+    expect result == CommandResult {
+      stdout: """
+        file,line,return,name,address,person,outcome,reason,matching
+        a.csv,2,A,Ann Lee,12 Oak St,1,resident,Lives here (rule on line 5),
+        a.csv,3,A,Tom Lee,12 Oak St,2,excluded,Phoned at 10:30 (decision on line 3),
+
+        """,
+    }
+  })
+}
+
 test "a reader that goes away, as head does, ends the run quietly" with scenarios {
   with_tool(() => {
     process = start_command("--rules rules a b")

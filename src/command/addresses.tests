@@ -301,3 +301,28 @@ test "ZIP codes on any of the rows change nobody's fate" (drawn: Submission) wit
 
   with_tool(() => { expect trace_of(zipped) == trace_of(plain) })
 }
+
+test "N. C. R. is NCR and N CR, and Oak Blvd is listed after Oak Bend" with scenarios {
+  with_tool(() => {
+    rows = """
+      A,12 Oak Blvd,Ann,Lee,,40,F,self
+      B,12 Oak Bend,Bo,Kim,,25,M,self
+      C,12 N. C. R. 5,Cy,Diaz,,70,M,self
+      D,12 NCR 5,Di,Fox,,33,F,self
+      E,12 N CR #5,Raj,Patel,,50,M,self
+      F,12 S CR 5,Eve,Novak,,19,F,self
+      """
+    expect run_on(rows, arguments: "--show trace") == CommandResult {
+      stdout: """
+        file,line,return,name,address,person,outcome,reason,matching
+        a.csv,4,C,Cy Diaz,12 N. C. R. 5,1,resident,Lives here (rule on line 2),
+        a.csv,5,D,Di Fox,12 N. C. R. 5,2,resident,Lives here (rule on line 2),
+        a.csv,6,E,Raj Patel,12 N. C. R. 5,3,resident,Lives here (rule on line 2),
+        a.csv,3,B,Bo Kim,12 Oak Bend,1,resident,Lives here (rule on line 2),
+        a.csv,2,A,Ann Lee,12 Oak Blvd,1,resident,Lives here (rule on line 2),
+        a.csv,7,F,Eve Novak,12 S CR 5,1,resident,Lives here (rule on line 2),
+
+        """,
+    }
+  })
+}

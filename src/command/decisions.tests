@@ -330,3 +330,43 @@ test "decisions are shown in CSV too" with scenarios {
     expect csv.rows(printed("reviews", "a b --decisions d"), ',').size == 1
   })
 }
+
+test "a 'same' can settle a doubt by joining someone who is called different" with scenarios {
+  with_tool(() => {
+    rows = """
+      A,12 Oak St,Ann,Lee,,40,F,self
+      B,12 Oak St,Ann,Lee,,40,F,aunt
+      C,12 Oak St,Sunny,Novak,,43,F,aunt
+      D,12 Oak St,Ann,Lee,,,F,niece
+      """
+    decisions = """
+      different: Met both
+      - a.csv:4, return C: Sunny Novak, 43, F, aunt
+      - a.csv:5, return D: Ann Lee, F, niece
+      same: She goes by both
+      - a.csv:4, return C: Sunny Novak, 43, F, aunt
+      - a.csv:2, return A: Ann Lee, 40, F, self
+      """
+    expect run_on(rows, decisions: decisions) == CommandResult {
+      stdout: """
+        12 Oak St
+          Residents: 2
+            Person 1: Ann Lee, age 40
+              Lives here (rule on line 2)
+              - a.csv:2, return A: Ann Lee, 40, F, self
+              - a.csv:3, return B: Ann Lee, 40, F, aunt
+              - a.csv:4, return C: Sunny Novak, 43, F, aunt
+              Merged a.csv:2 and a.csv:3 (same name; same age)
+              Not a.csv:5 (Met both; decision on line 1)
+              Merged a.csv:4 and a.csv:2 (She goes by both; decision on line 4)
+            Person 2: Ann Lee
+              Lives here (rule on line 2)
+              - a.csv:5, return D: Ann Lee, F, niece
+              Not a.csv:4 (Met both; decision on line 1)
+
+        4 entries at 1 address: 2 residents, 0 excluded, 0 to review
+
+        """,
+    }
+  })
+}

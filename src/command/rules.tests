@@ -1,6 +1,6 @@
 // How residence rules are read and applied, and the warnings about their words.
 import server/scenarios { CommandResult }
-import ../main { refused, run_on, with_situation, with_tool }
+import ../main { refused, run_on, standard_header, with_situation, with_tool }
 
 test "a rule for a sex takes its initial too" with scenarios {
   with_tool(() => {
@@ -123,5 +123,45 @@ test "each word in the rules gets a warning just if it's no entry's answer" (
     )
     expect result.exit_code == 0
     expect result.stderr == expected
+  })
+}
+
+test "a bare CR can't hide a rule in a comment" with scenarios {
+  with_tool(() => {
+    rules = "# Children\rexclude when age < 18: A child\nresident otherwise: Lives here"
+    rows = """
+      A,12 Oak St,Ann,Lee,,40,F,self
+      A,12 Oak St,Tom,Lee,,9,M,son
+      """
+    expect run_on(rows, rules: rules)
+      == refused("rules.txt: line 2: lines have to end in LF or CR LF")
+  })
+}
+
+test "someone whom no rule settles is reviewed, and the reason says why" with scenarios {
+  with_tool(() => {
+    rules = """
+      resident when nights > 182: Mostly here
+      exclude when nights < 182: Mostly away
+      """
+    rows = """
+      A,12 Oak St,Tom,Lee,,9,M,son,183
+      A,12 Oak St,Eve,Lee,,7,F,daughter,182
+      A,12 Oak St,Raj,Lee,,5,M,son,181
+      A,12 Oak St,Ruth,Lee,,3,F,daughter,
+      A,12 Oak St,Cy,Lee,,1,M,son,half
+      """
+    header = "{standard_header},nights"
+    expect run_on(rows, header, rules, arguments: "--show trace") == CommandResult {
+      stdout: """
+        file,line,return,name,address,person,outcome,reason,matching
+        a.csv,2,A,Tom Lee,12 Oak St,1,resident,Mostly here (rule on line 2),
+        a.csv,3,A,Eve Lee,12 Oak St,2,review,No residence rule applies,
+        a.csv,4,A,Raj Lee,12 Oak St,3,excluded,Mostly away (rule on line 3),
+        a.csv,5,A,Ruth Lee,12 Oak St,4,review,The rule on line 2 can't be decided: no return gives nights,
+        a.csv,6,A,Cy Lee,12 Oak St,5,review,The rule on line 2 can't be decided: nights isn't a whole number (half),
+
+        """,
+    }
   })
 }

@@ -101,3 +101,24 @@ test "a child is reviewed at two homes despite a typo in the family name, but no
     }
   })
 }
+
+test "of several namesakes, the reason names the one whose name is closest" with scenarios {
+  with_tool(() => {
+    rows = """
+      A,1 Oak St,Tom,Novack,2020-05-06,,M,son
+      B,2 Oak St,Thomas,Novak,2020-05-06,,M,son
+      C,3 Oak St,Tom,Novak,2020-05-06,,M,son
+      D,4 Oak St,Tom,Novak,2020-05-06,,M,son
+      """
+    expect run_on(rows, arguments: "--show reviews") == CommandResult {
+      stdout: """
+        address,person,name,birth_date,age,reason,entries,matching
+        1 Oak St,1,Tom Novack,2020-05-06,9,Someone with this name and birth date would also be a resident at 2 Oak St (a.csv:3),a.csv:2,
+        2 Oak St,1,Thomas Novak,2020-05-06,9,Someone with this name and birth date would also be a resident at 3 Oak St (a.csv:4),a.csv:3,
+        3 Oak St,1,Tom Novak,2020-05-06,9,Someone with this name and birth date would also be a resident at 4 Oak St (a.csv:5),a.csv:4,
+        4 Oak St,1,Tom Novak,2020-05-06,9,Someone with this name and birth date would also be a resident at 3 Oak St (a.csv:4),a.csv:5,
+
+        """,
+    }
+  })
+}
