@@ -114,7 +114,7 @@ spec fn was_put_to_rules(households: [Household], at: Int, person: Person, rules
 
 // Whether this person's fate goes against a decision about their entry at `at`.
 spec fn is_defied(word: Word, person: Person, at: Size) -> Bool {
-  outcome = person.decision.outcome
+  outcome = person.fate.outcome
   match word {
     :void => outcome != :excluded or any other in person.entries { other != at }
     :exclude => outcome == :resident
@@ -130,7 +130,7 @@ pub fn reconcile(take entries: List<Entry>, rules: [Rule]) -> List<Household> {
   // Nobody is counted or excluded unless the clerk's rules or decisions say so.
   claim every household in result {
     every person in household.people {
-      person.decision.outcome == :review or follows_clerk(household.entries, person, rules)
+      person.fate.outcome == :review or follows_clerk(household.entries, person, rules)
     }
   }
 

@@ -7,7 +7,7 @@ fn fates(rows: [Text], decisions: [Text] = []) -> List<Text> {
   rules = "resident when nights > 182: In\nexclude otherwise: Out"
   households_under(header, rows, rules, decisions)
     .flat_map(household => household.people)
-    .map(person => "{person.decision.outcome.name}: {person.decision.reason}")
+    .map(person => "{person.fate.outcome.name}: {person.fate.reason}")
 }
 
 const counted = "resident: In (rule on line 2)"

@@ -42,10 +42,10 @@ pub spec fn are_namesakes(
 // This person is a resident, and so is a namesake at another address.
 pub spec fn is_counted_twice(households: [Household], at: Int, person: Person) -> Bool {
   0 <= at < households.size
-    and person.decision.outcome == :resident
+    and person.fate.outcome == :resident
     and any other_at, there in households {
       other_at != at and any other in there.people {
-        other.decision.outcome == :resident and are_namesakes(households[at], person, there, other)
+        other.fate.outcome == :resident and are_namesakes(households[at], person, there, other)
       }
     }
 }
@@ -53,7 +53,7 @@ pub spec fn is_counted_twice(households: [Household], at: Int, person: Person) -
 spec fn is_sighting_of(cohort: Cohort, households: [Household], sighting: Sighting) -> Bool {
   households.get(sighting.household) is some(household)
     and household.people.get(sighting.person) is some(person)
-    and person.decision.outcome == :resident
+    and person.fate.outcome == :resident
     and person.entries.has(sighting.entry)
     and household.entries.get(sighting.entry) is some(entry)
     and entry.birth?.date == cohort
@@ -92,7 +92,7 @@ fn residents_by_cohort(households: [Household]) -> Map<Cohort, List<Sighting>> {
     for number, person in household.people {
       invariant are_found_up_to(sightings, households, at, number, [])
 
-      if person.decision.outcome != :resident { continue }
+      if person.fate.outcome != :resident { continue }
       for done, position in person.entries {
         invariant are_found_up_to(sightings, households, at, number, person.entries[..done])
 
@@ -378,8 +378,8 @@ fn find_clashes(households: [Household]) -> List<Clash> {
           every a in person.entries {
             every b in other.entries {
               if at != other_at
-                  and person.decision.outcome == :resident
-                  and other.decision.outcome == :resident
+                  and person.fate.outcome == :resident
+                  and other.fate.outcome == :resident
                   and is_same_identity(household.entries[a], there.entries[b])
                   and not are_called_different(
                     household.entries, person.entries, there.entries, other.entries,
@@ -416,12 +416,8 @@ pub spec fn has_same_people(household: Household, other: Household) -> Bool {
 pub fn review_double_counts(edit households: [Household]) {
   claim every at, before in old households {
     has_same_people(households[at], before) and every number, person in before.people {
-      households[at].people[number].decision.outcome
-        == if is_counted_twice(old households, at, person) {
-          :review
-        } else {
-          person.decision.outcome
-        }
+      households[at].people[number].fate.outcome
+        == if is_counted_twice(old households, at, person) { :review } else { person.fate.outcome }
     }
   }
 
@@ -433,8 +429,8 @@ pub fn review_double_counts(edit households: [Household]) {
   for done, clash in clashes {
     invariant every at, before in old households {
       has_same_people(households[at], before) and every number, person in before.people {
-        households[at].people[number].decision.outcome
-          == if is_among(clashes[..done], at, number) { :review } else { person.decision.outcome }
+        households[at].people[number].fate.outcome
+          == if is_among(clashes[..done], at, number) { :review } else { person.fate.outcome }
       }
     }
 

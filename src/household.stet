@@ -2,15 +2,15 @@
 import ./grouping { is_safe_group }
 import ./links { Link, are_joined, has_more_than_a_name, is_called_same, is_match }
 import ./matching { match_entries }
-import ./residence { Decision, Reason, decide }
+import ./residence { Fate, Reason, fate_by_rules }
 import ./returns { Entry }
 import ./rule_meaning { outcome_by_rules }
 import ./rulebook { Outcome, Rule }
-import ./rulings { decide_by_rulings, needs_correcting, outcome_by_rulings }
+import ./rulings { fate_by_rulings, needs_correcting, outcome_by_rulings }
 import ./telling_apart { are_a_generation_apart, may_be_confused, may_be_one }
 
 // `entries` holds positions in the household's entries.
-pub data Person { entries: List<Size>, decision: Decision }
+pub data Person { entries: List<Size>, fate: Fate }
 
 pub type Household {
   pub readonly entries: List<Entry>,
@@ -22,7 +22,7 @@ pub type Household {
   // clerk calls different. A flawed or voided entry is never merged.
   claim every person in @people { is_safe_group(@entries, person.entries) }
   claim every person in @people { not person.entries.is_empty() }
-  // Every entry leads to exactly one person, and so to one decision and its reason.
+  // Every entry leads to exactly one person, and so to one outcome and its reason.
   claim every entry in 0..@entries.size { @people.count(person => person.entries.has(entry)) == 1 }
   // Two entries are one person just when a chain of matches and `same` decisions joins them.
   claim every link in @merges { is_match(@entries, link) or is_called_same(@entries, link) }
@@ -37,13 +37,13 @@ pub type Household {
   }
   // A flawed entry is never counted or excluded, unless it's voided.
   claim every person in @people {
-    if is_flawed(@entries, person.entries) { person.decision.outcome == :review }
+    if is_flawed(@entries, person.entries) { person.fate.outcome == :review }
   }
   // Of two people who are in doubt with each other, at least one is reviewed.
   claim are_mutual(@doubts) and @doubts.size == @people.size
   claim every at, person in @people {
-    person.decision.outcome == :review
-      or every doubt in @doubts[at] { @people[doubt.person].decision.outcome == :review }
+    person.fate.outcome == :review
+      or every doubt in @doubts[at] { @people[doubt.person].fate.outcome == :review }
   }
   // Any two who may be one are in doubt with each other.
   claim every at, person in @people {
@@ -82,7 +82,7 @@ pub spec fn outcome_for(entries: [Entry], group: [Size], rules: [Rule]) -> Outco
 }
 
 pub spec fn follows_clerk(entries: [Entry], person: Person, rules: [Rule]) -> Bool {
-  outcome_for(entries, person.entries, rules) == person.decision.outcome
+  outcome_for(entries, person.entries, rules) == person.fate.outcome
 }
 
 pub spec fn are_possibly_one(entries: [Entry], group: [Size], other: [Size]) -> Bool {
@@ -234,7 +234,7 @@ fn choose_held(people: [List<Entry>], doubts: [List<Doubt>]) -> List<Bool> {
   is_held
 }
 
-fn decide_one(entries: [Entry], is_held: Bool, rules: [Rule]) -> Decision {
+fn fate_of(entries: [Entry], is_held: Bool, rules: [Rule]) -> Fate {
   claim result.outcome
     == if is_held or flaw_of(entries) is not none {
       :review
@@ -243,11 +243,11 @@ fn decide_one(entries: [Entry], is_held: Bool, rules: [Rule]) -> Decision {
     }
 
   if flaw_of(entries) is some(flaw) {
-    Decision { outcome: :review, reason: "The entry needs correcting: {flaw}" }
+    Fate { outcome: :review, reason: "The entry needs correcting: {flaw}" }
   } else if is_held {
-    Decision { outcome: :review, reason: "Possible duplicate, neither merged nor counted" }
+    Fate { outcome: :review, reason: "Possible duplicate, neither merged nor counted" }
   } else {
-    decide_by_rulings(entries) else decide(rules, entries)
+    fate_by_rulings(entries) else fate_by_rules(rules, entries)
   }
 }
 
@@ -261,13 +261,13 @@ spec fn is_decided_fairly(
   rules: [Rule],
 ) -> Bool {
   follows_clerk(entries, person, rules)
-    or (person.decision.outcome == :review
+    or (person.fate.outcome == :review
       and (is_flawed(entries, person.entries) or any doubt in doubts {
         doubt.person < people.size and follows_clerk(entries, people[doubt.person], rules)
       }))
 }
 
-fn decide_all(
+fn with_fates(
   entries: [Entry],
   groups: [List<Size>],
   doubts: [List<Doubt>],
@@ -284,14 +284,14 @@ fn decide_all(
   }
 
   claim every at, person in result {
-    person.decision.outcome == :review
-      or every doubt in doubts[at] { result[doubt.person].decision.outcome == :review }
+    person.fate.outcome == :review
+      or every doubt in doubts[at] { result[doubt.person].fate.outcome == :review }
   }
 
   people = groups.map(group => group.map(at => entries[at]))
   is_held = choose_held(people, doubts)
   List.filled_by(people.size, at => {
-    Person { entries: groups[at], decision: decide_one(people[at], is_held[at], rules) }
+    Person { entries: groups[at], fate: fate_of(people[at], is_held[at], rules) }
   })
 }
 
@@ -300,7 +300,7 @@ fn decide_all(
 pub spec fn Household.is_decided_by(self, rules: [Rule]) -> Bool {
   every person in @people {
     follows_clerk(@entries, person, rules)
-      or (person.decision.outcome == :review
+      or (person.fate.outcome == :review
         and (is_flawed(@entries, person.entries) or any other in @people {
           other.entries != person.entries
             and follows_clerk(@entries, other, rules)
@@ -321,7 +321,7 @@ pub fn Household.new(take entries: List<Entry>, rules: [Rule]) -> Household {
     }
   }
 
-  people = decide_all(entries, matches.groups, doubts, rules)
+  people = with_fates(entries, matches.groups, doubts, rules)
   Household { entries, people, merges: matches.merges, doubts }
 }
 
@@ -329,11 +329,10 @@ pub fn Household.send_to_review(edit self, person: Size, take reason: Reason) {
   claim identical(@entries, old @entries) and @people.size == old @people.size
   claim every at, before in old @people {
     @people[at].entries == before.entries
-      and @people[at].decision.outcome
-        == if at == person { :review } else { before.decision.outcome }
+      and @people[at].fate.outcome == if at == person { :review } else { before.fate.outcome }
   }
 
-  @people[person].decision = Decision { outcome: :review, reason }
+  @people[person].fate = Fate { outcome: :review, reason }
 }
 
 // The plainest case, which holds whatever their names, returns and relationships are.
@@ -372,6 +371,6 @@ pub proof fn nobody_is_counted_twice(household: Household, at: Size, other_at: S
   spec person = household.people[at]
   spec other = household.people[other_at]
   claim if are_possibly_one(household.entries, person.entries, other.entries) {
-    person.decision.outcome == :review or other.decision.outcome == :review
+    person.fate.outcome == :review or other.fate.outcome == :review
   }
 }

@@ -1,7 +1,7 @@
 import ./samples { entries_of, household_of, with_decisions }
 
 fn outcomes(rows: [Text], decisions: [Text] = []) -> Text {
-  household_of(rows, decisions).people.map(person => person.decision.outcome.name).join(" ")
+  household_of(rows, decisions).people.map(person => person.fate.outcome.name).join(" ")
 }
 
 test "the rules are applied after merging" {
@@ -105,7 +105,7 @@ test "whatever the returns leave out, no two relatives are merged and none is co
   for person in household.people {
     who = mentions[person.entries[0]].who
     expect person.entries.all(at => mentions[at].who == who)
-    if person.decision.outcome == :resident {
+    if person.fate.outcome == :resident {
       expect not counted.has(who)
       counted.push(who)
     }
@@ -119,7 +119,7 @@ test "given their birth dates, each relative is counted once, with nothing to re
   mentions = without_repeats(drawn).filter(mention => mention.who != :grandfather)
   household = household_of(mentions.map(mention => Mention { ..mention, known: :date }.row()))
   expect household.people.size == Set.of(mentions.map(mention => mention.who)).size
-  expect household.people.all(person => person.decision.outcome == :resident)
+  expect household.people.all(person => person.fate.outcome == :resident)
 }
 
 test "a father or son who gives his age is counted, or held for someone counted who may be him" (
@@ -134,7 +134,7 @@ test "a father or son who gives his age is counted, or held for someone counted 
   mentions = without_repeats(drawn + aged)
   household = household_of(mentions.map(mention => mention.row()))
   who = household.people.map(person => mentions[person.entries[0]].who)
-  is_counted = household.people.map(person => person.decision.outcome == :resident)
+  is_counted = household.people.map(person => person.fate.outcome == :resident)
   for at, person in household.people {
     has_age = person.entries.any(entry => mentions[entry].known != :nothing)
     if who[at] is not :father | :son or not has_age or is_counted[at] { continue }
@@ -195,17 +195,17 @@ test "two of one age on a return are both counted if anything else differs" {
 test "a voided row is excluded by itself, even if it's flawed, for the first reason given" {
   rows: List<Text> = ["A,Al,Lee,,40", "{each("A", "B")},Al,Lee,,{each("40", "", "old")}"]
   household = household_of(rows, ["void 1", "void 1"])
-  expect household.people.map(person => person.decision) == [
-    Decision { outcome: :resident, reason: "Lives here (rule on line 3)" },
-    Decision { outcome: :excluded, reason: "Why (decision on line 1)" },
+  expect household.people.map(person => person.fate) == [
+    Fate { outcome: :resident, reason: "Lives here (rule on line 3)" },
+    Fate { outcome: :excluded, reason: "Why (decision on line 1)" },
   ]
   expect household.doubts.all(doubts => doubts.is_empty())
 }
 
-// Each person's entries by their lines, with the decision and the number of doubts.
-fn Household.summary(self) -> List<(List<Int>, Decision, Int)> {
+// Each person's entries by their lines, with their fate and the number of doubts.
+fn Household.summary(self) -> List<(List<Int>, Fate, Int)> {
   List.filled_by(@people.size, at => {
-    (@people[at].entries.map(entry => @entries[entry].line), @people[at].decision, @doubts[at].size)
+    (@people[at].entries.map(entry => @entries[entry].line), @people[at].fate, @doubts[at].size)
   })
 }
 
@@ -225,8 +225,8 @@ test "voiding a row does to everyone else what deleting it would" (drawn: List<M
 test "a decision replaces the rules for the whole person, with the first reason in the file" {
   rows: List<Text> = ["A,Al,Lee,,40,,,visitor", "B,Al,Lee,,40,,,{each("", "visitor", "usual")}"]
   (word, outcome) = each(("resident", Outcome.resident), ("exclude", Outcome.excluded))
-  expect household_of(rows, ["{word} 1", "{word} 0"]).people.map(person => person.decision)
-    == [Decision { outcome, reason: "Why (decision on line 1)" }]
+  expect household_of(rows, ["{word} 1", "{word} 0"]).people.map(person => person.fate)
+    == [Fate { outcome, reason: "Why (decision on line 1)" }]
 }
 
 test "a decision on an outcome doesn't settle who is who" {

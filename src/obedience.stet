@@ -82,7 +82,7 @@ spec fn is_obeyed_or_listed(household: Household, person: Person, listed: [Unhee
   every at in person.entries {
     at < household.entries.size and every _, ruling in household.entries[at].rulings {
       ruling.word.outcome is none
-        or ruling.word.outcome == person.decision.outcome
+        or ruling.word.outcome == person.fate.outcome
         or any unheeded in listed { unheeded.line == ruling.line }
     }
   }
@@ -98,14 +98,14 @@ fn unheeded_for(entries: [Entry], person: Person) -> List<Unheeded> {
   claim every entry in entries {
     every _, ruling in entry.rulings {
       ruling.word.outcome is none
-        or ruling.word.outcome == person.decision.outcome
+        or ruling.word.outcome == person.fate.outcome
         or any unheeded in result { unheeded.line == ruling.line }
     }
   }
 
   entries.flat_map(entry => entry.rulings.values().filter_map(ruling => {
-    if (try ruling.word.outcome) == person.decision.outcome { return none }
-    Unheeded { line: ruling.line, source: entry.source(), reason: person.decision.reason }
+    if (try ruling.word.outcome) == person.fate.outcome { return none }
+    Unheeded { line: ruling.line, source: entry.source(), reason: person.fate.reason }
   }))
 }
 

@@ -96,16 +96,16 @@ fn households_after(rows: [Row], choices: [Choice]) -> List<Household> {
   households_under(header, rows.map(row => row.text()), exclude_visitors, decisions)
 }
 
-// What becomes of the person who has a row.
-data Fate { rows: List<Int>, outcome: Text, reason: Text, notes: List<Text> }
+// What the views show of a person.
+data ShownPerson { rows: List<Int>, outcome: Text, reason: Text, notes: List<Text> }
 
-fn fates_in(households: [Household]) -> List<Fate> {
+fn people_in(households: [Household]) -> List<ShownPerson> {
   households.flat_map(household => List.filled_by(household.people.size, at => {
     person = household.people[at]
-    Fate {
+    ShownPerson {
       rows: person.entries.map(entry => household.entries[entry].line - 2),
-      outcome: person.decision.outcome.name,
-      reason: person.decision.reason,
+      outcome: person.fate.outcome.name,
+      reason: person.fate.reason,
       notes: matching_notes(household, at),
     }
   }))
@@ -113,9 +113,9 @@ fn fates_in(households: [Household]) -> List<Fate> {
 
 // A plain model of `same`. It numbers each row's person, as matching and then each `same` say.
 fn model_people(rows: [Row], choices: [Choice]) -> List<Int> {
-  matched = fates_in(households_after(rows, choices.filter(choice => choice.word != :same)))
+  matched = people_in(households_after(rows, choices.filter(choice => choice.word != :same)))
   var people: List<Int> = List.filled_by(rows.size, at => {
-    matched.find_where(fate => fate.rows.has(at)) else panic("no row is lost")
+    matched.find_where(person => person.rows.has(at)) else panic("no row is lost")
   })
 
   for choice in choices {
@@ -185,15 +185,17 @@ test "decisions are refused just for cause, and the rest are obeyed and shown, o
   choices = accepted_choices(rows, draws)
   households = households_after(rows, choices)
   warned = check_obedience(households).map(decision => decision.line)
-  fates = fates_in(households)
+  shown = people_in(households)
   people = model_people(rows, choices)
-  for fate in fates {
-    for at, person in people { expect fate.rows.has(at) == (person == people[fate.rows[0]]) }
+  for person in shown {
+    for at, number in people {
+      expect person.rows.has(at) == (number == people[person.rows[0]])
+    }
   }
 
   for number, choice in choices {
     line = number * 10 + 1
-    own = choice.rows.map(at => fates.first_where(fate => fate.rows.has(at)) else panic("lost"))
+    own = choice.rows.map(at => shown.first_where(person => person.rows.has(at)) else panic("lost"))
     sources = choice.rows.map(at => "in:{at + 2}")
     grounds = "(Why; decision on line {line})"
     is_held = own[0].outcome == "review"
@@ -228,6 +230,6 @@ test "the order of the decisions never changes who is merged or counted" (
   choices = accepted_choices(rows, draws)
   var shuffled = copy choices, rng = random.new(seed)
   rng.shuffle(edit shuffled)
-  expect fates_in(households_after(rows, shuffled)).map(fate => (fate.rows, fate.outcome))
-    == fates_in(households_after(rows, choices)).map(fate => (fate.rows, fate.outcome))
+  expect people_in(households_after(rows, shuffled)).map(person => (person.rows, person.outcome))
+    == people_in(households_after(rows, choices)).map(person => (person.rows, person.outcome))
 }

@@ -115,15 +115,14 @@ fn add_person(edit report: Text, household: Household, at: Size) {
   }
 
   add_line(edit report, 4, title)
-  add_line(edit report, 6, person.decision.reason)
+  add_line(edit report, 6, person.fate.reason)
   for entry in person.entries { report.add("      {entry_line(household.entries[entry])}\n") }
 
   for note in matching_notes(household, at) { add_line(edit report, 6, note) }
 }
 
 fn totals(households: [Household]) -> Text {
-  outcomes =
-    households.flat_map(household => household.people.map(person => person.decision.outcome))
+  outcomes = households.flat_map(household => household.people.map(person => person.fate.outcome))
   entries = households.sum(household => household.entries.size).with_noun("entry", "entries")
   addresses = households.size.with_noun("address", "addresses")
   residents = outcomes.count(outcome => outcome == :resident).with_noun("resident", "residents")
@@ -137,13 +136,13 @@ pub fn full_report(households: [Household]) -> Text {
   for household in households {
     add_line(edit report, 0, address_of(household))
     for outcome in Outcome.all {
-      count = household.people.count(person => person.decision.outcome == outcome)
+      count = household.people.count(person => person.fate.outcome == outcome)
       if count > 0 or outcome == :resident {
         add_line(edit report, 2, "{heading(outcome)}: {count}")
       }
 
       for at, person in household.people {
-        if person.decision.outcome == outcome { add_person(edit report, household, at) }
+        if person.fate.outcome == outcome { add_person(edit report, household, at) }
       }
     }
 

@@ -7,7 +7,9 @@ import ./rule_meaning {
 import ./rulebook { Choice, Comparison, Condition, Outcome, Rule, plain_answer }
 
 pub type Reason = Text where it.size > 0
-pub data Decision { outcome: Outcome, reason: Reason }
+
+// What becomes of a person, and why.
+pub data Fate { outcome: Outcome, reason: Reason }
 
 // An open finding says what keeps it from being settled.
 type Finding = met | unmet | open(Text)
@@ -100,7 +102,7 @@ fn check_rule(rule: Rule, entries: [Entry]) -> Finding {
 }
 
 // A rule that might apply is never passed over for a later one.
-pub fn decide(rules: [Rule], entries: [Entry]) -> Decision {
+pub fn fate_by_rules(rules: [Rule], entries: [Entry]) -> Fate {
   claim result.outcome == outcome_by_rules(rules, entries)
 
   // Nobody is counted or excluded unless a rule says so, and no earlier rule could apply.
@@ -121,16 +123,16 @@ pub fn decide(rules: [Rule], entries: [Entry]) -> Decision {
   for rule in rules {
     match check_rule(rule, entries) {
       :unmet => {}
-      :met => return Decision {
+      :met => return Fate {
         outcome: rule.outcome,
         reason: "{rule.reason} (rule on line {rule.line})",
       }
-      :open(why) => return Decision {
+      :open(why) => return Fate {
         outcome: :review,
         reason: "The rule on line {rule.line} can't be decided: {why}",
       }
     }
   }
 
-  Decision { outcome: :review, reason: "No residence rule applies" }
+  Fate { outcome: :review, reason: "No residence rule applies" }
 }

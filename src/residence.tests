@@ -11,8 +11,9 @@ const custody = """
 // Each answer is one return's situation and nights, for a child of ten.
 fn decided(rule_lines: Str, answers: [Text]) -> Text {
   book = read_rulebook("{rule_lines}\ncensus day 2030-04-01")
-  decision = decide(book.rules, entries_of(answers.map(cells => "A,Al,Lee,2020-01-02,,,,{cells}")))
-  "{decision.outcome.name}: {decision.reason}"
+  fate =
+    fate_by_rules(book.rules, entries_of(answers.map(cells => "A,Al,Lee,2020-01-02,,,,{cells}")))
+  "{fate.outcome.name}: {fate.reason}"
 }
 
 fn applies(condition: Str, answer: Str = "") -> Bool {

@@ -1,5 +1,5 @@
 // A ruling is one of the clerk's decisions, as it's recorded on each entry that it names.
-import ./residence { Decision }
+import ./residence { Fate }
 import ./returns { Entry }
 import ./rulebook { Outcome }
 
@@ -105,11 +105,11 @@ pub spec fn outcome_by_rulings(entries: [Entry]) -> Outcome? {
   }
 }
 
-fn Ruling.giving(self, outcome: Outcome) -> Decision {
-  Decision { outcome, reason: "{@reason} (decision on line {@line})" }
+fn Ruling.giving(self, outcome: Outcome) -> Fate {
+  Fate { outcome, reason: "{@reason} (decision on line {@line})" }
 }
 
-pub fn decide_by_rulings(entries: [Entry]) -> Decision? {
+pub fn fate_by_rulings(entries: [Entry]) -> Fate? {
   claim result?.outcome == outcome_by_rulings(entries)
 
   if first_ruling(entries, :void) is some(ruling) { return ruling.giving(:excluded) }
@@ -118,6 +118,6 @@ pub fn decide_by_rulings(entries: [Entry]) -> Decision? {
     (some(ruling), none) => ruling.giving(:resident)
     (none, some(ruling)) => ruling.giving(:excluded)
     // Nobody sees this, since `check_obedience` refuses the run.
-    (some(_), some(_)) => Decision { outcome: :review, reason: "The decisions disagree" }
+    (some(_), some(_)) => Fate { outcome: :review, reason: "The decisions disagree" }
   }
 }

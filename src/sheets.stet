@@ -13,7 +13,7 @@ pub fn people_sheet(households: [Household], outcome: Outcome) -> Text {
   for household in households {
     address = address_of(household)
     for at, person in household.people {
-      if person.decision.outcome != outcome { continue }
+      if person.fate.outcome != outcome { continue }
       birth = birth_of(household, person)
       sheet.write_row([
         address,
@@ -21,7 +21,7 @@ pub fn people_sheet(households: [Household], outcome: Outcome) -> Text {
         name_of(household, person),
         if birth?.date is some(date) { "{date}" } else { "" },
         if birth?.age is some(age) { "{age}" } else { "" },
-        person.decision.reason,
+        person.fate.reason,
         person.entries.map(entry => household.entries[entry].source()).join("; "),
         matching_notes(household, at).join(". "),
       ])
@@ -50,8 +50,8 @@ pub fn trace_sheet(households: [Household]) -> Text {
           entry.written_name(),
           address,
           "{at + 1}",
-          person.decision.outcome.name,
-          person.decision.reason,
+          person.fate.outcome.name,
+          person.fate.reason,
           notes,
         ])
       }

@@ -131,28 +131,28 @@ fn submit(drawn: Submission) -> Map<Text, Text> {
 }
 
 // Where one entry ended up.
-data Fate { address: Text, person: Text, outcome: Text, reason: Text }
+data ShownFate { address: Text, person: Text, outcome: Text, reason: Text }
 
-fn add_fate(edit fates: Map<Text, Fate>, source: Str, take fate: Fate) {
+fn add_fate(edit fates: Map<Text, ShownFate>, source: Str, take fate: ShownFate) {
   expect not fates.has(source)
   fates[source] = fate
 }
 
-fn fates_in_trace() -> Map<Text, Fate> {
-  var fates = Map<Text, Fate>()
+fn fates_in_trace() -> Map<Text, ShownFate> {
+  var fates = Map<Text, ShownFate>()
   for row in csv.rows(printed("trace"), ',')[1..] {
-    fate = Fate { address: row[4], person: row[5], outcome: row[6], reason: row[7] }
+    fate = ShownFate { address: row[4], person: row[5], outcome: row[6], reason: row[7] }
     add_fate(edit fates, "{row[0]}:{row[1]}", fate)
   }
 
   fates
 }
 
-fn fates_in_sheet(view: Str, outcome: Str) -> Map<Text, Fate> {
-  var fates = Map<Text, Fate>()
+fn fates_in_sheet(view: Str, outcome: Str) -> Map<Text, ShownFate> {
+  var fates = Map<Text, ShownFate>()
   for row in csv.rows(printed(view), ',')[1..] {
     for source in row[6].split(';') {
-      add_fate(edit fates, source.trim(), Fate {
+      add_fate(edit fates, source.trim(), ShownFate {
         address: row[0],
         person: row[1],
         outcome,
@@ -164,8 +164,9 @@ fn fates_in_sheet(view: Str, outcome: Str) -> Map<Text, Fate> {
   fates
 }
 
-fn fates_in_report(report: Str) -> Map<Text, Fate> {
-  var fates = Map<Text, Fate>(), fate = Fate { address: "", person: "", outcome: "", reason: "" }
+fn fates_in_report(report: Str) -> Map<Text, ShownFate> {
+  var fates = Map<Text, ShownFate>()
+  var fate = ShownFate { address: "", person: "", outcome: "", reason: "" }
   lines = report.lines()
   for at, line in lines {
     if not line.starts_with(" ") { fate.address = line }
@@ -183,7 +184,7 @@ fn fates_in_report(report: Str) -> Map<Text, Fate> {
   fates
 }
 
-fn people_among(fates: Map<Text, Fate>, outcome: Str) -> Int {
+fn people_among(fates: Map<Text, ShownFate>, outcome: Str) -> Int {
   Set.of(
     fates.values()
       .filter(fate => fate.outcome == outcome)
