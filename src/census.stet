@@ -1,9 +1,9 @@
 // Reconciles every address.
+import ./decisions { DecisionKind }
 import ./double_counts { are_namesakes, is_counted_twice, review_double_counts }
 import ./household { Household, Person, follows_clerk, is_flawed, outcome_for }
 import ./returns { Entry }
 import ./rulebook { Rule }
-import ./rulings { Word }
 import ./telling_apart { may_be_confused }
 
 fn by_address(take entries: List<Entry>) -> Map<Text, List<Entry>> {
@@ -113,9 +113,9 @@ spec fn was_put_to_rules(households: [Household], at: Int, person: Person, rules
 }
 
 // Whether this person's fate goes against a decision about their entry at `at`.
-spec fn is_defied(word: Word, person: Person, at: Size) -> Bool {
+spec fn is_defied(kind: DecisionKind, person: Person, at: Size) -> Bool {
   outcome = person.fate.outcome
-  match word {
+  match kind {
     :void => outcome != :excluded or any other in person.entries { other != at }
     :exclude => outcome == :resident
     :resident | :same | :different => false
@@ -138,7 +138,9 @@ pub fn reconcile(take entries: List<Entry>, rules: [Rule]) -> List<Household> {
   claim every household in result {
     every person in household.people {
       every at in person.entries {
-        every _, ruling in household.entries[at].rulings { not is_defied(ruling.word, person, at) }
+        every _, decision in household.entries[at].decisions {
+          not is_defied(decision.kind, person, at)
+        }
       }
     }
   }
@@ -168,7 +170,9 @@ pub fn reconcile(take entries: List<Entry>, rules: [Rule]) -> List<Household> {
   prove every household in before {
     every person in household.people {
       every at in person.entries {
-        every _, ruling in household.entries[at].rulings { not is_defied(ruling.word, person, at) }
+        every _, decision in household.entries[at].decisions {
+          not is_defied(decision.kind, person, at)
+        }
       }
     }
   }

@@ -1,12 +1,14 @@
 // Reads the clerk's file of decisions, and finds the entries that they name. README.md describes
 // how they're written.
 import unicode
+import ./decisions { Decision, DecisionKind }
 import ./report { entry_line }
 import ./returns { Entry }
-import ./rulings { Ruling, Word }
 import ./words { hides_a_line }
 
-pub data WrittenDecision { line: Int, word: Word, reason: Text, pasted: List<Text> = [] }
+// A decision as the file has it, before its entries have been found.
+pub data WrittenDecision { line: Int, kind: DecisionKind, reason: Text, pasted: List<Text> = [] }
+
 pub data InvalidDecision { line: Int, why: Text }
 
 fn WrittenDecision.mistake(self, why: Str) -> InvalidDecision {
@@ -14,11 +16,11 @@ fn WrittenDecision.mistake(self, why: Str) -> InvalidDecision {
 }
 
 fn unknown_word(line: Int, previous: WrittenDecision?) -> InvalidDecision {
-  if previous is some(decision) and decision.pasted.size < decision.word.entry_count {
+  if previous is some(decision) and decision.pasted.size < decision.kind.entry_count {
     return decision.mistake("expected an entry's line, starting with '- ', on line {line}")
   }
 
-  words = Word.all.map(word => "'{word.name}'").join(", ")
+  words = DecisionKind.all.map(kind => "'{kind.name}'").join(", ")
   InvalidDecision { line, why: "a decision starts with one of {words}" }
 }
 
@@ -27,9 +29,9 @@ fn check_form(decision: WrittenDecision) {
     fail decision.mistake("a decision's word is followed by a colon and its reason")
   }
 
-  if decision.pasted.size != decision.word.entry_count {
-    needed = decision.word.entry_count.with_noun("entry", "entries")
-    fail decision.mistake("'{decision.word.name}' takes {needed}, but has {decision.pasted.size}")
+  if decision.pasted.size != decision.kind.entry_count {
+    needed = decision.kind.entry_count.with_noun("entry", "entries")
+    fail decision.mistake("'{decision.kind.name}' takes {needed}, but has {decision.pasted.size}")
   }
 
   if decision.pasted is [first, second] and first == second {
@@ -54,9 +56,9 @@ pub fn read_decisions(text: Str) -> List<WrittenDecision> {
       decision.pasted.push(trimmed)
     } else {
       (head, reason) = trimmed.cut(':')
-      word = Word.from_name(unicode.lower(unicode.trim(head)))
+      kind = DecisionKind.from_name(unicode.lower(unicode.trim(head)))
         else fail unknown_word(line, decisions.last())
-      decisions.push(WrittenDecision { line, word, reason: unicode.trim(reason else "") })
+      decisions.push(WrittenDecision { line, kind, reason: unicode.trim(reason else "") })
     }
   }
 
@@ -108,13 +110,14 @@ fn locate(entries: [Entry], decisions: [WrittenDecision]) -> List<List<Size>> {
   }))
 }
 
-// The entry is as it was, but for rulings from decisions in which its very line was pasted.
+// The entry is as it was, but for decisions in which its very line was pasted.
 spec fn is_rightly_marked(entry: Entry, before: Entry, decisions: [WrittenDecision]) -> Bool {
-  identical(entry, Entry { ..before, rulings: entry.rulings })
-    and every line, ruling in entry.rulings {
-      before.rulings.get(line) == ruling or any decision in decisions {
+  identical(entry, Entry { ..before, decisions: entry.decisions })
+    and every line, recorded in entry.decisions {
+      before.decisions.get(line) == recorded or any decision in decisions {
         decision.line == line
-          and (ruling.line, ruling.word, ruling.reason) == (line, decision.word, decision.reason)
+          and (recorded.line, recorded.kind, recorded.reason)
+            == (line, decision.kind, decision.reason)
           and any pasted in decision.pasted { is_printed_as(before, pasted) }
       }
     }
@@ -129,7 +132,7 @@ pub fn attach(edit entries: [Entry], decisions: [WrittenDecision]) {
     every decision in decisions {
       every pasted in decision.pasted {
         any at, before in old entries {
-          is_printed_as(before, pasted) and entries[at].rulings.has(decision.line)
+          is_printed_as(before, pasted) and entries[at].decisions.has(decision.line)
         }
       }
     }
@@ -140,9 +143,9 @@ pub fn attach(edit entries: [Entry], decisions: [WrittenDecision]) {
     for place, at in located[number] {
       partner =
         located[number].first_where(other => other != at).map(other => entries[other].source())
-      entries[at].rulings[decision.line] = Ruling {
+      entries[at].decisions[decision.line] = Decision {
         line: decision.line,
-        word: decision.word,
+        kind: decision.kind,
         reason: decision.reason,
         partner,
         is_pasted_first: place == 0,

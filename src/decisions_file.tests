@@ -8,7 +8,7 @@ fn refusal(text: Str) -> Text {
 test "blank lines, comments, spaces and case are ignored" {
   text = "\u{feff}# Monday\r\n\r\n  Void : At 10:30, #2 \r\n\t# - no\r\n\r\n      - in:2, x\t\r\n"
   expect read_decisions(text)
-    == [WrittenDecision { line: 3, word: :void, reason: "At 10:30, #2", pasted: ["- in:2, x"] }]
+    == [WrittenDecision { line: 3, kind: :void, reason: "At 10:30, #2", pasted: ["- in:2, x"] }]
   expect read_decisions(each("", "\n", "# Nothing yet")).is_empty()
 }
 
@@ -29,7 +29,7 @@ test "a badly formed decision is refused, with its line" {
 test "a decision is recorded on just the entry that was pasted" {
   var entries = entries_of(["A,Al,Lee,,40", "A,Al,Lee,,40"])
   attach(edit entries, read_decisions("\nvoid: Why\n- in:3, return A: Al Lee, 40"))
-  expect entries.map(entry => entry.rulings.keys()) == [[], [2]]
+  expect entries.map(entry => entry.decisions.keys()) == [[], [2]]
 }
 
 test "a line that differs at all is refused" {
@@ -55,7 +55,7 @@ test "a line is pasted as it's printed, and refused if two entries print that wa
   var entries = entries_of(["A,\"Al\nJo\",Lee\u{1b}", "A,Al Jo,Lee\u{7}"])
   decisions = read_decisions("void: Why\n- in:2, return A: Al Jo Lee\u{fffd}")
   attach(edit entries, decisions)
-  expect entries.map(entry => entry.rulings.size) == [1, 0]
+  expect entries.map(entry => entry.decisions.size) == [1, 0]
 
   entries[1].line = 2
   expect attach(edit entries, decisions) fails InvalidDecision { line: 1, .. }
@@ -66,6 +66,6 @@ test "however its lines end, every decision is read or the file is refused" {
   lines.insert(each(0..=4), "# Monday")
   for text in with_any_endings(lines) {
     if text.count("\n") < lines.size and refusal(text) != "accepted" { continue }
-    expect (text, read_decisions(text).map(decision => decision.word)) == (text, [:void, :exclude])
+    expect (text, read_decisions(text).map(decision => decision.kind)) == (text, [:void, :exclude])
   }
 }

@@ -1,10 +1,10 @@
 // A person has one usual residence, but both parents may claim a child in shared custody. It may
 // also be two people, so they're reviewed and not merged, until the clerk calls them different.
 import time { Date }
+import ./decisions { are_called_different, are_people_parted }
 import ./household { Household, Person }
 import ./names { Name, have_one_family_name, have_one_first_name, one_family_name_shares_a_stem }
 import ./returns { Entry }
-import ./rulings { are_called_different, are_people_parted }
 import ./stems { StemIndex }
 
 data Sighting { household: Size, person: Size, entry: Size }

@@ -2,18 +2,18 @@
 // here, so however it weighs evidence it can't lose an entry, merge two that must stay apart or
 // merge two without a match or the clerk's word.
 import ./births
+import ./decisions { are_named_by, are_parted, has_decision }
 import ./evidence { suffixes_differ }
 import ./links { Link, are_joined, is_called_same, is_match, is_true_link }
 import ./returns { Entry }
-import ./rulings { are_named_by, are_parted, has_ruling }
 
 // What's true of any two entries of one person.
 pub spec fn is_safe_pair(a: Entry, b: Entry) -> Bool {
   a.return_id != b.return_id
     and a.flaw is none
     and b.flaw is none
-    and not has_ruling(a, :void)
-    and not has_ruling(b, :void)
+    and not has_decision(a, :void)
+    and not has_decision(b, :void)
     and not are_named_by(:different, a, b)
     and (if a.birth is some(first) and b.birth is some(second) {
       -3 <= first.age - second.age <= 3
@@ -94,7 +94,7 @@ pub table Obstacle | phrase: Str {
 pub fn obstacle(a: Entry, b: Entry) -> Obstacle? {
   claim (result is none) == is_safe_pair(a, b) and (result is none) == is_safe_pair(b, a)
 
-  if a.flaw is not none or b.flaw is not none or has_ruling(a, :void) or has_ruling(b, :void) {
+  if a.flaw is not none or b.flaw is not none or has_decision(a, :void) or has_decision(b, :void) {
     return :unusable_row
   }
 

@@ -1,4 +1,5 @@
 // Reconciles one address: finds its people, and decides what becomes of each.
+import ./decisions { fate_by_decisions, needs_correcting, outcome_by_decisions }
 import ./grouping { is_safe_group }
 import ./links { Link, are_joined, has_more_than_a_name, is_called_same, is_match }
 import ./matching { match_entries }
@@ -6,7 +7,6 @@ import ./residence { Fate, Reason, fate_by_rules }
 import ./returns { Entry }
 import ./rule_meaning { outcome_by_rules }
 import ./rulebook { Outcome, Rule }
-import ./rulings { fate_by_rulings, needs_correcting, outcome_by_rulings }
 import ./telling_apart { are_a_generation_apart, may_be_confused, may_be_one }
 
 // `entries` holds positions in the household's entries.
@@ -78,7 +78,7 @@ pub spec fn outcome_for(entries: [Entry], group: [Size], rules: [Rule]) -> Outco
   }
 
   own = group.map(at => entries[at])
-  outcome_by_rulings(own) else outcome_by_rules(rules, own)
+  outcome_by_decisions(own) else outcome_by_rules(rules, own)
 }
 
 pub spec fn follows_clerk(entries: [Entry], person: Person, rules: [Rule]) -> Bool {
@@ -239,7 +239,7 @@ fn fate_of(entries: [Entry], is_held: Bool, rules: [Rule]) -> Fate {
     == if is_held or flaw_of(entries) is not none {
       :review
     } else {
-      outcome_by_rulings(entries) else outcome_by_rules(rules, entries)
+      outcome_by_decisions(entries) else outcome_by_rules(rules, entries)
     }
 
   if flaw_of(entries) is some(flaw) {
@@ -247,7 +247,7 @@ fn fate_of(entries: [Entry], is_held: Bool, rules: [Rule]) -> Fate {
   } else if is_held {
     Fate { outcome: :review, reason: "Possible duplicate, neither merged nor counted" }
   } else {
-    fate_by_rulings(entries) else fate_by_rules(rules, entries)
+    fate_by_decisions(entries) else fate_by_rules(rules, entries)
   }
 }
 

@@ -1,9 +1,9 @@
 // A link records how two entries resemble each other. The spec functions say when it may be
 // believed, and when it's enough to merge them.
+import ./decisions { are_named_by, may_compare }
 import ./evidence { Evidence }
 import ./kinship { Kinship, Placing }
 import ./returns { Entry }
-import ./rulings { are_named_by, may_compare }
 
 // Two entries, by position, and how they resemble each other.
 pub data Link {

@@ -1,4 +1,5 @@
 // Sorts the entries at one address into people, and lists the pairs that it couldn't decide.
+import ./decisions { are_people_parted, may_compare }
 import ./evidence { Evidence }
 import ./grouping { Grouping, is_safe_group }
 import ./kinship { Kinship, Placing }
@@ -7,7 +8,6 @@ import ./links {
   relative_shows,
 }
 import ./returns { Entry }
-import ./rulings { are_people_parted, may_compare }
 import ./telling_apart {
   are_a_generation_apart, are_on_one_return, are_shown_apart, are_two_generations, may_be_confused,
   may_be_one, resemble,
@@ -300,13 +300,13 @@ fn links_by_clerk(entries: [Entry]) -> List<Link> {
 
   var first_by_line = Map<Int, Size>(), links = List<(Int, Link)>()
   for second, entry in entries {
-    for line, ruling in entry.rulings {
+    for line, decision in entry.decisions {
       invariant every pair in links { is_called_same(entries, pair.1) }
       invariant every key, at in first_by_line {
-        at <= second and entries[at].rulings.get(key)?.word == :same
+        at <= second and entries[at].decisions.get(key)?.kind == :same
       }
 
-      if ruling.word != :same { continue }
+      if decision.kind != :same { continue }
       first = first_by_line.get_or_insert(line, second)
       if first == second { continue }
       evidence = Evidence.of(entries[first], entry)

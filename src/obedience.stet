@@ -1,26 +1,26 @@
 // Once the rosters are made, finds the clerk's decisions that they can't or don't obey.
+import ./decisions { Decision, first_decision }
 import ./decisions_file { InvalidDecision }
 import ./grouping { obstacle }
 import ./household { Household, Person }
 import ./returns { Entry }
-import ./rulings { Ruling, first_ruling }
 
 // A decision whose person is reviewed all the same, and why.
 pub data Unheeded { line: Int, source: Text, reason: Text }
 
-fn refusal(ruling: Ruling, why: Str) -> InvalidDecision {
-  InvalidDecision { line: ruling.line, why }
+fn refusal(decision: Decision, why: Str) -> InvalidDecision {
+  InvalidDecision { line: decision.line, why }
 }
 
 fn check_row(entry: Entry) {
-  rulings = entry.rulings.values()
-  ruling = rulings.first_where(ruling => ruling.word != :void) else return
+  decisions = entry.decisions.values()
+  decision = decisions.first_where(decision => decision.kind != :void) else return
   if entry.flaw is some(flaw) {
-    fail refusal(ruling, "{entry.source()} can only be voided, since {flaw}")
+    fail refusal(decision, "{entry.source()} can only be voided, since {flaw}")
   }
 
-  if rulings.first_where(other => other.word == :void) is some(voiding) {
-    fail refusal(ruling, "{entry.source()} is voided on line {voiding.line}")
+  if decisions.first_where(other => other.kind == :void) is some(voiding) {
+    fail refusal(decision, "{entry.source()} is voided on line {voiding.line}")
   }
 }
 
@@ -28,7 +28,7 @@ fn check_row(entry: Entry) {
 fn why_apart(household: Household, person: Person, line: Int) -> Text {
   entries = household.entries
   other = household.people.first_where(other => {
-    other.entries != person.entries and other.entries.any(at => entries[at].rulings.has(line))
+    other.entries != person.entries and other.entries.any(at => entries[at].decisions.has(line))
   }) else return "one person would have entries from two addresses"
 
   for a in person.entries {
@@ -44,11 +44,11 @@ fn why_apart(household: Household, person: Person, line: Int) -> Text {
 // The person has both entries of each `same` that names one of theirs.
 spec fn obeys_each_same(household: Household, person: Person) -> Bool {
   every at in person.entries {
-    at < household.entries.size and every line, ruling in household.entries[at].rulings {
-      ruling.word != :same or any other in person.entries {
+    at < household.entries.size and every line, decision in household.entries[at].decisions {
+      decision.kind != :same or any other in person.entries {
         other != at
           and other < household.entries.size
-          and household.entries[other].rulings.has(line)
+          and household.entries[other].decisions.has(line)
       }
     }
   }
@@ -59,18 +59,18 @@ fn check_merges(household: Household, person: Person) {
 
   entries = household.entries
   for at in person.entries {
-    for line, ruling in entries[at].rulings {
-      if ruling.word != :same { continue }
-      if not person.entries.any(other => other != at and entries[other].rulings.has(line)) {
-        fail refusal(ruling, why_apart(household, person, line))
+    for line, decision in entries[at].decisions {
+      if decision.kind != :same { continue }
+      if not person.entries.any(other => other != at and entries[other].decisions.has(line)) {
+        fail refusal(decision, why_apart(household, person, line))
       }
     }
   }
 }
 
 fn check_outcomes(entries: [Entry]) {
-  counting = first_ruling(entries, :resident) else return
-  excluding = first_ruling(entries, :exclude) else return
+  counting = first_decision(entries, :resident) else return
+  excluding = first_decision(entries, :exclude) else return
   fail InvalidDecision {
     line: max(counting.line, excluding.line),
     why: "one person gets 'resident' on line {counting.line} and 'exclude' on line {excluding.line}",
@@ -80,10 +80,10 @@ fn check_outcomes(entries: [Entry]) {
 // The person has each outcome that the clerk gave them, or else that decision is listed.
 spec fn is_obeyed_or_listed(household: Household, person: Person, listed: [Unheeded]) -> Bool {
   every at in person.entries {
-    at < household.entries.size and every _, ruling in household.entries[at].rulings {
-      ruling.word.outcome is none
-        or ruling.word.outcome == person.fate.outcome
-        or any unheeded in listed { unheeded.line == ruling.line }
+    at < household.entries.size and every _, decision in household.entries[at].decisions {
+      decision.kind.outcome is none
+        or decision.kind.outcome == person.fate.outcome
+        or any unheeded in listed { unheeded.line == decision.line }
     }
   }
 }
@@ -96,16 +96,16 @@ spec fn is_heeded(household: Household, people: [Person], listed: [Unheeded]) ->
 
 fn unheeded_for(entries: [Entry], person: Person) -> List<Unheeded> {
   claim every entry in entries {
-    every _, ruling in entry.rulings {
-      ruling.word.outcome is none
-        or ruling.word.outcome == person.fate.outcome
-        or any unheeded in result { unheeded.line == ruling.line }
+    every _, decision in entry.decisions {
+      decision.kind.outcome is none
+        or decision.kind.outcome == person.fate.outcome
+        or any unheeded in result { unheeded.line == decision.line }
     }
   }
 
-  entries.flat_map(entry => entry.rulings.values().filter_map(ruling => {
-    if (try ruling.word.outcome) == person.fate.outcome { return none }
-    Unheeded { line: ruling.line, source: entry.source(), reason: person.fate.reason }
+  entries.flat_map(entry => entry.decisions.values().filter_map(decision => {
+    if (try decision.kind.outcome) == person.fate.outcome { return none }
+    Unheeded { line: decision.line, source: entry.source(), reason: person.fate.reason }
   }))
 }
 
@@ -126,7 +126,7 @@ pub fn check_obedience(households: [Household]) -> List<Unheeded> {
       invariant every earlier in households[..done] { is_heeded(earlier, earlier.people, unheeded) }
       invariant is_heeded(household, household.people[..number], unheeded)
 
-      if person.entries.all(at => household.entries[at].rulings.is_empty()) { continue }
+      if person.entries.all(at => household.entries[at].decisions.is_empty()) { continue }
       check_merges(household, person)
       own = person.entries.map(at => household.entries[at])
       check_outcomes(own)

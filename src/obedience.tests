@@ -1,6 +1,6 @@
 import random
+import ./decisions { DecisionKind }
 import ./report { matching_notes }
-import ./rulings { Word }
 import ./samples { exclude_visitors, household_of, households_under }
 
 // The refusal, or else the lines of the decisions that get a warning.
@@ -87,12 +87,12 @@ fn Row.text(self) -> Text {
 }
 
 // A decision, and the rows that it names.
-data Choice { word: Word, rows: List<Size> }
-type Draws = List<(Word, u8, u8)> where it.size <= 10
+data Choice { kind: DecisionKind, rows: List<Size> }
+type Draws = List<(DecisionKind, u8, u8)> where it.size <= 10
 
 fn households_after(rows: [Row], choices: [Choice]) -> List<Household> {
   header = "return,address,given_name,family_name,birth_date,age,situation"
-  decisions = choices.map(choice => choice.word.name + choice.rows.map(at => " {at}").join(""))
+  decisions = choices.map(choice => choice.kind.name + choice.rows.map(at => " {at}").join(""))
   households_under(header, rows.map(row => row.text()), exclude_visitors, decisions)
 }
 
@@ -113,13 +113,13 @@ fn people_in(households: [Household]) -> List<ShownPerson> {
 
 // A plain model of `same`. It numbers each row's person, as matching and then each `same` say.
 fn model_people(rows: [Row], choices: [Choice]) -> List<Int> {
-  matched = people_in(households_after(rows, choices.filter(choice => choice.word != :same)))
+  matched = people_in(households_after(rows, choices.filter(choice => choice.kind != :same)))
   var people: List<Int> = List.filled_by(rows.size, at => {
     matched.find_where(person => person.rows.has(at)) else panic("no row is lost")
   })
 
   for choice in choices {
-    if choice.word != :same { continue }
+    if choice.kind != :same { continue }
     (kept, dropped) = (people[choice.rows[0]], people[choice.rows[1]])
     people = people.map(person => if person == dropped { kept } else { person })
   }
@@ -131,16 +131,16 @@ fn model_refuses(rows: [Row], choices: [Choice]) -> Bool {
   people = model_people(rows, choices)
   for choice in choices {
     for at in choice.rows {
-      is_voided = choices.has(Choice { word: :void, rows: [at] })
-      if choice.word != :void and (is_voided or rows[at].born == :flawed) { return true }
+      is_voided = choices.has(Choice { kind: :void, rows: [at] })
+      if choice.kind != :void and (is_voided or rows[at].born == :flawed) { return true }
     }
   }
 
   for at, a in rows {
     for other, b in rows {
       if people[at] != people[other] { continue }
-      if choices.has(Choice { word: :resident, rows: [at] })
-          and choices.has(Choice { word: :exclude, rows: [other] }) {
+      if choices.has(Choice { kind: :resident, rows: [at] })
+          and choices.has(Choice { kind: :exclude, rows: [other] }) {
         return true
       }
 
@@ -149,7 +149,7 @@ fn model_refuses(rows: [Row], choices: [Choice]) -> Bool {
           or a.form == :next_door
           or (a.born.age is some(age) and b.born.age is some(other_age) and age > other_age + 3)
           or (a.given == :senior and b.given == :junior)
-          or choices.has(Choice { word: :different, rows: [at, other] }) {
+          or choices.has(Choice { kind: :different, rows: [at, other] }) {
         return true
       }
     }
@@ -166,10 +166,10 @@ fn is_refused(rows: [Row], choices: [Choice]) -> Bool {
 // Adds the drawn decisions one at a time, as a clerk would, and takes back each that's refused.
 fn accepted_choices(rows: [Row], draws: Draws) -> List<Choice> {
   var accepted = List<Choice>()
-  for (word, first, step) in draws {
+  for (kind, first, step) in draws {
     at = first % rows.size
     pair: List<Size> = [at, (at + 1 + step % (rows.size - 1)) % rows.size]
-    tried = accepted + [Choice { word, rows: pair[..word.entry_count] }]
+    tried = accepted + [Choice { kind, rows: pair[..kind.entry_count] }]
     refused = model_refuses(rows, tried)
     expect is_refused(rows, tried) == refused and is_refused(rows, tried.reversed()) == refused
     if not refused { accepted = tried }
@@ -199,8 +199,8 @@ test "decisions are refused just for cause, and the rest are obeyed and shown, o
     sources = choice.rows.map(at => "in:{at + 2}")
     grounds = "(Why; decision on line {line})"
     is_held = own[0].outcome == "review"
-    expect warned.has(line) == (is_held and choice.word is :resident | :exclude)
-    match choice.word {
+    expect warned.has(line) == (is_held and choice.kind is :resident | :exclude)
+    match choice.kind {
       :same => expect own[0].notes.has("Merged {sources[0]} and {sources[1]} {grounds}")
       :different => {
         expect own[0].notes.has("Not {sources[1]} {grounds}")
@@ -212,11 +212,11 @@ test "decisions are refused just for cause, and the rest are obeyed and shown, o
       }
       :void | :resident | :exclude => {
         first = choices.find_where(other => {
-          other.word == choice.word and own[0].rows.has(other.rows[0])
+          other.kind == choice.kind and own[0].rows.has(other.rows[0])
         }) else panic("this is one")
 
         expect own[0].reason == "Why (decision on line {first * 10 + 1})"
-        expect own[0].outcome == if choice.word == :resident { "resident" } else { "excluded" }
+        expect own[0].outcome == if choice.kind == :resident { "resident" } else { "excluded" }
       }
     }
   }

@@ -1,10 +1,10 @@
 // The report that a clerk reads.
 import printf
 import ./births { Birth }
+import ./decisions { Decision }
 import ./household { Household, Person }
 import ./returns { Entry }
 import ./rulebook { Outcome }
-import ./rulings { Ruling }
 
 table heading(outcome: Outcome) -> Str {
   :resident => "Residents"
@@ -45,23 +45,23 @@ pub fn birth_of(household: Household, person: Person) -> Birth? {
   )
 }
 
-fn note_of(entry: Entry, ruling: Ruling) -> Text? {
-  grounds = "{ruling.reason}; decision on line {ruling.line}"
-  match ruling.word {
-    :same if ruling.is_pasted_first =>
-      "Merged {entry.source()} and {try ruling.partner} ({grounds})"
-    :different => "Not {try ruling.partner} ({grounds})"
+fn note_of(entry: Entry, decision: Decision) -> Text? {
+  grounds = "{decision.reason}; decision on line {decision.line}"
+  match decision.kind {
+    :same if decision.is_pasted_first =>
+      "Merged {entry.source()} and {try decision.partner} ({grounds})"
+    :different => "Not {try decision.partner} ({grounds})"
     :same | :void | :resident | :exclude => none
   }
 }
 
 // They're in the order of the file of decisions.
-fn ruling_notes(household: Household, person: Person) -> List<Text> {
+fn decision_notes(household: Household, person: Person) -> List<Text> {
   var notes = List<(Int, Text)>()
   for at in person.entries {
     entry = household.entries[at]
-    for line, ruling in entry.rulings {
-      if note_of(entry, ruling) is some(note) { notes.push((line, note)) }
+    for line, decision in entry.decisions {
+      if note_of(entry, decision) is some(note) { notes.push((line, note)) }
     }
   }
 
@@ -78,7 +78,7 @@ pub fn matching_notes(household: Household, person: Size) -> List<Text> {
     notes.push("Merged {first} and {second} ({link.evidence.describe()})")
   }
 
-  notes.append(ruling_notes(household, household.people[person]))
+  notes.append(decision_notes(household, household.people[person]))
   for doubt in household.doubts[person] {
     repeat = if doubt.link.is_within_return(household.entries) { "; same return id" } else { "" }
     notes.push("May be person {doubt.person + 1} ({doubt.link.evidence.describe()}{repeat})")

@@ -4,9 +4,9 @@ import time { Date }
 import unicode
 import ./addresses { address_key }
 import ./births { Birth, read_birth }
+import ./decisions { Decision }
 import ./kinship { Relationship, read_relationship, relationship_word }
 import ./names { Name }
-import ./rulings { Ruling }
 import ./words { is_non_answer }
 
 const required_columns: List<Text> = ["return", "address", "given_name", "family_name"]
@@ -26,7 +26,7 @@ pub data Entry {
   relationship: Relationship?,
   cells: Map<Text, Text>,  // By column, as they were written. Blank ones are left out.
   flaw: Text?,  // Why a clerk has to look at the row before it can be merged or counted.
-  rulings: Map<Int, Ruling> = Map(),  // The clerk's decisions about it, by their lines.
+  decisions: Map<Int, Decision> = Map(),  // The clerk's decisions about it, by their lines.
 }
 
 pub data Sheet { columns: List<Text>, entries: List<Entry> }

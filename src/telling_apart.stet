@@ -1,10 +1,10 @@
 // When two people at an address must be taken for two, and when they may be. Only claims use this.
 // A group holds one person's positions in `entries`.
 import ./births
+import ./decisions { are_called_different, has_decision }
 import ./evidence { Evidence }
 import ./links { relative_shows }
 import ./returns { Entry }
-import ./rulings { are_called_different, has_ruling }
 
 spec fn have_different_suffixes(a: Entry, b: Entry) -> Bool {
   a.name.suffix is not none and b.name.suffix is not none and a.name.suffix != b.name.suffix
@@ -73,8 +73,8 @@ pub spec fn may_be_confused(entries: [Entry], group: [Size], other: [Size]) -> B
       a < entries.size
         and b < entries.size
         and resemble(entries[min(a, b)], entries[max(a, b)])
-        and not has_ruling(entries[a], :void)
-        and not has_ruling(entries[b], :void)
+        and not has_decision(entries[a], :void)
+        and not has_decision(entries[b], :void)
         and (may_be_repeated(entries[a], entries[b])
           or not are_on_one_return(entries, group, other))
     }
@@ -142,8 +142,8 @@ pub spec fn may_be_one(
 
   0 <= first < second < entries.size
     and look_alike(entries[first], entries[second])
-    and not has_ruling(entries[first], :void)
-    and not has_ruling(entries[second], :void)
+    and not has_decision(entries[first], :void)
+    and not has_decision(entries[second], :void)
     and not are_called_different(entries, group, entries, other)
     and not (any a in group {
       any b in other { are_shown_apart(entries, a, b) }
