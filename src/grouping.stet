@@ -4,7 +4,8 @@
 import ./births
 import ./decisions { are_named_by, are_parted, has_decision }
 import ./evidence { suffixes_differ }
-import ./links { Link, are_joined, is_called_same, is_match, is_true_link }
+import ./links { Link, is_true_link }
+import ./merges { Merge, are_joined, is_justified }
 import ./returns { Entry }
 
 // What's true of any two entries of one person.
@@ -32,7 +33,7 @@ pub type Grouping {
   pub readonly entries: [Entry],
   pub readonly groups: List<List<Size>>,
   pub readonly group_of: List<Size>,
-  pub readonly merges: List<Link>,
+  pub readonly merges: List<Merge>,
 }
   claim every group in @groups { is_safe_group(@entries, group) }
   claim every entry in 0..@entries.size { @groups.count(group => group.has(entry)) == 1 }
@@ -42,7 +43,7 @@ pub type Grouping {
     every entry in group { @group_of[entry] == at }
   }
   // Matches and the clerk, and nothing else, put entries together.
-  claim every link in @merges { is_match(@entries, link) or is_called_same(@entries, link) }
+  claim every merge in @merges { is_justified(@entries, merge) }
   claim every a in 0..@group_of.size {
     every b in 0..@group_of.size { (@group_of[a] == @group_of[b]) == are_joined(@merges, a, b) }
   }
@@ -109,37 +110,54 @@ pub fn obstacle(a: Entry, b: Entry) -> Obstacle? {
   if are_parted(a, b) { :parted } else { none }
 }
 
-fn may_merge(a: Entry, b: Entry, is_by_clerk: Bool) -> Bool {
-  claim if result { is_safe_pair(a, b) and is_safe_pair(b, a) }
-
-  birth = births.compare(a.birth, b.birth)
-  obstacle(a, b) is none and (is_by_clerk or birth.is_support or birth == :unknown)
-}
-
-// Merges the groups of two entries that match or that the clerk calls the same, unless any of their
-// entries must stay apart.
-pub fn Grouping.try_merge(edit self, link: Link) -> Bool {
-  proved require is_true_link(@entries, link) or is_called_same(@entries, link)
+// Merges the groups of two entries, unless any of their entries must stay apart.
+pub fn Grouping.try_merge(edit self, merge: Merge) -> Bool {
+  proved require is_justified(@entries, merge)
   claim identical(@entries, old @entries)
-  claim @merges == if result { old @merges + [link] } else { old @merges }
+  claim @merges == if result { old @merges + [merge] } else { old @merges }
 
-  into = min(@group_of[link.first], @group_of[link.second])
-  from = max(@group_of[link.first], @group_of[link.second])
-  if into == from or not (link.is_by_clerk or link.evidence.verdict() == :one_person) {
-    return false
-  }
-
+  (first, second) = merge.ends()
+  into = min(@group_of[first], @group_of[second])
+  from = max(@group_of[first], @group_of[second])
+  if into == from { return false }
   if not @groups[into].all(
-    a => @groups[from].all(b => may_merge(@entries[a], @entries[b], link.is_by_clerk))
+    a => @groups[from].all(b => obstacle(@entries[a], @entries[b]) is none)
   ) {
     return false
   }
 
+  // The proof takes a long search without this step.
+  prove every entry, at in @group_of { @groups[from].has(entry) == (at == from) }
   moved = replace(edit @groups[from], [])
-  for entry in moved { @group_of[entry] = into }
+  for done, entry in moved {
+    invariant every other, at in old @group_of {
+      @group_of[other] == if moved[..done].has(other) { into } else { at }
+    }
+
+    @group_of[entry] = into
+  }
+
   @groups[into].extend(moved)
-  @merges.push(link)
+  @merges.push(merge)
   true
+}
+
+fn may_be_one_birth(a: Entry, b: Entry) -> Bool {
+  birth = births.compare(a.birth, b.birth)
+  birth.is_support or birth == :unknown
+}
+
+// Matching has to show more than the clerk does: that the link is a match, and that no two births
+// in the groups disagree.
+pub fn Grouping.try_match(edit self, link: Link) -> Bool {
+  proved require is_true_link(@entries, link)
+  claim identical(@entries, old @entries)
+  claim @merges == if result { old @merges + [Merge.matched(link)] } else { old @merges }
+
+  if @are_merged(link.first, link.second) or link.evidence.verdict() != :one_person { return false }
+  do_births_agree = @group_with(link.first)
+    .all(a => @group_with(link.second).all(b => may_be_one_birth(@entries[a], @entries[b])))
+  do_births_agree and @try_merge(:matched(link))
 }
 
 // Lists each group's entries by the groups that they had `earlier`.

@@ -4,7 +4,7 @@ import ./samples { entries_of }
 
 fn Grouping.propose(edit self, first: Size, second: Size, kinship: Kinship = :unknown) -> Bool {
   evidence = Evidence { ..Evidence.of(@entries[first], @entries[second]), kinship }
-  @try_merge(Link { first, second, evidence })
+  @try_match(Link { first, second, evidence })
 }
 
 test "merged entries form one group" {
@@ -14,7 +14,7 @@ test "merged entries form one group" {
   expect grouping.propose(0, 3)
   expect not grouping.propose(0, 2)
   expect grouping.group_with(2) == [0, 2, 3] and grouping.group_with(1) == [1]
-  expect grouping.merges.map(link => (link.first, link.second)) == [(2, 3), (0, 3)]
+  expect grouping.merges.map(merge => merge.ends()) == [(2, 3), (0, 3)]
 }
 
 test "a name alone is refused, and so is an age alone" {

@@ -1,8 +1,9 @@
 // Reconciles one address: finds its people, and decides what becomes of each.
 import ./decisions { fate_by_decisions, needs_correcting, outcome_by_decisions }
 import ./grouping { is_safe_group }
-import ./links { Link, are_joined, has_more_than_a_name, is_called_same, is_match }
+import ./links { Link, has_more_than_a_name }
 import ./matching { match_entries }
+import ./merges { Merge, are_joined, is_justified }
 import ./residence { Fate, Reason, fate_by_rules }
 import ./returns { Entry }
 import ./rule_meaning { outcome_by_rules }
@@ -15,7 +16,7 @@ pub data Person { entries: List<Size>, fate: Fate }
 pub type Household {
   pub readonly entries: List<Entry>,
   pub readonly people: List<Person>,
-  pub readonly merges: List<Link>,
+  pub readonly merges: List<Merge>,
   pub readonly doubts: List<List<Doubt>>,  // For each person.
 }
   // Nobody is made of two entries from one return, of a parent's and a child's, or of two that the
@@ -25,15 +26,15 @@ pub type Household {
   // Every entry leads to exactly one person, and so to one outcome and its reason.
   claim every entry in 0..@entries.size { @people.count(person => person.entries.has(entry)) == 1 }
   // Two entries are one person just when a chain of matches and `same` decisions joins them.
-  claim every link in @merges { is_match(@entries, link) or is_called_same(@entries, link) }
+  claim every merge in @merges { is_justified(@entries, merge) }
   claim every person in @people {
     every a in person.entries {
       every b in 0..@entries.size { person.entries.has(b) == are_joined(@merges, a, b) }
     }
   }
-  // No step in that chain rests on a name alone.
-  claim every link in @merges {
-    has_more_than_a_name(@entries, link) or is_called_same(@entries, link)
+  // No match in that chain rests on a name alone.
+  claim every merge in @merges {
+    if merge is :matched(link) { has_more_than_a_name(@entries, link) }
   }
   // A flawed entry is never counted or excluded, unless it's voided.
   claim every person in @people {

@@ -1,17 +1,12 @@
 // A link records how two entries resemble each other. The spec functions say when it may be
 // believed, and when it's enough to merge them.
-import ./decisions { are_named_by, may_compare }
+import ./decisions { may_compare }
 import ./evidence { Evidence }
 import ./kinship { Kinship, Placing }
 import ./returns { Entry }
 
 // Two entries, by position, and how they resemble each other.
-pub data Link {
-  first: Size,
-  second: Size,
-  evidence: Evidence,
-  is_by_clerk: Bool = false,  // It comes from a `same`, so the evidence doesn't matter.
-}
+pub data Link { first: Size, second: Size, evidence: Evidence }
 
 pub fn Link.is_within_return(self, entries: [Entry]) -> Bool {
   entries[@first].return_id == entries[@second].return_id
@@ -41,11 +36,10 @@ pub spec fn relative_shows(found: Kinship, entries: [Entry], first: Int, second:
   }
 }
 
-// Matching found the link, and its evidence really is that of its two entries.
+// The link's evidence really is that of its two entries.
 pub spec fn is_true_link(entries: [Entry], link: Link) -> Bool {
   found = link.evidence.kinship
   link.first < link.second < entries.size
-    and not link.is_by_clerk
     and may_compare(entries[link.first], entries[link.second])
     and Evidence.of(entries[link.first], entries[link.second]) returns _
     and Evidence { ..link.evidence, kinship: :unknown }
@@ -61,32 +55,9 @@ pub spec fn is_match(entries: [Entry], link: Link) -> Bool {
   is_true_link(entries, link) and link.evidence.verdict() == :one_person
 }
 
-pub spec fn is_called_same(entries: [Entry], link: Link) -> Bool {
-  link.is_by_clerk
-    and link.first < link.second < entries.size
-    and are_named_by(:same, entries[link.first], entries[link.second])
-}
-
 // This doesn't depend on how evidence is weighed.
 pub spec fn has_more_than_a_name(entries: [Entry], link: Link) -> Bool {
   link.first < link.second < entries.size
     and (have_close_ages(entries[link.first], entries[link.second])
       or relative_shows(:agrees, entries, link.first, link.second))
-}
-
-// Whether a chain of these links leads from one entry to the other.
-pub spec fn are_joined(links: [Link], a: Int, b: Int) -> Bool {
-  claim if result and a != b {
-    any link in links { link.first == a or link.second == a }
-  }
-
-  claim if result and a != b {
-    any link in links { link.first == b or link.second == b }
-  }
-
-  last = links.last() else return a == b
-  earlier = links[..links.size - 1]
-  are_joined(earlier, a, b)
-    or (are_joined(earlier, a, last.first) and are_joined(earlier, last.second, b))
-    or (are_joined(earlier, a, last.second) and are_joined(earlier, last.first, b))
 }

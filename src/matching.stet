@@ -3,10 +3,8 @@ import ./decisions { are_people_parted, may_compare }
 import ./evidence { Evidence }
 import ./grouping { Grouping, is_safe_group }
 import ./kinship { Kinship, Placing }
-import ./links {
-  Link, are_joined, has_link, have_close_ages, is_called_same, is_match, is_true_link,
-  relative_shows,
-}
+import ./links { Link, has_link, have_close_ages, is_true_link, relative_shows }
+import ./merges { Merge, are_joined, is_justified }
 import ./returns { Entry }
 import ./telling_apart {
   are_a_generation_apart, are_on_one_return, are_shown_apart, are_two_generations, may_be_confused,
@@ -15,7 +13,7 @@ import ./telling_apart {
 
 pub data Matches {
   groups: List<List<Size>>,  // Each person's entries.
-  merges: List<Link>,
+  merges: List<Merge>,
   doubts: List<Link>,  // Each is between two people who may be one.
 }
 
@@ -105,7 +103,9 @@ fn find_links(entries: [Entry]) -> List<Link> {
 
 // No relationship helped to find these people, so each merge rests on ages.
 spec fn is_merged_by_age(anchors: Grouping) -> Bool {
-  every link in anchors.merges { not link.is_by_clerk and link.evidence.kinship == :unknown }
+  every merge in anchors.merges {
+    merge is :matched(link) and link.evidence.kinship == :unknown
+  }
 }
 
 // Lets each of `relatives` vote, if `anchors` has found them on the link's second return too.
@@ -132,7 +132,7 @@ fn kinship_of(link: Link, relatives: [Size], anchors: Grouping) -> Kinship {
     if anchor == link.first or counterpart == link.second { continue }
     prove are_joined(anchors.merges, anchor, counterpart)
     prove every merge in anchors.merges {
-      have_close_ages(entries[merge.first], entries[merge.second])
+      have_close_ages(entries[merge.ends().0], entries[merge.ends().1])
     }
 
     prove have_close_ages(entries[anchor], entries[counterpart])
@@ -275,7 +275,7 @@ fn merge_matches(entries: [Entry], links: [Link]) -> Grouping {
   from entries
   proved require every link in links { is_true_link(entries, link) }
   claim identical(result.entries, entries)
-  claim every link in result.merges { links.has(link) }
+  claim every merge in result.merges { merge is :matched(link) and links.has(link) }
 
   resemblances = Resemblances(entries, links)
   var grouping = Grouping(entries)
@@ -287,44 +287,45 @@ fn merge_matches(entries: [Entry], links: [Link]) -> Grouping {
       is_clear = are_consistent(grouping, resemblances, link.first, link.second)
         and not has_rival(grouping, resemblances, link.first, link.second)
         and not has_rival(grouping, resemblances, link.second, link.first)
-      if is_clear { _ = grouping.try_merge(link) }
+      if is_clear { _ = grouping.try_match(link) }
     }
 
     if grouping.merges.size == merged_before { return grouping }
   }
 }
 
-// A link for each `same` that has both of its entries here, in the file's order.
-fn links_by_clerk(entries: [Entry]) -> List<Link> {
-  claim every link in result { is_called_same(entries, link) }
+// A merge for each `same` that has both of its entries here, in the file's order.
+fn merges_by_clerk(entries: [Entry]) -> List<Merge> {
+  claim every merge in result { merge is :called_same(_, _) and is_justified(entries, merge) }
 
-  var first_by_line = Map<Int, Size>(), links = List<(Int, Link)>()
+  var first_by_line = Map<Int, Size>(), merges = List<(Int, Merge)>()
   for second, entry in entries {
     for line, decision in entry.decisions {
-      invariant every pair in links { is_called_same(entries, pair.1) }
+      invariant every pair in merges {
+        pair.1 is :called_same(_, _) and is_justified(entries, pair.1)
+      }
+
       invariant every key, at in first_by_line {
         at <= second and entries[at].decisions.get(key)?.kind == :same
       }
 
       if decision.kind != :same { continue }
       first = first_by_line.get_or_insert(line, second)
-      if first == second { continue }
-      evidence = Evidence.of(entries[first], entry)
-      links.push((line, Link { first, second, evidence, is_by_clerk: true }))
+      if first != second { merges.push((line, :called_same(first, second))) }
     }
   }
 
-  links.sorted_by(((line, _)) => line).map(((_, link)) => link)
+  merges.sorted_by(((line, _)) => line).map(((_, merge)) => merge)
 }
 
 // A `same` that can't be obeyed is passed over here, and `check_obedience` then refuses the run.
 fn merge_by_clerk(edit grouping: Grouping) {
   claim identical(grouping.entries, old grouping.entries)
 
-  links = links_by_clerk(grouping.entries)
-  if links.is_empty() { return }
+  merges = merges_by_clerk(grouping.entries)
+  if merges.is_empty() { return }
   matched = copy grouping.group_of
-  for link in links { _ = grouping.try_merge(link) }
+  for merge in merges { _ = grouping.try_merge(merge) }
 
   // The entries' order settles ties, such as which name is shown. The decisions' order mustn't.
   grouping.sort_entries(matched)
@@ -420,7 +421,7 @@ fn find_doubts(grouping: Grouping, within_returns: [Link], across_returns: [Link
 pub fn match_entries(entries: [Entry]) -> Matches {
   claim every group in result.groups { not group.is_empty() and is_safe_group(entries, group) }
   claim every entry in 0..entries.size { result.groups.count(group => group.has(entry)) == 1 }
-  claim every link in result.merges { is_match(entries, link) or is_called_same(entries, link) }
+  claim every merge in result.merges { is_justified(entries, merge) }
   claim every group in result.groups {
     every a in group {
       every b in 0..entries.size { group.has(b) == are_joined(result.merges, a, b) }

@@ -71,8 +71,9 @@ fn decision_notes(household: Household, person: Person) -> List<Text> {
 // Says why each of a person's entries was merged, and who else the person is not or may be.
 pub fn matching_notes(household: Household, person: Size) -> List<Text> {
   var notes = List<Text>()
-  for link in household.merges {
-    if link.is_by_clerk or not household.people[person].entries.has(link.first) { continue }
+  for merge in household.merges {
+    :matched(link) = merge else continue  // A `same` is among the notes of decisions.
+    if not household.people[person].entries.has(link.first) { continue }
     first = household.entries[link.first].source()
     second = household.entries[link.second].source()
     notes.push("Merged {first} and {second} ({link.evidence.describe()})")
