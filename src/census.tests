@@ -135,6 +135,28 @@ test "a review at two homes prefers the very same family name, from any of a per
   ])[0].ends_with("at 3 Oak St (in:5)")
 }
 
+test "of namesakes with other family names, a review names the one at the first address" {
+  expect fates([
+    "A,1 Oak St,Al,Novack,2020-01-02,200",
+    "B,2 Oak St,Tom,Ovak,2020-01-02,200",
+    "C,3 Oak St,Tom,Novack,2020-01-02,200",
+    "D,4 Oak St,Tom,Novak,2020-01-02,200",
+  ])[3].ends_with("at 2 Oak St (in:3)")
+}
+
+test "if two of a person's entries have equally close namesakes, the later spelling's is named" {
+  rows: List<Text> = [
+    "A,1 Oak St,Robert,Lee,2020-01-02,200",
+    "B,1 Oak St,Bob,Lee,2020-01-02,200",
+    "C,2 Oak St,Robert,Lee,2020-01-02,200",
+    "D,3 Oak St,Bob,Lee,2020-01-02,200",
+  ]
+  expect fates(rows)[0].ends_with("at 3 Oak St (in:5)")
+
+  // Now Bob is seen before Robert.
+  expect fates(rows + ["E,0 Oak St,Bob,Lee,2020-01-02,200"])[1].ends_with("at 2 Oak St (in:4)")
+}
+
 test "a short family name is reviewed with each of two longer ones" {
   rows: List<Text> = [
     "A,1 Oak St,Ana,Garcia Lopez,2020-01-02,200",
