@@ -1,9 +1,10 @@
 // A person has one usual residence, but both parents may claim a child in shared custody. It may
 // also be two people, so they're reviewed and not merged, until the clerk calls them different.
-// namesake_search.stet finds them quickly.
+// namesake_search.stet finds them quickly, and namesake_choice.stet picks whom a reason names.
 import ./decisions { are_called_different, are_people_parted }
 import ./household { Household, Person }
 import ./names { Name, have_one_family_name, have_one_first_name }
+import ./namesake_choice { choose_for_people }
 import ./namesake_search { find_clashes }
 import ./returns { Entry }
 
@@ -100,6 +101,20 @@ pub fn first_clash(households: [Household], here: Sighting, others: [Sighting]) 
   })
 }
 
+// Each of `these` who clashes with one of `others` is listed.
+pub spec fn cover(
+  clashes: [Clash],
+  households: [Household],
+  these: [Sighting],
+  others: [Sighting],
+) -> Bool {
+  every here in these {
+    every there in others {
+      if do_clash(households, here, there) { is_among(clashes, here.household, here.person) }
+    }
+  }
+}
+
 // The same entries, sorted into the same people.
 pub spec fn has_same_people(household: Household, other: Household) -> Bool {
   identical(household.entries, other.entries)
@@ -115,10 +130,12 @@ pub fn review_double_counts(edit households: [Household]) {
     }
   }
 
-  // A person's last clash gives the reason, so those with the very same family name come last.
-  clashes = find_clashes(households).sorted_by(clash => {
-    clash.here.name(households).family_key() == clash.there.name(households).family_key()
-  })
+  clashes = choose_for_people(households, find_clashes(households))
+  prove every at, household in households {
+    every number, person in household.people {
+      is_among(clashes, at, number) == is_counted_twice(households, at, person)
+    }
+  }
 
   for done, clash in clashes {
     invariant every at, before in old households {

@@ -4,10 +4,11 @@
 import time { Date }
 import ./decisions { are_called_different }
 import ./double_counts {
-  Clash, Sighting, do_clash, first_clash, is_among, is_counted_twice, is_same_identity,
+  Clash, Sighting, cover, do_clash, is_among, is_counted_twice, is_same_identity,
 }
 import ./household { Household }
 import ./names { one_family_name_shares_a_stem }
+import ./namesake_choice { choose_for_entries }
 import ./stems { StemIndex }
 
 spec fn is_sighting_of(born: Date, households: [Household], sighting: Sighting) -> Bool {
@@ -75,53 +76,6 @@ spec fn are_between(clashes: [Clash], households: [Household], sightings: [Sight
   }
 }
 
-// Each of `these` who clashes with one of `others` is listed.
-spec fn cover(
-  clashes: [Clash],
-  households: [Household],
-  these: [Sighting],
-  others: [Sighting],
-) -> Bool {
-  every here in these {
-    every there in others {
-      if do_clash(households, here, there) { is_among(clashes, here.household, here.person) }
-    }
-  }
-}
-
-// `group` has those of one birth date who spell their family name in one way.
-fn clashes_of_group(households: [Household], group: [Sighting], others: [Sighting]) -> List<Clash> {
-  claim every clash in result {
-    group.has(clash.here)
-      and (group.has(clash.there) or others.has(clash.there))
-      and do_clash(households, clash.here, clash.there)
-  }
-
-  claim cover(result, households, group, group) and cover(result, households, group, others)
-
-  // The very same name makes the best reason, and saves a search of the others.
-  spellings = group.group_by(sighting => copy sighting.name(households).first_key()).values()
-  prove every here in group {
-    any spelled_alike in spellings { spelled_alike.has(here) }
-  }
-
-  var clashes = List<Clash>()
-  for done, spelled_alike in spellings {
-    invariant every earlier in spellings[..done] {
-      cover(clashes, households, earlier, group) and cover(clashes, households, earlier, others)
-    }
-
-    clashes.append(spelled_alike.filter_map(here => {
-      there = first_clash(households, here, spelled_alike)
-        else first_clash(households, here, group)
-        else first_clash(households, here, others)
-      Clash { here, there: try there }
-    }))
-  }
-
-  clashes
-}
-
 spec fn has_stem(sighting: Sighting, households: [Household], stem: Int, length: Int) -> Bool {
   households.get(sighting.household) is some(household)
     and household.entries.get(sighting.entry) is some(entry)
@@ -183,7 +137,7 @@ fn stem_length(group_count: Size) -> Size {
   if group_count < 1000 { 3 } else { 12 }
 }
 
-// Those whose family name may be another spelling of group `at`'s, in order of address.
+// Those whose family name may be another spelling of group `at`'s.
 fn near_group(groups: [List<Sighting>], index: StemIndex, at: Size) -> List<Sighting> {
   claim every there in result {
     any group in groups { group.has(there) }
@@ -195,9 +149,7 @@ fn near_group(groups: [List<Sighting>], index: StemIndex, at: Size) -> List<Sigh
     }
   }
 
-  index.neighbors_of(at)
-    .flat_map(other_at => groups[other_at])
-    .sorted_by(there => (there.household, there.person, there.entry))
+  index.neighbors_of(at).flat_map(other_at => groups[other_at])
 }
 
 // The sightings are of one birth date.
@@ -239,7 +191,7 @@ fn clashes_among(households: [Household], sightings: [Sighting]) -> List<Clash> 
       }
     }
 
-    clashes.append(clashes_of_group(households, group, others))
+    clashes.append(choose_for_entries(households, group, others))
   }
 
   clashes
