@@ -79,17 +79,21 @@ pub fn Name.family_key(self) -> [Char] { @whole_family }
 
 const long_name_size = 8
 
-// In a short name one letter makes another name, as with Tim and Tom, so that's no typo.
-fn is_typo(a: [Char], b: [Char]) -> Bool {
-  edits = if min(a.size, b.size) >= long_name_size {
-    2
-  } else if max(a.size, b.size) >= 4 {
-    1
-  } else {
-    0
-  }
+// How many edits may lie between two names of these sizes. In a short name one letter makes another
+// name, as with Tim and Tom, so that's no typo.
+fn typo_allowance(size: Size, other_size: Size) -> Size {
+  if min(size, other_size) >= long_name_size { return 2 }
+  if max(size, other_size) >= 4 { 1 } else { 0 }
+}
 
-  is_within_edits(a, b, edits)
+fn is_typo(a: [Char], b: [Char]) -> Bool { is_within_edits(a, b, typo_allowance(a.size, b.size)) }
+
+// A name's stems are listed before the other name is known, so they have to allow for any. Lee is
+// allowed no edit against Lea, but one against Leee.
+fn widest_allowance(word: [Char]) -> Size {
+  claim every other_size: Size { typo_allowance(word.size, other_size) <= result }
+
+  typo_allowance(word.size, long_name_size)
 }
 
 // In a script without capitals, such as Chinese, one character can be a whole name.
@@ -185,12 +189,8 @@ pub fn have_one_family_name(a: Name, b: Name) -> Bool {
   compare_family_names(a, b) != :different
 }
 
-fn max_edits(word: [Char]) -> Size {
-  if word.size >= long_name_size { 2 } else { 1 }
-}
-
 pub spec fn Name.has_family_stem(self, stem: Int, length: Int) -> Bool {
-  is_stem(stem, @whole_family, max_edits(@whole_family), length, 0)
+  is_stem(stem, @whole_family, widest_allowance(@whole_family), length, 0)
     or any word in @family { is_stem(stem, word, 0, length, 0) }
 }
 
@@ -198,7 +198,7 @@ pub fn Name.family_stems(self, length: Size) -> List<Int> {
   claim every stem: Int { result.has(stem) == @has_family_stem(stem, length) }
 
   var found = List<Int>()
-  add_stems(edit found, @whole_family, max_edits(@whole_family), length)
+  add_stems(edit found, @whole_family, widest_allowance(@whole_family), length)
   for word in @family { add_stems(edit found, word, 0, length) }
   found
 }
@@ -211,14 +211,15 @@ pub proof fn one_family_name_shares_a_stem(a: Name, b: Name, length: Int) {
   }
 
   (family, other) = (a.whole_family, b.whole_family)
-  prove every edits in 0..=min(max_edits(family), max_edits(other)) {
+  (drops, other_drops) = (widest_allowance(family), widest_allowance(other))
+  prove every edits in 0..=min(drops, other_drops) {
     if words.are_within_edits(family, other, edits) {
       any stem: Int {
         a.has_family_stem(stem, length) and b.has_family_stem(stem, length)
       }
     }
   } by {
-    typos_share_a_stem(family, other, edits, max_edits(family), max_edits(other), length, 0)
+    typos_share_a_stem(family, other, edits, drops, other_drops, length, 0)
   }
 
   prove every word in a.family {
