@@ -15,7 +15,7 @@ A file is UTF-8 CSV with a header, and a row for each person on each return.
 
 | Column | Holds |
 |-|-|
-| `return`, `address` (required) | The return's id, and its address. In an address, case, punctuation, a ZIP code at the end and [some short forms](src/addresses.stet) such as St don't matter. C.R. and C. R. are CR. After the street, "#2" is "Apt 2". Typos, the order of the words and any town or state do. |
+| `return`, `address` (required) | The return's id, and its address. In an address, case, punctuation, a ZIP code at the end and [some short forms](src/address_terms.stet) such as St don't matter. C.R. and C. R. are CR. After the street, "#2" is "Apt 2". Typos, the order of the words and any town or state do. |
 | `given_name`, `family_name` (required) | Middle names follow the given name. Either may end in Sr, Jr, II, III or IV. |
 | `birth_date`, `age` | YYYY-MM-DD, and whole years. |
 | `sex` | F, M, female or male. Without one, it's taken from a relationship such as son or wife. |

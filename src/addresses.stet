@@ -2,36 +2,9 @@
 // looks just like a typo.
 import text_search
 import unicode
+import ./address_terms { abbreviation, numbered_homes, numbered_roads, street_kinds }
 import ./initials { may_be_initials, words_with_initials_joined }
 import ./words { is_non_answer, is_separator, is_silent }
-
-table abbreviation(word: Str) -> Str? {
-  "street"                        => "st"
-  "road"                          => "rd"
-  "avenue" or "av"                => "ave"
-  "lane"                          => "ln"
-  "drive"                         => "dr"
-  "court"                         => "ct"
-  "place"                         => "pl"
-  "boulevard"                     => "blvd"
-  "terrace"                       => "ter"
-  "circle"                        => "cir"
-  "highway"                       => "hwy"
-  "parkway"                       => "pkwy"
-  "square"                        => "sq"
-  "trail"                         => "trl"
-  "crescent"                      => "cres"
-  "north"                         => "n"
-  "south"                         => "s"
-  "east"                          => "e"
-  "west"                          => "w"
-  "northeast"                     => "ne"
-  "northwest"                     => "nw"
-  "southeast"                     => "se"
-  "southwest"                     => "sw"
-  "apartment" or "flat" or "unit" => "apt"
-  else                            => none
-}
 
 // 2B is 2 and B, as 2-B is.
 fn with_numbers_apart(text: Str) -> Text {
@@ -44,22 +17,6 @@ fn with_numbers_apart(text: Str) -> Text {
 
   spaced
 }
-
-const street_kinds: List<Text> = [
-  "st", "rd", "ave", "ln", "dr", "ct", "pl", "blvd", "ter", "cir", "hwy", "pkwy", "sq", "trl",
-  "cres", "way",
-]
-
-// A # after one of these gives its number, as in Route #9.
-const numbered_roads: List<Text> = ["route", "rte", "rt", "rr", "cr", "sr", "fm", "interstate"]
-
-// So does one after these, as in PO Box #7. Five digits there aren't a ZIP code.
-const numbered_homes: List<Text> = [
-  "apt", "box", "pmb", "suite", "ste", "room", "rm", "building", "bldg", "block", "lot", "space",
-  "spc", "trailer", "no", "number",
-]
-
-const keywords = street_kinds + numbered_roads + numbered_homes
 
 fn is_number(word: Str) -> Bool { word.bytes.all(byte => byte.is_digit()) }
 fn has_street_kind(words: [Text]) -> Bool { words.any(word => street_kinds.has(word)) }
@@ -103,7 +60,7 @@ fn address_words(folded: Str) -> List<Text> {
   var words = List<Text>(), after_hashes = List<Size>()
   for piece in with_numbers_apart(folded).split('#') {
     after_hashes.push(words.size)
-    for written in words_with_initials_joined(piece, keywords) {
+    for written in words_with_initials_joined(piece) {
       words.push(abbreviation(written) else written)
     }
   }

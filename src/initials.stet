@@ -1,11 +1,10 @@
 // Splits an address into words, so that C.R., C. R. and CR are all the one word "cr". Short forms
 // may stand side by side, as in 12 N. C. R. 5, so not every run of letters is one word.
 import unicode
+import ./address_terms { directions, initialisms, keywords }
 import ./words { is_separator, is_silent }
 
 const max_initials = 3
-const directions: List<Text> = ["n", "s", "e", "w", "ne", "nw", "se", "sw"]
-const initialisms: List<Text> = ["cr", "rr", "sr", "fm", "pmb", "po"]
 
 fn has_vowel(word: Str) -> Bool { word.chars.any(c => c is 'a' | 'e' | 'i' | 'o' | 'u' | 'y') }
 
@@ -68,7 +67,7 @@ fn leading_direction(word: Str) -> Str? {
   none
 }
 
-fn spell_known_word(parts: [Part], keywords: [Text]) -> Bool {
+fn spell_known_word(parts: [Part]) -> Bool {
   if parts.sum(part => part.word.size) > max_initials { return false }
   word = spelled(parts)
 
@@ -78,11 +77,10 @@ fn spell_known_word(parts: [Part], keywords: [Text]) -> Bool {
 }
 
 // This works backward, since what matters most is the word before a number: S. R. R. 2 is S RR 2.
-fn join_known(take parts: List<Part>, keywords: [Text]) -> List<Part> {
+fn join_known(take parts: List<Part>) -> List<Part> {
   var rest = parts, done = List<Part>()
   while not rest.is_empty() {
-    size =
-      [3, 2].first_where(n => n <= rest.size and spell_known_word(rest.last_items(n), keywords))
+    size = [3, 2].first_where(n => n <= rest.size and spell_known_word(rest.last_items(n)))
     done.push(
       if size is some(n) {
         joined(rest.split_off(rest.size - n))
@@ -112,9 +110,8 @@ fn start_of_last_word(letters: [Part]) -> Size {
   min(start, letters.size - max_initials)
 }
 
-// `keywords` are the words that mean something in an address, such as "apt".
-pub fn words_with_initials_joined(folded: Str, keywords: [Text]) -> List<Text> {
-  parts = join_known(join_unspaced(parts_of(folded)), keywords)
+pub fn words_with_initials_joined(folded: Str) -> List<Text> {
+  parts = join_known(join_unspaced(parts_of(folded)))
   var words = List<Text>()
   for run in parts.chunks_by(part => part.is_lone_letter()) {
     start = if run[0].is_lone_letter() { start_of_last_word(run) } else { run.size }
@@ -130,5 +127,5 @@ pub fn words_with_initials_joined(folded: Str, keywords: [Text]) -> List<Text> {
   words
 }
 
-expect words_with_initials_joined("12 n. c. r. 5, p.o.box 7", [])
+expect words_with_initials_joined("12 n. c. r. 5, p.o.box 7")
   == ["12", "n", "cr", "5", "po", "box", "7"]
