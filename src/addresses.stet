@@ -1,9 +1,22 @@
 // Decides which spellings are one address. Typos aren't allowed for, because a neighbor's address
 // looks just like a typo.
+//
+// Two spellings are one address if they have one key. `address_key` makes it in these steps:
+//   As it was written                       12 North C. R. 5 #2B, 62704
+//   1. Fold case and accents                12 north c. r. 5 #2b, 62704
+//   2. Drop a ZIP code                      12 north c. r. 5 #2b,
+//   3. Split into words, joining initials   12 north cr 5 2 b
+//   4. Shorten the words                    12 n cr 5 2 b
+//   5. Put "apt" before a flat's number     12 n cr 5 apt 2 b
+//   6. Spell out what may be initials       12 n c r 5 a p t 2 b
+//
+// Step 3, in initials.stet, joins letters so that steps 2, 4 and 5 can recognize a word such as CR.
+// But it has to guess where one short form ends and the next begins, so step 6 parts them again.
+// A wrong guess then only matters if it changed one of those steps.
 import text_search
 import unicode
 import ./address_terms { abbreviation, numbered_homes, numbered_roads, street_kinds }
-import ./initials { may_be_initials, words_with_initials_joined }
+import ./initials { has_vowel, max_initials, words_with_initials_joined }
 import ./words { is_non_answer, is_separator, is_silent }
 
 // 2B is 2 and B, as 2-B is.
@@ -55,7 +68,7 @@ fn is_apt_implied(words: [Text], at: Size, has_hash: Bool) -> Bool {
     and is_street_among(before, words[at..])
 }
 
-// In their short forms, and with "apt" before a flat's number.
+// Steps 3 to 5. Step 2 uses them too, to read what comes before five digits.
 fn address_words(folded: Str) -> List<Text> {
   var words = List<Text>(), after_hashes = List<Size>()
   for piece in with_numbers_apart(folded).split('#') {
@@ -112,23 +125,37 @@ fn strip_zip_code(folded: Str) -> Str? {
   if is_apart and not lacks_its_number(before) { before } else { none }
 }
 
-// The key leaves out a ZIP code, and is empty if the text holds no address.
+// A longer word may be initials if it has no vowel, as with USFS. A long kind of street isn't,
+// and as rosters are sorted by their keys, spelling it out would put Oak Blvd before Oak Bend.
+fn may_be_initials(word: Str) -> Bool {
+  (word.char_count() <= max_initials
+      or (word.bytes.is_ascii() and not has_vowel(word) and not street_kinds.has(word)))
+    and word.chars.all(c => unicode.is_lower(c))
+}
+
+fn with_initials_spelled_out(words: [Text]) -> Text {
+  var key = ""
+  for word in words {
+    if may_be_initials(word) {
+      for letter in word.chars { key.add("{letter} ") }
+    } else {
+      key.add("{word} ")
+    }
+  }
+
+  _ = key.pop()
+  key
+}
+
+// The key is empty if the text holds no address.
 pub fn address_key(written: Str) -> Text {
   folded = text_search.fold(written)
   address = strip_zip_code(folded) else folded
   if is_non_answer(address) { return "" }
-  var parts = List<Text>()
-  for word in address_words(address) {
-    if may_be_initials(word) {
-      for letter in word.chars { parts.push("{letter}") }
-    } else {
-      parts.push(word)
-    }
-  }
-
-  parts.join(" ")
+  with_initials_spelled_out(address_words(address))
 }
 
+expect address_key("12 North C. R. 5 #2B, 62704") == "12 n c r 5 a p t 2 b"
 expect address_key("12 North Oak Street, Flat 2") == address_key(" 12 n. OAK st apt #2")
 expect address_key("1/23 Oak St") != address_key("12/3 Oak St")
 expect address_key("12 Oak St") != address_key("12A Oak St")

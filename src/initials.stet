@@ -4,22 +4,19 @@ import unicode
 import ./address_terms { directions, initialisms, keywords }
 import ./words { is_separator, is_silent }
 
-const max_initials = 3
+// No more letters than this are taken for one short form, unless there's some other sign of it.
+pub const max_initials = 3
 
-fn has_vowel(word: Str) -> Bool { word.chars.any(c => c is 'a' | 'e' | 'i' | 'o' | 'u' | 'y') }
-
-// An address's key spells out such a word, so that it doesn't matter how its letters were grouped.
-// Rosters are sorted by their keys, so Blvd stays a word, and Oak Blvd comes after Oak Bend.
-pub fn may_be_initials(word: Str) -> Bool {
-  (word.char_count() <= max_initials
-      or (word.bytes.is_ascii() and not has_vowel(word) and word != "blvd"))
-    and word.chars.all(c => unicode.is_lower(c))
-}
+pub fn has_vowel(word: Str) -> Bool { word.chars.any(c => c is 'a' | 'e' | 'i' | 'o' | 'u' | 'y') }
 
 // A word, and the spaces and punctuation after it.
-data Part { word: Text, gap: Text = "", is_initials: Bool }
+data Part {
+  word: Text,
+  gap: Text = "",
+  is_letter_by_letter: Bool,  // It was written as C or C.R. is, and not as CR.
+}
 
-fn Part.is_lone_letter(self) -> Bool { @is_initials and @word.char_count() == 1 }
+fn Part.is_lone_letter(self) -> Bool { @is_letter_by_letter and @word.char_count() == 1 }
 fn spelled(parts: [Part]) -> Text { parts.map(part => part.word[..]).join("") }
 fn joined(parts: [Part]) -> Part { Part { ..parts[parts.size - 1], word: spelled(parts) } }
 
@@ -31,9 +28,9 @@ fn parts_of(folded: Str) -> List<Part> {
       if edit parts.last() is some(last) { last.gap.push_char(c) }
     } else if edit parts.last() is some(last) and last.gap.is_empty() {
       last.word.push_char(c)
-      last.is_initials = false
+      last.is_letter_by_letter = false
     } else {
-      parts.push(Part { word: "{c}", is_initials: unicode.is_lower(c) })
+      parts.push(Part { word: "{c}", is_letter_by_letter: unicode.is_lower(c) })
     }
   }
 
@@ -45,9 +42,9 @@ fn join_unspaced(take parts: List<Part>) -> List<Part> {
   var done = List<Part>()
   for part in take parts {
     if edit done.last() is some(last)
-        and last.is_initials
+        and last.is_letter_by_letter
         and last.gap == "."
-        and part.is_initials {
+        and part.is_letter_by_letter {
       last.word.add(part.word)
       last.gap = part.gap
     } else {
@@ -72,7 +69,7 @@ fn spell_known_word(parts: [Part]) -> Bool {
   word = spelled(parts)
 
   // St E isn't Ste, and C. R. M. doesn't end in Rm.
-  is_keyword = word.size > 2 and parts.all(part => part.is_initials) and keywords.has(word)
+  is_keyword = word.size > 2 and parts.all(part => part.is_letter_by_letter) and keywords.has(word)
   is_keyword or initialisms.has(word) or directions.has(word) or leading_direction(word) is not none
 }
 
@@ -110,22 +107,45 @@ fn start_of_last_word(letters: [Part]) -> Size {
   min(start, letters.size - max_initials)
 }
 
-pub fn words_with_initials_joined(folded: Str) -> List<Text> {
-  parts = join_known(join_unspaced(parts_of(folded)))
+// Joins the letters that are still alone, if several stand in a row.
+// Of each run of letters that are still alone, joins those that make its last word.
+fn join_remaining(parts: [Part]) -> List<Text> {
   var words = List<Text>()
   for run in parts.chunks_by(part => part.is_lone_letter()) {
     start = if run[0].is_lone_letter() { start_of_last_word(run) } else { run.size }
-    for part in run[..start] {
-      direction = leading_direction(part.word) else ""
-      if not direction.is_empty() { words.push(direction) }
-      words.push(part.word[direction.size..])
-    }
-
+    for part in run[..start] { words.push(part.word) }
     if start < run.size { words.push(spelled(run[start..])) }
   }
 
   words
 }
 
+fn split_off_directions(take words: List<Text>) -> List<Text> {
+  var done = List<Text>()
+  for word in take words {
+    if leading_direction(word) is some(direction) {
+      done.push(direction)
+      done.push(word[direction.size..])
+    } else {
+      done.push(word)
+    }
+  }
+
+  done
+}
+
+// The surest joins are made first, so that a less sure one can't take their letters.
+pub fn words_with_initials_joined(folded: Str) -> List<Text> {
+  var parts = parts_of(folded)
+  parts = join_unspaced(parts)   // J.F.K. is JFK.
+  parts = join_known(parts)      // C. R. M. is CR M.
+  words = join_remaining(parts)  // J. F. K. is JFK.
+  split_off_directions(words)    // NCR is N CR.
+}
+
 expect words_with_initials_joined("12 n. c. r. 5, p.o.box 7")
   == ["12", "n", "cr", "5", "po", "box", "7"]
+
+expect words_with_initials_joined("j.f.k. m. l. k.") == ["jfk", "mlk"]
+expect words_with_initials_joined("c. r. m.") == ["cr", "m"]
+expect words_with_initials_joined("ncr") == ["n", "cr"]
