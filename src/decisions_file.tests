@@ -69,3 +69,12 @@ test "however its lines end, every decision is read or the file is refused" {
     expect (text, read_decisions(text).map(decision => decision.kind)) == (text, [:void, :exclude])
   }
 }
+
+test "a non-breaking space can indent any line of decisions, even a comment" {
+  expect refusal("\u{a0}\n\u{a0}# Monday\n\u{a0}void: Why\n\u{a0}- a") == "accepted"
+}
+
+test "of a stray line and a hidden line break, the earlier is named" {
+  expect refusal("- a\n# a\rb") == "1: this line belongs to no decision"
+  expect refusal("# a\rb\n- a") == "1: lines have to end in LF or CR LF"
+}

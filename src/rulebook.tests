@@ -85,3 +85,14 @@ test "however its lines end, every rule is read or the file is refused" {
       == (text, [:excluded, :resident])
   }
 }
+
+test "a line of non-breaking spaces is blank in rules, but one can't indent a comment" {
+  expect refusal("census day 2030-04-01\n \u{a0}\n\t # Monday\n\u{a0}review otherwise: x")
+    == "accepted"
+  expect refusal("\u{a0}# Monday") == "line 1: a rule starts with 'resident', 'exclude' or 'review'"
+}
+
+test "of a faulty rule and a hidden line break, the earlier is named" {
+  expect refusal("census day\n# a\rb") == "line 1: expected a date as YYYY-MM-DD"
+  expect refusal("# a\rb\ncensus day") == "line 1: lines have to end in LF or CR LF"
+}
