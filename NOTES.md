@@ -22,7 +22,7 @@
 ### Files and rows
 - The run is refused if a file's quotes are broken or swallow a row, a file has a second header, or a file is named twice (under any name). A cell with a line break is taken to have swallowed a row if its row has the wrong number of cells, it has as many commas as a row, or it begins and ends with a comma or a line break.
 - The run is refused if a rule asks about a column that isn't standard and that no file has. A column that only some files have is blank in the others. One that isn't standard and that no rule uses gets a warning.
-- The run is refused if a line of rules or decisions has another kind of line break inside it, such as a bare CR, even in a comment.
+- The run is refused if a line of rules or decisions has another kind of line break inside it, such as a bare CR, even in a comment. A non-breaking space can indent a comment in decisions but not in rules, and a line with only a zero-width space is blank in rules but not in decisions.
 - Case doesn't matter in a return id, a column's name or a decision's word.
 - A row whose cells are all blank isn't an entry.
 - "?", "N/A", "NA", "NULL", "Unknown", "Not applicable", "No address", "Name unknown" and the like are no return id, address or given name, and "Baby", "Infant" and the like aren't given names. Case doesn't matter, except that Na is a given name unless it's in capitals.

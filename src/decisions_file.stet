@@ -1,10 +1,10 @@
 // Reads the clerk's file of decisions, and finds the entries that they name. README.md describes
 // how they're written.
 import unicode
+import ./clerk_lines { InvalidLine, for_each_line }
 import ./decisions { Decision, DecisionKind }
 import ./report { entry_line }
 import ./returns { Entry }
-import ./words { hides_a_line }
 
 // A decision as the file has it, before its entries have been found.
 pub data WrittenDecision { line: Int, kind: DecisionKind, reason: Text, pasted: List<Text> = [] }
@@ -41,25 +41,19 @@ fn check_form(decision: WrittenDecision) {
 
 pub fn read_decisions(text: Str) -> List<WrittenDecision> {
   var decisions = List<WrittenDecision>()
-  for index, written in text.trim_prefix("\u{feff}").lines() {
-    line = index + 1
-    if hides_a_line(written) {
-      fail InvalidDecision { line, why: "lines have to end in LF or CR LF" }
-    }
-
-    trimmed = unicode.trim(written)
-    if trimmed.is_empty() or trimmed.starts_with("#") { continue }
-
-    if trimmed.starts_with("-") {
+  for_each_line(text, :decisions, (line, written) => {
+    if written.starts_with("-") {
       edit decision = decisions.last()
         else fail InvalidDecision { line, why: "this line belongs to no decision" }
-      decision.pasted.push(trimmed)
+      decision.pasted.push(written)
     } else {
-      (head, reason) = trimmed.cut(':')
+      (head, reason) = written.cut(':')
       kind = DecisionKind.from_name(unicode.lower(unicode.trim(head)))
         else fail unknown_word(line, decisions.last())
       decisions.push(WrittenDecision { line, kind, reason: unicode.trim(reason else "") })
     }
+  }) catch InvalidLine(e) {
+    fail InvalidDecision { line: e.line, why: e.why }
   }
 
   for decision in decisions { check_form(decision) }

@@ -74,6 +74,10 @@ test "a non-breaking space can indent any line of decisions, even a comment" {
   expect refusal("\u{a0}\n\u{a0}# Monday\n\u{a0}void: Why\n\u{a0}- a") == "accepted"
 }
 
+test "a line with only a zero-width space isn't blank in decisions" {
+  expect refusal("\n{each("\u{200b}", "\u{feff}")}").starts_with("2: a decision starts with one of")
+}
+
 test "of a stray line and a hidden line break, the earlier is named" {
   expect refusal("- a\n# a\rb") == "1: this line belongs to no decision"
   expect refusal("# a\rb\n- a") == "1: lines have to end in LF or CR LF"

@@ -2,7 +2,8 @@
 import text_search
 import time { Date }
 import unicode
-import ./words { hides_a_line, plain_words }
+import ./clerk_lines { InvalidLine, for_each_line }
+import ./words { plain_words }
 
 pub type Outcome = resident | excluded | review
 
@@ -129,11 +130,7 @@ fn read_rule(line: Int, words: [Str], reason: Str) -> Rule {
 
 pub fn read_rulebook(text: Str) -> Rulebook {
   var census_day: Date? = none, rules = List<Rule>()
-  for index, written in text.trim_prefix("\u{feff}").lines() {
-    line = index + 1
-    if hides_a_line(written) { fail mistake(line, "lines have to end in LF or CR LF") }
-    if written.is_blank() or written.trim().starts_with("#") { continue }
-
+  for_each_line(text, :rules, (line, written) => {
     (head, reason) = written.cut(':')
     lowered = unicode.lower(head)
     words = unicode.words(lowered)
@@ -147,6 +144,8 @@ pub fn read_rulebook(text: Str) -> Rulebook {
     } else {
       rules.push(read_rule(line, words, unicode.trim(reason else "")))
     }
+  }) catch InvalidLine(e) {
+    fail mistake(e.line, e.why)
   }
 
   Rulebook {

@@ -92,6 +92,10 @@ test "a line of non-breaking spaces is blank in rules, but one can't indent a co
   expect refusal("\u{a0}# Monday") == "line 1: a rule starts with 'resident', 'exclude' or 'review'"
 }
 
+test "a line with only a zero-width space is blank in rules" {
+  expect refusal("census day 2030-04-01\n{each("\u{200b}", "\u{feff}")}") == "accepted"
+}
+
 test "of a faulty rule and a hidden line break, the earlier is named" {
   expect refusal("census day\n# a\rb") == "line 1: expected a date as YYYY-MM-DD"
   expect refusal("# a\rb\ncensus day") == "line 1: lines have to end in LF or CR LF"

@@ -34,14 +34,6 @@ pub fn is_non_answer(text: Str) -> Bool {
   text.is_empty() or non_answers.has(plain_words(text).join(" "))
 }
 
-// Whether an editor may show this as several lines. If it were read as one, a comment or a reason
-// would swallow the rest.
-pub fn hides_a_line(line: Str) -> Bool {
-  unicode.trim(line)
-    .char_list()
-    .any(c => c is '\r' | '\u{b}' | '\u{c}' | '\u{85}' | '\u{2028}' | '\u{2029}')
-}
-
 // An edit adds, drops or changes one letter, or swaps two that are next to each other.
 pub spec fn are_within_edits(a: [Char], b: [Char], edits: Int) -> Bool {
   decreases a.size + b.size
