@@ -1,14 +1,35 @@
 # Household Roster Reconciler
 
-Merges duplicate census returns into one roster of usual residents for each address, without confusing relatives who share a name. Every entry leads to a resident, an exclusion or a review case, with the reason.
+One household sometimes answers a census several times: online, on paper and at the door. This command is for the clerk who has to make one list of those answers. It finds the people who are on more than one form, without confusing relatives who share a name, and then applies your rules for who usually lives there.
+
+Each answer is a *return*, and each person's row on a return is an *entry*. The command prints a *roster* for each address, on which every entry leads to a resident, an exclusion or a case for you to review, with the reason. Some of its rules are proved and the rest are only tested, as [the last section](#whats-proved-and-whats-tested) explains, and it has [known limits](#limits).
+
+## Running it
+Build the program from the top of this project, and then go to the folder of examples. Every command on this page is run from there.
 
     stet build -o tmp/roster
-    tmp/roster --rules examples/rules.txt examples/*.csv
-    tmp/roster --rules examples/rules.txt examples/*.csv --show trace > tmp/trace.csv
+    cd examples
+    ../tmp/roster --rules rules.txt *.csv
 
-It prints a report like [this one](test/example-report.txt). `--show residents` and `--show reviews` print CSV with a row for each person, and `--show trace` with a row for each entry. Of several `--show`s, the last one wins. To settle a review case, [record a decision](#decisions) or correct its rows, and run it again.
+That reads a file of [residence rules](#residence-rules) and three files of [returns](#returns). It prints [this report](test/example-report.txt), which ends with the totals:
 
-It only reads the files that you name. It exits with 0 even if there are cases to review. If an option, a file or a decision is unusable, it prints no rosters and exits with 2. So it does if `--rules` or `--decisions` is given more than once.
+    14 entries at 2 addresses: 5 residents, 2 excluded, 2 to review
+
+It also prints three warnings:
+
+    roster: warning: rules.txt: line 8: no entry's other_home is 'no'
+    roster: warning: rules.txt: line 14: no entry's here_on_census_day is 'no'
+    roster: warning: rules.txt: line 17: no entry's situation is 'usual'
+
+Each says that a rule looks for an answer that nobody gave, which could mean that the word is misspelled. Here they're harmless, since the example has only a few people.
+
+To settle a review case, [record a decision](#decisions) or correct its rows, and run the command again.
+
+For a spreadsheet, `--show residents` and `--show reviews` print CSV with a row for each person, and `--show trace` prints a row for each entry. If you give `--show` more than once, the last one wins.
+
+    ../tmp/roster --rules rules.txt *.csv --show trace > ../tmp/trace.csv
+
+The command only reads the files that you name. It exits with 0 even if there are cases to review. If an option, a file or a decision is unusable, or if `--rules` or `--decisions` is given more than once, it prints no rosters and exits with 2.
 
 ## Returns
 A file is UTF-8 CSV with a header, and a row for each person on each return.
@@ -55,12 +76,9 @@ A rule is `resident`, `exclude` or `review`, its conditions, a colon and its rea
 A place in the family is measured from another person who has been matched on both returns, so it doesn't matter who filled them in. An entry that fits two people equally well joins neither. Of two people who may be one, one is decided by the rules and the other is reviewed, and each names the other. Someone whose name and birth date would be on two addresses' rosters is reviewed at both, even if the first names differ by a nickname or a typo, and the family names by a typo or a part that's left out. The full table is `weigh`, in [src/evidence.stet](src/evidence.stet).
 
 ## Decisions
-`--decisions FILE` records what a clerk has found out, without altering what was submitted. It works with every view, and the file is only read. Here is a case from start to end.
+`--decisions FILE` records what a clerk has found out, without altering what was submitted. It works with every view, and the file is only read.
 
-    cd examples
-    ../tmp/roster --rules rules.txt *.csv
-
-The report can't tell whether the John Smith who came to the door is the father or the son:
+The example's report can't tell whether the John Smith who came to the door is the father or the son:
 
       To review: 1
         Person 1: John Smith
@@ -75,11 +93,11 @@ The clerk phones, and learns that it was the father, person 3. In [decisions.txt
     - door.csv:2, return D1: John Smith, M, self
     - online.csv:2, return W1: John Smith, 1968-03-12, M, self
 
-Then they run it again:
+The file also settles the other case, with a `resident` for Maria García. Then they run the command again, and it gives the same three warnings:
 
     ../tmp/roster --rules rules.txt --decisions decisions.txt *.csv
 
-The case is gone from [the new report](test/settled-report.txt), and the father has all three entries:
+Both cases are gone from [the new report](test/settled-report.txt), and the father has all three entries:
 
         Person 1: John Smith, age 62, born 1968-03-12
           Lives here (rule on line 17)
@@ -104,7 +122,7 @@ Blank lines, lines that begin with # and spaces around a line are ignored. The o
 - one person gets both `resident` and `exclude`.
 
 ## Limits
-These are the known ways in which a roster can be wrong. None gets a warning, and none gets a review case unless it says so. In each group, those that are likely to be commonest come first.
+These are the known ways in which a roster can be wrong. None gets a warning of its own, and none gets a review case unless it says so. In each group, those that are likely to be commonest come first.
 
 ### Someone is counted twice
 At two homes:
@@ -151,7 +169,27 @@ They get one roster, on which two people with one name and age are merged.
 - **A file is cut short in its last cell.** It's accepted, so 220 nights can be read as 22.
 - **A cell holds control characters.** The report replaces them, but the CSV views print them as they are, so an escape sequence in a name can clear the terminal and hide the rows above it. Send those views to a file.
 
+## How long it takes
+These times were measured on made-up returns, on a machine with four cores.
+- A million entries take about 10 seconds and 2 GB of memory, and 50,000 decisions add less than a tenth to that.
+- Time grows with the square of the entries at one address, and 10,000 there take 7 to 10 seconds.
+- It grows much faster if they share a name. A thousand returns for one name, with ages from 0 to 89, take 2 seconds, and 2,000 take half a minute. If those 2,000 all give one age, they take nearly a minute, and their trace is over 200 MB.
+- It also grows with the square of the residents who have one birth date and aren't namesakes, but whose family names are alike or share a word. Ten thousand of those take about 6 seconds.
+
 ## What's proved and what's tested
+A rule that's proved has been shown to hold for every input, while one that's tested has only been tried on examples. Once your files have been read, it's proved that:
+- No entry is lost or repeated. Each belongs to one person, who is a resident, is excluded or is reviewed.
+- A name alone never merges two entries, and two entries on one return are never merged.
+- A father and son are never merged if their ages are more than three years apart, or if one is Sr and the other Jr.
+- Nobody is counted or excluded unless your rules or decisions say so.
+- Two people with one name and the same full birth date are never on the rosters of two addresses, unless you've decided that they're different.
+- A decision lands only on the rows whose lines you pasted.
+
+Each run also checks that your decisions were obeyed, and refuses or warns you if one wasn't.
+
+Reading the files and printing the results are only tested. So is deciding which spellings are one address, one name or one answer, and so is that plain duplicates really are merged. A mistake in any of those can miscount people with no warning, and most of the [limits](#limits) come from them.
+
+### In detail
 The proofs cover what happens between reading the files and printing the results, in any run that finishes. They're in [`reconcile`](src/census.stet), [`unmatched_words`](src/unmatched_words.stet) and [`check_obedience`](src/obedience.stet), and the modules that those use.
 
 The rules below rely on these jobs, which are only tested. A mistake in one can miscount people with no warning.
@@ -181,5 +219,3 @@ The rules below rely on these jobs, which are only tested. A mistake in one can 
 The other decisions are checked on every run, by a check that's proved to miss none. If a `same` wasn't obeyed, the run is refused. If a `resident` or an `exclude` wasn't, it gets a warning. Three things are only tested, on generated decisions: that a run is refused for just the causes listed, that each decision is shown, and that their order doesn't matter.
 
 The tests include generated families whose true members are known, and generated files on which the report, the sheets and the trace have to agree. The weights haven't been tried on real census returns, and the nicknames are English and Spanish.
-
-A million entries take about 9 seconds and 2 GB, and 50,000 decisions add less than a tenth to that. Time grows with the square of the entries at one address, and 10,000 there take about 5 seconds. It grows much faster if they share a name: 1,000 returns for one name, with all sorts of ages, take 10 seconds, and 2,000 take 4 minutes. It also grows with the square of the residents who have one birth date and aren't namesakes, but whose family names are alike or share a word. 10,000 of those take 5 to 10 seconds.

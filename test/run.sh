@@ -3,8 +3,9 @@
 set -eu
 
 cp "$(dirname "$0")"/../examples/* .
-"$PROGRAM" --rules rules.txt online.csv paper.csv door.csv > report
+"$PROGRAM" --rules rules.txt online.csv paper.csv door.csv > report 2> warnings
 diff "$(dirname "$0")/example-report.txt" report
+sed -n 's/^    \(roster: warning: \)/\1/p' "$(dirname "$0")/../README.md" | diff - warnings
 "$PROGRAM" --rules rules.txt --decisions decisions.txt online.csv paper.csv door.csv > report
 diff "$(dirname "$0")/settled-report.txt" report
 
