@@ -107,7 +107,6 @@ fn start_of_last_word(letters: [Part]) -> Size {
   min(start, letters.size - max_initials)
 }
 
-// Joins the letters that are still alone, if several stand in a row.
 // Of each run of letters that are still alone, joins those that make its last word.
 fn join_remaining(parts: [Part]) -> List<Text> {
   var words = List<Text>()
